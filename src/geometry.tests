@@ -1,0 +1,25 @@
+fn at(x: Int, y: Int) -> Point { Point { x, y } }
+
+test "a segment is the same whichever way it's drawn" {
+  (a, b, axis) = each(
+    (at(1, 2), at(2, 2), Axis.horizontal),
+    (at(1, 2), at(1, 3), Axis.vertical),
+    (at(1, 2), at(2, 3), Axis.falling),
+    (at(1, 3), at(2, 2), Axis.rising),
+  )
+
+  expect Segment.between(a, b) == Segment { x: 1, y: 2, axis }
+  expect Segment.between(b, a) == Segment { x: 1, y: 2, axis }
+}
+
+test "the offsets are exactly those that put every point on the grid" {
+  grid = Grid { columns: each(2..=4), rows: each(2..=4) }
+  points = [at(0, 0), at(each(-2..=2), 1), at(1, each(-2..=2))]
+  offsets = grid.offsets(Bounds.around(points))
+  for dx in -6..=6 {
+    for dy in -6..=6 {
+      fits = points.all(point => grid.has(at(point.x + dx, point.y + dy)))
+      expect offsets.count(offset => offset == Offset { dx, dy }) == Int(fits)
+    }
+  }
+}
