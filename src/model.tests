@@ -1,0 +1,61 @@
+// A slow, plain account of how far apart two drawings are. It works on the ends of each line, and
+// shares no code with the package.
+import ./geometry { Grid, Point }
+import ./likeness { Mirror }
+import ./strokes { Stroke }
+
+pub type Line = (Point, Point)
+
+fn line(a: Point, b: Point) -> Line {
+  if (a.x, a.y) < (b.x, b.y) { (a, b) } else { (b, a) }
+}
+
+pub fn lines_of(strokes: [Stroke]) -> List<Line> {
+  var lines = List<Line>()
+  for stroke in strokes {
+    var from = stroke.start
+    for move in stroke.moves {
+      to = Point { x: from.x + move.dx, y: from.y + move.dy }
+      lines.push(line(from, to))
+      from = to
+    }
+  }
+
+  lines
+}
+
+pub fn is_on_grid(lines: [Line], grid: Grid) -> Bool {
+  lines.all(((a, b)) => [a, b].all(end => 0 <= end.x < grid.columns and 0 <= end.y < grid.rows))
+}
+
+fn moved(point: Point, mirror: Mirror?, dx: Int, dy: Int) -> Point {
+  Point {
+    x: dx + if mirror is some(:left_right | :half_turn) { -point.x } else { point.x },
+    y: dy + if mirror is some(:top_bottom | :half_turn) { -point.y } else { point.y },
+  }
+}
+
+// The least difference when either drawing is put in this mirror, anywhere on the grid.
+pub fn distance_in(a: [Stroke], b: [Stroke], grid: Grid, mirror: Mirror?) -> Int {
+  var least = Int.max_value()
+  for (moving, still) in [(lines_of(a), lines_of(b)), (lines_of(b), lines_of(a))] {
+    first = moved(moving[0].0, mirror, 0, 0)
+    for dx in -first.x..grid.columns - first.x {
+      for dy in -first.y..grid.rows - first.y {
+        image = moving.map(((p, q)) => line(moved(p, mirror, dx, dy), moved(q, mirror, dx, dy)))
+        if not is_on_grid(image, grid) { continue }
+        extra = Set.of(image.filter(one => not still.has(one)))
+        missing = Set.of(still.filter(one => not image.has(one)))
+        least = min(least, extra.size + missing.size)
+      }
+    }
+  }
+
+  least
+}
+
+pub fn distance(a: [Stroke], b: [Stroke], grid: Grid, mirrors: [Mirror]) -> Int {
+  var least = distance_in(a, b, grid, none)
+  for mirror in mirrors { least = min(least, distance_in(a, b, grid, mirror)) }
+  least
+}
