@@ -15,5 +15,5 @@
 3. Extending an alphabet never alters the characters that I already have.
 4. Each symbol gets exactly one character, and a batch that's refused changes nothing.
 5. A character stays on my grid, has all of my habits, and otherwise uses only strokes I allowed.
-6. The pen strokes draw one connected figure, and draw no segment twice.
+6. No stroke floats loose from its character or its habits, and no segment is drawn twice.
 7. The same input and the same random numbers give the same alphabet.
