@@ -1,0 +1,102 @@
+// Puts a character's strokes in order for a pen, and finds its joining points.
+import ./geometry { Point }
+import ./strokes { Stroke, points_of }
+import ./style { Style, habit_stroke, habit_strokes }
+
+// Strokes that each start where the one before ended, so that the pen stays down. It's never empty.
+type Run = List<Stroke>
+
+// The habits come first, as guides for the rest. But a headline comes last, as in Devanagari.
+pub fn in_pen_order(strokes: [Stroke], style: Style) -> List<Stroke> {
+  habits = habit_strokes(style)
+  headline = habit_stroke(style, :headline)
+  var ordered = habits.filter(stroke => stroke != headline)
+  var runs = fewest_runs(strokes.filter(stroke => not habits.has(stroke)))
+  runs.sort_by(run => writing_order(run[0].start, style))
+  for run in take runs { ordered.append(run) }
+  if habits.has(headline) { ordered.push(headline) }
+  ordered
+}
+
+fn writing_order(point: Point, style: Style) -> (Int, Int) {
+  match style.direction {
+    :left_to_right => (point.x, point.y)
+    :right_to_left => (-point.x, point.y)
+    :top_to_bottom => (point.y, point.x)
+  }
+}
+
+// This is Hierholzer's algorithm. A run has to start wherever more strokes leave than arrive. The
+// strokes left over form loops, and a loop can be drawn in the middle of any run that it meets.
+fn fewest_runs(take strokes: List<Stroke>) -> List<Run> {
+  var runs = List<Run>()
+  while strokes.find_where(stroke => more_leave(strokes, stroke.start)) is some(first) {
+    start = strokes[first].start
+    runs.push(follow(edit strokes, start))
+  }
+
+  for edit run in runs { run = with_loops(run, edit strokes) }
+  while not strokes.is_empty() {
+    start = strokes[0].start
+    run = follow(edit strokes, start)
+    runs.push(with_loops(run, edit strokes))
+  }
+
+  runs
+}
+
+fn more_leave(strokes: [Stroke], point: Point) -> Bool {
+  strokes.count(stroke => stroke.start == point) > strokes.count(stroke => stroke.end() == point)
+}
+
+// Takes strokes out of `undrawn` for as long as one starts where the pen is.
+fn follow(edit undrawn: List<Stroke>, start: Point) -> List<Stroke> {
+  var drawn = List<Stroke>(), at = start
+  while undrawn.find_where(stroke => stroke.start == at) is some(next) {
+    at = undrawn[next].end()
+    drawn.push(undrawn.remove(next))
+  }
+
+  drawn
+}
+
+// Takes in each loop that meets the run, and each loop that meets one of those.
+fn with_loops(run: [Stroke], edit loops: List<Stroke>) -> Run {
+  var drawn = List<Stroke>(), waiting = follow(edit loops, run[0].start) + run
+  while not waiting.is_empty() {
+    stroke = waiting.remove(0)
+    waiting = follow(edit loops, stroke.end()) + waiting
+    drawn.push(stroke)
+  }
+
+  drawn
+}
+
+// `entry` and `exit` are the anchors that join a character to the one before and the one after.
+// `junctions` are those where two or more of its own strokes meet, in writing order.
+pub data Joins { entry: Point, exit: Point, junctions: List<Point> }
+
+pub fn joins_of(strokes: [Stroke], style: Style) -> Joins {
+  var stroke_counts = Map<Point, Int>()
+  for stroke in strokes {
+    for point in Set.of(stroke.points()) { stroke_counts.increment(point) }
+  }
+
+  junctions = stroke_counts.filter_map((point, count) => if count > 1 { point } else { none })
+  points = points_of(joining_strokes(strokes, style))
+  Joins {
+    entry: points.min_by(point => writing_order(point, style)) else panic("no strokes"),
+    exit: points.max_by(point => writing_order(point, style)) else panic("no strokes"),
+    junctions: junctions.sorted_by(point => writing_order(point, style)),
+  }
+}
+
+// Characters join by the first habit that runs along the line of writing, or else by any stroke.
+fn joining_strokes(strokes: [Stroke], style: Style) -> List<Stroke> {
+  if joining_habit(style) is some(habit) { [habit] } else { copy strokes }
+}
+
+pub fn joining_habit(style: Style) -> Stroke? {
+  runs_down = style.direction == :top_to_bottom
+  habit_strokes(style).first_where(stroke => stroke.moves.has(:down) == runs_down)
+}
