@@ -61,8 +61,6 @@ pub fn segments_of(strokes: [Stroke]) -> List<Segment> {
   segments
 }
 
-pub fn segment_count(strokes: [Stroke]) -> Int { strokes.sum(stroke => stroke.moves.size) }
-
 // An anchor is listed each time that a stroke reaches it.
 pub fn points_of(strokes: [Stroke]) -> List<Point> { strokes.flat_map(stroke => stroke.points()) }
 

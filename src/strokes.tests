@@ -5,7 +5,6 @@ fn hook() -> Stroke {
 test "a stroke passes an anchor and draws a segment with each move" {
   expect hook().points() == [Point { x: 1, y: 0 }, Point { x: 1, y: 1 }, Point { x: 0, y: 2 }]
   expect hook().end() == Point { x: 0, y: 2 }
-  expect segment_count([hook()]) == 2
   expect segments_of([hook()])
     == [Segment { x: 1, y: 0, axis: :vertical }, Segment { x: 0, y: 1, axis: :rising }]
 }
