@@ -15,7 +15,7 @@ fn Piece.of(strokes: [Stroke]) -> Piece {
 
 // Returns a piece for each position where these strokes fit on the grid.
 pub fn placements(strokes: [Stroke], grid: Grid) -> List<Piece> {
-  grid.offsets(bounds_of(strokes)).map(offset => Piece.of(shifted(strokes, offset)))
+  bounds_of(strokes).offsets_on(grid).map(offset => Piece.of(shifted(strokes, offset)))
 }
 
 pub fn Piece.retraces(self) -> Bool { Set.of(@segments).size < @segments.size }
@@ -39,9 +39,8 @@ pub fn Draft.can_add(self, piece: Piece) -> Bool {
     and not piece.segments.any(segment => @ink.has(segment))
 }
 
+// The piece has to be one that `can_add` accepts.
 pub fn Draft.add(edit self, piece: Piece) {
-  require @can_add(piece)
-
   @strokes.extend(piece.strokes)
   @segments.extend(piece.segments)
   @anchors.add_all(piece.anchors)

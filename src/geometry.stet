@@ -56,10 +56,10 @@ pub fn Bounds.around(points: [Point]) -> Bounds {
 pub data Offset { dx: Int, dy: Int }
 
 // Returns every way to slide a box so that it lies on the grid. There are none if it's too large.
-pub fn Grid.offsets(self, bounds: Bounds) -> List<Offset> {
+pub fn Bounds.offsets_on(self, grid: Grid) -> List<Offset> {
   var offsets = List<Offset>()
-  for dy in -bounds.top..@rows - bounds.bottom {
-    for dx in -bounds.left..@columns - bounds.right { offsets.push(Offset { dx, dy }) }
+  for dy in -@top..grid.rows - @bottom {
+    for dx in -@left..grid.columns - @right { offsets.push(Offset { dx, dy }) }
   }
 
   offsets

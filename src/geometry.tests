@@ -15,7 +15,7 @@ test "a segment is the same whichever way it's drawn" {
 test "the offsets are exactly those that put every point on the grid" {
   grid = Grid { columns: each(2..=4), rows: each(2..=4) }
   points = [at(0, 0), at(each(-2..=2), 1), at(1, each(-2..=2))]
-  offsets = grid.offsets(Bounds.around(points))
+  offsets = Bounds.around(points).offsets_on(grid)
   for dx in -6..=6 {
     for dy in -6..=6 {
       fits = points.all(point => grid.has(at(point.x + dx, point.y + dy)))

@@ -80,7 +80,7 @@ fn slid_views(segments: [Segment], grid: Grid, mirror: Mirror?) -> List<View> {
   }
 
   var views = List<View>()
-  for Offset { dx, dy } in grid.offsets(Bounds.around(corners)) {
+  for Offset { dx, dy } in Bounds.around(corners).offsets_on(grid) {
     if dx == 0 and dy == 0 { continue }
     slid = segments.map(segment => Segment { ..segment, x: segment.x + dx, y: segment.y + dy })
     views.push(View { ink: Ink.of(slid), mirror })

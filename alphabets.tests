@@ -1,0 +1,54 @@
+fn runes() -> Style {
+  Style {
+    grid: Grid { columns: 3, rows: 4 },
+    strokes: [[:down, :down], [:down_right], [:down_left], [:right]],
+    min_distance: 3,
+    mirrors: [:left_right],
+  }
+}
+
+// The frequencies are out of order, and some of them tie.
+fn symbols(prefix: Str, count: Size) -> List<Symbol> {
+  List.filled_by(count, i => Symbol { name: "{prefix}{i}", frequency: F64(i * 7 % 11) })
+}
+
+fn grown(style: Style, count: Size, seed: Int) -> Alphabet {
+  var rng = random.new(seed), alphabet = Alphabet.new(style, edit rng)
+  _ = alphabet.extend(symbols("s", count), edit rng)
+  alphabet
+}
+
+test "a later batch keeps its distance from the first, and leaves it as it was" {
+  first = grown(runes(), 20, 1)
+  var alphabet = copy first, rng = random.new(2)
+  expect alphabet.extend(symbols("later", 10), edit rng).is_empty()
+  expect alphabet.characters.size == 30 and alphabet.characters[..20] == first.characters
+  expect alphabet.shortfalls().is_empty() and alphabet.most_similar(1)[0].distance == 3
+  expect alphabet.get("later3")?.symbol.name == "later3" and alphabet.get("later10") is none
+}
+
+test "a grid that's too small still gives each symbol a character, and reports the shortfall" {
+  style = Style { grid: Grid { columns: 2, rows: 2 }, strokes: [[:down]] }
+  var rng = random.new(1), alphabet = Alphabet.new(style, edit rng)
+  expect alphabet.extend(symbols("s", 2), edit rng)
+    == [Pair { first: "s1", second: "s0", distance: 0, mirror: none }]
+}
+
+test "a distance that no grid could give is a shortfall of every pair" {
+  expect grown(Style { ..runes(), min_distance: 1 << 56 }, 4, 1).shortfalls().size == 6
+}
+
+test "a bad batch is refused, and changes nothing" {
+  var alphabet = grown(runes(), 2, 1), rng = random.new(2)
+  fine = Symbol { name: "x", frequency: 0.0 }
+  expect alphabet.extend([fine, fine], edit rng) fails :repeated("x")
+  expect alphabet.extend([fine, Symbol { ..fine, name: "s0" }], edit rng) fails :repeated("s0")
+  odd = Symbol { name: "y", frequency: each(-1.0, 0.0 / 0.0, F64.infinity()) }
+  expect alphabet.extend([fine, odd], edit rng) fails :bad_frequency("y")
+  expect alphabet == grown(runes(), 2, 1)
+}
+
+test "the random numbers decide the alphabet" {
+  expect grown(runes(), 10, 1) == grown(runes(), 10, 1)
+  expect grown(runes(), 10, 1).characters != grown(runes(), 10, 2).characters
+}
