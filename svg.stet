@@ -1,0 +1,119 @@
+// Draws an alphabet as SVG, to save as a file or to put in a page.
+
+pub module
+
+import markup
+import ./alphabets { Alphabet, Character, Direction, Point, Stroke }
+import ./src/geometry { Bounds, Offset }
+import ./src/pen { joining_habit }
+import ./src/strokes { bounds_of, shifted }
+
+// Lengths are in cells, where a cell is the distance from one anchor to the next.
+const pixels_per_cell = 14
+const character_gap = 1
+const word_gap = 2
+
+pub type Columns = Int where it >= 1
+pub data UnknownSymbol { name: Text }
+
+UnknownSymbol is Shown {
+  fn text(self) -> Text { "the alphabet has no symbol \"{@name}\"" }
+}
+
+// Returns the `d` attribute of a path that draws these strokes in order, measured in cells.
+pub fn path_data(strokes: [Stroke]) -> Text {
+  var path = "", pen: Point? = none
+  for stroke in strokes {
+    if pen != stroke.start { path.add("M{stroke.start.x} {stroke.start.y}") }
+    for move in stroke.moves {
+      is_clockwise = (move.bend == :horizontal_first) == (move.dx == move.dy)
+      path.add(if move.bend == :straight { "l" } else { "a1 1 0 0 {Int(is_clockwise)} " })
+      path.add("{move.dx} {move.dy}")
+    }
+
+    pen = stroke.end()
+  }
+
+  path
+}
+
+// Draws every character, above the name of its symbol.
+pub fn chart(alphabet: Alphabet, columns: Columns = 13) -> Html {
+  grid = alphabet.style.grid
+  width = grid.columns + 1
+  height = grid.rows + 2
+  var strokes = List<Stroke>(), labels = List<Html>()
+  for index, character in alphabet.characters {
+    corner = Offset { dx: index % columns * width, dy: index / columns * height }
+    strokes.append(shifted(character.strokes, corner))
+    x = F64(corner.dx) + F64(grid.columns - 1) / 2.0
+    y = F64(corner.dy + grid.rows) + 0.3
+    labels.push("<text x='{x}' y='{y}'>{character.symbol.name}</text>")
+  }
+
+  count = max(alphabet.characters.size, 1)
+  right = min(count, columns) * width - 2
+  bottom = count.ceil_div(columns) * height - 2
+  picture(Bounds { left: 0, top: 0, right, bottom }, path_data(strokes), labels)
+}
+
+// Draws one line of writing. Each word is a list of symbols' names. If a habit runs along the line,
+// as a headline does, it joins up the characters of a word.
+pub fn writing(alphabet: Alphabet, words: [List<Text>]) -> Html fails UnknownSymbol {
+  direction = alphabet.style.direction
+  is_joined = joining_habit(alphabet.style) is not none
+  var strokes = List<Stroke>(), along = 0
+  for word in words {
+    for index, name in word {
+      character = alphabet.get(name) else fail UnknownSymbol { name }
+      var drawn = copy character.strokes
+      if is_joined and index < word.size - 1 { drawn.push(link_after(character, direction)) }
+      (offset, length) = position(bounds_of(character.strokes), along, direction)
+      strokes.append(shifted(drawn, offset))
+      along += length + character_gap
+    }
+
+    along += word_gap
+  }
+
+  bounds = if strokes.is_empty() {
+    Bounds.around([Point { x: 0, y: 0 }])
+  } else {
+    bounds_of(strokes)
+  }
+
+  picture(bounds, path_data(strokes), [])
+}
+
+// Returns the offset that starts a character this far along the line, and the length that it takes.
+fn position(bounds: Bounds, along: Int, direction: Direction) -> (Offset, Int) {
+  match direction {
+    :left_to_right => (Offset { dx: along - bounds.left, dy: 0 }, bounds.right - bounds.left)
+    :right_to_left => (Offset { dx: -along - bounds.right, dy: 0 }, bounds.right - bounds.left)
+    :top_to_bottom => (Offset { dx: 0, dy: along - bounds.top }, bounds.bottom - bounds.top)
+  }
+}
+
+fn link_after(character: Character, direction: Direction) -> Stroke {
+  Stroke { start: character.joins.exit, moves: List.filled(character_gap, forward(direction)) }
+}
+
+table forward(direction: Direction) -> alphabets.Move {
+  :left_to_right => :right
+  :right_to_left => :left
+  :top_to_bottom => :down
+}
+
+// Leaves a margin of one cell around the bounds.
+fn picture(bounds: Bounds, path: Str, labels: [Html]) -> Html {
+  width = bounds.right - bounds.left + 2
+  height = bounds.bottom - bounds.top + 2
+  """
+    <svg xmlns="http://www.w3.org/2000/svg" viewBox="{bounds.left - 1} {bounds.top - 1} {width} {height}"
+      width="{width * pixels_per_cell}" height="{height * pixels_per_cell}">
+    <path d="{path}" fill="none" stroke="currentColor" stroke-width="0.2"
+      stroke-linecap="round" stroke-linejoin="round"/>
+    <g font-family="sans-serif" font-size="0.9" text-anchor="middle" fill="gray">{labels}</g>
+    </svg>
+    """
+}

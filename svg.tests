@@ -1,0 +1,52 @@
+import random
+import ./alphabets { Grid, Habit, Move, Style, Symbol }
+
+fn path(x: Int, y: Int, take moves: List<Move>) -> Stroke {
+  Stroke { start: Point { x, y }, moves }
+}
+
+test "a path moves only when the pen lifts" {
+  expect path_data([path(0, 0, [:down]), path(0, 1, [:up_right]), path(2, 2, [:left])])
+    == "M0 0l0 1l1 -1M2 2l-1 0"
+}
+
+test "four curves make a circle, either way around" {
+  clockwise = path(1, 0, [:curve_right_down, :curve_down_left, :curve_left_up, :curve_up_right])
+  other_way = path(1, 0, [:curve_left_down, :curve_down_right, :curve_right_up, :curve_up_left])
+  expect path_data([clockwise]).count("a1 1 0 0 1 ") == 4
+  expect path_data([other_way]).count("a1 1 0 0 0 ") == 4
+}
+
+// The one stroke fits in only one position, so the random numbers don't matter.
+fn one_character(name: Str, direction: Direction, take habits: List<Habit>) -> Alphabet {
+  style = Style { grid: Grid { columns: 2, rows: 2 }, strokes: [[:down_right]], habits, direction }
+  var rng = random.new(1), alphabet = Alphabet.new(style, edit rng)
+  _ = alphabet.extend([Symbol { name, frequency: 1.0 }], edit rng)
+  alphabet
+}
+
+test "writing runs in the style's direction, with a wider gap between words" {
+  (direction, expected) = each(
+    (Direction.left_to_right, `"M0 0l1 1M2 0l1 1M6 0l1 1"`),
+    (Direction.right_to_left, `"M-1 0l1 1M-3 0l1 1M-7 0l1 1"`),
+    (Direction.top_to_bottom, `"M0 0l1 1M0 2l1 1M0 6l1 1"`),
+  )
+
+  expect writing(one_character("a", direction, []), [["a", "a"], ["a"]]).text().contains(expected)
+}
+
+test "a headline joins the characters of a word, and stops at its end" {
+  line = writing(one_character("a", :left_to_right, [:headline]), [["a", "a"]])
+  expect line.text().contains(`"M0 0l1 1M0 0l1 0l1 0l1 1M2 0l1 0"`)
+}
+
+test "writing refuses a symbol that has no character, and may be empty" {
+  alphabet = one_character("a", :left_to_right, [])
+  expect writing(alphabet, [["a", "b"]]) fails UnknownSymbol { name: "b" }
+  expect writing(alphabet, []).text().contains(`d=""`)
+}
+
+test "a chart escapes the names of symbols" {
+  drawn = chart(one_character("<&", :left_to_right, [])).text()
+  expect drawn.contains(">&lt;&amp;</text>") and drawn.contains(`viewBox="-1 -1 3 4"`)
+}
