@@ -1,8 +1,8 @@
-// Draws an alphabet as SVG, to save as a file or to put in a page.
+// Draws an alphabet as SVG, to save as a file or to put in a page. It's built as Text, since a
+// package that builds an <svg> as Html can only be added with all of its user's rights.
 
 pub module
 
-import markup
 import ./alphabets { Alphabet, Character, Direction, Point, Stroke }
 import ./src/geometry { Bounds, Offset }
 import ./src/pen { joining_habit }
@@ -38,17 +38,17 @@ pub fn path_data(strokes: [Stroke]) -> Text {
 }
 
 // Draws every character, above the name of its symbol.
-pub fn chart(alphabet: Alphabet, columns: Columns = 13) -> Html {
+pub fn chart(alphabet: Alphabet, columns: Columns = 13) -> Text {
   grid = alphabet.style.grid
   width = grid.columns + 1
   height = grid.rows + 2
-  var strokes = List<Stroke>(), labels = List<Html>()
+  var strokes = List<Stroke>(), labels = List<Text>()
   for index, character in alphabet.characters {
     corner = Offset { dx: index % columns * width, dy: index / columns * height }
     strokes.append(shifted(character.strokes, corner))
     x = F64(corner.dx) + F64(grid.columns - 1) / 2.0
     y = F64(corner.dy + grid.rows) + 0.3
-    labels.push("<text x='{x}' y='{y}'>{character.symbol.name}</text>")
+    labels.push("<text x='{x}' y='{y}'>{escaped(character.symbol.name)}</text>")
   }
 
   count = max(alphabet.characters.size, 1)
@@ -57,9 +57,22 @@ pub fn chart(alphabet: Alphabet, columns: Columns = 13) -> Html {
   picture(Bounds { left: 0, top: 0, right, bottom }, path_data(strokes), labels)
 }
 
+// XML has no way to write most control characters, so they're shown as a replacement character.
+fn escaped(name: Str) -> Text {
+  var printable = "", markup = ""
+  for char in name.chars {
+    printable.push_char(
+      if char < ' ' or char is '\u{fffe}' | '\u{ffff}' { '\u{fffd}' } else { char }
+    )
+  }
+
+  markup.add_html_escaped(printable)
+  markup
+}
+
 // Draws one line of writing. Each word is a list of symbols' names. If a habit runs along the line,
 // as a headline does, it joins up the characters of a word.
-pub fn writing(alphabet: Alphabet, words: [List<Text>]) -> Html fails UnknownSymbol {
+pub fn writing(alphabet: Alphabet, words: [List<Text>]) -> Text fails UnknownSymbol {
   direction = alphabet.style.direction
   is_joined = joining_habit(alphabet.style) is not none
   var strokes = List<Stroke>(), along = 0
@@ -105,7 +118,7 @@ table forward(direction: Direction) -> alphabets.Move {
 }
 
 // Leaves a margin of one cell around the bounds.
-fn picture(bounds: Bounds, path: Str, labels: [Html]) -> Html {
+fn picture(bounds: Bounds, path: Str, labels: [Text]) -> Text {
   width = bounds.right - bounds.left + 2
   height = bounds.bottom - bounds.top + 2
   """
@@ -113,7 +126,7 @@ fn picture(bounds: Bounds, path: Str, labels: [Html]) -> Html {
       width="{width * pixels_per_cell}" height="{height * pixels_per_cell}">
     <path d="{path}" fill="none" stroke="currentColor" stroke-width="0.2"
       stroke-linecap="round" stroke-linejoin="round"/>
-    <g font-family="sans-serif" font-size="0.9" text-anchor="middle" fill="gray">{labels}</g>
+    <g font-family="sans-serif" font-size="0.9" text-anchor="middle" fill="gray">{labels.join("")}</g>
     </svg>
     """
 }

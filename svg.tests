@@ -32,21 +32,22 @@ test "writing runs in the style's direction, with a wider gap between words" {
     (Direction.top_to_bottom, `"M0 0l1 1M0 2l1 1M0 6l1 1"`),
   )
 
-  expect writing(one_character("a", direction, []), [["a", "a"], ["a"]]).text().contains(expected)
+  expect writing(one_character("a", direction, []), [["a", "a"], ["a"]]).contains(expected)
 }
 
 test "a headline joins the characters of a word, and stops at its end" {
   line = writing(one_character("a", :left_to_right, [:headline]), [["a", "a"]])
-  expect line.text().contains(`"M0 0l1 1M0 0l1 0l1 0l1 1M2 0l1 0"`)
+  expect line.contains(`"M0 0l1 1M0 0l1 0l1 0l1 1M2 0l1 0"`)
 }
 
 test "writing refuses a symbol that has no character, and may be empty" {
   alphabet = one_character("a", :left_to_right, [])
   expect writing(alphabet, [["a", "b"]]) fails UnknownSymbol { name: "b" }
-  expect writing(alphabet, []).text().contains(`d=""`)
+  expect writing(alphabet, []).contains(`d=""`)
 }
 
 test "a chart escapes the names of symbols" {
-  drawn = chart(one_character("<&", :left_to_right, [])).text()
-  expect drawn.contains(">&lt;&amp;</text>") and drawn.contains(`viewBox="-1 -1 3 4"`)
+  drawn = chart(one_character("<&\0", :left_to_right, []))
+  expect drawn.contains(`"gray"><text `) and drawn.contains("</text></g>")
+  expect drawn.contains(">&lt;&amp;\u{fffd}</text>") and drawn.contains(`viewBox="-1 -1 3 4"`)
 }
