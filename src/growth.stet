@@ -3,6 +3,7 @@
 import random { Rng }
 import ./draft { Draft, Piece, placements }
 import ./geometry { Offset, Point }
+import ./legibility { awkwardness, clutter }
 import ./likeness { Outline }
 import ./strokes { Stroke, bounds_of, shifted }
 import ./style { Style, habit_strokes }
@@ -32,15 +33,18 @@ pub fn grow_motifs(style: Style, edit rng: Rng) -> List<Motif> {
   strokes = stroke_placements(style)
   var motifs = List<Motif>(), outlines = List<Outline>()
   for _ in 0..style.motif_count {
-    var fresh = List<Draft>()
+    var fresh = List<(Draft, Int)>()
     for _ in 0..drafts_per_motif {
       var draft = copy habits
       for _ in 0..strokes_per_motif { _ = add_one_of(edit draft, strokes, edit rng) }
       motif = Draft.of(draft.strokes[habits.strokes.size..])
-      if clearance(motif, style, outlines, 1) > 0 { fresh.push(motif) }
+
+      // Size counts in a motif's favor, or short straight strokes would always win.
+      cost = clutter(draft) - motif.segments.size
+      if clearance(motif, style, outlines, 1) > 0 { fresh.push((motif, cost)) }
     }
 
-    best = fresh.first() else break
+    (best, _) = fresh.min_by(((_, cost)) => cost) else break
     outlines.push(Outline.of(best.segments, style.grid, style.mirrors))
     motifs.push(best.strokes)
   }
@@ -78,8 +82,8 @@ data Parts { habits: Draft, motifs: List<Placements>, strokes: List<Placements> 
 
 data Candidate { draft: Draft, clearance: Int, cost: Int }
 
-// Grows drafts a piece at a time until they're distinct, and returns the cheapest. If none gets
-// there, it returns the one that came closest.
+// Grows drafts a piece at a time until they're distinct, and returns the least awkward. If none
+// gets there, it returns the one that came closest.
 fn search(parts: Parts, style: Style, taken: [Outline], edit rng: Rng) -> Draft {
   goal = style.min_distance
   var best = Candidate { draft: parts.habits, clearance: -1, cost: 0 }  // Any draft beats this.
@@ -91,7 +95,7 @@ fn search(parts: Parts, style: Style, taken: [Outline], edit rng: Rng) -> Draft 
       var has_grown = add_one_of(edit draft, parts.motifs[turn..=turn], edit rng)
       while has_grown {
         finished = settled(draft, style)
-        cost = finished.segments.size
+        cost = awkwardness(finished, style.grid)
         needed = if cost < best.cost { best.clearance } else { best.clearance + 1 }
         if needed > goal { break }
         found = min(clearance(finished, style, taken, needed), goal)
