@@ -34,6 +34,19 @@ test "a grid that's too small still gives each symbol a character, and reports t
     == [Pair { first: "s1", second: "s0", distance: 0, mirror: none }]
 }
 
+test "when the shapes run out, it's the rare symbols that share one" {
+  style = Style {
+    grid: Grid { columns: 2, rows: 2 },
+    strokes: [[:down], [:right]],
+    min_distance: 1,
+  }
+
+  alphabet = grown(style, 12, each(1..=3))
+  common = alphabet.characters[..4].map(character => character.symbol.name)
+  expect not alphabet.shortfalls().is_empty()
+  expect not alphabet.shortfalls().any(pair => common.has(pair.first))
+}
+
 test "a distance that no grid could give is a shortfall of every pair" {
   expect grown(Style { ..runes(), min_distance: 1 << 56 }, 4, 1).shortfalls().size == 6
 }

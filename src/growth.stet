@@ -96,7 +96,12 @@ fn search(parts: Parts, style: Style, taken: [Outline], edit rng: Rng) -> Draft 
       while has_grown {
         finished = settled(draft, style)
         cost = awkwardness(finished, style.grid)
-        needed = if cost < best.cost { best.clearance } else { best.clearance + 1 }
+        needed = if wins_tie(finished, cost, best, goal) {
+          best.clearance
+        } else {
+          best.clearance + 1
+        }
+
         if needed > goal { break }
         found = min(clearance(finished, style, taken, needed), goal)
         if found >= needed { best = Candidate { draft: finished, clearance: found, cost } }
@@ -110,6 +115,16 @@ fn search(parts: Parts, style: Style, taken: [Outline], edit rng: Rng) -> Draft 
   }
 
   best.draft
+}
+
+// Of two drafts that fall equally short, the larger wins. It will go to a rarer symbol, where a
+// lookalike does less harm.
+fn wins_tie(draft: Draft, cost: Int, best: Candidate, goal: Int) -> Bool {
+  if best.clearance == goal {
+    cost < best.cost
+  } else {
+    draft.segments.size > best.draft.segments.size
+  }
 }
 
 // Adds a random stroke or motif at a random position, and returns false if none fits anywhere. It
