@@ -35,9 +35,14 @@ pub fn grow_motifs(style: Style, edit rng: Rng) -> List<Motif> {
   for _ in 0..style.motif_count {
     var fresh = List<(Draft, Int)>()
     for _ in 0..drafts_per_motif {
-      var draft = copy habits
-      for _ in 0..strokes_per_motif { _ = add_one_of(edit draft, strokes, edit rng) }
-      motif = Draft.of(draft.strokes[habits.strokes.size..])
+      var draft = copy habits, motif = Draft.of([])
+      for _ in 0..strokes_per_motif {
+        // Strokes that met only by way of a habit would come apart when the motif is moved.
+        chosen =
+          pick(strokes, edit rng, one => draft.can_add(one) and motif.can_add(one)) else break
+        draft.add(chosen)
+        motif.add(chosen)
+      }
 
       // Size counts in a motif's favor, or short straight strokes would always win.
       cost = clutter(draft) - motif.segments.size
@@ -127,22 +132,28 @@ fn wins_tie(draft: Draft, cost: Int, best: Candidate, goal: Int) -> Bool {
   }
 }
 
-// Adds a random stroke or motif at a random position, and returns false if none fits anywhere. It
-// picks the shape first, since a short one has more positions and would crowd out the others.
+// Returns false if none of the shapes fits anywhere.
 fn add_one_of(edit draft: Draft, shapes: [Placements], edit rng: Rng) -> Bool {
+  chosen = pick(shapes, edit rng, piece => draft.can_add(piece)) else return false
+  draft.add(chosen)
+  true
+}
+
+// Picks a random stroke or motif at a random position where it fits. It picks the shape first,
+// since a short one has more positions and would crowd out the others.
+fn pick(shapes: [Placements], edit rng: Rng, fits: fn(Piece) -> Bool) -> read Piece? {
   var untried = List.filled_by(shapes.size, index => index)
   while not untried.is_empty() {
     pieces = shapes[untried.swap_remove(rng.below(untried.size))]
     var fitting = List<Int>()
     for index, piece in pieces {
-      if draft.can_add(piece) { fitting.push(index) }
+      if fits(piece) { fitting.push(index) }
     }
 
-    draft.add(pieces[rng.choice(fitting) else continue])
-    return true
+    if rng.choice(fitting) is some(index) { return pieces[index] }
   }
 
-  false
+  none
 }
 
 // Returns the distance to the nearest of `taken`, but stops at any that's nearer than `needed`.
