@@ -7,13 +7,15 @@
 
 pub module
 
+import json
 import random { Rng }
-import ./src/characters { assign, frequent_are_simpler }
+import ./src/characters { assign, character_of, frequent_are_simpler }
 import ./src/geometry
 import ./src/growth { grow_drawings, grow_motifs }
 import ./src/likeness
 import ./src/pairs { are_distinct_or_listed, find_most_similar, find_shortfalls, outlines_of }
 import ./src/pen { in_pen_order }
+import ./src/saving { Saved, SavedCharacter, read_saved }
 import ./src/strokes
 import ./src/style { check_style }
 
@@ -41,7 +43,10 @@ pub type Axis = geometry.Axis
 pub type Joins = pen.Joins
 pub type Motif = growth.Motif
 pub type Pair = pairs.Pair
+
+// Why a style, or a saved alphabet, is refused.
 pub type StyleError = style.StyleError
+pub type Damage = saving.Damage
 
 // Each case holds the name of the symbol.
 pub type SymbolError = repeated(Text) | bad_frequency(Text)
@@ -116,6 +121,23 @@ pub fn Alphabet.shortfalls(self) -> List<Pair> {
 // Returns the `count` most similar pairs, or all if there are fewer, with the closest first.
 pub fn Alphabet.most_similar(self, count: Size) -> List<Pair> {
   find_most_similar(@characters, @style, count)
+}
+
+// Returns all that `from_json` needs to bring the alphabet back, ready to extend.
+pub fn Alphabet.to_json(self) -> Text {
+  drawn = @characters.map(one => SavedCharacter { symbol: one.symbol, strokes: one.strokes })
+  json.encode(Saved { style: @style, motifs: @motifs, characters: drawn })
+}
+
+pub fn Alphabet.from_json(text: Str) -> Alphabet
+    fails json.Error | StyleError | SymbolError | Damage {
+  Saved { style, motifs, characters: drawn } = read_saved(text)
+  check_batch(drawn.map(one => one.symbol), [])
+  Alphabet {
+    characters: drawn.map(one => character_of(one.symbol, one.strokes, style)),
+    style,
+    motifs,
+  }
 }
 
 fn check_batch(batch: [Symbol], existing: [Character]) fails SymbolError {

@@ -7,7 +7,8 @@ import ./strokes { Stroke, bounds_of, points_of, segments_of, shifted }
 // A stroke or a motif, at one position on the grid.
 pub type Piece { strokes: List<Stroke>, segments: List<Segment>, anchors: BitSet }
 
-fn Piece.of(strokes: [Stroke]) -> Piece {
+// The strokes have to lie on a grid.
+pub fn Piece.of(strokes: [Stroke]) -> Piece {
   var anchors = BitSet.new()
   for Point { x, y } in points_of(strokes) { anchors.add(y * max_side + x) }
   Piece { strokes, segments: segments_of(strokes), anchors }

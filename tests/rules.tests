@@ -55,6 +55,7 @@ test "two batches keep every rule" (recipe: Recipe, sizes: [Few; 2], seed: Int) 
 
   for character in alphabet.characters { check_character(character, style) }
   check_pairs(alphabet, reported)
+  expect Alphabet.from_json(alphabet.to_json()) == alphabet
 }
 
 fn check_batch(added: [Character], batch: [Symbol]) {
