@@ -17,3 +17,20 @@
 5. A character stays on my grid, has all of my habits, and otherwise uses only strokes I allowed.
 6. No stroke floats loose from its character or its habits, and no segment is drawn twice.
 7. The same input and the same random numbers give the same alphabet.
+
+## Other rules
+- A habit's segments count toward a character's size. Two habits that name one line draw it once.
+- An allowed stroke is drawn only in the direction given, and is never turned or mirrored. One that
+  is too large for the grid is never used, and the style is refused only if none can be.
+- The pen draws the habits first, except for a headline, which it draws last. It draws the rest with
+  the fewest lifts, and starts those runs in the direction of writing.
+- Characters join at the ends of the first habit that runs along the line of writing. With no such
+  habit, they join at their first and last anchors in that direction.
+- Strokes that cross inside a cell make no junction, since there's no anchor there.
+- With no habits, a character sits against the grid's top and left edges.
+- Symbols of equal frequency keep the order in which they were given.
+- Pairs of equal distance are in order of their later character, and then of their earlier one.
+- A symbol still gets a character when the search falls short, even if it's a copy of another. The
+  search then favors large shapes, so that lookalikes tend to go to rare symbols.
+- Loading refuses a character that's empty, off the grid or retraced. It accepts one that was
+  redrawn by hand outside the style's strokes or habits.
