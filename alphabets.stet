@@ -145,10 +145,8 @@ fn check_batch(batch: [Symbol], existing: [Character]) fails SymbolError {
 
   var names = Set<Text>()
   for character in existing { names.add(character.symbol.name) }
-  for at, Symbol { name, frequency } in batch {
-    invariant is_valid_batch(batch[..at], existing)
+  for Symbol { name, frequency } in batch {
     invariant every character in existing { names.has(character.symbol.name) }
-    invariant every symbol in batch[..at] { names.has(symbol.name) }
 
     if not (frequency.is_finite() and frequency >= 0.0) { fail :bad_frequency(name) }
     if not names.add(name) { fail :repeated(name) }

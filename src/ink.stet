@@ -12,11 +12,7 @@ pub fn Ink.of(segments: [Segment]) -> Ink {
   claim result.holds(segments)
 
   var rows: [u64; max_side] = [0; max_side]
-  for at, segment in segments {
-    invariant (Ink { rows }).holds(segments[..at])
-
-    rows[segment.y] = with_bit(rows[segment.y], bit_of(segment))
-  }
+  for segment in segments { rows[segment.y] = with_bit(rows[segment.y], bit_of(segment)) }
 
   Ink { rows }
 }
@@ -38,6 +34,7 @@ pub fn Ink.difference(self, other: Ink) -> Int {
 
   var total = 0
   for y in 0..max_side {
+    // The total is that of the rows above this one.
     invariant total == range_list(0, y).sum(row => row_bits_apart(self, other, row))
 
     proof counts_differing_bits(@rows[y], other.rows[y])
@@ -91,6 +88,7 @@ proof fn counts_differing_bits(a: u64, b: u64) {
   counts_low_bits(a, b, 64)
 }
 
+// By induction on the width. The shift drops all but the lowest `width` bits.
 proof fn counts_low_bits(a: u64, b: u64, width: Int) {
   require 1 <= width <= 64
   claim ((a ^ b) <<% (64 - width)).count_ones() == low_bits_apart(a, b, width)

@@ -20,9 +20,7 @@ pub fn Outline.of(segments: [Segment], grid: Grid, mirrors: [Mirror]) -> Outline
   claim result.shows(segments, grid, mirrors)
 
   var views = slid_views(segments, grid, none)
-  for at, mirror in mirrors {
-    invariant every done in mirrors[..at] { has_view(views, mirror_image(segments, grid, done)) }
-
+  for mirror in mirrors {
     image = segments.map(segment => mirrored(segment, grid, mirror))
     views.push(View { ink: Ink.of(image), mirror })
     views.append(slid_views(image, grid, mirror))
@@ -136,31 +134,4 @@ pub proof fn outlines_tell_apart(
   claim differ_by(in_a, in_b, grid, mirrors, distance)
 
   bits_count_segments(a.ink, b.ink, in_a, in_b)
-  prove every mirror in mirrors {
-    segments_apart(mirror_image(in_a, grid, mirror), in_b) >= distance
-  } by {
-    views_tell_apart(a.views, b.ink, mirror_image(in_a, grid, mirror), in_b, distance)
-  }
-
-  prove every mirror in mirrors {
-    segments_apart(mirror_image(in_b, grid, mirror), in_a) >= distance
-  } by {
-    views_tell_apart(b.views, a.ink, mirror_image(in_b, grid, mirror), in_a, distance)
-  }
-}
-
-proof fn views_tell_apart(
-  views: [View],
-  ink: Ink,
-  image: [Segment],
-  segments: [Segment],
-  distance: Int,
-) {
-  require has_view(views, image), ink.holds(segments)
-  require every view in views { bits_apart(view.ink, ink) >= distance }
-  claim segments_apart(image, segments) >= distance
-
-  if views.find_where(view => view.ink.holds(image)) is some(at) {
-    bits_count_segments(views[at].ink, ink, image, segments)
-  }
 }

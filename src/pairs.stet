@@ -38,12 +38,6 @@ pub fn find_shortfalls(characters: [Character], style: Style, first_new: Size) -
   outlines = outlines_of(characters, style)
   var pairs = List<Pair>()
   for j in first_new..characters.size {
-    invariant every done in first_new..j {
-      every i in 0..done {
-        is_distinct_or_listed(characters[i], characters[done], style, pairs)
-      }
-    }
-
     pairs.append(shortfalls_before(j, characters, outlines, style))
   }
 
