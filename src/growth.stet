@@ -18,6 +18,9 @@ const drafts_per_motif = 8
 const drafts_per_round = 24
 const max_rounds = 8
 
+// After its first motif, a draft grows by another one time in this many, and otherwise by a stroke.
+const motif_odds = 4
+
 // The positions of one stroke or motif.
 type Placements = List<Piece>
 
@@ -101,6 +104,8 @@ fn search(parts: Parts, style: Style, taken: [Outline], edit rng: Rng) -> Draft 
       while has_grown {
         finished = settled(draft, style)
         cost = awkwardness(finished, style.grid)
+
+        // This is the clearance that it would take to replace the best so far.
         needed = if wins_tie(finished, cost, best, goal) {
           best.clearance
         } else {
@@ -111,7 +116,7 @@ fn search(parts: Parts, style: Style, taken: [Outline], edit rng: Rng) -> Draft 
         found = min(clearance(finished, style, taken, needed), goal)
         if found >= needed { best = Candidate { draft: finished, clearance: found, cost } }
         if found == goal { break }
-        has_grown = (rng.below(4) == 0 and add_one_of(edit draft, parts.motifs, edit rng))
+        has_grown = (rng.below(motif_odds) == 0 and add_one_of(edit draft, parts.motifs, edit rng))
           or add_one_of(edit draft, parts.strokes, edit rng)
       }
     }
