@@ -11,7 +11,7 @@ import ./style { Style, check_style, habit_strokes }
 pub data SavedCharacter { symbol: Symbol, strokes: List<Stroke> }
 pub data Saved { style: Style, motifs: List<Motif>, characters: List<SavedCharacter> }
 
-pub Saved is Json
+pub Saved is Json { is_saved = true }
 
 pub type Damage = no_motifs | bad_motif(Int) | bad_character(Text)
 
