@@ -12,13 +12,6 @@ fn runes(take habits: List<Habit>) -> Style {
   }
 }
 
-fn has_motif(drawing: [Stroke], motif: Motif) -> Bool {
-  drawing.any(stroke => {
-    offset = Offset { dx: stroke.start.x - motif[0].start.x, dy: stroke.start.y - motif[0].start.y }
-    shifted(motif, offset).all(part => drawing.has(part))
-  })
-}
-
 test "with room to spare, drawings are distinct, and each has a motif" {
   style = runes(each([], [:headline], [:stem(0), :baseline]))
   var rng = random.new(each(0..3))
@@ -26,7 +19,7 @@ test "with room to spare, drawings are distinct, and each has a motif" {
   drawings = grow_drawings(style, motifs, [], 26, edit rng)
   expect motifs.size == 5 and drawings.size == 26
   for i, drawing in drawings {
-    expect motifs.any(motif => has_motif(drawing, motif))
+    expect motifs.any(motif => model.has_motif(drawing, motif))
     for other in drawings[..i] {
       expect model.distance(drawing, other, style.grid, style.mirrors) >= 3
     }

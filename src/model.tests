@@ -1,5 +1,5 @@
-// A slow, plain account of how far apart two drawings are. It works on the ends of each line, and
-// shares no code with the package.
+// A slow, plain account of what's in a drawing, and of how far apart two are. It works on the ends
+// of each line, and shares no code with the package.
 import ./geometry { Grid, Point }
 import ./likeness { Mirror }
 import ./strokes { Stroke }
@@ -58,4 +58,12 @@ pub fn distance(a: [Stroke], b: [Stroke], grid: Grid, mirrors: [Mirror]) -> Int 
   var least = distance_in(a, b, grid, none)
   for mirror in mirrors { least = min(least, distance_in(a, b, grid, mirror)) }
   least
+}
+
+pub fn has_motif(drawing: [Stroke], motif: [Stroke]) -> Bool {
+  drawing.any(stroke => {
+    dx = stroke.start.x - motif[0].start.x
+    dy = stroke.start.y - motif[0].start.y
+    motif.all(part => drawing.has(Stroke { ..part, start: moved(part.start, none, dx, dy) }))
+  })
 }

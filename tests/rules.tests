@@ -4,29 +4,26 @@ import ../alphabets {
   Alphabet, Character, Direction, Grid, Habit, Mirror, Move, Pair, Point, Stroke, Style, Symbol,
 }
 import ../src/model { Line, lines_of }
+import ../stock
 
 type SmallSide = Int where 2 <= it <= 4
 type Few = Int where 0 <= it <= 4
 
-data Recipe {
-  columns: SmallSide,
-  rows: SmallSide,
-  min_distance: Few,
-  mirrors: Set<Mirror>,
-  direction: Direction,
-}
+data Recipe { min_distance: Few, mirrors: Set<Mirror>, direction: Direction }
 
 // A generated Style is seldom a valid one, so the strokes and habits are drawn to suit the grid.
-fn style_from(recipe: Recipe, edit rng: random.Rng) -> Style {
-  Recipe { columns, rows, min_distance, mirrors, direction } = recipe
+fn style_from(recipe: Recipe, grid: Grid, edit rng: random.Rng) -> Style {
+  Recipe { min_distance, mirrors, direction } = recipe
+  Grid { columns, rows } = grid
   habits: List<Habit> = [:headline, :baseline, :rule(rng.below(rows)), :stem(rng.below(columns))]
   var strokes = List<List<Move>>()
   for _ in 0..rng.between(1, 5) {
-    strokes.push(List.filled_by(rng.between(1, 3), _ => Move.all[rng.below(Move.all.size)]))
+    length = rng.between(1, max(3, (columns + rows) / 4))
+    strokes.push(List.filled_by(length, _ => Move.all[rng.below(Move.all.size)]))
   }
 
   Style {
-    grid: Grid { columns, rows },
+    grid,
     strokes,
     habits: rng.sample(habits, rng.below(4)),
     min_distance,
@@ -36,24 +33,105 @@ fn style_from(recipe: Recipe, edit rng: random.Rng) -> Style {
   }
 }
 
-test "two batches keep every rule" (recipe: Recipe, sizes: [Few; 2], seed: Int) {
+// Small grids are where the shapes run out.
+test "two batches keep every rule" (
+  recipe: Recipe,
+  columns: SmallSide,
+  rows: SmallSide,
+  sizes: [Few; 2],
+  seed: Int,
+) {
   var rng = random.new(seed)
-  style = style_from(recipe, edit rng)
-  var alphabet = Alphabet.new(style, edit rng) catch e {
-    expect e is :no_stroke_fits | :stroke_retraces(_)
+  style = style_from(recipe, Grid { columns, rows }, edit rng)
+  if start(style, edit rng) is some(alphabet) {
+    check_growth(alphabet, [sizes[0], sizes[1]], edit rng)
+  }
+}
+
+test "every size of grid keeps every rule" {
+  set_time_limit(120s)
+  grid = Grid { columns: each(2..=16), rows: each(2..=16) }
+  var rng = random.new(grid.columns * 100 + grid.rows)
+  recipe = Recipe {
+    min_distance: rng.between(1, 4),
+    mirrors: Set.of(rng.sample(Mirror.all, rng.below(3))),
+    direction: Direction.all[rng.below(Direction.all.size)],
+  }
+
+  for _ in 0..100 {
+    alphabet = start(style_from(recipe, grid, edit rng), edit rng) else continue
+    check_growth(alphabet, [5, 1], edit rng)
     return
   }
 
+  panic("every style was refused")
+}
+
+test "large batches of each stock set keep every rule" {
+  set_time_limit(120s)
+  style = Style {
+    grid: Grid { columns: 5, rows: 6 },
+    strokes: each(stock.carved, stock.square, stock.rounded),
+    habits: each([], [:headline, :stem(4)]),
+    min_distance: 4,
+    mirrors: [:left_right],
+  }
+
+  var rng = random.new(1)
+  check_growth(Alphabet.new(style, edit rng), [70, 0, 30], edit rng)
+}
+
+// The last row and column are the last word of an Ink, and its top bits.
+test "characters that fill the largest grid keep every rule" {
+  set_time_limit(120s)
+  style = Style {
+    grid: Grid { columns: 16, rows: 16 },
+    strokes: [Move.down, :left, :up_right, :curve_right_down].flat_map(move => [
+      List.filled(15, move),
+      List.filled(6, move),
+    ]),
+    habits: each([], [:baseline, :stem(15)], [:headline, :rule(0), :rule(15)]),
+    min_distance: 70,
+    mirrors: Mirror.all,
+  }
+
+  var rng = random.new(1)
+  check_growth(Alphabet.new(style, edit rng), [8, 4], edit rng)
+}
+
+// Returns none if nothing can be drawn in the style.
+fn start(style: Style, edit rng: random.Rng) -> Alphabet? {
+  Alphabet.new(style, edit rng) catch e {
+    expect e is :no_stroke_fits | :stroke_retraces(_)
+    return none
+  }
+}
+
+// Adds a batch of each size.
+fn check_growth(take alphabet: Alphabet, sizes: [Size], edit rng: random.Rng) {
   var reported = List<Pair>()
   for number, size in sizes {
     before = alphabet.characters
-    batch = List.filled_by(size, i => Symbol { name: "{number}.{i}", frequency: F64(rng.below(3)) })
-    reported.append(alphabet.extend(batch, edit rng))
+    batch = List.filled_by(size, i => Symbol {
+      name: "{number}.{i.zero_pad(3)}",
+      frequency: F64(rng.below(max(3, size / 2))),
+    })
+
+    // A later run that loads the alphabet carries on just as this one does.
+    var loaded = Alphabet.from_json(alphabet.to_json()), later_rng = copy rng
+    shortfalls = alphabet.extend(batch, edit rng)
+    expect loaded.extend(batch, edit later_rng) == shortfalls and loaded == alphabet
+
+    reported.append(shortfalls)
     expect alphabet.characters[..before.size] == before
     check_batch(alphabet.characters[before.size..], batch)
   }
 
-  for character in alphabet.characters { check_character(character, style) }
+  for character in alphabet.characters {
+    check_character(character, alphabet.style)
+    expect alphabet.motifs.any(motif => model.has_motif(character.strokes, motif))
+  }
+
   check_pairs(alphabet, reported)
   expect Alphabet.from_json(alphabet.to_json()) == alphabet
 }
