@@ -13,6 +13,7 @@ import ./src/characters { assign, character_of, frequent_are_simpler }
 import ./src/geometry
 import ./src/growth { grow_drawings, grow_motifs }
 import ./src/likeness
+import ./src/lines { traces }
 import ./src/pairs { are_distinct_or_listed, find_most_similar, find_shortfalls, outlines_of }
 import ./src/pen { in_pen_order }
 import ./src/saving { Saved, SavedCharacter, read_saved }
@@ -67,6 +68,8 @@ pub type Alphabet {
   // One batch after another, each with its most frequent symbol first.
   pub readonly characters: List<Character>,
 }
+  // A character's segments are the ones that its strokes draw.
+  claim every character in @characters { traces(character.segments, character.strokes) }
   // No method alters a character that's already there.
   claim every pub method {
     identical(@style, old @style)

@@ -1,5 +1,6 @@
 // Symbols, and the characters that stand for them.
 import ./geometry { Segment }
+import ./lines { lines_of, traces }
 import ./pen { Joins, joins_of }
 import ./strokes { Stroke, segments_of }
 import ./style { Style }
@@ -17,6 +18,8 @@ pub data Character {
 }
 
 pub fn character_of(symbol: Symbol, strokes: [Stroke], style: Style) -> Character {
+  claim traces(result.segments, result.strokes)
+
   Character { symbol, strokes, segments: segments_of(strokes), joins: joins_of(strokes, style) }
 }
 
@@ -26,6 +29,7 @@ pub fn assign(symbols: [Symbol], drawings: [List<Stroke>], style: Style) -> List
   require every symbol in symbols { symbol.frequency.is_finite() }
   claim is_permutation(result.map(character => character.symbol), symbols)
   claim frequent_are_simpler(result)
+  claim every character in result { traces(character.segments, character.strokes) }
 
   var ranked = copy symbols
   ranked.sort_with((a, b) => a.frequency > b.frequency)
@@ -39,7 +43,9 @@ pub fn assign(symbols: [Symbol], drawings: [List<Stroke>], style: Style) -> List
 pub spec fn frequent_are_simpler(batch: [Character]) -> Bool {
   every a in batch {
     every b in batch {
-      if a.symbol.frequency > b.symbol.frequency { a.segments.size <= b.segments.size }
+      if a.symbol.frequency > b.symbol.frequency {
+        lines_of(a.strokes).size <= lines_of(b.strokes).size
+      }
     }
   }
 }

@@ -1,5 +1,6 @@
 // What a pen draws: strokes, which are made of moves from one anchor to the next.
 import ./geometry { Bounds, Offset, Point, Segment }
+import ./lines { Spot, as_lines, lines_of, pen_after, stroke_lines, traces }
 
 // A curve is a quarter of a circle, which sets off either horizontally or vertically.
 pub type Bend = straight | horizontal_first | vertical_first
@@ -48,10 +49,17 @@ pub fn Stroke.end(self) -> Point {
 
 // Returns a segment for each move. The strokes have to lie on a grid.
 pub fn segments_of(strokes: [Stroke]) -> List<Segment> {
+  claim traces(result, strokes)
+
   var segments = List<Segment>()
-  for stroke in strokes {
+  for done, stroke in strokes {
+    invariant traces(segments, strokes[..done])
+
     var at = stroke.start
-    for move in stroke.moves {
+    for count, move in stroke.moves {
+      invariant pen_after(stroke, count) == Spot { x: at.x, y: at.y }
+      invariant as_lines(segments) == lines_of(strokes[..done]) + stroke_lines(stroke)[..count]
+
       next = after(at, move)
       segments.push(Segment.between(at, next))
       at = next
