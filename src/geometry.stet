@@ -41,6 +41,12 @@ pub data Bounds { left: Int, top: Int, right: Int, bottom: Int }
 
 pub fn Bounds.around(points: [Point]) -> Bounds {
   require not points.is_empty()
+  claim every point in points {
+    result.left <= point.x <= result.right and result.top <= point.y <= result.bottom
+  }
+
+  claim points.any(point => point.x == result.left), points.any(point => point.x == result.right)
+  claim points.any(point => point.y == result.top), points.any(point => point.y == result.bottom)
 
   var left = points[0].x, right = left, top = points[0].y, bottom = top
   for point in points {
@@ -57,10 +63,21 @@ pub data Offset { dx: Int, dy: Int }
 
 // Returns every way to slide a box so that it lies on the grid. There are none if it's too large.
 pub fn Bounds.offsets_on(self, grid: Grid) -> List<Offset> {
+  claim every offset in result { @fits_at(offset.dx, offset.dy, grid) }
+  claim every dx: Int {
+    every dy: Int {
+      if @fits_at(dx, dy, grid) { result.has(Offset { dx, dy }) }
+    }
+  }
+
   var offsets = List<Offset>()
   for dy in -@top..grid.rows - @bottom {
     for dx in -@left..grid.columns - @right { offsets.push(Offset { dx, dy }) }
   }
 
   offsets
+}
+
+pub spec fn Bounds.fits_at(self, dx: Int, dy: Int, grid: Grid) -> Bool {
+  0 <= @left + dx and @right + dx < grid.columns and 0 <= @top + dy and @bottom + dy < grid.rows
 }

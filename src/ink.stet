@@ -1,5 +1,6 @@
 // A set of segments, kept as bits so that two characters can be compared in a few instructions.
 import ./geometry { Axis, Segment, max_side }
+import ./lines { Line, as_lines, line_at }
 
 // Each row of anchors has a word, in which each anchor has a bit for each of the four axes.
 pub type Ink { rows: [u64; max_side] }
@@ -9,7 +10,7 @@ fn bit_of(segment: Segment) -> Int { segment.x * 4 + Int(segment.axis) }
 fn is_set(word: u64, bit: Int) -> Bool { 0 <= bit < 64 and ((word >> bit) & 1) == 1 }
 
 pub fn Ink.of(segments: [Segment]) -> Ink {
-  claim result.holds(segments)
+  claim result.holds(as_lines(segments))
 
   var rows: [u64; max_side] = [0; max_side]
   for segment in segments { rows[segment.y] = with_bit(rows[segment.y], bit_of(segment)) }
@@ -46,22 +47,27 @@ pub fn Ink.difference(self, other: Ink) -> Int {
 
 // What it means for two drawings to differ by some number of grid segments: of all the places where
 // a segment can be, that many are drawn in one and not in the other.
-pub spec fn segments_apart(a: [Segment], b: [Segment]) -> Int {
+pub spec fn segments_apart(a: [Line], b: [Line]) -> Int {
   range_list(0, max_side).sum(y => {
     range_list(0, 64).count(place => draws(a, y, place) != draws(b, y, place))
   })
 }
 
 // A row's places are numbered by anchor, and then by axis.
-spec fn draws(segments: [Segment], y: Int, place: Int) -> Bool {
-  any segment in segments {
-    segment.y == y and segment.x == place / 4 and Int(segment.axis) == place % 4
+spec fn draws(lines: [Line], y: Int, place: Int) -> Bool {
+  axis: Axis = match place % 4 {
+    0 => :horizontal
+    1 => :vertical
+    2 => :falling
+    else => :rising
   }
+
+  lines.has(line_at(place / 4, y, axis))
 }
 
-pub spec fn Ink.holds(self, segments: [Segment]) -> Bool {
+pub spec fn Ink.holds(self, lines: [Line]) -> Bool {
   every y in 0..max_side {
-    every place in 0..64 { is_set(@rows[y], place) == draws(segments, y, place) }
+    every place in 0..64 { is_set(@rows[y], place) == draws(lines, y, place) }
   }
 }
 
@@ -77,7 +83,7 @@ spec fn low_bits_apart(a: u64, b: u64, width: Int) -> Int {
   range_list(0, width).count(bit => is_set(a, bit) != is_set(b, bit))
 }
 
-pub proof fn bits_count_segments(a: Ink, b: Ink, in_a: [Segment], in_b: [Segment]) {
+pub proof fn bits_count_segments(a: Ink, b: Ink, in_a: [Line], in_b: [Line]) {
   require a.holds(in_a), b.holds(in_b)
   claim bits_apart(a, b) == segments_apart(in_a, in_b)
 }

@@ -1,7 +1,9 @@
 // How alike two characters look. A reader doesn't see the grid, so a shape that has only been slid
 // across it is the same shape. Mirror images count too, if the style asks for that.
+import ./distance { Pose, counts, differ_by, posed, posed_line, stays_apart }
 import ./geometry { Axis, Bounds, Grid, Offset, Point, Segment }
 import ./ink { Ink, bits_apart, bits_count_segments, segments_apart }
+import ./lines { Line, Spot, as_line, as_lines, lie_on }
 
 // These turn a b into a d, a p and a q.
 pub type Mirror = left_right | top_bottom | half_turn
@@ -10,20 +12,36 @@ pub type Mirror = left_right | top_bottom | half_turn
 // mirrored. `mirror` is the one that it took, or none if they're as close without.
 pub data Likeness { distance: Int, mirror: Mirror? }
 
-data View { ink: Ink, mirror: Mirror? }
+data View { ink: Ink, mirror: Mirror?, offset: ProofOnly<Offset> }
 
 // A character's ink as it's drawn, and in each other way that it could be seen.
 pub type Outline { ink: Ink, views: List<View> }
 
 // There has to be a segment, and all of them have to lie on the grid.
 pub fn Outline.of(segments: [Segment], grid: Grid, mirrors: [Mirror]) -> Outline {
-  claim result.shows(segments, grid, mirrors)
+  spec lines = as_lines(segments)
+
+  claim result.shows(lines, grid, mirrors)
 
   var views = slid_views(segments, grid, none)
-  for mirror in mirrors {
+  for done, mirror in mirrors {
+    invariant every view in views { view.shows(lines, grid, mirrors) }
+    invariant has_every_view(views, none, lines, grid, mirrors)
+    invariant every one in mirrors[..done] { has_every_view(views, one, lines, grid, mirrors) }
+
     image = segments.map(segment => mirrored(segment, grid, mirror))
-    views.push(View { ink: Ink.of(image), mirror })
+    prove as_lines(image) == posed(lines, grid, Pose { mirror })
+    prove every pose: Pose {
+      if pose.mirror == mirror {
+        posed(lines, grid, pose) == posed(as_lines(image), grid, Pose { ..pose, mirror: none })
+      }
+    } by {
+      mirrors_then_slides(lines, grid, pose)
+    }
+
+    views.push(View { ink: Ink.of(image), mirror, offset: proof_only(Offset { dx: 0, dy: 0 }) })
     views.append(slid_views(image, grid, mirror))
+    prove has_every_view(views, mirror, lines, grid, mirrors)
   }
 
   Outline { ink: Ink.of(segments), views }
@@ -53,6 +71,8 @@ fn closest(views: [View], ink: Ink, so_far: Likeness) -> Likeness {
 
 // Flips a segment across the middle of the grid.
 fn mirrored(segment: Segment, grid: Grid, mirror: Mirror) -> Segment {
+  claim as_line(result) == posed_line(as_line(segment), grid, Pose { mirror })
+
   Segment { x, y, axis } = segment
   far_x = grid.columns - 1 - axis.width - x
   far_y = grid.rows - 1 - axis.height - y
@@ -72,47 +92,116 @@ table flipped(axis: Axis) -> Axis {
 
 // Returns a view for each other position on the grid where these segments fit.
 fn slid_views(segments: [Segment], grid: Grid, mirror: Mirror?) -> List<View> {
-  var corners = List<Point>()
-  for Segment { x, y, axis } in segments {
-    corners.extend([Point { x, y }, Point { x: x + axis.width, y: y + axis.height }])
+  spec lines = as_lines(segments)
+
+  claim every view in result { view.mirror == mirror and view.is_slide_of(lines, grid) }
+  claim every slide: Pose {
+    if is_slide(slide, lines, grid) {
+      any view in result { view.slide() == slide }
+    }
+  }
+
+  bounds = bounds_of(segments)
+  offsets = bounds.offsets_on(grid)
+  prove every slide: Pose {
+    if slide.mirror is none {
+      lie_on(posed(lines, grid, slide), grid) == bounds.fits_at(slide.dx, slide.dy, grid)
+    }
+  } by {
+    box_decides_fit(lines, bounds, grid, slide)
   }
 
   var views = List<View>()
-  for Offset { dx, dy } in Bounds.around(corners).offsets_on(grid) {
+  for done, offset in offsets {
+    invariant every view in views { view.mirror == mirror and view.is_slide_of(lines, grid) }
+    invariant every one in offsets[..done] {
+      (one.dx == 0 and one.dy == 0) or any view in views { view.offset == one }
+    }
+
+    Offset { dx, dy } = offset
     if dx == 0 and dy == 0 { continue }
     slid = segments.map(segment => Segment { ..segment, x: segment.x + dx, y: segment.y + dy })
-    views.push(View { ink: Ink.of(slid), mirror })
+    prove as_lines(slid) == posed(lines, grid, Pose { mirror: none, dx, dy })
+    views.push(View { ink: Ink.of(slid), mirror, offset: proof_only(offset) })
   }
 
   views
 }
 
-// Two drawings differ by at least `distance` segments, both as they're drawn and with either of
-// them in any of these mirrors.
-pub spec fn differ_by(
-  a: [Segment],
-  b: [Segment],
+fn bounds_of(segments: [Segment]) -> Bounds {
+  claim is_box_of(result, as_lines(segments))
+
+  near = Bounds.around(segments.map(one => Point { x: one.x, y: one.y }))
+  far = Bounds.around(segments.map(one => Point {
+    x: one.x + one.axis.width,
+    y: one.y + one.axis.height,
+  }))
+
+  Bounds { ..near, right: far.right, bottom: far.bottom }
+}
+
+spec fn is_box_of(box: Bounds, lines: [Line]) -> Bool {
+  (every line in lines { is_inside(line.first, box) and is_inside(line.last, box) })
+    and (any line in lines { line.first.x == box.left })
+    and (any line in lines { line.last.x == box.right })
+    and (any line in lines { min(line.first.y, line.last.y) == box.top })
+    and (any line in lines { max(line.first.y, line.last.y) == box.bottom })
+}
+
+spec fn is_inside(spot: Spot, box: Bounds) -> Bool {
+  box.left <= spot.x <= box.right and box.top <= spot.y <= box.bottom
+}
+
+proof fn box_decides_fit(lines: [Line], box: Bounds, grid: Grid, slide: Pose) {
+  require is_box_of(box, lines), slide.mirror is none
+  claim lie_on(posed(lines, grid, slide), grid) == box.fits_at(slide.dx, slide.dy, grid)
+}
+
+proof fn mirrors_then_slides(lines: [Line], grid: Grid, pose: Pose) {
+  claim posed(lines, grid, pose)
+    == posed(posed(lines, grid, Pose { mirror: pose.mirror }), grid, Pose { ..pose, mirror: none })
+}
+
+spec fn View.slide(self) -> Pose { Pose { mirror: none, dx: @offset.dx, dy: @offset.dy } }
+
+spec fn View.pose(self) -> Pose { Pose { ..@slide(), mirror: @mirror } }
+
+spec fn View.is_slide_of(self, lines: [Line], grid: Grid) -> Bool {
+  is_slide(@slide(), lines, grid) and @ink.holds(posed(lines, grid, @slide()))
+}
+
+spec fn View.shows(self, lines: [Line], grid: Grid, mirrors: [Mirror]) -> Bool {
+  counts(@pose(), lines, grid, mirrors) and @ink.holds(posed(lines, grid, @pose()))
+}
+
+// The pose slides the lines to another position on the grid, and doesn't mirror them.
+spec fn is_slide(pose: Pose, lines: [Line], grid: Grid) -> Bool {
+  pose.mirror is none and (pose.dx != 0 or pose.dy != 0) and lie_on(posed(lines, grid, pose), grid)
+}
+
+// There's a view for each pose in this mirror, other than the drawing as it is.
+spec fn has_every_view(
+  views: [View],
+  mirror: Mirror?,
+  lines: [Line],
   grid: Grid,
   mirrors: [Mirror],
-  distance: Int,
 ) -> Bool {
-  segments_apart(a, b) >= distance and every mirror in mirrors {
-    segments_apart(mirror_image(a, grid, mirror), b) >= distance
-      and segments_apart(mirror_image(b, grid, mirror), a) >= distance
+  every pose: Pose {
+    if pose.mirror == mirror
+        and counts(pose, lines, grid, mirrors)
+        and pose != Pose { mirror: none } {
+      any view in views { view.pose() == pose }
+    }
   }
 }
 
-spec fn mirror_image(segments: [Segment], grid: Grid, mirror: Mirror) -> [Segment] {
-  segments.map(segment => mirrored(segment, grid, mirror))
-}
-
-spec fn has_view(views: [View], segments: [Segment]) -> Bool {
-  any view in views { view.ink.holds(segments) }
-}
-
-pub spec fn Outline.shows(self, segments: [Segment], grid: Grid, mirrors: [Mirror]) -> Bool {
-  @ink.holds(segments)
-    and every mirror in mirrors { has_view(@views, mirror_image(segments, grid, mirror)) }
+pub spec fn Outline.shows(self, lines: [Line], grid: Grid, mirrors: [Mirror]) -> Bool {
+  @ink.holds(lines)
+    and posed(lines, grid, Pose { mirror: none }) == lines
+    and (every view in @views { view.shows(lines, grid, mirrors) })
+    and has_every_view(@views, none, lines, grid, mirrors)
+    and every mirror in mirrors { has_every_view(@views, mirror, lines, grid, mirrors) }
 }
 
 pub spec fn Outline.is_apart_from(self, other: Outline, distance: Int) -> Bool {
@@ -124,8 +213,8 @@ pub spec fn Outline.is_apart_from(self, other: Outline, distance: Int) -> Bool {
 pub proof fn outlines_tell_apart(
   a: Outline,
   b: Outline,
-  in_a: [Segment],
-  in_b: [Segment],
+  in_a: [Line],
+  in_b: [Line],
   grid: Grid,
   mirrors: [Mirror],
   distance: Int,

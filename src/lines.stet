@@ -1,6 +1,6 @@
 // What a pen leaves on the page, in the words that the claims use. Nothing here is built, and it
 // calls none of the package's code, so that one slip can't change both the code and its claims.
-import ./geometry { Segment }
+import ./geometry { Axis, Grid, Segment }
 import ./strokes { Stroke }
 
 // A Point whose numbers have no limit.
@@ -32,9 +32,18 @@ pub spec fn lines_of(strokes: [Stroke]) -> List<Line> {
   strokes.flat_map(stroke => stroke_lines(stroke))
 }
 
+pub spec fn is_anchor(spot: Spot, grid: Grid) -> Bool {
+  0 <= spot.x < grid.columns and 0 <= spot.y < grid.rows
+}
+
+pub spec fn lie_on(lines: [Line], grid: Grid) -> Bool {
+  every line in lines { is_anchor(line.first, grid) and is_anchor(line.last, grid) }
+}
+
 // The line that a segment stands for.
-pub spec fn as_line(segment: Segment) -> Line {
-  Segment { x, y, axis } = segment
+pub spec fn as_line(segment: Segment) -> Line { line_at(segment.x, segment.y, segment.axis) }
+
+pub spec fn line_at(x: Int, y: Int, axis: Axis) -> Line {
   match axis {
     :horizontal => Line { first: Spot { x, y }, last: Spot { x: x + 1, y } }
     :vertical => Line { first: Spot { x, y }, last: Spot { x, y: y + 1 } }

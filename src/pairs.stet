@@ -1,6 +1,8 @@
 // Reports on the pairs of characters that look most alike.
 import ./characters { Character }
-import ./likeness { Likeness, Mirror, Outline, differ_by, outlines_tell_apart }
+import ./distance { differ_by }
+import ./likeness { Likeness, Mirror, Outline, outlines_tell_apart }
+import ./lines { lines_of, traces }
 import ./style { Style }
 
 pub data Pair {
@@ -24,14 +26,18 @@ fn pair_of(a: Character, b: Character, likeness: Likeness) -> Pair {
 }
 
 pub fn outlines_of(characters: [Character], style: Style) -> List<Outline> {
+  proved require every one in characters { traces(one.segments, one.strokes) }
   claim result.size == characters.size
-  claim every i, one in characters { result[i].shows(one.segments, style.grid, style.mirrors) }
+  claim every i, one in characters {
+    result[i].shows(lines_of(one.strokes), style.grid, style.mirrors)
+  }
 
   characters.map(character => Outline.of(character.segments, style.grid, style.mirrors))
 }
 
 // Returns the pairs that are too alike, leaving out those that lie wholly before `first_new`.
 pub fn find_shortfalls(characters: [Character], style: Style, first_new: Size) -> List<Pair> {
+  proved require every one in characters { traces(one.segments, one.strokes) }
   claim are_distinct_or_listed(characters, style, first_new, result)
   claim every pair in result { pair.distance < style.min_distance }
 
@@ -53,7 +59,7 @@ fn shortfalls_before(
 ) -> List<Pair> {
   proved require j < characters.size and outlines.size == characters.size
   proved require every i, one in characters {
-    outlines[i].shows(one.segments, style.grid, style.mirrors)
+    outlines[i].shows(lines_of(one.strokes), style.grid, style.mirrors)
   }
 
   claim every i in 0..j {
@@ -75,8 +81,8 @@ fn shortfalls_before(
       proof outlines_tell_apart(
         outlines[i],
         outlines[j],
-        characters[i].segments,
-        characters[j].segments,
+        lines_of(characters[i].strokes),
+        lines_of(characters[j].strokes),
         style.grid,
         style.mirrors,
         style.min_distance,
@@ -89,6 +95,8 @@ fn shortfalls_before(
 
 // Returns the `count` closest pairs, closest first, without ever holding all of the pairs.
 pub fn find_most_similar(characters: [Character], style: Style, count: Size) -> List<Pair> {
+  proved require every one in characters { traces(one.segments, one.strokes) }
+
   outlines = outlines_of(characters, style)
   var pairs = List<Pair>(), cutoff = Int.max_value()
   for j in 0..characters.size {
@@ -124,6 +132,6 @@ pub spec fn are_distinct_or_listed(
 }
 
 spec fn is_distinct_or_listed(a: Character, b: Character, style: Style, pairs: [Pair]) -> Bool {
-  differ_by(a.segments, b.segments, style.grid, style.mirrors, style.min_distance)
+  differ_by(lines_of(a.strokes), lines_of(b.strokes), style.grid, style.mirrors, style.min_distance)
     or any pair in pairs { pair.first == a.symbol.name and pair.second == b.symbol.name }
 }
