@@ -9,12 +9,12 @@ pub module
 
 import json
 import random { Rng }
-import ./src/characters { assign, character_of, frequent_are_simpler }
+import ./src/characters { assign, character_of, frequent_are_simpler, have_own_names }
 import ./src/geometry
 import ./src/growth { grow_drawings, grow_motifs }
 import ./src/likeness
 import ./src/lines { traces }
-import ./src/pairs { are_distinct_or_listed, find_most_similar, find_shortfalls, outlines_of }
+import ./src/pairs { are_the_shortfalls, find_most_similar, find_shortfalls, outlines_of }
 import ./src/pen { in_pen_order }
 import ./src/saving { Saved, SavedCharacter, read_saved }
 import ./src/strokes
@@ -70,6 +70,8 @@ pub type Alphabet {
 }
   // A character's segments are the ones that its strokes draw.
   claim every character in @characters { traces(character.segments, character.strokes) }
+  // No symbol has two characters.
+  claim have_own_names(@characters)
   // No method alters a character that's already there.
   claim every pub method {
     identical(@style, old @style)
@@ -99,7 +101,7 @@ pub fn Alphabet.extend(edit self, batch: [Symbol], edit rng: Rng) -> List<Pair> 
   }
 
   claim if succeeds { frequent_are_simpler(@characters[kept..]) }
-  claim if succeeds { are_distinct_or_listed(@characters, @style, kept, result) }
+  claim if succeeds { are_the_shortfalls(@characters, @style, kept, result) }
 
   check_batch(batch, @characters)
   drawings = grow_drawings(@style, @motifs, outlines_of(@characters, @style), batch.size, edit rng)
@@ -115,8 +117,7 @@ pub fn Alphabet.get(self, name: Str) -> read Character? {
 
 // Returns every pair in the alphabet that's closer than the style asks.
 pub fn Alphabet.shortfalls(self) -> List<Pair> {
-  claim are_distinct_or_listed(@characters, @style, 0, result)
-  claim every pair in result { pair.distance < @style.min_distance }
+  claim are_the_shortfalls(@characters, @style, 0, result)
 
   find_shortfalls(@characters, @style, 0)
 }

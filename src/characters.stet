@@ -49,3 +49,9 @@ pub spec fn frequent_are_simpler(batch: [Character]) -> Bool {
     }
   }
 }
+
+pub spec fn have_own_names(characters: [Character]) -> Bool {
+  every j, later in characters {
+    every i in 0..j { characters[i].symbol.name != later.symbol.name }
+  }
+}

@@ -46,3 +46,35 @@ pub spec fn stays_apart(
     }
   }
 }
+
+// Some slide of one drawing, in this mirror, differs from the other by exactly `distance`.
+pub spec fn reaches(
+  moving: [Line],
+  still: [Line],
+  grid: Grid,
+  mirrors: [Mirror],
+  distance: Int,
+  mirror: Mirror?,
+) -> Bool {
+  any pose: Pose {
+    pose.mirror == mirror
+      and counts(pose, moving, grid, mirrors)
+      and segments_apart(posed(moving, grid, pose), still) == distance
+  }
+}
+
+// `distance` is the least by which two drawings differ, and `mirror` brings them that close. It's
+// none if they're as close without one.
+pub spec fn is_exact(
+  a: [Line],
+  b: [Line],
+  grid: Grid,
+  mirrors: [Mirror],
+  distance: Int,
+  mirror: Mirror?,
+) -> Bool {
+  differ_by(a, b, grid, mirrors, distance)
+    and (reaches(a, b, grid, mirrors, distance, mirror)
+      or reaches(b, a, grid, mirrors, distance, mirror))
+    and (mirror is none or differ_by(a, b, grid, [], distance + 1))
+}

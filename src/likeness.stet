@@ -1,6 +1,6 @@
 // How alike two characters look. A reader doesn't see the grid, so a shape that has only been slid
 // across it is the same shape. Mirror images count too, if the style asks for that.
-import ./distance { Pose, counts, differ_by, posed, posed_line, stays_apart }
+import ./distance { Pose, counts, is_exact, posed, posed_line, reaches, stays_apart }
 import ./geometry { Axis, Bounds, Grid, Offset, Point, Segment }
 import ./ink { Ink, bits_apart, bits_count_segments, segments_apart }
 import ./lines { Line, Spot, as_line, as_lines, lie_on }
@@ -48,15 +48,16 @@ pub fn Outline.of(segments: [Segment], grid: Grid, mirrors: [Mirror]) -> Outline
 }
 
 pub fn Outline.likeness(self, other: Outline) -> Likeness {
-  claim @is_apart_from(other, result.distance)
+  claim @is_as_like(other, result)
 
   as_drawn = Likeness { distance: @ink.difference(other.ink), mirror: none }
   closest(other.views, @ink, closest(@views, other.ink, as_drawn))
 }
 
 fn closest(views: [View], ink: Ink, so_far: Likeness) -> Likeness {
-  claim result.distance <= so_far.distance
-  claim every view in views { result.distance <= bits_apart(view.ink, ink) }
+  claim result.is_no_worse_than(so_far.distance, so_far.mirror)
+  claim no_view_beats(views, ink, result)
+  claim result == so_far or some_view_gives(views, ink, result)
 
   var best = so_far
   for view in views {
@@ -204,23 +205,75 @@ pub spec fn Outline.shows(self, lines: [Line], grid: Grid, mirrors: [Mirror]) ->
     and every mirror in mirrors { has_every_view(@views, mirror, lines, grid, mirrors) }
 }
 
-pub spec fn Outline.is_apart_from(self, other: Outline, distance: Int) -> Bool {
-  bits_apart(@ink, other.ink) >= distance
-    and (every view in @views { bits_apart(view.ink, other.ink) >= distance })
-    and every view in other.views { bits_apart(view.ink, @ink) >= distance }
+// Of two that are equally close, one with no mirror is the better.
+spec fn Likeness.is_no_worse_than(self, distance: Int, mirror: Mirror?) -> Bool {
+  if mirror is none and @mirror is not none { @distance < distance } else { @distance <= distance }
 }
 
-pub proof fn outlines_tell_apart(
+spec fn no_view_beats(views: [View], ink: Ink, found: Likeness) -> Bool {
+  every view in views {
+    found.is_no_worse_than(bits_apart(view.ink, ink), view.mirror)
+  }
+}
+
+spec fn some_view_gives(views: [View], ink: Ink, found: Likeness) -> Bool {
+  any view in views {
+    view.mirror == found.mirror and bits_apart(view.ink, ink) == found.distance
+  }
+}
+
+pub spec fn Outline.is_as_like(self, other: Outline, found: Likeness) -> Bool {
+  as_drawn = bits_apart(@ink, other.ink)
+  found.is_no_worse_than(as_drawn, none)
+    and no_view_beats(@views, other.ink, found)
+    and no_view_beats(other.views, @ink, found)
+    and ((found.distance == as_drawn and found.mirror is none)
+      or some_view_gives(@views, other.ink, found)
+      or some_view_gives(other.views, @ink, found))
+}
+
+// What's true of two outlines' bits is true of the drawings that they show.
+pub proof fn likeness_is_exact(
   a: Outline,
   b: Outline,
   in_a: [Line],
   in_b: [Line],
   grid: Grid,
   mirrors: [Mirror],
-  distance: Int,
+  found: Likeness,
 ) {
-  require a.shows(in_a, grid, mirrors), b.shows(in_b, grid, mirrors), a.is_apart_from(b, distance)
-  claim differ_by(in_a, in_b, grid, mirrors, distance)
+  require a.shows(in_a, grid, mirrors), b.shows(in_b, grid, mirrors), a.is_as_like(b, found)
+  claim is_exact(in_a, in_b, grid, mirrors, found.distance, found.mirror)
 
-  bits_count_segments(a.ink, b.ink, in_a, in_b)
+  prove bits_apart(a.ink, b.ink) == bits_apart(b.ink, a.ink)
+
+  views_cover_poses(a, b.ink, in_a, in_b, grid, mirrors, found)
+  views_cover_poses(b, a.ink, in_b, in_a, grid, mirrors, found)
+}
+
+// The half of that in which only `a` is moved.
+proof fn views_cover_poses(
+  a: Outline,
+  b: Ink,
+  in_a: [Line],
+  in_b: [Line],
+  grid: Grid,
+  mirrors: [Mirror],
+  found: Likeness,
+) {
+  require a.shows(in_a, grid, mirrors), b.holds(in_b)
+  require found.is_no_worse_than(bits_apart(a.ink, b), none), no_view_beats(a.views, b, found)
+  claim stays_apart(in_a, in_b, grid, mirrors, found.distance)
+  claim found.mirror is none or stays_apart(in_a, in_b, grid, [], found.distance + 1)
+  claim if (found.distance == bits_apart(a.ink, b) and found.mirror is none)
+      or some_view_gives(a.views, b, found) {
+    reaches(in_a, in_b, grid, mirrors, found.distance, found.mirror)
+  }
+
+  bits_count_segments(a.ink, b, in_a, in_b)
+  prove every view in a.views {
+    bits_apart(view.ink, b) == segments_apart(posed(in_a, grid, view.pose()), in_b)
+  } by {
+    bits_count_segments(view.ink, b, posed(in_a, grid, view.pose()), in_b)
+  }
 }

@@ -1,7 +1,7 @@
 // Reports on the pairs of characters that look most alike.
-import ./characters { Character }
-import ./distance { differ_by }
-import ./likeness { Likeness, Mirror, Outline, outlines_tell_apart }
+import ./characters { Character, have_own_names }
+import ./distance { differ_by, is_exact }
+import ./likeness { Likeness, Mirror, Outline, likeness_is_exact }
 import ./lines { lines_of, traces }
 import ./style { Style }
 
@@ -27,10 +27,7 @@ fn pair_of(a: Character, b: Character, likeness: Likeness) -> Pair {
 
 pub fn outlines_of(characters: [Character], style: Style) -> List<Outline> {
   proved require every one in characters { traces(one.segments, one.strokes) }
-  claim result.size == characters.size
-  claim every i, one in characters {
-    result[i].shows(lines_of(one.strokes), style.grid, style.mirrors)
-  }
+  claim are_outlines(result, characters, style)
 
   characters.map(character => Outline.of(character.segments, style.grid, style.mirrors))
 }
@@ -38,12 +35,18 @@ pub fn outlines_of(characters: [Character], style: Style) -> List<Outline> {
 // Returns the pairs that are too alike, leaving out those that lie wholly before `first_new`.
 pub fn find_shortfalls(characters: [Character], style: Style, first_new: Size) -> List<Pair> {
   proved require every one in characters { traces(one.segments, one.strokes) }
-  claim are_distinct_or_listed(characters, style, first_new, result)
-  claim every pair in result { pair.distance < style.min_distance }
+  proved require have_own_names(characters)
+  claim are_the_shortfalls(characters, style, first_new, result)
 
   outlines = outlines_of(characters, style)
   var pairs = List<Pair>()
   for j in first_new..characters.size {
+    invariant every pair in pairs {
+      any done in first_new..j { is_true_of_one_before(done, pair, characters, style) }
+    }
+
+    invariant has_no_repeat(pairs)
+
     pairs.append(shortfalls_before(j, characters, outlines, style))
   }
 
@@ -57,16 +60,17 @@ fn shortfalls_before(
   outlines: [Outline],
   style: Style,
 ) -> List<Pair> {
-  proved require j < characters.size and outlines.size == characters.size
-  proved require every i, one in characters {
-    outlines[i].shows(lines_of(one.strokes), style.grid, style.mirrors)
-  }
-
+  proved require j < characters.size and are_outlines(outlines, characters, style)
+  proved require have_own_names(characters)
   claim every i in 0..j {
     is_distinct_or_listed(characters[i], characters[j], style, result)
   }
 
-  claim every pair in result { pair.distance < style.min_distance }
+  claim every pair in result {
+    pair.distance < style.min_distance and is_true_of_one_before(j, pair, characters, style)
+  }
+
+  claim has_no_repeat(result)
 
   var pairs = List<Pair>()
   for i in 0..j {
@@ -74,19 +78,16 @@ fn shortfalls_before(
       is_distinct_or_listed(characters[done], characters[j], style, pairs)
     }
 
+    invariant every pair in pairs {
+      any done in 0..i { pair.is_true_of(characters[done], characters[j], style) }
+    }
+
+    invariant has_no_repeat(pairs)
+
     likeness = outlines[i].likeness(outlines[j])
+    proof measures_exactly(i, j, characters, outlines, style, likeness)
     if likeness.distance < style.min_distance {
       pairs.push(pair_of(characters[i], characters[j], likeness))
-    } else {
-      proof outlines_tell_apart(
-        outlines[i],
-        outlines[j],
-        lines_of(characters[i].strokes),
-        lines_of(characters[j].strokes),
-        style.grid,
-        style.mirrors,
-        style.min_distance,
-      )
     }
   }
 
@@ -117,8 +118,25 @@ pub fn find_most_similar(characters: [Character], style: Style, count: Size) -> 
   pairs
 }
 
+// The list has each pair that falls short, once and with its true distance, and has nothing else.
+// It leaves out the pairs that lie wholly before `first_new`.
+pub spec fn are_the_shortfalls(
+  characters: [Character],
+  style: Style,
+  first_new: Size,
+  pairs: [Pair],
+) -> Bool {
+  are_distinct_or_listed(characters, style, first_new, pairs)
+    and has_no_repeat(pairs)
+    and every pair in pairs {
+      pair.distance < style.min_distance and any j in first_new..characters.size {
+        is_true_of_one_before(j, pair, characters, style)
+      }
+    }
+}
+
 // Each character from `first_new` on is distinct from every one before it, or is listed with it.
-pub spec fn are_distinct_or_listed(
+spec fn are_distinct_or_listed(
   characters: [Character],
   style: Style,
   first_new: Size,
@@ -133,5 +151,56 @@ pub spec fn are_distinct_or_listed(
 
 spec fn is_distinct_or_listed(a: Character, b: Character, style: Style, pairs: [Pair]) -> Bool {
   differ_by(lines_of(a.strokes), lines_of(b.strokes), style.grid, style.mirrors, style.min_distance)
-    or any pair in pairs { pair.first == a.symbol.name and pair.second == b.symbol.name }
+    or any pair in pairs { pair.names(a, b) }
+}
+
+spec fn Pair.names(self, a: Character, b: Character) -> Bool {
+  @first == a.symbol.name and @second == b.symbol.name
+}
+
+spec fn Pair.is_true_of(self, a: Character, b: Character, style: Style) -> Bool {
+  @names(a, b)
+    and is_exact(
+      lines_of(a.strokes),
+      lines_of(b.strokes),
+      style.grid,
+      style.mirrors,
+      @distance,
+      @mirror,
+    )
+}
+
+spec fn is_true_of_one_before(j: Int, pair: Pair, characters: [Character], style: Style) -> Bool {
+  j < characters.size and any i in 0..j { pair.is_true_of(characters[i], characters[j], style) }
+}
+
+spec fn has_no_repeat(pairs: [Pair]) -> Bool {
+  every j, b in pairs {
+    every i in 0..j { pairs[i].first != b.first or pairs[i].second != b.second }
+  }
+}
+
+spec fn are_outlines(outlines: [Outline], characters: [Character], style: Style) -> Bool {
+  outlines.size == characters.size and every i, one in characters {
+    outlines[i].shows(lines_of(one.strokes), style.grid, style.mirrors)
+  }
+}
+
+proof fn measures_exactly(
+  i: Int,
+  j: Int,
+  characters: [Character],
+  outlines: [Outline],
+  style: Style,
+  found: Likeness,
+) {
+  spec a = lines_of(characters[i].strokes)
+  spec b = lines_of(characters[j].strokes)
+
+  require 0 <= i < j < characters.size, are_outlines(outlines, characters, style)
+  require outlines[i].is_as_like(outlines[j], found)
+
+  claim is_exact(a, b, style.grid, style.mirrors, found.distance, found.mirror)
+
+  likeness_is_exact(outlines[i], outlines[j], a, b, style.grid, style.mirrors, found)
 }
