@@ -14,7 +14,9 @@ import ./src/geometry
 import ./src/growth { grow_drawings, grow_motifs }
 import ./src/likeness
 import ./src/lines { traces }
-import ./src/pairs { are_the_shortfalls, find_most_similar, find_shortfalls, outlines_of }
+import ./src/pairs {
+  are_the_closest, are_the_shortfalls, find_most_similar, find_shortfalls, outlines_of,
+}
 import ./src/pen { in_pen_order }
 import ./src/saving { Saved, SavedCharacter, read_saved }
 import ./src/strokes
@@ -124,6 +126,8 @@ pub fn Alphabet.shortfalls(self) -> List<Pair> {
 
 // Returns the `count` most similar pairs, or all if there are fewer, with the closest first.
 pub fn Alphabet.most_similar(self, count: Size) -> List<Pair> {
+  claim are_the_closest(@characters, @style, count, result)
+
   find_most_similar(@characters, @style, count)
 }
 

@@ -97,25 +97,119 @@ fn shortfalls_before(
 // Returns the `count` closest pairs, closest first, without ever holding all of the pairs.
 pub fn find_most_similar(characters: [Character], style: Style, count: Size) -> List<Pair> {
   proved require every one in characters { traces(one.segments, one.strokes) }
+  proved require have_own_names(characters)
+  claim are_the_closest(characters, style, count, result)
 
   outlines = outlines_of(characters, style)
-  var pairs = List<Pair>(), cutoff = Int.max_value()
+  var pairs = List<Pair>(), cutoff: Int? = none
   for j in 0..characters.size {
-    for i in 0..j {
-      likeness = outlines[i].likeness(outlines[j])
-      if likeness.distance >= cutoff { continue }
-      pairs.push(pair_of(characters[i], characters[j], likeness))
-      if pairs.size > 2 * count {
-        pairs.sort_by_int(pair => pair.distance)
-        cutoff = pairs[count].distance
-        pairs.truncate(count)
+    invariant are_true(pairs, characters, style, j) and has_no_repeat(pairs)
+    invariant is_cut_at(pairs, count, cutoff)
+    invariant every later in 0..j {
+      every i in 0..later {
+        is_listed_or_cut(characters[i], characters[later], style, pairs, cutoff)
       }
+    }
+
+    for i in 0..j {
+      invariant every pair in pairs {
+        (any later in 0..j { is_true_of_one_before(later, pair, characters, style) })
+          or any done in 0..i { pair.is_true_of(characters[done], characters[j], style) }
+      }
+
+      invariant has_no_repeat(pairs)
+      invariant is_cut_at(pairs, count, cutoff)
+      invariant every later in 0..j {
+        every done in 0..later {
+          is_listed_or_cut(characters[done], characters[later], style, pairs, cutoff)
+        }
+      }
+
+      invariant every done in 0..i {
+        is_listed_or_cut(characters[done], characters[j], style, pairs, cutoff)
+      }
+
+      likeness = outlines[i].likeness(outlines[j])
+      proof measures_exactly(i, j, characters, outlines, style, likeness)
+      if cutoff is some(distance) and likeness.distance >= distance { continue }
+      pairs.push(pair_of(characters[i], characters[j], likeness))
+      if pairs.size > 2 * count { cutoff = keep_closest(edit pairs, count) }
     }
   }
 
-  pairs.sort_by_int(pair => pair.distance)
-  pairs.truncate(count)
+  _ = keep_closest(edit pairs, count)
   pairs
+}
+
+// Sorts the pairs and keeps at most `count`. Returns the distance of the closest that it drops.
+fn keep_closest(edit pairs: List<Pair>, count: Size) -> Int? {
+  claim (result is none) == (old pairs.size <= count)
+  claim pairs.size == min(old pairs.size, count) and is_closest_first(pairs)
+  claim is_cut_at(pairs, count, result)
+  claim every pair in pairs { (old pairs).has(pair) }
+  claim every pair in old pairs {
+    pairs.has(pair) or (result is some(cutoff) and pair.distance >= cutoff)
+  }
+
+  claim if result is some(cutoff) {
+    any pair in old pairs { pair.distance == cutoff }
+  }
+
+  claim if has_no_repeat(old pairs) { has_no_repeat(pairs) }
+
+  pairs.sort_by_int(pair => pair.distance)
+  cutoff = pairs.get(count)?.distance
+  pairs.truncate(count)
+  cutoff
+}
+
+// The list has true pairs, once each and closest first. A pair is left out only if the list is
+// full, and nothing in it is further apart.
+pub spec fn are_the_closest(
+  characters: [Character],
+  style: Style,
+  count: Size,
+  pairs: [Pair],
+) -> Bool {
+  pairs.size <= count
+    and are_true(pairs, characters, style, characters.size)
+    and has_no_repeat(pairs)
+    and is_closest_first(pairs)
+    and every j, b in characters {
+      every i in 0..j {
+        is_listed(characters[i], b, pairs)
+          or (pairs.size == count
+            and every pair in pairs { are_apart(characters[i], b, style, pair.distance) })
+      }
+    }
+}
+
+// Each pair is true of two of the first `size` characters.
+spec fn are_true(pairs: [Pair], characters: [Character], style: Style, size: Int) -> Bool {
+  every pair in pairs {
+    any j in 0..size { is_true_of_one_before(j, pair, characters, style) }
+  }
+}
+
+spec fn is_closest_first(pairs: [Pair]) -> Bool {
+  every at in 1..pairs.size { pairs[at - 1].distance <= pairs[at].distance }
+}
+
+// Once pairs are being dropped, there are enough that are at least as close.
+spec fn is_cut_at(pairs: [Pair], count: Size, cutoff: Int?) -> Bool {
+  if cutoff is some(distance) {
+    pairs.size >= count and every pair in pairs { pair.distance <= distance }
+  }
+}
+
+spec fn is_listed_or_cut(
+  a: Character,
+  b: Character,
+  style: Style,
+  pairs: [Pair],
+  cutoff: Int?,
+) -> Bool {
+  is_listed(a, b, pairs) or (cutoff is some(distance) and are_apart(a, b, style, distance))
 }
 
 // The list has each pair that falls short, once and with its true distance, and has nothing else.
@@ -150,8 +244,15 @@ spec fn are_distinct_or_listed(
 }
 
 spec fn is_distinct_or_listed(a: Character, b: Character, style: Style, pairs: [Pair]) -> Bool {
-  differ_by(lines_of(a.strokes), lines_of(b.strokes), style.grid, style.mirrors, style.min_distance)
-    or any pair in pairs { pair.names(a, b) }
+  are_apart(a, b, style, style.min_distance) or is_listed(a, b, pairs)
+}
+
+spec fn are_apart(a: Character, b: Character, style: Style, distance: Int) -> Bool {
+  differ_by(lines_of(a.strokes), lines_of(b.strokes), style.grid, style.mirrors, distance)
+}
+
+spec fn is_listed(a: Character, b: Character, pairs: [Pair]) -> Bool {
+  any pair in pairs { pair.names(a, b) }
 }
 
 spec fn Pair.names(self, a: Character, b: Character) -> Bool {
