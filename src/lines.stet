@@ -1,6 +1,6 @@
 // What a pen leaves on the page, in the words that the claims use. Nothing here is built, and it
 // calls none of the package's code, so that one slip can't change both the code and its claims.
-import ./geometry { Axis, Grid, Segment }
+import ./geometry { Axis, Grid, Point, Segment }
 import ./strokes { Stroke }
 
 // A Point whose numbers have no limit.
@@ -20,6 +20,18 @@ pub spec fn pen_after(stroke: Stroke, count: Int) -> Spot {
   before = pen_after(stroke, count - 1)
   move = stroke.moves[count - 1]
   Spot { x: before.x + move.dx, y: before.y + move.dy }
+}
+
+pub spec fn stroke_spots(stroke: Stroke) -> List<Spot> {
+  range_list(0, stroke.moves.size + 1).map(n => pen_after(stroke, n))
+}
+
+pub spec fn spots_of(strokes: [Stroke]) -> List<Spot> {
+  strokes.flat_map(stroke => stroke_spots(stroke))
+}
+
+pub spec fn as_spots(points: [Point]) -> List<Spot> {
+  points.map(point => Spot { x: point.x, y: point.y })
 }
 
 pub spec fn stroke_lines(stroke: Stroke) -> List<Line> {

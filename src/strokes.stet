@@ -1,6 +1,9 @@
 // What a pen draws: strokes, which are made of moves from one anchor to the next.
+import ./drawing { are_slid, is_box_around }
 import ./geometry { Bounds, Offset, Point, Segment }
-import ./lines { Spot, as_lines, lines_of, pen_after, stroke_lines, traces }
+import ./lines {
+  Spot, as_lines, as_spots, lines_of, pen_after, spots_of, stroke_lines, stroke_spots, traces,
+}
 
 // A curve is a quarter of a circle, which sets off either horizontally or vertically.
 pub type Bend = straight | horizontal_first | vertical_first
@@ -32,8 +35,13 @@ fn after(point: Point, move: Move) -> Point { Point { x: point.x + move.dx, y: p
 
 // Returns the anchors that the pen passes, in order, including the first and the last.
 pub fn Stroke.points(self) -> List<Point> {
+  claim as_spots(result) == stroke_spots(self)
+
   var at = @start, points: List<Point> = [at]
-  for move in @moves {
+  for count, move in @moves {
+    invariant pen_after(self, count) == Spot { x: at.x, y: at.y }
+    invariant as_spots(points) == stroke_spots(self)[..=count]
+
     at = after(at, move)
     points.push(at)
   }
@@ -70,12 +78,22 @@ pub fn segments_of(strokes: [Stroke]) -> List<Segment> {
 }
 
 // An anchor is listed each time that a stroke reaches it.
-pub fn points_of(strokes: [Stroke]) -> List<Point> { strokes.flat_map(stroke => stroke.points()) }
+pub fn points_of(strokes: [Stroke]) -> List<Point> {
+  claim as_spots(result) == spots_of(strokes)
+
+  strokes.flat_map(stroke => stroke.points())
+}
 
 // There has to be at least one stroke.
-pub fn bounds_of(strokes: [Stroke]) -> Bounds { Bounds.around(points_of(strokes)) }
+pub fn bounds_of(strokes: [Stroke]) -> Bounds {
+  claim is_box_around(result, strokes)
+
+  Bounds.around(points_of(strokes))
+}
 
 pub fn shifted(strokes: [Stroke], offset: Offset) -> List<Stroke> {
+  claim are_slid(result, strokes, offset.dx, offset.dy)
+
   strokes.map(stroke => Stroke {
     start: Point { x: stroke.start.x + offset.dx, y: stroke.start.y + offset.dy },
     moves: stroke.moves,
