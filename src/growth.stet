@@ -2,11 +2,11 @@
 // measures the shortfalls itself.
 import random { Rng }
 import ./draft { Draft, Piece, placements }
-import ./geometry { Offset, Point }
+import ./geometry { Offset }
 import ./legibility { awkwardness, clutter }
 import ./likeness { Outline }
 import ./strokes { Stroke, bounds_of, shifted }
-import ./style { Style, habit_strokes }
+import ./style { Style, habit_strokes, positions_of }
 
 // Strokes that many characters share, in any position.
 pub type Motif = List<Stroke>
@@ -25,9 +25,7 @@ const motif_odds = 4
 type Placements = List<Piece>
 
 fn stroke_placements(style: Style) -> List<Placements> {
-  style.strokes.map(
-    moves => placements([Stroke { start: Point { x: 0, y: 0 }, moves }], style.grid)
-  )
+  style.strokes.map(moves => positions_of(moves, style.grid))
 }
 
 // Returns at least one motif. The style has to have passed `check_style`.

@@ -1,7 +1,9 @@
 // What all the characters of one alphabet have in common.
-import ./draft { Draft, placements }
+import ./draft { Draft, Piece, is_placement, placements }
+import ./drawing { all_differ, all_stay_on, can_join, never_retrace, overlap, stays_on }
 import ./geometry { Grid, Point }
 import ./likeness { Mirror }
+import ./lines { Spot, pen_after, stroke_lines }
 import ./strokes { Move, Stroke }
 
 // A straight line across the whole grid, which every character has. Rows and columns count from 0.
@@ -46,6 +48,8 @@ pub StyleError is Shown {
 
 // If this passes, a character can be drawn in the style.
 pub fn check_style(style: Style) fails StyleError {
+  claim fails == not is_valid_style(style)
+
   for habit in style.habits {
     if not style.grid.has(habit_stroke(style, habit).start) { fail :habit_off_grid(habit) }
   }
@@ -53,24 +57,48 @@ pub fn check_style(style: Style) fails StyleError {
   habits = Draft.of(habit_strokes(style))
   var any_fits = false
   for index, moves in style.strokes {
+    invariant every done in style.strokes[..index] { is_valid_stroke(done, style.grid) }
+    invariant any_fits == any done in style.strokes[..index] { can_start(done, style) }
+
     if moves.is_empty() { fail :empty_stroke(index) }
-    for piece in placements([Stroke { start: Point { x: 0, y: 0 }, moves }], style.grid) {
-      if piece.retraces() { fail :stroke_retraces(index) }
-      if habits.can_add(piece) { any_fits = true }
+    pieces = positions_of(moves, style.grid)
+    if pieces.any(piece => piece.retraces()) { fail :stroke_retraces(index) }
+    prove every piece in pieces {
+      can_join(habits.strokes, piece.strokes) == joins_habits(piece.strokes, style)
+    } by {
+      joining_the_habits(habits.strokes, piece.strokes, style)
     }
+
+    if pieces.any(piece => habits.can_add(piece)) { any_fits = true }
   }
 
   if not any_fits { fail :no_stroke_fits }
 }
 
+// Returns a piece for each position where an allowed stroke fits on the grid.
+pub fn positions_of(moves: [Move], grid: Grid) -> List<Piece> {
+  claim every piece in result { is_position(piece.strokes, moves, grid) }
+  claim every placed: List<Stroke> {
+    if is_position(placed, moves, grid) {
+      any piece in result { piece.strokes == placed }
+    }
+  }
+
+  placements([Stroke { start: Point { x: 0, y: 0 }, moves }], grid)
+}
+
 // Two habits may name one line, as :headline and :rule(0) do, and it's then drawn once.
 pub fn habit_strokes(style: Style) -> List<Stroke> {
+  claim are_the_habits(result, style)
+
   var strokes = List<Stroke>()
   for habit in style.habits { strokes.push_unique(habit_stroke(style, habit)) }
   strokes
 }
 
 pub fn habit_stroke(style: Style, habit: Habit) -> Stroke {
+  claim draws_habit(result, habit, style)
+
   match habit {
     :headline => line_across(style, 0)
     :baseline => line_across(style, style.grid.rows - 1)
@@ -89,4 +117,141 @@ fn line_across(style: Style, y: Int) -> Stroke {
 
 fn straight_line(start: Point, move: Move, length: Size) -> Stroke {
   Stroke { start, moves: List.filled(length, move) }
+}
+
+pub spec fn is_valid_style(style: Style) -> Bool {
+  (every habit in style.habits { is_on_grid(habit, style.grid) })
+    and (every moves in style.strokes { is_valid_stroke(moves, style.grid) })
+    and any moves in style.strokes { can_start(moves, style) }
+}
+
+spec fn is_on_grid(habit: Habit, grid: Grid) -> Bool {
+  match habit {
+    :headline | :baseline => true
+    :rule(row) => 0 <= row < grid.rows
+    :stem(column) => 0 <= column < grid.columns
+  }
+}
+
+// It's one stroke that makes these moves, somewhere on the grid.
+pub spec fn is_position(placed: [Stroke], moves: [Move], grid: Grid) -> Bool {
+  placed.size == 1 and placed[0].moves == moves and stays_on(placed[0], grid)
+}
+
+spec fn is_valid_stroke(moves: [Move], grid: Grid) -> Bool {
+  not moves.is_empty() and every placed: List<Stroke> {
+    if is_position(placed, moves, grid) { never_retrace(placed) }
+  }
+}
+
+spec fn can_start(moves: [Move], style: Style) -> Bool {
+  any placed: List<Stroke> {
+    is_position(placed, moves, style.grid) and joins_habits(placed, style)
+  }
+}
+
+// The stroke goes straight from one edge of the grid to the other, along the habit's line.
+pub spec fn draws_habit(stroke: Stroke, habit: Habit, style: Style) -> Bool {
+  match habit {
+    :headline => crosses_row(stroke, 0, style)
+    :baseline => crosses_row(stroke, style.grid.rows - 1, style)
+    :rule(row) => crosses_row(stroke, row, style)
+    :stem(column) => runs_straight(stroke, Spot { x: column, y: 0 }, :down, style.grid.rows - 1)
+  }
+}
+
+spec fn crosses_row(stroke: Stroke, y: Int, style: Style) -> Bool {
+  last = style.grid.columns - 1
+  if style.direction == :right_to_left {
+    runs_straight(stroke, Spot { x: last, y }, :left, last)
+  } else {
+    runs_straight(stroke, Spot { x: 0, y }, :right, last)
+  }
+}
+
+spec fn runs_straight(stroke: Stroke, from: Spot, move: Move, length: Int) -> Bool {
+  stroke.start.x == from.x
+    and stroke.start.y == from.y
+    and stroke.moves.size == length
+    and every one in stroke.moves { one == move }
+}
+
+pub spec fn is_habit(stroke: Stroke, style: Style) -> Bool {
+  any habit in style.habits { draws_habit(stroke, habit, style) }
+}
+
+pub spec fn has_every_habit(strokes: [Stroke], style: Style) -> Bool {
+  every habit in style.habits {
+    any stroke in strokes { draws_habit(stroke, habit, style) }
+  }
+}
+
+pub spec fn are_the_habits(strokes: [Stroke], style: Style) -> Bool {
+  has_every_habit(strokes, style)
+    and all_differ(strokes)
+    and every stroke in strokes { is_habit(stroke, style) }
+}
+
+// The strokes meet a habit, if there are any, and go over none.
+pub spec fn joins_habits(strokes: [Stroke], style: Style) -> Bool {
+  every habits: List<Stroke> {
+    if are_the_habits(habits, style) { can_join(habits, strokes) }
+  }
+}
+
+// Any two lists of the habits have the same strokes, so one speaks for them all.
+pub proof fn joining_the_habits(habits: [Stroke], strokes: [Stroke], style: Style) {
+  require are_the_habits(habits, style)
+  claim can_join(habits, strokes) == joins_habits(strokes, style)
+
+  prove every other: List<Stroke> {
+    if are_the_habits(other, style) { can_join(other, strokes) == can_join(habits, strokes) }
+  } by {
+    habits_are_the_same(habits, other, style)
+    habits_are_the_same(other, habits, style)
+  }
+}
+
+pub proof fn habits_are_the_same(these: [Stroke], those: [Stroke], style: Style) {
+  require has_every_habit(those, style)
+  claim every stroke in these {
+    if is_habit(stroke, style) { those.has(stroke) }
+  }
+}
+
+pub proof fn habits_are_clean(habits: [Stroke], style: Style) {
+  require is_valid_style(style), are_the_habits(habits, style)
+  claim all_stay_on(habits, style.grid) and never_retrace(habits)
+
+  prove every stroke in habits {
+    stays_on(stroke, style.grid) and all_differ(stroke_lines(stroke))
+  } by {
+    habit_is_straight(stroke, style)
+  }
+
+  prove every a in habits {
+    every b in habits { a == b or not overlap(a, b) }
+  } by {
+    habits_share_no_line(a, b, style)
+  }
+}
+
+proof fn habit_is_straight(stroke: Stroke, style: Style) {
+  require is_habit(stroke, style)
+  claim every n in 0..=stroke.moves.size {
+    pen_after(stroke, n) == match stroke.moves[0] {
+      :down => Spot { x: stroke.start.x, y: stroke.start.y + n }
+      :left => Spot { x: stroke.start.x - n, y: stroke.start.y }
+      else => Spot { x: stroke.start.x + n, y: stroke.start.y }
+    }
+  }
+}
+
+proof fn habits_share_no_line(a: Stroke, b: Stroke, style: Style) {
+  require is_habit(a, style), is_habit(b, style)
+  claim a == b or not overlap(a, b)
+
+  habit_is_straight(a, style)
+  habit_is_straight(b, style)
+  prove if overlap(a, b) { a.moves[0] == b.moves[0] and a.start == b.start }
 }
