@@ -18,9 +18,10 @@ import ./src/pairs {
   are_the_closest, are_the_shortfalls, find_most_similar, find_shortfalls, outlines_of,
 }
 import ./src/pen { in_pen_order }
+import ./src/rules { are_valid_motifs }
 import ./src/saving { Saved, SavedCharacter, read_saved }
 import ./src/strokes
-import ./src/style { check_style }
+import ./src/style { check_style, is_valid_style }
 
 pub type Coordinate = geometry.Coordinate
 
@@ -70,6 +71,8 @@ pub type Alphabet {
   // One batch after another, each with its most frequent symbol first.
   pub readonly characters: List<Character>,
 }
+  // There's always something to grow another character from.
+  claim is_valid_style(@style) and are_valid_motifs(@motifs, @style)
   // A character's segments are the ones that its strokes draw.
   claim every character in @characters { traces(character.segments, character.strokes) }
   // No symbol has two characters.

@@ -1,12 +1,17 @@
 // The search for new characters. It only proposes: the alphabet ranks what it finds by size, and
 // measures the shortfalls itself.
 import random { Rng }
-import ./draft { Draft, Piece, placements }
+import ./draft { Draft, Piece, is_placement, placements }
+import ./drawing { can_join }
 import ./geometry { Offset }
 import ./legibility { awkwardness, clutter }
 import ./likeness { Outline }
+import ./rules { are_valid_motifs, is_part, is_valid_motif, motif_grows }
 import ./strokes { Stroke, bounds_of, shifted }
-import ./style { Style, habit_strokes, positions_of }
+import ./style {
+  Style, are_the_habits, habit_strokes, is_valid_style, joining_the_habits, joins_habits,
+  positions_of,
+}
 
 // Strokes that many characters share, in any position.
 pub type Motif = List<Stroke>
@@ -25,25 +30,28 @@ const motif_odds = 4
 type Placements = List<Piece>
 
 fn stroke_placements(style: Style) -> List<Placements> {
+  proved require is_valid_style(style)
+  claim are_allowed_strokes(result, style)
+
   style.strokes.map(moves => positions_of(moves, style.grid))
 }
 
-// Returns at least one motif. The style has to have passed `check_style`.
 pub fn grow_motifs(style: Style, edit rng: Rng) -> List<Motif> {
-  habits = Draft.of(habit_strokes(style))
+  proved require is_valid_style(style)
+  claim are_valid_motifs(result, style)
+
   strokes = stroke_placements(style)
   var motifs = List<Motif>(), outlines = List<Outline>()
-  for _ in 0..style.motif_count {
+  for count in 0..style.motif_count {
+    invariant motifs.size == outlines.size == count
+    invariant every motif in motifs { is_valid_motif(motif, style) }
+
     var fresh = List<(Draft, Int)>()
-    for _ in 0..drafts_per_motif {
-      var draft = copy habits, motif = Draft.of([])
-      for _ in 0..strokes_per_motif {
-        // Strokes that met only by way of a habit would come apart when the motif is moved.
-        chosen =
-          pick(strokes, edit rng, one => draft.can_add(one) and motif.can_add(one)) else break
-        draft.add(chosen)
-        motif.add(chosen)
-      }
+    for tries in 0..drafts_per_motif {
+      invariant every one in fresh { is_valid_motif(one.0.strokes, style) }
+      invariant if count == 0 { fresh.size == tries }
+
+      (motif, draft) = draft_motif(strokes, style, edit rng)
 
       // Size counts in a motif's favor, or short straight strokes would always win.
       cost = clutter(draft) - motif.segments.size
@@ -58,6 +66,30 @@ pub fn grow_motifs(style: Style, edit rng: Rng) -> List<Motif> {
   motifs
 }
 
+// Returns a motif on its own, and drawn with the habits.
+fn draft_motif(strokes: [Placements], style: Style, edit rng: Rng) -> (Draft, Draft) {
+  proved require are_allowed_strokes(strokes, style)
+  claim is_valid_motif(result.0.strokes, style)
+
+  habits = habit_strokes(style)
+  var draft = Draft.of(habits), motif = Draft.of([])
+  for count in 0..strokes_per_motif {
+    invariant motif.strokes.size == count and draft.strokes == habits + motif.strokes
+    invariant count == 0 or (is_part(motif.strokes, style) and can_join(habits, motif.strokes))
+
+    // Strokes that met only by way of a habit would come apart when the motif is moved.
+    chosen = pick(strokes, edit rng, one => draft.can_add(one) and motif.can_add(one)) else break
+    proof motif_grows(habits, motif.strokes, chosen.strokes, style)
+    draft.add(chosen)
+    motif.add(chosen)
+  }
+
+  prove motif.strokes.size > 0
+  proof joining_the_habits(habits, motif.strokes, style)
+  prove is_placement(motif.strokes, motif.strokes, style.grid)
+  (motif, draft)
+}
+
 // Returns `count` drawings, which keep their distance from `taken` and each other where they can.
 pub fn grow_drawings(
   style: Style,
@@ -66,6 +98,7 @@ pub fn grow_drawings(
   count: Size,
   edit rng: Rng,
 ) -> List<List<Stroke>> {
+  proved require is_valid_style(style)
   claim result.size == count
 
   parts = Parts {
@@ -145,11 +178,33 @@ fn add_one_of(edit draft: Draft, shapes: [Placements], edit rng: Rng) -> Bool {
 // Picks a random stroke or motif at a random position where it fits. It picks the shape first,
 // since a short one has more positions and would crowd out the others.
 fn pick(shapes: [Placements], edit rng: Rng, fits: fn(Piece) -> Bool) -> read Piece? {
+  claim if result is some(piece) {
+    fits(piece) and any pieces in shapes {
+      any one in pieces { one.strokes == piece.strokes }
+    }
+  } else {
+    every pieces in shapes {
+      every piece in pieces { not fits(piece) }
+    }
+  }
+
   var untried = List.filled_by(shapes.size, index => index)
   while not untried.is_empty() {
-    pieces = shapes[untried.swap_remove(rng.below(untried.size))]
+    invariant every at, shape in shapes {
+      untried.has(at) or every piece in shape { not fits(piece) }
+    }
+
+    spec before = untried
+    next = untried.swap_remove(rng.below(untried.size))
+    prove every at in before { at == next or untried.has(at) }
+    pieces = shapes[next]
     var fitting = List<Int>()
     for index, piece in pieces {
+      invariant every at in fitting { 0 <= at < index and fits(pieces[at]) }
+      invariant if fitting.is_empty() {
+        every at in 0..index { not fits(pieces[at]) }
+      }
+
       if fits(piece) { fitting.push(index) }
     }
 
@@ -161,6 +216,8 @@ fn pick(shapes: [Placements], edit rng: Rng, fits: fn(Piece) -> Bool) -> read Pi
 
 // Returns the distance to the nearest of `taken`, but stops at any that's nearer than `needed`.
 fn clearance(draft: Draft, style: Style, taken: [Outline], needed: Int) -> Int {
+  claim if taken.is_empty() { result > 0 }
+
   outline = Outline.of(draft.segments, style.grid, style.mirrors)
   var nearest = Int.max_value()
   for other in taken {
@@ -176,4 +233,14 @@ fn settled(draft: Draft, style: Style) -> Draft {
   if not style.habits.is_empty() { return draft }
   bounds = bounds_of(draft.strokes)
   Draft.of(shifted(draft.strokes, Offset { dx: -bounds.left, dy: -bounds.top }))
+}
+
+// Each piece is one allowed stroke, and at least one of them can start a character.
+spec fn are_allowed_strokes(shapes: [Placements], style: Style) -> Bool {
+  (every pieces in shapes {
+    every piece in pieces { piece.strokes.size == 1 and is_part(piece.strokes, style) }
+  })
+    and any pieces in shapes {
+      any piece in pieces { joins_habits(piece.strokes, style) }
+    }
 }

@@ -2,10 +2,15 @@
 import json { Json }
 import ./characters { Symbol }
 import ./draft { Draft, Piece, placements }
+import ./drawing { all_stay_on, any_overlap, can_join, meet }
 import ./geometry { Grid }
 import ./growth { Motif }
+import ./lines { is_anchor, spots_of, stroke_spots }
+import ./rules { are_valid_motifs, is_chain, is_clean, is_valid_motif }
 import ./strokes { Stroke, points_of }
-import ./style { Style, check_style, habit_strokes }
+import ./style {
+  Style, check_style, habit_strokes, is_valid_style, joining_the_habits, joins_habits,
+}
 
 // Segments and joins follow from the strokes, so they aren't saved.
 pub data SavedCharacter { symbol: Symbol, strokes: List<Stroke> }
@@ -25,9 +30,16 @@ pub Damage is Shown {
   }
 }
 
-// Refuses drawings that the rest of the package couldn't compare or grow from.
 pub fn read_saved(text: Str) -> Saved {
   saved = json.decode_strict<Saved>(text)
+  check_saved(saved)
+  saved
+}
+
+// Refuses drawings that the rest of the package couldn't compare or grow from.
+fn check_saved(saved: Saved) {
+  claim fails == not is_sound(saved)
+
   check_style(saved.style)
   if saved.motifs.is_empty() { fail Damage.no_motifs }
   for index, motif in saved.motifs {
@@ -37,12 +49,17 @@ pub fn read_saved(text: Str) -> Saved {
   for SavedCharacter { symbol, strokes } in saved.characters {
     if not is_drawing(strokes, saved.style.grid) { fail Damage.bad_character(symbol.name) }
   }
-
-  saved
 }
 
 // The starts are tested first, since a move from a huge one would overflow.
 fn is_drawing(strokes: [Stroke], grid: Grid) -> Bool {
+  claim result == (not strokes.is_empty() and is_clean(strokes, grid))
+
+  prove every stroke in strokes {
+    is_anchor(stroke_spots(stroke)[0], grid) == grid.has(stroke.start)
+  }
+
+  prove all_stay_on(strokes, grid) == every spot in spots_of(strokes) { is_anchor(spot, grid) }
   not strokes.is_empty()
     and strokes.all(stroke => grid.has(stroke.start) and not stroke.moves.is_empty())
     and points_of(strokes).all(point => grid.has(point))
@@ -50,12 +67,37 @@ fn is_drawing(strokes: [Stroke], grid: Grid) -> Bool {
 }
 
 fn is_motif(motif: Motif, style: Style) -> Bool {
+  claim result == is_valid_motif(motif, style)
+
   if not is_drawing(motif, style.grid) { return false }
   for at, stroke in motif {
+    invariant every j in 0..at {
+      style.strokes.has(motif[j].moves) and (j == 0 or any i in 0..j { meet(motif[i], motif[j]) })
+    }
+
     is_attached = Draft.of(motif[..at]).can_add(Piece.of([stroke]))
+    prove not any_overlap(motif[..at], [stroke])
+    prove is_attached == (at == 0 or any i in 0..at { meet(motif[i], motif[at]) })
     if not (is_attached and style.strokes.has(stroke.moves)) { return false }
   }
 
+  prove is_chain(motif)
   habits = Draft.of(habit_strokes(style))
-  placements(motif, style.grid).any(piece => habits.can_add(piece))
+  pieces = placements(motif, style.grid)
+  prove is_anchor(stroke_spots(motif[0])[0], style.grid)
+  prove every piece in pieces {
+    can_join(habits.strokes, piece.strokes) == joins_habits(piece.strokes, style)
+  } by {
+    joining_the_habits(habits.strokes, piece.strokes, style)
+  }
+
+  pieces.any(piece => habits.can_add(piece))
+}
+
+pub spec fn is_sound(saved: Saved) -> Bool {
+  is_valid_style(saved.style)
+    and are_valid_motifs(saved.motifs, saved.style)
+    and every one in saved.characters {
+      not one.strokes.is_empty() and is_clean(one.strokes, saved.style.grid)
+    }
 }
