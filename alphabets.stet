@@ -17,8 +17,8 @@ import ./src/lines { traces }
 import ./src/pairs {
   are_the_closest, are_the_shortfalls, find_most_similar, find_shortfalls, outlines_of,
 }
-import ./src/pen { in_pen_order }
-import ./src/rules { are_valid_motifs }
+import ./src/pen
+import ./src/rules { are_valid_motifs, is_clean, is_well_drawn }
 import ./src/saving { Saved, SavedCharacter, read_saved }
 import ./src/strokes
 import ./src/style { check_style, is_valid_style }
@@ -75,6 +75,10 @@ pub type Alphabet {
   claim is_valid_style(@style) and are_valid_motifs(@motifs, @style)
   // A character's segments are the ones that its strokes draw.
   claim every character in @characters { traces(character.segments, character.strokes) }
+  // Even one that was loaded is on the grid, and draws no segment twice.
+  claim every one in @characters {
+    not one.strokes.is_empty() and is_clean(one.strokes, @style.grid)
+  }
   // No symbol has two characters.
   claim have_own_names(@characters)
   // No method alters a character that's already there.
@@ -105,13 +109,17 @@ pub fn Alphabet.extend(edit self, batch: [Symbol], edit rng: Rng) -> List<Pair> 
     is_permutation(@characters[kept..].map(added => added.symbol), batch)
   }
 
+  claim if succeeds {
+    every added in @characters[kept..] { is_well_drawn(added.strokes, @style, @motifs) }
+  }
+
   claim if succeeds { frequent_are_simpler(@characters[kept..]) }
   claim if succeeds { are_the_shortfalls(@characters, @style, kept, result) }
 
   check_batch(batch, @characters)
   drawings = grow_drawings(@style, @motifs, outlines_of(@characters, @style), batch.size, edit rng)
   first_new = @characters.size
-  @characters.append(assign(batch, drawings.map(drawing => in_pen_order(drawing, @style)), @style))
+  @characters.append(assign(batch, drawings, @style))
   find_shortfalls(@characters, @style, first_new)
 }
 

@@ -29,6 +29,7 @@ pub fn assign(symbols: [Symbol], drawings: [List<Stroke>], style: Style) -> List
   require every symbol in symbols { symbol.frequency.is_finite() }
   claim is_permutation(result.map(character => character.symbol), symbols)
   claim frequent_are_simpler(result)
+  claim every character in result { drawings.has(character.strokes) }
   claim every character in result { traces(character.segments, character.strokes) }
 
   var ranked = copy symbols

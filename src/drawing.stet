@@ -84,7 +84,7 @@ proof fn joined_lists_differ(a: [Line], b: [Line]) {
   claim all_differ(a + b) == (all_differ(a) and all_differ(b) and not any line in a { b.has(line) })
 }
 
-pub proof fn pen_slides(slid: Stroke, stroke: Stroke, dx: Int, dy: Int) {
+proof fn pen_slides(slid: Stroke, stroke: Stroke, dx: Int, dy: Int) {
   require is_slid(slid, stroke, dx, dy)
   claim every n in 0..=stroke.moves.size {
     pen_after(slid, n) == Spot { x: pen_after(stroke, n).x + dx, y: pen_after(stroke, n).y + dy }
@@ -92,6 +92,49 @@ pub proof fn pen_slides(slid: Stroke, stroke: Stroke, dx: Int, dy: Int) {
 
   claim stroke_spots(slid)
     == stroke_spots(stroke).map(spot => Spot { x: spot.x + dx, y: spot.y + dy })
+}
+
+spec fn slid_line(line: Line, dx: Int, dy: Int) -> Line {
+  Line {
+    first: Spot { x: line.first.x + dx, y: line.first.y + dy },
+    last: Spot { x: line.last.x + dx, y: line.last.y + dy },
+  }
+}
+
+proof fn lines_slide(slid: Stroke, stroke: Stroke, dx: Int, dy: Int) {
+  require is_slid(slid, stroke, dx, dy)
+  claim stroke_lines(slid) == stroke_lines(stroke).map(line => slid_line(line, dx, dy))
+
+  pen_slides(slid, stroke, dx, dy)
+}
+
+// Strokes that are slid together meet and overlap just as they did.
+pub proof fn sliding_keeps_contacts(slid: [Stroke], strokes: [Stroke], dx: Int, dy: Int) {
+  require are_slid(slid, strokes, dx, dy)
+  claim if never_retrace(strokes) { never_retrace(slid) }
+  claim every i, a in strokes {
+    every j, b in strokes { meet(slid[i], slid[j]) == meet(a, b) }
+  }
+
+  prove every i, a in strokes {
+    all_differ(stroke_lines(slid[i])) == all_differ(stroke_lines(a))
+  } by {
+    lines_slide(slid[i], a, dx, dy)
+  }
+
+  prove every i, a in strokes {
+    every j, b in strokes { overlap(slid[i], slid[j]) == overlap(a, b) }
+  } by {
+    lines_slide(slid[i], a, dx, dy)
+    lines_slide(slid[j], b, dx, dy)
+  }
+
+  prove every i, a in strokes {
+    every j, b in strokes { meet(slid[i], slid[j]) == meet(a, b) }
+  } by {
+    pen_slides(slid[i], a, dx, dy)
+    pen_slides(slid[j], b, dx, dy)
+  }
 }
 
 // The smallest box around the strokes.

@@ -1,16 +1,22 @@
-// The search for new characters. It only proposes: the alphabet ranks what it finds by size, and
-// measures the shortfalls itself.
+// The search for new characters. What it finds is proved to keep the style, but not to be distinct:
+// the alphabet ranks it by size, and measures the shortfalls itself.
 import random { Rng }
 import ./draft { Draft, Piece, is_placement, placements }
-import ./drawing { can_join }
+import ./drawing { box_decides_fit, can_join }
 import ./geometry { Offset }
 import ./legibility { awkwardness, clutter }
 import ./likeness { Outline }
-import ./rules { are_valid_motifs, is_part, is_valid_motif, motif_grows }
+import ./lines { is_anchor, spots_of, stroke_spots }
+import ./pen { in_pen_order }
+import ./rules {
+  are_valid_motifs, clean_strokes_differ, has_motif, is_part, is_valid_motif, is_well_drawn,
+  joining_keeps_rules, keeps_style, motif_grows, placement_is_part, reordering_keeps_rules,
+  sliding_keeps_rules,
+}
 import ./strokes { Stroke, bounds_of, shifted }
 import ./style {
-  Style, are_the_habits, habit_strokes, is_valid_style, joining_the_habits, joins_habits,
-  positions_of,
+  Style, are_the_habits, habit_strokes, habits_are_clean, is_valid_style, joining_the_habits,
+  joins_habits, positions_of,
 }
 
 // Strokes that many characters share, in any position.
@@ -34,6 +40,21 @@ fn stroke_placements(style: Style) -> List<Placements> {
   claim are_allowed_strokes(result, style)
 
   style.strokes.map(moves => positions_of(moves, style.grid))
+}
+
+fn motif_placements(motif: Motif, style: Style) -> Placements {
+  proved require is_valid_motif(motif, style)
+  claim are_positions_of(motif, result, style)
+
+  pieces = placements(motif, style.grid)
+  prove is_anchor(stroke_spots(motif[0])[0], style.grid)
+  prove every piece in pieces {
+    is_part(piece.strokes, style) and has_motif(piece.strokes, motif)
+  } by {
+    placement_is_part(piece.strokes, motif, style)
+  }
+
+  pieces
 }
 
 pub fn grow_motifs(style: Style, edit rng: Rng) -> List<Motif> {
@@ -90,7 +111,8 @@ fn draft_motif(strokes: [Placements], style: Style, edit rng: Rng) -> (Draft, Dr
   (motif, draft)
 }
 
-// Returns `count` drawings, which keep their distance from `taken` and each other where they can.
+// Returns `count` drawings in pen order. They keep their distance from `taken` and each other where
+// they can.
 pub fn grow_drawings(
   style: Style,
   motifs: [Motif],
@@ -98,41 +120,84 @@ pub fn grow_drawings(
   count: Size,
   edit rng: Rng,
 ) -> List<List<Stroke>> {
-  proved require is_valid_style(style)
+  proved require is_valid_style(style) and are_valid_motifs(motifs, style)
   claim result.size == count
+  claim every drawing in result { is_well_drawn(drawing, style, motifs) }
 
-  parts = Parts {
-    habits: Draft.of(habit_strokes(style)),
-    motifs: motifs.map(motif => placements(motif, style.grid)),
-    strokes: stroke_placements(style),
-  }
-
+  parts = Parts.of(style, motifs)
   var drawings = List<List<Stroke>>()
   for _ in 0..count {
-    draft = search(parts, style, taken, edit rng)
+    draft = search(parts, taken, edit rng)
     taken.push(Outline.of(draft.segments, style.grid, style.mirrors))
-    drawings.push(draft.strokes)
+    ordered = in_pen_order(draft.strokes, style)
+    proof clean_strokes_differ(draft.strokes, style.grid)
+    proof reordering_keeps_rules(ordered, draft.strokes, style, motifs)
+    drawings.push(ordered)
   }
 
   drawings
 }
 
-data Parts { habits: Draft, motifs: List<Placements>, strokes: List<Placements> }
+// All that the characters of one style are built from.
+type Parts {
+  style: Style,
+  motifs: List<Motif>,
+  habits: Draft,
+  placed_motifs: List<Placements>,
+  placed_strokes: List<Placements>,
+}
+  claim are_the_habits(@habits.strokes, @style) and keeps_style(@habits.strokes, @style)
+  claim @placed_motifs.size == @motifs.size
+    and every i, pieces in @placed_motifs { are_positions_of(@motifs[i], pieces, @style) }
+  claim are_allowed_strokes(@placed_strokes, @style)
+
+fn Parts.of(style: Style, motifs: [Motif]) -> Parts {
+  proved require is_valid_style(style) and are_valid_motifs(motifs, style)
+  claim result.style == style and result.motifs == motifs
+
+  habits = Draft.of(habit_strokes(style))
+  proof habits_are_clean(habits.strokes, style)
+  Parts {
+    style,
+    motifs,
+    habits,
+    placed_motifs: motifs.map(motif => motif_placements(motif, style)),
+    placed_strokes: stroke_placements(style),
+  }
+}
 
 data Candidate { draft: Draft, clearance: Int, cost: Int }
 
 // Grows drafts a piece at a time until they're distinct, and returns the least awkward. If none
 // gets there, it returns the one that came closest.
-fn search(parts: Parts, style: Style, taken: [Outline], edit rng: Rng) -> Draft {
+fn search(parts: Parts, taken: [Outline], edit rng: Rng) -> Draft {
+  claim is_well_drawn(result.strokes, parts.style, parts.motifs)
+
+  style = parts.style
   goal = style.min_distance
   var best = Candidate { draft: parts.habits, clearance: -1, cost: 0 }  // Any draft beats this.
   for round in 0..max_rounds {
+    invariant if round == 0 {
+      best.clearance == -1
+    } else {
+      is_well_drawn(best.draft.strokes, style, parts.motifs)
+    }
+
     // The motifs take turns, or the smallest would start nearly every character.
-    turn = (taken.size + round) % parts.motifs.size
-    for _ in 0..drafts_per_round {
-      var draft = copy parts.habits
-      var has_grown = add_one_of(edit draft, parts.motifs[turn..=turn], edit rng)
+    turn = (taken.size + round) % parts.placed_motifs.size
+    for tries in 0..drafts_per_round {
+      invariant if round == 0 and tries == 0 {
+        best.clearance == -1
+      } else {
+        is_well_drawn(best.draft.strokes, style, parts.motifs)
+      }
+
+      var draft = parts.start(turn, edit rng), has_grown = true
       while has_grown {
+        invariant is_well_drawn(draft.strokes, style, parts.motifs)
+        invariant is_well_drawn(best.draft.strokes, style, parts.motifs)
+          or (has_grown and best.clearance == -1)
+
         finished = settled(draft, style)
         cost = awkwardness(finished, style.grid)
 
@@ -147,8 +212,7 @@ fn search(parts: Parts, style: Style, taken: [Outline], edit rng: Rng) -> Draft 
         found = min(clearance(finished, style, taken, needed), goal)
         if found >= needed { best = Candidate { draft: finished, clearance: found, cost } }
         if found == goal { break }
-        has_grown = (rng.below(motif_odds) == 0 and add_one_of(edit draft, parts.motifs, edit rng))
-          or add_one_of(edit draft, parts.strokes, edit rng)
+        has_grown = parts.grow(edit draft, edit rng)
       }
     }
 
@@ -168,8 +232,52 @@ fn wins_tie(draft: Draft, cost: Int, best: Candidate, goal: Int) -> Bool {
   }
 }
 
+// Draws the habits and one motif.
+fn Parts.start(self, motif: Int, edit rng: Rng) -> Draft {
+  require 0 <= motif < @placed_motifs.size
+  claim is_well_drawn(result.strokes, @style, @motifs)
+
+  var draft = copy @habits
+  prove any piece in @placed_motifs[motif..=motif][0] { can_join(draft.strokes, piece.strokes) }
+  _ = add_one_of(edit draft, @placed_motifs[motif..=motif], edit rng)
+  spec added = draft.strokes[@habits.strokes.size..]
+  prove is_part(added, @style) and has_motif(added, @motifs[motif])
+  proof joining_keeps_rules(@habits.strokes, added, @style, @motifs)
+  draft
+}
+
+// Adds a motif or a stroke, and returns false if there's no room for either.
+fn Parts.grow(self, edit draft: Draft, edit rng: Rng) -> Bool {
+  proved require is_well_drawn(draft.strokes, @style, @motifs)
+  claim is_well_drawn(draft.strokes, @style, @motifs)
+
+  spec before = draft.strokes
+  has_grown = (rng.below(motif_odds) == 0 and add_one_of(edit draft, @placed_motifs, edit rng))
+    or add_one_of(edit draft, @placed_strokes, edit rng)
+  proof if has_grown {
+    joining_keeps_rules(before, draft.strokes[before.size..], @style, @motifs)
+  }
+
+  has_grown
+}
+
 // Returns false if none of the shapes fits anywhere.
 fn add_one_of(edit draft: Draft, shapes: [Placements], edit rng: Rng) -> Bool {
+  claim result == any pieces in shapes {
+    any piece in pieces { can_join(old draft.strokes, piece.strokes) }
+  }
+
+  claim if result {
+    added = draft.strokes[min(old draft.strokes.size, draft.strokes.size)..]
+    draft.strokes == old draft.strokes + added
+      and can_join(old draft.strokes, added)
+      and any pieces in shapes {
+        any piece in pieces { piece.strokes == added }
+      }
+  } else {
+    draft.strokes == old draft.strokes
+  }
+
   chosen = pick(shapes, edit rng, piece => draft.can_add(piece)) else return false
   draft.add(chosen)
   true
@@ -216,7 +324,7 @@ fn pick(shapes: [Placements], edit rng: Rng, fits: fn(Piece) -> Bool) -> read Pi
 
 // Returns the distance to the nearest of `taken`, but stops at any that's nearer than `needed`.
 fn clearance(draft: Draft, style: Style, taken: [Outline], needed: Int) -> Int {
-  claim if taken.is_empty() { result > 0 }
+  claim result >= 0 and if taken.is_empty() { result > 0 }
 
   outline = Outline.of(draft.segments, style.grid, style.mirrors)
   var nearest = Int.max_value()
@@ -230,9 +338,29 @@ fn clearance(draft: Draft, style: Style, taken: [Outline], needed: Int) -> Int {
 
 // With no habit to hold it in place, a character goes in the grid's top left corner.
 fn settled(draft: Draft, style: Style) -> Draft {
+  claim every motifs: List<Motif> {
+    if is_well_drawn(draft.strokes, style, motifs) { is_well_drawn(result.strokes, style, motifs) }
+  }
+
   if not style.habits.is_empty() { return draft }
   bounds = bounds_of(draft.strokes)
-  Draft.of(shifted(draft.strokes, Offset { dx: -bounds.left, dy: -bounds.top }))
+  slid = shifted(draft.strokes, Offset { dx: -bounds.left, dy: -bounds.top })
+  prove every motifs: List<Motif> {
+    if is_well_drawn(draft.strokes, style, motifs) { is_well_drawn(slid, style, motifs) }
+  } by {
+    prove every spot in spots_of(draft.strokes) { is_anchor(spot, style.grid) }
+    box_decides_fit(slid, draft.strokes, -bounds.left, -bounds.top, bounds, style.grid)
+    sliding_keeps_rules(slid, draft.strokes, -bounds.left, -bounds.top, style, motifs)
+  }
+
+  Draft.of(slid)
+}
+
+// Each piece is the motif, and at least one of them can start a character.
+spec fn are_positions_of(motif: Motif, pieces: [Piece], style: Style) -> Bool {
+  (every piece in pieces {
+    is_part(piece.strokes, style) and has_motif(piece.strokes, motif)
+  }) and any piece in pieces { joins_habits(piece.strokes, style) }
 }
 
 // Each piece is one allowed stroke, and at least one of them can start a character.

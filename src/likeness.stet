@@ -48,7 +48,7 @@ pub fn Outline.of(segments: [Segment], grid: Grid, mirrors: [Mirror]) -> Outline
 }
 
 pub fn Outline.likeness(self, other: Outline) -> Likeness {
-  claim @is_as_like(other, result)
+  claim @is_as_like(other, result) and result.distance >= 0
 
   as_drawn = Likeness { distance: @ink.difference(other.ink), mirror: none }
   closest(other.views, @ink, closest(@views, other.ink, as_drawn))

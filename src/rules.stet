@@ -1,10 +1,38 @@
 // What makes a motif or a character well drawn, for the claims.
 import ./draft { is_placement }
-import ./drawing { all_stay_on, any_overlap, can_join, meet, never_retrace }
+import ./drawing {
+  all_differ, all_stay_on, any_overlap, are_slid, can_join, is_slid, meet, never_retrace, overlap,
+  sliding_keeps_contacts,
+}
 import ./geometry { Grid }
 import ./growth { Motif }
+import ./lines { stroke_lines }
 import ./strokes { Stroke }
-import ./style { Style, joins_habits }
+import ./style { Style, has_every_habit, is_habit, joins_habits }
+
+// All that's promised of a character that the package grows.
+pub spec fn is_well_drawn(strokes: [Stroke], style: Style, motifs: [Motif]) -> Bool {
+  keeps_style(strokes, style) and any motif in motifs { has_motif(strokes, motif) }
+}
+
+pub spec fn keeps_style(strokes: [Stroke], style: Style) -> Bool {
+  is_clean(strokes, style.grid)
+    and has_every_habit(strokes, style)
+    and every stroke in strokes { is_habit(stroke, style) or style.strokes.has(stroke.moves) }
+}
+
+// All of the motif's strokes are there, slid together so that its first lands on `first`.
+pub spec fn has_motif(strokes: [Stroke], motif: [Stroke]) -> Bool {
+  any first in strokes { has_motif_at(first, strokes, motif) }
+}
+
+spec fn has_motif_at(first: Stroke, strokes: [Stroke], motif: [Stroke]) -> Bool {
+  not motif.is_empty() and every part in motif {
+    any stroke in strokes {
+      is_slid(stroke, part, first.start.x - motif[0].start.x, first.start.y - motif[0].start.y)
+    }
+  }
+}
 
 // Each stroke draws something, on the grid, and no segment is drawn twice.
 pub spec fn is_clean(strokes: [Stroke], grid: Grid) -> Bool {
@@ -38,7 +66,7 @@ pub spec fn are_valid_motifs(motifs: [Motif], style: Style) -> Bool {
   not motifs.is_empty() and every motif in motifs { is_valid_motif(motif, style) }
 }
 
-pub proof fn joining_keeps_clean(drawn: [Stroke], added: [Stroke], grid: Grid) {
+proof fn joining_keeps_clean(drawn: [Stroke], added: [Stroke], grid: Grid) {
   require is_clean(drawn, grid), is_clean(added, grid), not any_overlap(drawn, added)
   claim is_clean(drawn + added, grid)
 }
@@ -53,4 +81,89 @@ pub proof fn motif_grows(habits: [Stroke], motif: [Stroke], added: [Stroke], sty
   joining_keeps_clean(motif, added, style.grid)
   prove is_chain(motif + added)
   prove not any_overlap(habits, added)
+}
+
+pub proof fn placement_is_part(placed: [Stroke], motif: [Stroke], style: Style) {
+  require is_part(motif, style), is_placement(placed, motif, style.grid)
+  claim is_part(placed, style) and has_motif(placed, motif)
+
+  sliding_keeps_contacts(
+    placed,
+    motif,
+    placed[0].start.x - motif[0].start.x,
+    placed[0].start.y - motif[0].start.y,
+  )
+  prove is_chain(placed)
+  prove has_motif_at(placed[0], placed, motif)
+}
+
+pub proof fn joining_keeps_rules(drawn: [Stroke], added: [Stroke], style: Style, motifs: [Motif]) {
+  require keeps_style(drawn, style), is_part(added, style), can_join(drawn, added)
+  require any motif in motifs { has_motif(drawn, motif) or has_motif(added, motif) }
+  claim is_well_drawn(drawn + added, style, motifs)
+
+  more_strokes_keep_motifs(drawn + added, drawn, motifs)
+  more_strokes_keep_motifs(drawn + added, added, motifs)
+  joining_keeps_clean(drawn, added, style.grid)
+  prove has_every_habit(drawn + added, style)
+}
+
+proof fn more_strokes_keep_motifs(more: [Stroke], strokes: [Stroke], motifs: [Motif]) {
+  require every stroke in strokes { more.has(stroke) }
+  claim every motif in motifs {
+    if has_motif(strokes, motif) { has_motif(more, motif) }
+  }
+}
+
+pub proof fn sliding_keeps_rules(
+  slid: [Stroke],
+  strokes: [Stroke],
+  dx: Int,
+  dy: Int,
+  style: Style,
+  motifs: [Motif],
+) {
+  require is_well_drawn(strokes, style, motifs), style.habits.is_empty()
+  require are_slid(slid, strokes, dx, dy), all_stay_on(slid, style.grid)
+  claim is_well_drawn(slid, style, motifs)
+
+  sliding_keeps_contacts(slid, strokes, dx, dy)
+  prove keeps_style(slid, style)
+  prove every motif in motifs {
+    every i, first in strokes {
+      if has_motif_at(first, strokes, motif) { has_motif_at(slid[i], slid, motif) }
+    }
+  }
+}
+
+// A stroke that was there twice would go over itself.
+pub proof fn clean_strokes_differ(strokes: [Stroke], grid: Grid) {
+  require is_clean(strokes, grid)
+  claim all_differ(strokes)
+
+  prove every stroke in strokes { overlap(stroke, stroke) } by {
+    prove stroke_lines(stroke).has(stroke_lines(stroke)[0])
+  }
+}
+
+pub proof fn reordering_keeps_rules(
+  ordered: [Stroke],
+  strokes: [Stroke],
+  style: Style,
+  motifs: [Motif],
+) {
+  require is_well_drawn(strokes, style, motifs), is_permutation(ordered, strokes)
+  claim is_well_drawn(ordered, style, motifs)
+
+  prove every stroke in strokes { ordered.has(stroke) }
+  prove every stroke in ordered { strokes.has(stroke) }
+
+  more_strokes_keep_motifs(ordered, strokes, motifs)
+  clean_strokes_differ(strokes, style.grid)
+  prove all_differ(ordered)
+  prove every a in strokes {
+    every b in strokes { a == b or not overlap(a, b) }
+  }
+
+  prove never_retrace(ordered)
 }
