@@ -18,7 +18,31 @@ pub spec fn is_well_drawn(strokes: [Stroke], style: Style, motifs: [Motif]) -> B
 pub spec fn keeps_style(strokes: [Stroke], style: Style) -> Bool {
   is_clean(strokes, style.grid)
     and has_every_habit(strokes, style)
+    and nothing_floats(strokes, style)
     and every stroke in strokes { is_habit(stroke, style) or style.strokes.has(stroke.moves) }
+}
+
+// Take any group of the strokes that has the habits in it, or any one stroke if there are none.
+// Unless that's all of them, it meets a stroke outside it.
+spec fn nothing_floats(strokes: [Stroke], style: Style) -> Bool {
+  every group: List<Stroke> { not leaves_some_loose(group, strokes, style) }
+}
+
+spec fn leaves_some_loose(group: [Stroke], strokes: [Stroke], style: Style) -> Bool {
+  (any stroke in strokes { group.has(stroke) })
+    and (any stroke in strokes { not group.has(stroke) })
+    and (every stroke in strokes {
+      if is_habit(stroke, style) { group.has(stroke) }
+    })
+    and is_cut_off(group, strokes)
+}
+
+spec fn is_cut_off(group: [Stroke], strokes: [Stroke]) -> Bool {
+  every a in strokes {
+    every b in strokes {
+      if meet(a, b) { group.has(a) == group.has(b) }
+    }
+  }
 }
 
 // All of the motif's strokes are there, slid together so that its first lands on `first`.
@@ -106,6 +130,32 @@ pub proof fn joining_keeps_rules(drawn: [Stroke], added: [Stroke], style: Style,
   more_strokes_keep_motifs(drawn + added, added, motifs)
   joining_keeps_clean(drawn, added, style.grid)
   prove has_every_habit(drawn + added, style)
+  prove every group: List<Stroke> { not leaves_some_loose(group, drawn + added, style) } by {
+    joining_leaves_none_loose(group, drawn, added, style)
+  }
+}
+
+proof fn joining_leaves_none_loose(
+  group: [Stroke],
+  drawn: [Stroke],
+  added: [Stroke],
+  style: Style,
+) {
+  require not leaves_some_loose(group, drawn, style), is_chain(added), can_join(drawn, added)
+  claim not leaves_some_loose(group, drawn + added, style)
+
+  if is_cut_off(group, drawn + added) {
+    prove is_cut_off(group, drawn) and is_cut_off(group, added)
+    chain_stays_whole(group, added, added.size)
+  }
+}
+
+proof fn chain_stays_whole(group: [Stroke], chain: [Stroke], count: Int) {
+  require is_chain(chain), is_cut_off(group, chain), 0 <= count <= chain.size
+  claim every i in 0..count { group.has(chain[i]) == group.has(chain[0]) }
+  decreases count
+
+  if count > 0 { chain_stays_whole(group, chain, count - 1) }
 }
 
 proof fn more_strokes_keep_motifs(more: [Stroke], strokes: [Stroke], motifs: [Motif]) {
@@ -128,6 +178,13 @@ pub proof fn sliding_keeps_rules(
   claim is_well_drawn(slid, style, motifs)
 
   sliding_keeps_contacts(slid, strokes, dx, dy)
+  prove every group: List<Stroke> { not leaves_some_loose(group, slid, style) } by {
+    unslid = strokes.filter(stroke => any one in group { is_slid(one, stroke, dx, dy) })
+    prove every i, stroke in strokes { unslid.has(stroke) == group.has(slid[i]) }
+    prove not leaves_some_loose(unslid, strokes, style)
+    prove if is_cut_off(group, slid) { is_cut_off(unslid, strokes) }
+  }
+
   prove keeps_style(slid, style)
   prove every motif in motifs {
     every i, first in strokes {
