@@ -17,9 +17,9 @@ import ./src/lines { traces }
 import ./src/pairs {
   are_the_closest, are_the_shortfalls, find_most_similar, find_shortfalls, outlines_of,
 }
-import ./src/pen
+import ./src/pen { joins_of }
 import ./src/rules { are_valid_motifs, is_clean, is_well_drawn }
-import ./src/saving { Saved, SavedCharacter, read_saved }
+import ./src/saving { Saved, SavedCharacter, is_sound, read_saved }
 import ./src/strokes
 import ./src/style { check_style, is_valid_style }
 
@@ -79,8 +79,15 @@ pub type Alphabet {
   claim every one in @characters {
     not one.strokes.is_empty() and is_clean(one.strokes, @style.grid)
   }
-  // No symbol has two characters.
+  // Its joins follow from its strokes, so loading can work them out again.
+  claim every one in @characters {
+    if joins_of(one.strokes, @style) returns joins { joins == one.joins }
+  }
+  // No symbol has two characters, or a frequency that would be refused.
   claim have_own_names(@characters)
+  claim every one in @characters {
+    one.symbol.frequency.is_finite() and one.symbol.frequency >= 0.0
+  }
   // No method alters a character that's already there.
   claim every pub method {
     identical(@style, old @style)
@@ -89,7 +96,8 @@ pub type Alphabet {
   }
 
 // Returns an alphabet that has its motifs, but no characters yet.
-pub fn Alphabet.new(take style: Style, edit rng: Rng) -> Alphabet fails StyleError {
+pub fn Alphabet.new(take style: Style, edit rng: Rng) -> Alphabet fails StyleError uses nothing {
+  claim fails == not is_valid_style(old style)
   claim if succeeds {
     identical(result.style, old style) and result.characters.is_empty()
   }
@@ -100,7 +108,8 @@ pub fn Alphabet.new(take style: Style, edit rng: Rng) -> Alphabet fails StyleErr
 
 // Adds a character for each symbol of a batch. If the search can't keep them all as far apart as
 // the style asks, they're still added, and the result lists each new pair that falls short.
-pub fn Alphabet.extend(edit self, batch: [Symbol], edit rng: Rng) -> List<Pair> fails SymbolError {
+pub fn Alphabet.extend(edit self, batch: [Symbol], edit rng: Rng) -> List<Pair> fails SymbolError
+    uses nothing {
   spec kept = old @characters.size
 
   claim fails == not is_valid_batch(batch, old @characters)
@@ -125,6 +134,11 @@ pub fn Alphabet.extend(edit self, batch: [Symbol], edit rng: Rng) -> List<Pair> 
 
 // Returns the character of the symbol with this name.
 pub fn Alphabet.get(self, name: Str) -> read Character? {
+  claim (result is none) == every one in @characters { one.symbol.name != name }
+  claim every one in @characters {
+    if one.symbol.name == name { result is some(found) and identical(found, one) }
+  }
+
   @characters.first_where(character => character.symbol.name == name)
 }
 
@@ -143,20 +157,43 @@ pub fn Alphabet.most_similar(self, count: Size) -> List<Pair> {
 }
 
 // Returns all that `from_json` needs to bring the alphabet back, ready to extend.
-pub fn Alphabet.to_json(self) -> Text {
-  drawn = @characters.map(one => SavedCharacter { symbol: one.symbol, strokes: one.strokes })
-  json.encode(Saved { style: @style, motifs: @motifs, characters: drawn })
-}
+pub fn Alphabet.to_json(self) -> Text { json.encode(@to_saved()) }
 
 pub fn Alphabet.from_json(text: Str) -> Alphabet
     fails json.Error | StyleError | SymbolError | Damage {
-  Saved { style, motifs, characters: drawn } = read_saved(text)
+  Alphabet.from_saved(read_saved(text))
+}
+
+fn Alphabet.to_saved(self) -> Saved {
+  claim @is_saved_as(result) and is_sound(result)
+
+  drawn = @characters.map(one => SavedCharacter { symbol: one.symbol, strokes: one.strokes })
+  Saved { style: @style, motifs: @motifs, characters: drawn }
+}
+
+fn Alphabet.from_saved(saved: Saved) -> Alphabet fails SymbolError {
+  proved require is_sound(saved)
+  claim every original: Alphabet {
+    if original.is_saved_as(saved) { succeeds and identical(result, original) }
+  }
+
+  Saved { style, motifs, characters: drawn } = saved
   check_batch(drawn.map(one => one.symbol), [])
   Alphabet {
     characters: drawn.map(one => character_of(one.symbol, one.strokes, style)),
     style,
     motifs,
   }
+}
+
+spec fn Alphabet.is_saved_as(self, saved: Saved) -> Bool {
+  saved.style == @style
+    and saved.motifs == @motifs
+    and saved.characters.size == @characters.size
+    and every i, one in @characters {
+      identical(saved.characters[i].symbol, one.symbol)
+        and saved.characters[i].strokes == one.strokes
+    }
 }
 
 fn check_batch(batch: [Symbol], existing: [Character]) fails SymbolError {

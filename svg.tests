@@ -40,6 +40,13 @@ test "a headline joins the characters of a word, and stops at its end" {
   expect line.contains(`"M0 0l1 1M0 0l1 0l1 0l1 1M2 0l1 0"`)
 }
 
+test "a word is joined in the other directions too" {
+  leftward = writing(one_character("a", :right_to_left, [:headline]), [["a", "a"]])
+  expect leftward.contains(`"M-1 0l1 1M0 0l-1 0l-1 0M-3 0l1 1M-2 0l-1 0"`)
+  downward = writing(one_character("a", :top_to_bottom, [:stem(0)]), [["a", "a"]])
+  expect downward.contains(`"M0 0l0 1M0 0l1 1M0 1l0 1l0 1M0 2l1 1"`)
+}
+
 test "writing refuses a symbol that has no character, and may be empty" {
   alphabet = one_character("a", :left_to_right, [])
   expect writing(alphabet, [["a", "b"]]) fails UnknownSymbol { name: "b" }

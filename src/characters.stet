@@ -29,6 +29,10 @@ pub fn assign(symbols: [Symbol], drawings: [List<Stroke>], style: Style) -> List
   require every symbol in symbols { symbol.frequency.is_finite() }
   claim is_permutation(result.map(character => character.symbol), symbols)
   claim frequent_are_simpler(result)
+  claim every one in result {
+    if joins_of(one.strokes, style) returns joins { joins == one.joins }
+  }
+
   claim every character in result { drawings.has(character.strokes) }
   claim every character in result { traces(character.segments, character.strokes) }
 

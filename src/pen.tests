@@ -96,3 +96,14 @@ test "characters join by a habit that runs along the line" {
   down = joins_of(strokes, style_of(:top_to_bottom, habits))
   expect (down.entry, down.exit) == (at(1, 0), at(1, 2))
 }
+
+test "of anchors that tie, the entry is the top or left one, and the exit is the other" {
+  square = [path(0, 0, [:right, :down, :left, :up])]
+  (direction, entry, exit) = each(
+    (Direction.left_to_right, at(0, 0), at(1, 1)),
+    (Direction.right_to_left, at(1, 0), at(0, 1)),
+    (Direction.top_to_bottom, at(0, 0), at(1, 1)),
+  )
+
+  expect joins_of(square, style_of(direction)) == Joins { entry, exit, junctions: [] }
+}

@@ -31,9 +31,22 @@ pub Damage is Shown {
 }
 
 pub fn read_saved(text: Str) -> Saved {
-  saved = json.decode_strict<Saved>(text)
+  claim if succeeds { is_sound(result) }
+  claim every written: Saved {
+    if json.spells(text, written) and is_sound(written) { succeeds and identical(result, written) }
+  }
+
+  saved = decode(text)
   check_saved(saved)
   saved
+}
+
+fn decode(text: Str) -> Saved {
+  claim every written: Saved {
+    if json.spells(text, written) { succeeds and identical(result, written) }
+  }
+
+  json.decode_strict<Saved>(text)
 }
 
 // Refuses drawings that the rest of the package couldn't compare or grow from.

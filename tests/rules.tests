@@ -138,6 +138,7 @@ fn check_growth(take alphabet: Alphabet, sizes: [Size], edit rng: random.Rng) {
 
 fn check_batch(added: [Character], batch: [Symbol]) {
   expect added.map(character => character.symbol).sorted_by(symbol => symbol.name) == batch
+  expect added.map(character => character.symbol) == batch.sorted_by(symbol => -symbol.frequency)
   for a in added {
     for b in added {
       if a.symbol.frequency > b.symbol.frequency {
@@ -176,6 +177,20 @@ fn check_character(character: Character, style: Style) {
   body = character.strokes.filter(stroke => not habits.has(Set.of(lines_of([stroke]))))
   expect not body.is_empty() and body.all(stroke => style.strokes.has(stroke.moves))
 
+  // The pen draws the headline last, and any other habit first.
+  turns = character.strokes.map(stroke => {
+    drawn = Set.of(lines_of([stroke]))
+    if not habits.has(drawn) {
+      1
+    } else if drawn == habit_lines(:headline, style.grid) {
+      2
+    } else {
+      0
+    }
+  })
+
+  expect turns.is_sorted()
+
   // Everything can be reached from the habits, or from any one line if there are none.
   var reached =
     ends(if habits.is_empty() { [lines[0]] } else { habits.flat_map(one => one.keys()) })
@@ -184,6 +199,9 @@ fn check_character(character: Character, style: Style) {
   }
 
   expect reached == ends(lines)
+  if habits.is_empty() {
+    expect reached.any(point => point.x == 0) and reached.any(point => point.y == 0)
+  }
 
   expect reached.has(character.joins.entry) and reached.has(character.joins.exit)
   shared = reached.keys().filter(point => {

@@ -63,3 +63,24 @@ test "a saved style and its symbols are checked as new ones are" {
   expect load_with(`"stem":0`, `"stem":2`) fails StyleError.habit_off_grid(_)
   expect load_with(character, "{character},{character}") fails SymbolError.repeated("e")
 }
+
+test "a motif whose strokes don't meet is refused" {
+  apart = `[{"start":{"x":0,"y":0},"moves":["down_right"]},{"start":{"x":0,"y":1},"moves":["down_right"]}]`
+  expect load_with(motif, apart) fails Damage.bad_motif(0)
+}
+
+test "a character that was redrawn outside the style is kept as it is" {
+  redrawn = `[{"start":{"x":1,"y":2},"moves":["left"]},{"start":{"x":0,"y":0},"moves":["right"]}]`
+  var alphabet = load_with(drawing, redrawn), rng = random.new(1)
+  _ = alphabet.extend([Symbol { name: "t", frequency: 99.0 }], edit rng)
+  expect alphabet.to_json().contains(character.replace(drawing, redrawn))
+}
+
+test "odd names and frequencies load bit for bit" {
+  name = each("", "\"\\\n\0", "\u{feff}", "e\u{301}", "\u{10ffff}")
+  frequency = each(-0.0, 5e-324, 0.1 + 0.2, F64.max_value())
+  var alphabet = Alphabet.from_json(saved()), rng = random.new(1)
+  _ = alphabet.extend([Symbol { name, frequency }], edit rng)
+  loaded = Alphabet.from_json(alphabet.to_json())
+  expect loaded == alphabet and loaded.characters[1].symbol.frequency.bits() == frequency.bits()
+}
