@@ -88,9 +88,10 @@ pub type Alphabet {
   claim every one in @characters {
     one.symbol.frequency.is_finite() and one.symbol.frequency >= 0.0
   }
-  // No method alters a character that's already there.
+  // No method alters the style, the motifs or a character that's already there.
   claim every pub method {
     identical(@style, old @style)
+      and identical(@motifs, old @motifs)
       and @characters.size >= old @characters.size
       and identical(@characters[..old @characters.size], old @characters)
   }
