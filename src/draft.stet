@@ -1,11 +1,11 @@
 // A character that's being drawn, and the pieces that can be added to it.
 import bitset { BitSet }
 import ./drawing {
-  all_differ, all_stay_on, any_meet, any_overlap, are_slid, box_decides_fit, can_join,
-  is_same_shape, never_retrace, one_slide_one_result, retracing_repeats_a_line,
+  all_stay_on, any_meet, any_overlap, are_slid, box_decides_fit, can_join, is_same_shape,
+  never_retrace, retracing_repeats_a_line,
 }
-import ./geometry { Coordinate, Grid, Offset, Point, Segment, max_side }
-import ./ink { Ink, has_what_it_holds }
+import ./geometry { Coordinate, Grid, Point, Segment, max_side }
+import ./ink { Ink }
 import ./lines { Spot, as_line, is_anchor, lines_of, spots_of, traces }
 import ./strokes { Stroke, bounds_of, points_of, segments_of, shifted }
 
@@ -62,13 +62,7 @@ pub fn placements(strokes: [Stroke], grid: Grid) -> List<Piece> {
     dx = placed[0].start.x - strokes[0].start.x
     dy = placed[0].start.y - strokes[0].start.y
     box_decides_fit(placed, strokes, dx, dy, bounds, grid)
-    prove offsets.has(Offset { dx, dy })
     prove any piece in pieces { are_slid(piece.strokes, strokes, dx, dy) }
-    prove every piece in pieces {
-      if are_slid(piece.strokes, strokes, dx, dy) { piece.strokes == placed }
-    } by {
-      one_slide_one_result(piece.strokes, placed, strokes, dx, dy)
-    }
   }
 
   pieces
@@ -78,7 +72,6 @@ pub fn Piece.retraces(self) -> Bool {
   claim result == not never_retrace(@strokes)
 
   proof retracing_repeats_a_line(@strokes)
-  prove all_differ(@segments) == all_differ(lines_of(@strokes))
   Set.of(@segments).size < @segments.size
 }
 
@@ -128,8 +121,6 @@ fn Draft.overlaps(self, piece: Piece) -> Bool {
     == any line in lines_of(piece.strokes) { lines_of(@strokes).has(line) }
   prove every segment in piece.segments {
     @ink.has(segment) == lines_of(@strokes).has(as_line(segment))
-  } by {
-    has_what_it_holds(@ink, lines_of(@strokes), segment)
   }
 
   piece.segments.any(segment => @ink.has(segment))
@@ -139,8 +130,6 @@ fn Draft.overlaps(self, piece: Piece) -> Bool {
 pub fn Draft.add(edit self, piece: Piece) {
   claim @strokes == old @strokes + piece.strokes
 
-  prove lines_of(@strokes + piece.strokes) == lines_of(@strokes) + lines_of(piece.strokes)
-  prove spots_of(@strokes + piece.strokes) == spots_of(@strokes) + spots_of(piece.strokes)
   @strokes.extend(piece.strokes)
   @segments.extend(piece.segments)
   @anchors.add_all(piece.anchors)

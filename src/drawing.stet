@@ -73,15 +73,9 @@ pub proof fn retracing_repeats_a_line(strokes: [Stroke]) {
   if strokes.last() is some(last) {
     before = strokes[..strokes.size - 1]
     retracing_repeats_a_line(before)
-    prove lines_of(strokes) == lines_of(before) + stroke_lines(last)
-    joined_lists_differ(lines_of(before), stroke_lines(last))
     prove (any line in lines_of(before) { stroke_lines(last).has(line) })
       == any stroke in before { overlap(stroke, last) }
   }
-}
-
-proof fn joined_lists_differ(a: [Line], b: [Line]) {
-  claim all_differ(a + b) == (all_differ(a) and all_differ(b) and not any line in a { b.has(line) })
 }
 
 proof fn pen_slides(slid: Stroke, stroke: Stroke, dx: Int, dy: Int) {
@@ -118,8 +112,6 @@ pub proof fn sliding_keeps_contacts(slid: [Stroke], strokes: [Stroke], dx: Int, 
 
   prove every i, a in strokes {
     all_differ(stroke_lines(slid[i])) == all_differ(stroke_lines(a))
-  } by {
-    lines_slide(slid[i], a, dx, dy)
   }
 
   prove every i, a in strokes {
@@ -167,14 +159,4 @@ pub proof fn box_decides_fit(
   } by {
     pen_slides(slid[i], stroke, dx, dy)
   }
-
-  prove all_stay_on(slid, grid)
-    == every spot in spots_of(strokes) { is_anchor(Spot { x: spot.x + dx, y: spot.y + dy }, grid) }
-}
-
-pub proof fn one_slide_one_result(a: [Stroke], b: [Stroke], strokes: [Stroke], dx: Int, dy: Int) {
-  require are_slid(a, strokes, dx, dy), are_slid(b, strokes, dx, dy)
-  claim a == b
-
-  prove every i in 0..strokes.size { a[i] == b[i] } by { prove is_slid(a[i], strokes[i], dx, dy) }
 }

@@ -76,14 +76,7 @@ pub fn Bounds.offsets_on(self, grid: Grid) -> List<Offset> {
       if done.dy < dy and @fits_at(done.dx, done.dy, grid) { offsets.has(done) }
     }
 
-    for dx in -@left..grid.columns - @right {
-      invariant every done: Offset {
-        is_done = done.dy < dy or (done.dy == dy and done.dx < dx)
-        if is_done and @fits_at(done.dx, done.dy, grid) { offsets.has(done) }
-      }
-
-      offsets.push(Offset { dx, dy })
-    }
+    for dx in -@left..grid.columns - @right { offsets.push(Offset { dx, dy }) }
   }
 
   offsets

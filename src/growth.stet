@@ -1,12 +1,12 @@
 // The search for new characters. What it finds is proved to keep the style, but not to be distinct:
 // the alphabet ranks it by size, and measures the shortfalls itself.
 import random { Rng }
-import ./draft { Draft, Piece, is_placement, placements }
+import ./draft { Draft, Piece, placements }
 import ./drawing { box_decides_fit, can_join }
 import ./geometry { Offset }
 import ./legibility { awkwardness, clutter }
 import ./likeness { Outline }
-import ./lines { is_anchor, spots_of, stroke_spots }
+import ./lines { is_anchor, spots_of }
 import ./pen { in_pen_order }
 import ./rules {
   are_valid_motifs, clean_strokes_differ, has_motif, is_part, is_valid_motif, is_well_drawn,
@@ -47,7 +47,6 @@ fn motif_placements(motif: Motif, style: Style) -> Placements {
   claim are_positions_of(motif, result, style)
 
   pieces = placements(motif, style.grid)
-  prove is_anchor(stroke_spots(motif[0])[0], style.grid)
   prove every piece in pieces {
     is_part(piece.strokes, style) and has_motif(piece.strokes, motif)
   } by {
@@ -64,9 +63,6 @@ pub fn grow_motifs(style: Style, edit rng: Rng) -> List<Motif> {
   strokes = stroke_placements(style)
   var motifs = List<Motif>(), outlines = List<Outline>()
   for count in 0..style.motif_count {
-    invariant motifs.size == outlines.size == count
-    invariant every motif in motifs { is_valid_motif(motif, style) }
-
     var fresh = List<(Draft, Int)>()
     for tries in 0..drafts_per_motif {
       invariant every one in fresh { is_valid_motif(one.0.strokes, style) }
@@ -96,7 +92,6 @@ fn draft_motif(strokes: [Placements], style: Style, edit rng: Rng) -> (Draft, Dr
   var draft = Draft.of(habits), motif = Draft.of([])
   for count in 0..strokes_per_motif {
     invariant motif.strokes.size == count and draft.strokes == habits + motif.strokes
-    invariant count == 0 or (is_part(motif.strokes, style) and can_join(habits, motif.strokes))
 
     // Strokes that met only by way of a habit would come apart when the motif is moved.
     chosen = pick(strokes, edit rng, one => draft.can_add(one) and motif.can_add(one)) else break
@@ -107,7 +102,6 @@ fn draft_motif(strokes: [Placements], style: Style, edit rng: Rng) -> (Draft, Dr
 
   prove motif.strokes.size > 0
   proof joining_the_habits(habits, motif.strokes, style)
-  prove is_placement(motif.strokes, motif.strokes, style.grid)
   (motif, draft)
 }
 
@@ -177,15 +171,10 @@ fn search(parts: Parts, taken: [Outline], edit rng: Rng) -> Draft {
   goal = style.min_distance
   var best = Candidate { draft: parts.habits, clearance: -1, cost: 0 }  // Any draft beats this.
   for round in 0..max_rounds {
-    invariant if round == 0 {
-      best.clearance == -1
-    } else {
-      is_well_drawn(best.draft.strokes, style, parts.motifs)
-    }
-
     // The motifs take turns, or the smallest would start nearly every character.
     turn = (taken.size + round) % parts.placed_motifs.size
     for tries in 0..drafts_per_round {
+      // The very first draft replaces the bare habits, so those are never returned.
       invariant if round == 0 and tries == 0 {
         best.clearance == -1
       } else {
@@ -241,6 +230,8 @@ fn Parts.start(self, motif: Int, edit rng: Rng) -> Draft {
   prove any piece in @placed_motifs[motif..=motif][0] { can_join(draft.strokes, piece.strokes) }
   _ = add_one_of(edit draft, @placed_motifs[motif..=motif], edit rng)
   spec added = draft.strokes[@habits.strokes.size..]
+
+  // A motif always fits beside the habits, so it was added.
   prove is_part(added, @style) and has_motif(added, @motifs[motif])
   proof joining_keeps_rules(@habits.strokes, added, @style, @motifs)
   draft
@@ -302,10 +293,7 @@ fn pick(shapes: [Placements], edit rng: Rng, fits: fn(Piece) -> Bool) -> read Pi
       untried.has(at) or every piece in shape { not fits(piece) }
     }
 
-    spec before = untried
-    next = untried.swap_remove(rng.below(untried.size))
-    prove every at in before { at == next or untried.has(at) }
-    pieces = shapes[next]
+    pieces = shapes[untried.swap_remove(rng.below(untried.size))]
     var fitting = List<Int>()
     for index, piece in pieces {
       invariant every at in fitting { 0 <= at < index and fits(pieces[at]) }

@@ -1,6 +1,6 @@
 // A set of segments, kept as bits so that two characters can be compared in a few instructions.
 import ./geometry { Axis, Segment, max_side }
-import ./lines { Line, as_line, as_lines, line_at }
+import ./lines { Line, as_lines, line_at }
 
 // Each row of anchors has a word, in which each anchor has a bit for each of the four axes.
 pub type Ink { rows: [u64; max_side] }
@@ -81,11 +81,6 @@ spec fn row_bits_apart(a: Ink, b: Ink, y: Int) -> Int {
 
 spec fn low_bits_apart(a: u64, b: u64, width: Int) -> Int {
   range_list(0, width).count(bit => is_set(a, bit) != is_set(b, bit))
-}
-
-pub proof fn has_what_it_holds(ink: Ink, lines: [Line], segment: Segment) {
-  require ink.holds(lines)
-  claim ink.has(segment) == lines.has(as_line(segment))
 }
 
 pub proof fn bits_count_segments(a: Ink, b: Ink, in_a: [Line], in_b: [Line]) {

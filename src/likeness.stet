@@ -26,22 +26,20 @@ pub fn Outline.of(segments: [Segment], grid: Grid, mirrors: [Mirror]) -> Outline
   var views = slid_views(segments, grid, none)
   for done, mirror in mirrors {
     invariant every view in views { view.shows(lines, grid, mirrors) }
-    invariant has_every_view(views, none, lines, grid, mirrors)
     invariant every one in mirrors[..done] { has_every_view(views, one, lines, grid, mirrors) }
 
     image = segments.map(segment => mirrored(segment, grid, mirror))
     prove as_lines(image) == posed(lines, grid, Pose { mirror })
+
+    // A pose in this mirror is a slide of the image.
     prove every pose: Pose {
       if pose.mirror == mirror {
         posed(lines, grid, pose) == posed(as_lines(image), grid, Pose { ..pose, mirror: none })
       }
-    } by {
-      mirrors_then_slides(lines, grid, pose)
     }
 
     views.push(View { ink: Ink.of(image), mirror, offset: proof_only(Offset { dx: 0, dy: 0 }) })
     views.append(slid_views(image, grid, mirror))
-    prove has_every_view(views, mirror, lines, grid, mirrors)
   }
 
   Outline { ink: Ink.of(segments), views }
@@ -104,17 +102,16 @@ fn slid_views(segments: [Segment], grid: Grid, mirror: Mirror?) -> List<View> {
 
   bounds = bounds_of(segments)
   offsets = bounds.offsets_on(grid)
+
+  // A slide keeps the lines on the grid just when it keeps their box there.
   prove every slide: Pose {
     if slide.mirror is none {
       lie_on(posed(lines, grid, slide), grid) == bounds.fits_at(slide.dx, slide.dy, grid)
     }
-  } by {
-    box_decides_fit(lines, bounds, grid, slide)
   }
 
   var views = List<View>()
   for done, offset in offsets {
-    invariant every view in views { view.mirror == mirror and view.is_slide_of(lines, grid) }
     invariant every one in offsets[..done] {
       (one.dx == 0 and one.dy == 0) or any view in views { view.offset == one }
     }
@@ -129,6 +126,7 @@ fn slid_views(segments: [Segment], grid: Grid, mirror: Mirror?) -> List<View> {
   views
 }
 
+// The box around the segments reaches from their top left corners to their bottom right ones.
 fn bounds_of(segments: [Segment]) -> Bounds {
   claim is_box_of(result, as_lines(segments))
 
@@ -151,16 +149,6 @@ spec fn is_box_of(box: Bounds, lines: [Line]) -> Bool {
 
 spec fn is_inside(spot: Spot, box: Bounds) -> Bool {
   box.left <= spot.x <= box.right and box.top <= spot.y <= box.bottom
-}
-
-proof fn box_decides_fit(lines: [Line], box: Bounds, grid: Grid, slide: Pose) {
-  require is_box_of(box, lines), slide.mirror is none
-  claim lie_on(posed(lines, grid, slide), grid) == box.fits_at(slide.dx, slide.dy, grid)
-}
-
-proof fn mirrors_then_slides(lines: [Line], grid: Grid, pose: Pose) {
-  claim posed(lines, grid, pose)
-    == posed(posed(lines, grid, Pose { mirror: pose.mirror }), grid, Pose { ..pose, mirror: none })
 }
 
 spec fn View.slide(self) -> Pose { Pose { mirror: none, dx: @offset.dx, dy: @offset.dy } }
@@ -273,7 +261,5 @@ proof fn views_cover_poses(
   bits_count_segments(a.ink, b, in_a, in_b)
   prove every view in a.views {
     bits_apart(view.ink, b) == segments_apart(posed(in_a, grid, view.pose()), in_b)
-  } by {
-    bits_count_segments(view.ink, b, posed(in_a, grid, view.pose()), in_b)
   }
 }

@@ -45,8 +45,6 @@ pub fn find_shortfalls(characters: [Character], style: Style, first_new: Size) -
       any done in first_new..j { is_true_of_one_before(done, pair, characters, style) }
     }
 
-    invariant has_no_repeat(pairs)
-
     pairs.append(shortfalls_before(j, characters, outlines, style))
   }
 
@@ -74,15 +72,9 @@ fn shortfalls_before(
 
   var pairs = List<Pair>()
   for i in 0..j {
-    invariant every done in 0..i {
-      is_distinct_or_listed(characters[done], characters[j], style, pairs)
-    }
-
     invariant every pair in pairs {
       any done in 0..i { pair.is_true_of(characters[done], characters[j], style) }
     }
-
-    invariant has_no_repeat(pairs)
 
     likeness = outlines[i].likeness(outlines[j])
     proof measures_exactly(i, j, characters, outlines, style, likeness)
@@ -117,7 +109,6 @@ pub fn find_most_similar(characters: [Character], style: Style, count: Size) -> 
           or any done in 0..i { pair.is_true_of(characters[done], characters[j], style) }
       }
 
-      invariant has_no_repeat(pairs)
       invariant is_cut_at(pairs, count, cutoff)
       invariant every later in 0..j {
         every done in 0..later {

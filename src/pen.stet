@@ -24,7 +24,6 @@ pub fn in_pen_order(strokes: [Stroke], style: Style) -> List<Stroke> {
       ordered.count_of(stroke) == strokes.count_of(stroke)
     } by {
       is_counted_once(habits, stroke)
-      is_counted_once(strokes, stroke)
     }
   }
 
@@ -69,17 +68,11 @@ fn fewest_runs(take strokes: List<Stroke>) -> List<Run> {
 
   var runs = List<Run>()
   while strokes.find_where(stroke => more_leave(strokes, stroke.start)) is some(first) {
-    invariant add_up_to(runs, strokes, old strokes)
-
     start = strokes[first].start
     runs.push(follow(edit strokes, start))
   }
 
-  for index in 0..runs.size {
-    invariant add_up_to(runs, strokes, old strokes)
-
-    runs[index] = with_loops(runs[index], edit strokes)
-  }
+  for edit run in runs { run = with_loops(run, edit strokes) }
 
   while not strokes.is_empty() {
     invariant add_up_to(runs, strokes, old strokes)
@@ -110,10 +103,6 @@ fn follow(edit undrawn: List<Stroke>, start: Point) -> List<Stroke> {
 
   var drawn = List<Stroke>(), at = start
   while undrawn.find_where(stroke => stroke.start == at) is some(next) {
-    invariant every one: Stroke {
-      drawn.count_of(one) + undrawn.count_of(one) == (old undrawn).count_of(one)
-    }
-
     at = undrawn[next].end()
     drawn.push(undrawn.remove(next))
   }

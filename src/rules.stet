@@ -1,12 +1,10 @@
 // What makes a motif or a character well drawn, for the claims.
 import ./draft { is_placement }
 import ./drawing {
-  all_differ, all_stay_on, any_overlap, are_slid, can_join, is_slid, meet, never_retrace, overlap,
-  sliding_keeps_contacts,
+  all_differ, all_stay_on, are_slid, can_join, is_slid, meet, never_retrace, sliding_keeps_contacts,
 }
 import ./geometry { Grid }
 import ./growth { Motif }
-import ./lines { stroke_lines }
 import ./strokes { Stroke }
 import ./style { Style, has_every_habit, is_habit, joins_habits }
 
@@ -90,21 +88,12 @@ pub spec fn are_valid_motifs(motifs: [Motif], style: Style) -> Bool {
   not motifs.is_empty() and every motif in motifs { is_valid_motif(motif, style) }
 }
 
-proof fn joining_keeps_clean(drawn: [Stroke], added: [Stroke], grid: Grid) {
-  require is_clean(drawn, grid), is_clean(added, grid), not any_overlap(drawn, added)
-  claim is_clean(drawn + added, grid)
-}
-
 // One more stroke, which meets both the motif so far and the draft that it's in.
 pub proof fn motif_grows(habits: [Stroke], motif: [Stroke], added: [Stroke], style: Style) {
   require motif.is_empty() or (is_part(motif, style) and can_join(habits, motif))
   require is_part(added, style), added.size == 1
   require can_join(motif, added), can_join(habits + motif, added)
   claim is_part(motif + added, style) and can_join(habits, motif + added)
-
-  joining_keeps_clean(motif, added, style.grid)
-  prove is_chain(motif + added)
-  prove not any_overlap(habits, added)
 }
 
 pub proof fn placement_is_part(placed: [Stroke], motif: [Stroke], style: Style) {
@@ -117,8 +106,6 @@ pub proof fn placement_is_part(placed: [Stroke], motif: [Stroke], style: Style) 
     placed[0].start.x - motif[0].start.x,
     placed[0].start.y - motif[0].start.y,
   )
-  prove is_chain(placed)
-  prove has_motif_at(placed[0], placed, motif)
 }
 
 pub proof fn joining_keeps_rules(drawn: [Stroke], added: [Stroke], style: Style, motifs: [Motif]) {
@@ -127,9 +114,6 @@ pub proof fn joining_keeps_rules(drawn: [Stroke], added: [Stroke], style: Style,
   claim is_well_drawn(drawn + added, style, motifs)
 
   more_strokes_keep_motifs(drawn + added, drawn, motifs)
-  more_strokes_keep_motifs(drawn + added, added, motifs)
-  joining_keeps_clean(drawn, added, style.grid)
-  prove has_every_habit(drawn + added, style)
   prove every group: List<Stroke> { not leaves_some_loose(group, drawn + added, style) } by {
     joining_leaves_none_loose(group, drawn, added, style)
   }
@@ -144,10 +128,7 @@ proof fn joining_leaves_none_loose(
   require not leaves_some_loose(group, drawn, style), is_chain(added), can_join(drawn, added)
   claim not leaves_some_loose(group, drawn + added, style)
 
-  if is_cut_off(group, drawn + added) {
-    prove is_cut_off(group, drawn) and is_cut_off(group, added)
-    chain_stays_whole(group, added, added.size)
-  }
+  if is_cut_off(group, drawn + added) { chain_stays_whole(group, added, added.size) }
 }
 
 proof fn chain_stays_whole(group: [Stroke], chain: [Stroke], count: Int) {
@@ -185,7 +166,6 @@ pub proof fn sliding_keeps_rules(
     prove if is_cut_off(group, slid) { is_cut_off(unslid, strokes) }
   }
 
-  prove keeps_style(slid, style)
   prove every motif in motifs {
     every i, first in strokes {
       if has_motif_at(first, strokes, motif) { has_motif_at(slid[i], slid, motif) }
@@ -197,10 +177,6 @@ pub proof fn sliding_keeps_rules(
 pub proof fn clean_strokes_differ(strokes: [Stroke], grid: Grid) {
   require is_clean(strokes, grid)
   claim all_differ(strokes)
-
-  prove every stroke in strokes { overlap(stroke, stroke) } by {
-    prove stroke_lines(stroke).has(stroke_lines(stroke)[0])
-  }
 }
 
 pub proof fn reordering_keeps_rules(
@@ -212,15 +188,8 @@ pub proof fn reordering_keeps_rules(
   require is_well_drawn(strokes, style, motifs), is_permutation(ordered, strokes)
   claim is_well_drawn(ordered, style, motifs)
 
-  prove every stroke in strokes { ordered.has(stroke) }
-  prove every stroke in ordered { strokes.has(stroke) }
-
   more_strokes_keep_motifs(ordered, strokes, motifs)
   clean_strokes_differ(strokes, style.grid)
   prove all_differ(ordered)
-  prove every a in strokes {
-    every b in strokes { a == b or not overlap(a, b) }
-  }
-
   prove never_retrace(ordered)
 }

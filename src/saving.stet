@@ -2,11 +2,11 @@
 import json { Json }
 import ./characters { Symbol }
 import ./draft { Draft, Piece, placements }
-import ./drawing { all_stay_on, any_overlap, can_join, meet }
+import ./drawing { all_stay_on, can_join, meet }
 import ./geometry { Grid }
 import ./growth { Motif }
 import ./lines { is_anchor, spots_of, stroke_spots }
-import ./rules { are_valid_motifs, is_chain, is_clean, is_valid_motif }
+import ./rules { are_valid_motifs, is_clean, is_valid_motif }
 import ./strokes { Stroke, points_of }
 import ./style {
   Style, check_style, habit_strokes, is_valid_style, joining_the_habits, joins_habits,
@@ -89,15 +89,11 @@ fn is_motif(motif: Motif, style: Style) -> Bool {
     }
 
     is_attached = Draft.of(motif[..at]).can_add(Piece.of([stroke]))
-    prove not any_overlap(motif[..at], [stroke])
-    prove is_attached == (at == 0 or any i in 0..at { meet(motif[i], motif[at]) })
     if not (is_attached and style.strokes.has(stroke.moves)) { return false }
   }
 
-  prove is_chain(motif)
   habits = Draft.of(habit_strokes(style))
   pieces = placements(motif, style.grid)
-  prove is_anchor(stroke_spots(motif[0])[0], style.grid)
   prove every piece in pieces {
     can_join(habits.strokes, piece.strokes) == joins_habits(piece.strokes, style)
   } by {

@@ -61,8 +61,6 @@ pub fn segments_of(strokes: [Stroke]) -> List<Segment> {
 
   var segments = List<Segment>()
   for done, stroke in strokes {
-    invariant traces(segments, strokes[..done])
-
     var at = stroke.start
     for count, move in stroke.moves {
       invariant pen_after(stroke, count) == Spot { x: at.x, y: at.y }

@@ -1,5 +1,5 @@
 // What all the characters of one alphabet have in common.
-import ./draft { Draft, Piece, is_placement, placements }
+import ./draft { Draft, Piece, placements }
 import ./drawing { all_differ, all_stay_on, can_join, never_retrace, overlap, stays_on }
 import ./geometry { Grid, Point }
 import ./likeness { Mirror }
@@ -57,7 +57,6 @@ pub fn check_style(style: Style) fails StyleError {
   habits = Draft.of(habit_strokes(style))
   var any_fits = false
   for index, moves in style.strokes {
-    invariant every done in style.strokes[..index] { is_valid_stroke(done, style.grid) }
     invariant any_fits == any done in style.strokes[..index] { can_start(done, style) }
 
     if moves.is_empty() { fail :empty_stroke(index) }
@@ -253,5 +252,4 @@ proof fn habits_share_no_line(a: Stroke, b: Stroke, style: Style) {
 
   habit_is_straight(a, style)
   habit_is_straight(b, style)
-  prove if overlap(a, b) { a.moves[0] == b.moves[0] and a.start == b.start }
 }
