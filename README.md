@@ -59,7 +59,8 @@ seed gives other scripts.
 
 A *segment* links two neighboring anchors, and a curve counts as the diagonal with the same ends.
 The *distance* between two characters is how many segments only one of them has. It's the least
-such count when either is slid anywhere on the grid, as it is or in any of the style's mirrors.
+such count when either one stays put, and the other is slid anywhere on the grid, as it is or in any
+of the style's mirrors.
 
 ## Calls
 | Call | What it does |
@@ -81,21 +82,45 @@ grows with the square of the count. A distance that's out of reach is the slow c
 seconds for each character on the largest grid.
 
 ## What's proved
-These hold for every call that returns.
-- Any two characters' segments differ by at least `min_distance`, as they're drawn and with either
-  one in any of the chosen mirrors, or `shortfalls` lists the pair. So does the `extend` that added
-  the later of them.
+These hold on every grid, for batches of any size, and are about the `strokes` that you draw.
+- Any two characters are at least `min_distance` apart, slides and chosen mirrors included, or
+  `shortfalls` lists the pair. So does the `extend` that added the later of them. Those lists have
+  no other pair, and none twice, and each pair has its exact distance and a mirror that gives it.
+- `most_similar` lists the closest pairs, closest first, once each and with their exact distances.
 - Within one batch, a more frequent symbol never gets more segments than a rarer one.
-- Extending an alphabet never alters its existing characters or its style.
+- Extending an alphabet never alters its existing characters, its motifs or its style.
+- What `to_json` saves is never refused by `from_json`, and loads as the very same alphabet. So
+  extending it in a later run never alters its characters either.
+- Each character that `extend` grows has all of the habits and one of the motifs, and otherwise uses
+  only allowed strokes. Every stroke is linked by shared anchors to a habit, or with no habits, to
+  all of the others.
+- Every character, grown or loaded, stays on the grid and draws no segment twice. Its `segments`
+  are just those that its strokes draw, in the same order.
 - A batch is refused exactly when it has a repeated name or a bad frequency, and nothing changes
-  then. Otherwise each of its symbols gets exactly one character.
+  then. Otherwise each of its symbols gets exactly one character, which `get` finds.
+- A style is refused exactly when a habit is off the grid, a stroke is empty, a stroke that fits the
+  grid goes over itself, or no stroke can be drawn so that it meets the habits without retracing.
+
+The claims are in alphabets.stet and proved.stet. They say what a segment, a mirror and a slide are
+by the ends of each line (src/lines.stet and src/distance.stet), and not by the code that they judge.
+
+### Where the proofs stop
+- They cover the calls that return. That no call panics or runs forever is only tested.
+- The code and the claims share the table of where each move goes. A test checks it against the
+  moves' names.
+- Saving is proved for the same text and the same version of this package, and rests on the claims
+  of Stet's JSON library. That an older file still loads is tested on one sample.
+- A character that was redrawn by hand in a saved file needn't have the habits, a motif or allowed
+  strokes, or hold together. Loading checks at run time that it's on the grid and not retraced.
 
 ## What's only tested
-- Turning strokes into segments, and mirroring a segment, on which those proofs rest.
-- That a slid copy is a lookalike, that reported distances are exact, and that no pair is wrongly
-  called a shortfall. These are compared with a slow model, on generated styles.
-- That characters stay on the grid, have the habits and a motif, use only allowed strokes, and have
-  no loose or retraced stroke.
-- That the search ends, finds distinct characters when there's room, and repeats for the same
-  random numbers.
-- Pen order, joins, the table of similar pairs, saving and SVG.
+The tests grow alphabets in generated styles on small grids, in one style on each of the 225 grids
+up to 16 by 16, and in batches of up to 70. They check them against a slow model, which covers the
+rules above a second time. Only tests cover these:
+- That the search finds distinct characters when there's room. The proofs would allow one that
+  always fell short, as long as it said so.
+- That the same random numbers give the same alphabet, though the compiler does check that growing
+  one reads nothing but its arguments.
+- The order of a character's strokes, its joins, and that with no habits it sits at the top left.
+- The order of a batch's characters, of the shortfalls, and of equally similar pairs.
+- Which reason a refusal gives, and SVG.
