@@ -15,7 +15,7 @@ import ./src/growth { grow_drawings, grow_motifs }
 import ./src/likeness
 import ./src/lines { traces }
 import ./src/pairs {
-  are_the_closest, are_the_shortfalls, find_most_similar, find_shortfalls, outlines_of,
+  are_the_closest, are_the_shortfalls, can_compare, find_most_similar, find_shortfalls, outlines_of,
 }
 import ./src/pen { joins_of }
 import ./src/rules { are_valid_motifs, is_clean, is_well_drawn }
@@ -130,6 +130,7 @@ pub fn Alphabet.extend(edit self, batch: [Symbol], edit rng: Rng) -> List<Pair> 
   drawings = grow_drawings(@style, @motifs, outlines_of(@characters, @style), batch.size, edit rng)
   first_new = @characters.size
   @characters.append(assign(batch, drawings, @style))
+  prove can_compare(@characters)
   find_shortfalls(@characters, @style, first_new)
 }
 

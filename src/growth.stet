@@ -36,19 +36,19 @@ const motif_odds = 4
 type Placements = List<Piece>
 
 fn stroke_placements(style: Style) -> List<Placements> {
-  proved require is_valid_style(style)
-  claim are_allowed_strokes(result, style)
+  claim if is_valid_style(style) { are_allowed_strokes(result, style) }
 
   style.strokes.map(moves => positions_of(moves, style.grid))
 }
 
 fn motif_placements(motif: Motif, style: Style) -> Placements {
-  proved require is_valid_motif(motif, style)
-  claim are_positions_of(motif, result, style)
+  claim if is_valid_motif(motif, style) { are_positions_of(motif, result, style) }
 
   pieces = placements(motif, style.grid)
   prove every piece in pieces {
-    is_part(piece.strokes, style) and has_motif(piece.strokes, motif)
+    if is_part(motif, style) {
+      is_part(piece.strokes, style) and has_motif(piece.strokes, motif)
+    }
   } by {
     placement_is_part(piece.strokes, motif, style)
   }
@@ -56,16 +56,19 @@ fn motif_placements(motif: Motif, style: Style) -> Placements {
   pieces
 }
 
+// The style has to have passed `check_style`.
 pub fn grow_motifs(style: Style, edit rng: Rng) -> List<Motif> {
-  proved require is_valid_style(style)
-  claim are_valid_motifs(result, style)
+  claim if is_valid_style(style) { are_valid_motifs(result, style) }
 
   strokes = stroke_placements(style)
   var motifs = List<Motif>(), outlines = List<Outline>()
   for count in 0..style.motif_count {
     var fresh = List<(Draft, Int)>()
     for tries in 0..drafts_per_motif {
-      invariant every one in fresh { is_valid_motif(one.0.strokes, style) }
+      invariant if is_valid_style(style) {
+        every one in fresh { is_valid_motif(one.0.strokes, style) }
+      }
+
       invariant if count == 0 { fresh.size == tries }
 
       (motif, draft) = draft_motif(strokes, style, edit rng)
@@ -85,22 +88,27 @@ pub fn grow_motifs(style: Style, edit rng: Rng) -> List<Motif> {
 
 // Returns a motif on its own, and drawn with the habits.
 fn draft_motif(strokes: [Placements], style: Style, edit rng: Rng) -> (Draft, Draft) {
-  proved require are_allowed_strokes(strokes, style)
-  claim is_valid_motif(result.0.strokes, style)
+  claim if are_allowed_strokes(strokes, style) { is_valid_motif(result.0.strokes, style) }
 
   habits = habit_strokes(style)
   var draft = Draft.of(habits), motif = Draft.of([])
   for count in 0..strokes_per_motif {
-    invariant motif.strokes.size == count and draft.strokes == habits + motif.strokes
+    invariant (count > 0 or motif.strokes.is_empty()) and draft.strokes == habits + motif.strokes
+    invariant if count > 0 and are_allowed_strokes(strokes, style) {
+      is_part(motif.strokes, style) and can_join(habits, motif.strokes)
+    }
 
     // Strokes that met only by way of a habit would come apart when the motif is moved.
     chosen = pick(strokes, edit rng, one => draft.can_add(one) and motif.can_add(one)) else break
-    proof motif_grows(habits, motif.strokes, chosen.strokes, style)
+    proof if are_allowed_strokes(strokes, style) {
+      motif_grows(habits, motif.strokes, chosen.strokes, style)
+    }
+
     draft.add(chosen)
     motif.add(chosen)
   }
 
-  prove motif.strokes.size > 0
+  prove if are_allowed_strokes(strokes, style) { motif.strokes.size > 0 }
   proof joining_the_habits(habits, motif.strokes, style)
   (motif, draft)
 }
@@ -114,9 +122,10 @@ pub fn grow_drawings(
   count: Size,
   edit rng: Rng,
 ) -> List<List<Stroke>> {
-  proved require is_valid_style(style) and are_valid_motifs(motifs, style)
   claim result.size == count
-  claim every drawing in result { is_well_drawn(drawing, style, motifs) }
+  claim if is_valid_style(style) and are_valid_motifs(motifs, style) {
+    every drawing in result { is_well_drawn(drawing, style, motifs) }
+  }
 
   parts = Parts.of(style, motifs)
   var drawings = List<List<Stroke>>()
@@ -124,8 +133,11 @@ pub fn grow_drawings(
     draft = search(parts, taken, edit rng)
     taken.push(Outline.of(draft.segments, style.grid, style.mirrors))
     ordered = in_pen_order(draft.strokes, style)
-    proof clean_strokes_differ(draft.strokes, style.grid)
-    proof reordering_keeps_rules(ordered, draft.strokes, style, motifs)
+    proof if parts.are_sound() {
+      clean_strokes_differ(draft.strokes, style.grid)
+      reordering_keeps_rules(ordered, draft.strokes, style, motifs)
+    }
+
     drawings.push(ordered)
   }
 
@@ -133,24 +145,20 @@ pub fn grow_drawings(
 }
 
 // All that the characters of one style are built from.
-type Parts {
+data Parts {
   style: Style,
   motifs: List<Motif>,
   habits: Draft,
   placed_motifs: List<Placements>,
   placed_strokes: List<Placements>,
 }
-  claim are_the_habits(@habits.strokes, @style) and keeps_style(@habits.strokes, @style)
-  claim @placed_motifs.size == @motifs.size
-    and every i, pieces in @placed_motifs { are_positions_of(@motifs[i], pieces, @style) }
-  claim are_allowed_strokes(@placed_strokes, @style)
 
 fn Parts.of(style: Style, motifs: [Motif]) -> Parts {
-  proved require is_valid_style(style) and are_valid_motifs(motifs, style)
+  claim if is_valid_style(style) and are_valid_motifs(motifs, style) { result.are_sound() }
   claim result.style == style and result.motifs == motifs
 
   habits = Draft.of(habit_strokes(style))
-  proof habits_are_clean(habits.strokes, style)
+  proof if is_valid_style(style) { habits_are_clean(habits.strokes, style) }
   Parts {
     style,
     motifs,
@@ -165,7 +173,7 @@ data Candidate { draft: Draft, clearance: Int, cost: Int }
 // Grows drafts a piece at a time until they're distinct, and returns the least awkward. If none
 // gets there, it returns the one that came closest.
 fn search(parts: Parts, taken: [Outline], edit rng: Rng) -> Draft {
-  claim is_well_drawn(result.strokes, parts.style, parts.motifs)
+  claim parts.allow(result)
 
   style = parts.style
   goal = style.min_distance
@@ -178,14 +186,13 @@ fn search(parts: Parts, taken: [Outline], edit rng: Rng) -> Draft {
       invariant if round == 0 and tries == 0 {
         best.clearance == -1
       } else {
-        is_well_drawn(best.draft.strokes, style, parts.motifs)
+        parts.allow(best.draft)
       }
 
       var draft = parts.start(turn, edit rng), has_grown = true
       while has_grown {
-        invariant is_well_drawn(draft.strokes, style, parts.motifs)
-        invariant is_well_drawn(best.draft.strokes, style, parts.motifs)
-          or (has_grown and best.clearance == -1)
+        invariant parts.allow(draft)
+        invariant parts.allow(best.draft) or (has_grown and best.clearance == -1)
 
         finished = settled(draft, style)
         cost = awkwardness(finished, style.grid)
@@ -224,28 +231,33 @@ fn wins_tie(draft: Draft, cost: Int, best: Candidate, goal: Int) -> Bool {
 // Draws the habits and one motif.
 fn Parts.start(self, motif: Int, edit rng: Rng) -> Draft {
   require 0 <= motif < @placed_motifs.size
-  claim is_well_drawn(result.strokes, @style, @motifs)
+  claim @allow(result)
 
   var draft = copy @habits
-  prove any piece in @placed_motifs[motif..=motif][0] { can_join(draft.strokes, piece.strokes) }
+  prove if @are_sound() {
+    any piece in @placed_motifs[motif..=motif][0] { can_join(draft.strokes, piece.strokes) }
+  }
+
   _ = add_one_of(edit draft, @placed_motifs[motif..=motif], edit rng)
-  spec added = draft.strokes[@habits.strokes.size..]
 
   // A motif always fits beside the habits, so it was added.
-  prove is_part(added, @style) and has_motif(added, @motifs[motif])
-  proof joining_keeps_rules(@habits.strokes, added, @style, @motifs)
+  proof if @are_sound() {
+    added = draft.strokes[@habits.strokes.size..]
+    prove is_part(added, @style) and has_motif(added, @motifs[motif])
+    joining_keeps_rules(@habits.strokes, added, @style, @motifs)
+  }
+
   draft
 }
 
 // Adds a motif or a stroke, and returns false if there's no room for either.
 fn Parts.grow(self, edit draft: Draft, edit rng: Rng) -> Bool {
-  proved require is_well_drawn(draft.strokes, @style, @motifs)
-  claim is_well_drawn(draft.strokes, @style, @motifs)
+  claim if @allow(old draft) { @allow(draft) }
 
   spec before = draft.strokes
   has_grown = (rng.below(motif_odds) == 0 and add_one_of(edit draft, @placed_motifs, edit rng))
     or add_one_of(edit draft, @placed_strokes, edit rng)
-  proof if has_grown {
+  proof if has_grown and @are_sound() and is_well_drawn(before, @style, @motifs) {
     joining_keeps_rules(before, draft.strokes[before.size..], @style, @motifs)
   }
 
@@ -342,6 +354,20 @@ fn settled(draft: Draft, style: Style) -> Draft {
   }
 
   Draft.of(slid)
+}
+
+// They are whenever they're made from an alphabet's style and motifs.
+spec fn Parts.are_sound(self) -> Bool {
+  are_the_habits(@habits.strokes, @style)
+    and keeps_style(@habits.strokes, @style)
+    and are_allowed_strokes(@placed_strokes, @style)
+    and @placed_motifs.size == @motifs.size
+    and every i, pieces in @placed_motifs { are_positions_of(@motifs[i], pieces, @style) }
+}
+
+// Sound parts allow only a draft that's well drawn.
+spec fn Parts.allow(self, draft: Draft) -> Bool {
+  if @are_sound() { is_well_drawn(draft.strokes, @style, @motifs) }
 }
 
 // Each piece is the motif, and at least one of them can start a character.

@@ -80,7 +80,7 @@ spec fn row_bits_apart(a: Ink, b: Ink, y: Int) -> Int {
 }
 
 spec fn low_bits_apart(a: u64, b: u64, width: Int) -> Int {
-  range_list(0, width).count(bit => is_set(a, bit) != is_set(b, bit))
+  range_list(0, width).count(bit => 0 <= bit < 64 and is_set(a, bit) != is_set(b, bit))
 }
 
 pub proof fn bits_count_segments(a: Ink, b: Ink, in_a: [Line], in_b: [Line]) {

@@ -26,23 +26,22 @@ fn pair_of(a: Character, b: Character, likeness: Likeness) -> Pair {
 }
 
 pub fn outlines_of(characters: [Character], style: Style) -> List<Outline> {
-  proved require every one in characters { traces(one.segments, one.strokes) }
-  claim are_outlines(result, characters, style)
+  claim if can_compare(characters) { are_outlines(result, characters, style) }
 
   characters.map(character => Outline.of(character.segments, style.grid, style.mirrors))
 }
 
 // Returns the pairs that are too alike, leaving out those that lie wholly before `first_new`.
 pub fn find_shortfalls(characters: [Character], style: Style, first_new: Size) -> List<Pair> {
-  proved require every one in characters { traces(one.segments, one.strokes) }
-  proved require have_own_names(characters)
-  claim are_the_shortfalls(characters, style, first_new, result)
+  claim if can_compare(characters) { are_the_shortfalls(characters, style, first_new, result) }
 
   outlines = outlines_of(characters, style)
   var pairs = List<Pair>()
   for j in first_new..characters.size {
-    invariant every pair in pairs {
-      any done in first_new..j { is_true_of_one_before(done, pair, characters, style) }
+    invariant if can_compare(characters) {
+      has_no_repeat(pairs) and every pair in pairs {
+        any done in first_new..j { is_true_of_one_before(done, pair, characters, style) }
+      }
     }
 
     pairs.append(shortfalls_before(j, characters, outlines, style))
@@ -58,26 +57,34 @@ fn shortfalls_before(
   outlines: [Outline],
   style: Style,
 ) -> List<Pair> {
-  proved require j < characters.size and are_outlines(outlines, characters, style)
-  proved require have_own_names(characters)
-  claim every i in 0..j {
-    is_distinct_or_listed(characters[i], characters[j], style, result)
+  require j < characters.size
+  spec is_ready = can_compare(characters) and are_outlines(outlines, characters, style)
+
+  claim if is_ready {
+    every i in 0..j {
+      is_distinct_or_listed(characters[i], characters[j], style, result)
+    }
   }
 
-  claim every pair in result {
-    pair.distance < style.min_distance and is_true_of_one_before(j, pair, characters, style)
+  claim if is_ready {
+    has_no_repeat(result) and every pair in result {
+      pair.distance < style.min_distance and is_true_of_one_before(j, pair, characters, style)
+    }
   }
-
-  claim has_no_repeat(result)
 
   var pairs = List<Pair>()
   for i in 0..j {
-    invariant every pair in pairs {
-      any done in 0..i { pair.is_true_of(characters[done], characters[j], style) }
+    invariant if is_ready {
+      has_no_repeat(pairs) and every pair in pairs {
+        any done in 0..i { pair.is_true_of(characters[done], characters[j], style) }
+      }
     }
 
     likeness = outlines[i].likeness(outlines[j])
-    proof measures_exactly(i, j, characters, outlines, style, likeness)
+    proof if is_ready {
+      measures_exactly(i, j, characters, outlines, style, likeness)
+    }
+
     if likeness.distance < style.min_distance {
       pairs.push(pair_of(characters[i], characters[j], likeness))
     }
@@ -88,40 +95,29 @@ fn shortfalls_before(
 
 // Returns the `count` closest pairs, closest first, without ever holding all of the pairs.
 pub fn find_most_similar(characters: [Character], style: Style, count: Size) -> List<Pair> {
-  proved require every one in characters { traces(one.segments, one.strokes) }
-  proved require have_own_names(characters)
-  claim are_the_closest(characters, style, count, result)
+  claim if can_compare(characters) { are_the_closest(characters, style, count, result) }
 
   outlines = outlines_of(characters, style)
   var pairs = List<Pair>(), cutoff: Int? = none
   for j in 0..characters.size {
-    invariant are_true(pairs, characters, style, j) and has_no_repeat(pairs)
-    invariant is_cut_at(pairs, count, cutoff)
-    invariant every later in 0..j {
-      every i in 0..later {
-        is_listed_or_cut(characters[i], characters[later], style, pairs, cutoff)
-      }
+    invariant if can_compare(characters) {
+      are_closest_so_far(0, j, characters, style, pairs, cutoff)
     }
 
+    invariant is_cut_at(pairs, count, cutoff)
+
     for i in 0..j {
-      invariant every pair in pairs {
-        (any later in 0..j { is_true_of_one_before(later, pair, characters, style) })
-          or any done in 0..i { pair.is_true_of(characters[done], characters[j], style) }
+      invariant if can_compare(characters) {
+        are_closest_so_far(i, j, characters, style, pairs, cutoff)
       }
 
       invariant is_cut_at(pairs, count, cutoff)
-      invariant every later in 0..j {
-        every done in 0..later {
-          is_listed_or_cut(characters[done], characters[later], style, pairs, cutoff)
-        }
-      }
-
-      invariant every done in 0..i {
-        is_listed_or_cut(characters[done], characters[j], style, pairs, cutoff)
-      }
 
       likeness = outlines[i].likeness(outlines[j])
-      proof measures_exactly(i, j, characters, outlines, style, likeness)
+      proof if can_compare(characters) {
+        measures_exactly(i, j, characters, outlines, style, likeness)
+      }
+
       if cutoff is some(distance) and likeness.distance >= distance { continue }
       pairs.push(pair_of(characters[i], characters[j], likeness))
       if pairs.size > 2 * count { cutoff = keep_closest(edit pairs, count) }
@@ -175,6 +171,32 @@ pub spec fn are_the_closest(
     }
 }
 
+// The comparisons have got as far as the characters at `i` and `j`.
+spec fn are_closest_so_far(
+  i: Int,
+  j: Int,
+  characters: [Character],
+  style: Style,
+  pairs: [Pair],
+  cutoff: Int?,
+) -> Bool {
+  0 <= i <= j <= characters.size
+    and (i == 0 or j < characters.size)
+    and has_no_repeat(pairs)
+    and (every pair in pairs {
+      (any later in 0..j { is_true_of_one_before(later, pair, characters, style) })
+        or any done in 0..i { pair.is_true_of(characters[done], characters[j], style) }
+    })
+    and (every later in 0..j {
+      every done in 0..later {
+        is_listed_or_cut(characters[done], characters[later], style, pairs, cutoff)
+      }
+    })
+    and every done in 0..i {
+      is_listed_or_cut(characters[done], characters[j], style, pairs, cutoff)
+    }
+}
+
 // Each pair is true of two of the first `size` characters.
 spec fn are_true(pairs: [Pair], characters: [Character], style: Style, size: Int) -> Bool {
   every pair in pairs {
@@ -201,6 +223,12 @@ spec fn is_listed_or_cut(
   cutoff: Int?,
 ) -> Bool {
   is_listed(a, b, pairs) or (cutoff is some(distance) and are_apart(a, b, style, distance))
+}
+
+// An alphabet's characters always meet this. It's a condition of the claims, and not a
+// `proved require`, which every program that imports the package would have to prove again.
+pub spec fn can_compare(characters: [Character]) -> Bool {
+  have_own_names(characters) and every one in characters { traces(one.segments, one.strokes) }
 }
 
 // The list has each pair that falls short, once and with its true distance, and has nothing else.

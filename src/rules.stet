@@ -156,6 +156,7 @@ pub proof fn sliding_keeps_rules(
 ) {
   require is_well_drawn(strokes, style, motifs), style.habits.is_empty()
   require are_slid(slid, strokes, dx, dy), all_stay_on(slid, style.grid)
+  require strokes.size <= Size.max_items()
   claim is_well_drawn(slid, style, motifs)
 
   sliding_keeps_contacts(slid, strokes, dx, dy)

@@ -200,7 +200,7 @@ pub spec fn joins_habits(strokes: [Stroke], style: Style) -> Bool {
 
 // Any two lists of the habits have the same strokes, so one speaks for them all.
 pub proof fn joining_the_habits(habits: [Stroke], strokes: [Stroke], style: Style) {
-  require are_the_habits(habits, style)
+  require are_the_habits(habits, style), habits.size <= Size.max_items()
   claim can_join(habits, strokes) == joins_habits(strokes, style)
 
   prove every other: List<Stroke> {
