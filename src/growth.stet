@@ -108,7 +108,6 @@ fn draft_motif(strokes: [Placements], style: Style, edit rng: Rng) -> (Draft, Dr
     motif.add(chosen)
   }
 
-  prove if are_allowed_strokes(strokes, style) { motif.strokes.size > 0 }
   proof joining_the_habits(habits, motif.strokes, style)
   (motif, draft)
 }

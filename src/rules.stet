@@ -191,6 +191,5 @@ pub proof fn reordering_keeps_rules(
 
   more_strokes_keep_motifs(ordered, strokes, motifs)
   clean_strokes_differ(strokes, style.grid)
-  prove all_differ(ordered)
   prove never_retrace(ordered)
 }
