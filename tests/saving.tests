@@ -1,6 +1,6 @@
 import json
 import random
-import ../alphabets { Alphabet, Damage, StyleError, Symbol, SymbolError }
+import ../alphabets { Alphabet, Damage, Point, StyleError, Symbol, SymbolError }
 
 const motif = `[{"start":{"x":0,"y":0},"moves":["down_right"]}]`
 
@@ -83,4 +83,11 @@ test "odd names and frequencies load bit for bit" {
   _ = alphabet.extend([Symbol { name, frequency }], edit rng)
   loaded = Alphabet.from_json(alphabet.to_json())
   expect loaded == alphabet and loaded.characters[1].symbol.frequency.bits() == frequency.bits()
+}
+
+test "a character that was redrawn without its headline joins at its own ends" {
+  text = saved().replace(`{"stem":0}`, `"headline"`)
+  redrawn = `[{"start":{"x":0,"y":1},"moves":["down"]}]`
+  joins = Alphabet.from_json(text.replace(drawing, redrawn)).characters[0].joins
+  expect (joins.entry, joins.exit) == (Point { x: 0, y: 1 }, Point { x: 0, y: 2 })
 }
