@@ -83,6 +83,8 @@ pub type Alphabet {
   claim every one in @characters {
     if joins_of(one.strokes, @style) returns joins { joins == one.joins }
   }
+  // A line to its entry or from its exit meets it, even if it was redrawn by hand.
+  claim every one in @characters { one.joins.touch(one.strokes) }
   // No symbol has two characters, or a frequency that would be refused.
   claim have_own_names(@characters)
   claim every one in @characters {

@@ -33,6 +33,7 @@ pub fn assign(symbols: [Symbol], drawings: [List<Stroke>], style: Style) -> List
     if joins_of(one.strokes, style) returns joins { joins == one.joins }
   }
 
+  claim every character in result { character.joins.touch(character.strokes) }
   claim every character in result { drawings.has(character.strokes) }
   claim every character in result { traces(character.segments, character.strokes) }
 

@@ -1,6 +1,7 @@
 // Puts a character's strokes in order for a pen, and finds its joining points.
 import ./drawing { all_differ }
 import ./geometry { Point }
+import ./lines { Spot, spots_of }
 import ./strokes { Stroke, points_of }
 import ./style { Style, habit_stroke, habit_strokes, habits_are_the_same, has_every_habit }
 
@@ -135,7 +136,15 @@ fn with_loops(run: [Stroke], edit loops: List<Stroke>) -> Run {
 // `junctions` are those where two or more of its own strokes meet, in writing order.
 pub data Joins { entry: Point, exit: Point, junctions: List<Point> }
 
+// The pen passes both the entry and the exit.
+pub spec fn Joins.touch(self, strokes: [Stroke]) -> Bool {
+  spots_of(strokes).has(Spot { x: @entry.x, y: @entry.y })
+    and spots_of(strokes).has(Spot { x: @exit.x, y: @exit.y })
+}
+
 pub fn joins_of(strokes: [Stroke], style: Style) -> Joins {
+  claim result.touch(strokes)
+
   var stroke_counts = Map<Point, Int>()
   for stroke in strokes {
     for point in Set.of(stroke.points()) { stroke_counts.increment(point) }
