@@ -31,8 +31,9 @@
 - The pen draws the habits first, except for a headline, which it draws last. It draws the rest with
   the fewest lifts, and starts those runs in the direction of writing.
 - Characters join at the ends of the first habit that runs along the line of writing. With no such
-  habit, they join at their first and last anchors in that direction. Where several tie, the entry is
-  the top or left one, and the exit is the bottom or right one.
+  habit, or at an end that a redrawn character doesn't reach, they join at their first and last
+  anchors in that direction. Where several tie, the entry is the top or left one, and the exit is the
+  bottom or right one.
 - Strokes that cross inside a cell make no junction, since there's no anchor there.
 - With no habits, a character sits against the grid's top and left edges.
 - Symbols of equal frequency keep the order in which they were given.

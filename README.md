@@ -96,6 +96,7 @@ These hold on every grid, for batches of any size, and are about the `strokes` t
   all of the others.
 - Every character, grown or loaded, stays on the grid and draws no segment twice. Its `segments`
   are just those that its strokes draw, in the same order.
+- Every character, grown or loaded, has its `entry` and `exit` at anchors that its strokes pass.
 - A batch is refused exactly when it has a repeated name or a bad frequency, and nothing changes
   then. Otherwise each of its symbols gets exactly one character, which `get` finds.
 - A style is refused exactly when a habit is off the grid, a stroke is empty, a stroke that fits the
@@ -121,6 +122,7 @@ rules above a second time. Only tests cover these:
   always fell short, as long as it said so.
 - That the same random numbers give the same alphabet, though the compiler does check that growing
   one reads nothing but its arguments.
-- The order of a character's strokes, its joins, and that with no habits it sits at the top left.
+- The order of a character's strokes, which anchors are its entry, exit and junctions, and that with
+  no habits it sits at the top left.
 - The order of a batch's characters, of the shortfalls, and of equally similar pairs.
 - Which reason a refusal gives, and SVG.

@@ -151,19 +151,20 @@ pub fn joins_of(strokes: [Stroke], style: Style) -> Joins {
   }
 
   junctions = stroke_counts.filter_map((point, count) => if count > 1 { point } else { none })
-  points = points_of(joining_strokes(strokes, style))
-  Joins {
-    entry: points.min_by(point => writing_order(point, style)) else panic("no strokes"),
-    exit: points.max_by(point => writing_order(point, style)) else panic("no strokes"),
-    junctions: junctions.sorted_by(point => writing_order(point, style)),
+  points = points_of(strokes)
+  var entry = points.min_by(point => writing_order(point, style)) else panic("no strokes")
+  var exit = points.max_by(point => writing_order(point, style)) else panic("no strokes")
+
+  // A character that was redrawn by hand may not reach the ends of the habit.
+  if joining_habit(style) is some(habit) {
+    if points.has(habit.start) { entry = habit.start }
+    if points.has(habit.end()) { exit = habit.end() }
   }
+
+  Joins { entry, exit, junctions: junctions.sorted_by(point => writing_order(point, style)) }
 }
 
-// Characters join by the first habit that runs along the line of writing, or else by any stroke.
-fn joining_strokes(strokes: [Stroke], style: Style) -> List<Stroke> {
-  if joining_habit(style) is some(habit) { [habit] } else { copy strokes }
-}
-
+// Characters join by the first habit that runs along the line of writing. It's drawn that way too.
 pub fn joining_habit(style: Style) -> Stroke? {
   runs_down = style.direction == :top_to_bottom
   habit_strokes(style).first_where(stroke => stroke.moves.has(:down) == runs_down)

@@ -107,3 +107,9 @@ test "of anchors that tie, the entry is the top or left one, and the exit is the
 
   expect joins_of(square, style_of(direction)) == Joins { entry, exit, junctions: [] }
 }
+
+test "a character with part of a habit joins by the end of it that it reaches" {
+  strokes = [path(0, 2, [:right]), path(0, 2, [:up, :up, :right, :right, :down])]
+  joins = joins_of(strokes, style_of(:left_to_right, [:baseline]))
+  expect (joins.entry, joins.exit) == (at(0, 2), at(2, 1))
+}
