@@ -47,6 +47,12 @@ test "a word is joined in the other directions too" {
   expect downward.contains(`"M0 0l0 1M0 0l1 1M0 1l0 1l0 1M0 2l1 1"`)
 }
 
+test "no link dangles beside a character that was redrawn without its headline" {
+  saved = one_character("a", :left_to_right, [:headline]).to_json()
+  alphabet = Alphabet.from_json(saved.replace(`,{"start":{"x":0,"y":0},"moves":["right"]}`, ""))
+  expect writing(alphabet, [["a", "a"]]).contains(`"M0 0l1 1M2 0l1 1"`)
+}
+
 test "writing refuses a symbol that has no character, and may be empty" {
   alphabet = one_character("a", :left_to_right, [])
   expect writing(alphabet, [["a", "b"]]) fails UnknownSymbol { name: "b" }
