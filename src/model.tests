@@ -6,7 +6,7 @@ import ./strokes { Stroke }
 
 pub type Line = (Point, Point)
 
-fn line(a: Point, b: Point) -> Line {
+pub fn line(a: Point, b: Point) -> Line {
   if (a.x, a.y) < (b.x, b.y) { (a, b) } else { (b, a) }
 }
 

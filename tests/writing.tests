@@ -1,0 +1,87 @@
+// Writes words of characters that were redrawn at random, and reads the lines back from the SVG.
+import json
+import ../alphabets { Alphabet, Direction, Grid, Habit, Move, Point, Stroke, Style, Symbol }
+import ../src/model { Line, lines_of }
+import ../src/saving { Saved, SavedCharacter }
+import ../svg
+
+const page = Grid { columns: 3, rows: 3 }
+
+type Place = Int where 0 <= it <= 2
+
+data Scribble { x: Place, y: Place, moves: List<Move> }
+
+test "a word is its characters, linked just where one's exit faces the next one's entry" (
+  first: Scribble,
+  second: Scribble,
+  direction: Direction,
+  habit_at: Place,
+) {
+  habit: Habit = if direction == :top_to_bottom { :stem(habit_at) } else { :rule(habit_at) }
+  alphabet = redrawn([first, second], habit, direction)
+  [a, b] = alphabet.characters else panic("two were saved")
+  lines = lines_in(svg.writing(alphabet, [["0", "1"]]))
+
+  exit = as_written(a.joins.exit, lines_of(a.strokes), lines.first_items(a.segments.size))
+  entry = as_written(b.joins.entry, lines_of(b.strokes), lines.last_items(b.segments.size))
+  links = lines[a.segments.size..lines.size - b.segments.size]
+  if (exit.x - entry.x).abs() + (exit.y - entry.y).abs() == 1 {
+    expect links == [(exit, entry)] or links == [(entry, exit)]
+  } else {
+    expect links.is_empty()
+  }
+}
+
+// Each character is named for its position.
+fn redrawn(scribbles: [Scribble], habit: Habit, direction: Direction) -> Alphabet {
+  Alphabet.from_json(json.encode(Saved {
+    style: Style { grid: page, strokes: [[:down_right]], habits: [habit], direction },
+    motifs: [[Stroke { start: Point { x: 0, y: 0 }, moves: [:down_right] }]],
+    characters: List.filled_by(scribbles.size, i => SavedCharacter {
+      symbol: Symbol { name: "{i}", frequency: 1.0 },
+      strokes: [stroke_of(scribbles[i])],
+    }),
+  }))
+}
+
+// Keeps the moves that stay on the page and draw something new. There's always at least one.
+fn stroke_of(scribble: Scribble) -> Stroke {
+  var stroke = Stroke { start: Point { x: scribble.x, y: scribble.y }, moves: [] }
+  for move in scribble.moves + [Move.up, :down] {
+    stroke.moves.push(move)
+    lines = lines_of([stroke])
+    if not model.is_on_grid(lines, page) or Set.of(lines).size < lines.size {
+      _ = stroke.moves.pop()
+    }
+  }
+
+  stroke
+}
+
+// Checks that a character was only slid, and returns where that took one of its anchors.
+fn as_written(anchor: Point, drawn: [Line], written: [Line]) -> Point {
+  dx = written[0].0.x - drawn[0].0.x
+  dy = written[0].0.y - drawn[0].0.y
+  expect written == drawn.map(((a, b)) => (slid(a, dx, dy), slid(b, dx, dy)))
+  slid(anchor, dx, dy)
+}
+
+fn slid(point: Point, dx: Int, dy: Int) -> Point { Point { x: point.x + dx, y: point.y + dy } }
+
+// Each command of the path ends with an x and a y, which are relative unless it's an M.
+fn lines_in(picture: Str) -> List<Line> {
+  path = (picture.cut_text(` d="`).1 else panic("no path")).cut('"').0
+  commands = path.replace("M", ";M ").replace("l", ";l ").replace("a", ";a ")
+  var lines = List<Line>(), pen = Point { x: 0, y: 0 }
+  for command in commands.trim_prefix(";").split(';') {
+    [x, y] = command.words().filter_map(word => word.to_int()).last_items(2) else panic("no point")
+    if command.starts_with("M") {
+      pen = Point { x, y }
+    } else {
+      lines.push(model.line(pen, slid(pen, x, y)))
+      pen = slid(pen, x, y)
+    }
+  }
+
+  lines
+}
