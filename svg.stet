@@ -3,7 +3,7 @@
 
 pub module
 
-import ./alphabets { Alphabet, Character, Direction, Point, Stroke }
+import ./alphabets { Alphabet, Direction, Point, Stroke }
 import ./src/geometry { Bounds, Offset }
 import ./src/pen { joining_habit }
 import ./src/strokes { bounds_of, shifted }
@@ -77,12 +77,21 @@ pub fn writing(alphabet: Alphabet, words: [List<Text>]) -> Text fails UnknownSym
   is_joined = joining_habit(alphabet.style) is not none
   var strokes = List<Stroke>(), along = 0
   for word in words {
-    for index, name in word {
+    var link: Stroke? = none
+    for name in word {
       character = alphabet.get(name) else fail UnknownSymbol { name }
-      var drawn = copy character.strokes
-      if is_joined and index < word.size - 1 { drawn.push(link_after(character, direction)) }
       (offset, length) = position(bounds_of(character.strokes), along, direction)
-      strokes.append(shifted(drawn, offset))
+
+      // A link may miss if either character was redrawn by hand, and it's then left out.
+      if link is some(stroke) and stroke.end() == slid(character.joins.entry, offset) {
+        strokes.push(stroke)
+      }
+
+      strokes.append(shifted(character.strokes, offset))
+      if is_joined {
+        link = link_from(slid(character.joins.exit, offset), direction)
+      }
+
       along += length + character_gap
     }
 
@@ -107,8 +116,12 @@ fn position(bounds: Bounds, along: Int, direction: Direction) -> (Offset, Int) {
   }
 }
 
-fn link_after(character: Character, direction: Direction) -> Stroke {
-  Stroke { start: character.joins.exit, moves: List.filled(character_gap, forward(direction)) }
+fn slid(point: Point, offset: Offset) -> Point {
+  Point { x: point.x + offset.dx, y: point.y + offset.dy }
+}
+
+fn link_from(exit: Point, direction: Direction) -> Stroke {
+  Stroke { start: exit, moves: List.filled(character_gap, forward(direction)) }
 }
 
 table forward(direction: Direction) -> alphabets.Move {
