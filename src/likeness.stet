@@ -1,7 +1,7 @@
 // How alike two characters look. A reader doesn't see the grid, so a shape that has only been slid
 // across it is the same shape. Mirror images count too, if the style asks for that.
 import ./distance { Pose, counts, is_exact, posed, posed_line, reaches, stays_apart }
-import ./geometry { Axis, Bounds, Grid, Offset, Point, Segment }
+import ./geometry { Axis, Bounds, Grid, Offset, Point, Segment, max_side }
 import ./ink { Ink, bits_apart, bits_count_segments, segments_apart }
 import ./lines { Line, Spot, as_line, as_lines, lie_on }
 
@@ -16,6 +16,8 @@ data View { ink: Ink, mirror: Mirror?, offset: ProofOnly<Offset> }
 
 // A character's ink as it's drawn, and in each other way that it could be seen.
 pub type Outline { ink: Ink, views: List<View> }
+  // Whatever the style says, there are only four ways to face, and so many anchors to slide to.
+  claim @views.size <= 4 * (max_side * max_side + 1)
 
 // There has to be a segment, and all of them have to lie on the grid.
 pub fn Outline.of(segments: [Segment], grid: Grid, mirrors: [Mirror]) -> Outline {
