@@ -63,6 +63,7 @@ pub data Offset { dx: Int, dy: Int }
 
 // Returns every way to slide a box so that it lies on the grid. There are none if it's too large.
 pub fn Bounds.offsets_on(self, grid: Grid) -> List<Offset> {
+  claim if @left <= @right and @top <= @bottom { result.size <= max_side * max_side }
   claim every offset in result { @fits_at(offset.dx, offset.dy, grid) }
   claim every dx: Int {
     every dy: Int {
@@ -72,6 +73,7 @@ pub fn Bounds.offsets_on(self, grid: Grid) -> List<Offset> {
 
   var offsets = List<Offset>()
   for dy in -@top..grid.rows - @bottom {
+    invariant if @left <= @right { offsets.size <= (dy + @top) * max_side }
     invariant every done: Offset {
       if done.dy < dy and @fits_at(done.dx, done.dy, grid) { offsets.has(done) }
     }

@@ -25,10 +25,12 @@ pub fn Outline.of(segments: [Segment], grid: Grid, mirrors: [Mirror]) -> Outline
 
   claim result.shows(lines, grid, mirrors)
 
+  different = without_repeats(mirrors)
   var views = slid_views(segments, grid, none)
-  for done, mirror in mirrors {
+  for done, mirror in different {
+    invariant views.size <= (done + 1) * (max_side * max_side + 1)
     invariant every view in views { view.shows(lines, grid, mirrors) }
-    invariant every one in mirrors[..done] { has_every_view(views, one, lines, grid, mirrors) }
+    invariant every one in different[..done] { has_every_view(views, one, lines, grid, mirrors) }
 
     image = segments.map(segment => mirrored(segment, grid, mirror))
     prove as_lines(image) == posed(lines, grid, Pose { mirror })
@@ -45,6 +47,20 @@ pub fn Outline.of(segments: [Segment], grid: Grid, mirrors: [Mirror]) -> Outline
   }
 
   Outline { ink: Ink.of(segments), views }
+}
+
+fn without_repeats(mirrors: [Mirror]) -> List<Mirror> {
+  claim result.size <= 3 and every mirror: Mirror { result.has(mirror) == mirrors.has(mirror) }
+
+  var kept = List<Mirror>()
+  for mirror in mirrors {
+    invariant kept.size
+      == Int(kept.has(:left_right)) + Int(kept.has(:top_bottom)) + Int(kept.has(:half_turn))
+
+    kept.push_unique(mirror)
+  }
+
+  kept
 }
 
 pub fn Outline.likeness(self, other: Outline) -> Likeness {
@@ -95,6 +111,7 @@ table flipped(axis: Axis) -> Axis {
 fn slid_views(segments: [Segment], grid: Grid, mirror: Mirror?) -> List<View> {
   spec lines = as_lines(segments)
 
+  claim result.size <= max_side * max_side
   claim every view in result { view.mirror == mirror and view.is_slide_of(lines, grid) }
   claim every slide: Pose {
     if is_slide(slide, lines, grid) {
