@@ -1,10 +1,13 @@
 // What all the characters of one alphabet have in common.
 import ./draft { Draft, Piece, placements }
-import ./drawing { all_differ, all_stay_on, can_join, never_retrace, overlap, stays_on }
-import ./geometry { Grid, Point }
+import ./drawing {
+  all_differ, all_stay_on, box_decides_fit, can_join, never_retrace, overlap,
+  sliding_keeps_contacts, stays_on,
+}
+import ./geometry { Grid, Offset, Point }
 import ./likeness { Mirror }
 import ./lines { Spot, pen_after, stroke_lines }
-import ./strokes { Move, Stroke }
+import ./strokes { Move, Stroke, bounds_of, shifted }
 
 // A straight line across the whole grid, which every character has. Rows and columns count from 0.
 pub type Habit = headline | baseline | rule(row: Int) | stem(column: Int)
@@ -60,8 +63,8 @@ pub fn check_style(style: Style) fails StyleError {
     invariant any_fits == any done in style.strokes[..index] { can_start(done, style) }
 
     if moves.is_empty() { fail :empty_stroke(index) }
+    if fits_but_retraces(moves, style.grid) { fail :stroke_retraces(index) }
     pieces = positions_of(moves, style.grid)
-    if pieces.any(piece => piece.retraces()) { fail :stroke_retraces(index) }
     prove every piece in pieces {
       can_join(habits.strokes, piece.strokes) == joins_habits(piece.strokes, style)
     } by {
@@ -72,6 +75,31 @@ pub fn check_style(style: Style) fails StyleError {
   }
 
   if not any_fits { fail :no_stroke_fits }
+}
+
+// Such a stroke can be of any length, so it's drawn in just one position, at the top left.
+fn fits_but_retraces(moves: [Move], grid: Grid) -> Bool {
+  claim result == any placed: List<Stroke> {
+    is_position(placed, moves, grid) and not never_retrace(placed)
+  }
+
+  shape = [Stroke { start: Point { x: 0, y: 0 }, moves }]
+  bounds = bounds_of(shape)
+  cornered = shifted(shape, Offset { dx: -bounds.left, dy: -bounds.top })
+  fits = grid.has(Point { x: bounds.right - bounds.left, y: bounds.bottom - bounds.top })
+  proof box_decides_fit(cornered, shape, -bounds.left, -bounds.top, bounds, grid)
+  prove fits == is_position(cornered, moves, grid)
+  prove every placed: List<Stroke> {
+    if is_position(placed, moves, grid) {
+      fits and if never_retrace(cornered) { never_retrace(placed) }
+    }
+  } by {
+    Point { x, y } = placed[0].start
+    box_decides_fit(placed, shape, x, y, bounds, grid)
+    sliding_keeps_contacts(placed, cornered, x + bounds.left, y + bounds.top)
+  }
+
+  fits and Piece.of(cornered).retraces()
 }
 
 // Returns a piece for each position where an allowed stroke fits on the grid.
