@@ -1,3 +1,6 @@
+import sim
+import tasks
+
 fn at(x: Int, y: Int) -> Point { Point { x, y } }
 
 test "a segment is the same whichever way it's drawn" {
@@ -10,6 +13,15 @@ test "a segment is the same whichever way it's drawn" {
 
   expect Segment.between(a, b) == Segment { x: 1, y: 2, axis }
   expect Segment.between(b, a) == Segment { x: 1, y: 2, axis }
+}
+
+test "points that aren't neighbors have no segment between them" {
+  sim.allow_panics(1)
+  other = each(at(1, 2), at(3, 2), at(1, 0), at(2, 4), at(5, 6))
+  expect tasks.isolated(() => Segment.between(at(1, 2), other)) fails tasks.StopReport {
+    reason: :panic,
+    ..,
+  }
 }
 
 test "the offsets are exactly those that put every point on the grid" {
