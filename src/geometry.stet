@@ -1,4 +1,5 @@
 // The grid of anchors, and the segments between them. x runs to the right and y runs down.
+import ./lines { Spot, as_line, line_between }
 
 // The most anchors that a grid has each way. A row's segments then fit in one 64-bit word.
 pub const max_side = 16
@@ -27,6 +28,8 @@ pub data Segment { x: Coordinate, y: Coordinate, axis: Axis }
 
 // The two points have to be neighboring anchors of a grid.
 pub fn Segment.between(a: Point, b: Point) -> Segment {
+  claim as_line(result) == line_between(Spot { x: a.x, y: a.y }, Spot { x: b.x, y: b.y })
+
   axis: Axis = match (b.x - a.x, b.y - a.y) {
     (_, 0) => :horizontal
     (0, _) => :vertical
