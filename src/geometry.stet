@@ -28,6 +28,7 @@ pub data Segment { x: Coordinate, y: Coordinate, axis: Axis }
 
 // The two points have to be neighboring anchors of a grid.
 pub fn Segment.between(a: Point, b: Point) -> Segment {
+  require a != b, -1 <= b.x - a.x <= 1, -1 <= b.y - a.y <= 1
   claim as_line(result) == line_between(Spot { x: a.x, y: a.y }, Spot { x: b.x, y: b.y })
 
   axis: Axis = match (b.x - a.x, b.y - a.y) {
