@@ -99,6 +99,7 @@ These hold on every grid, for batches of any size, and are about the `strokes` t
 - Every character, grown or loaded, has its `entry` and `exit` at anchors that its strokes pass.
 - A batch is refused exactly when it has a repeated name or a bad frequency, and nothing changes
   then. Otherwise each of its symbols gets exactly one character, which `get` finds.
+- A new alphabet has at least one motif, and at most `motif_count`.
 - A style is refused exactly when a habit is off the grid, a stroke is empty, a stroke that fits the
   grid goes over itself, or no stroke can be drawn so that it meets the habits without retracing.
 

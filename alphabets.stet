@@ -105,6 +105,9 @@ pub fn Alphabet.new(take style: Style, edit rng: Rng) -> Alphabet fails StyleErr
     identical(result.style, old style) and result.characters.is_empty()
   }
 
+  // With more motifs, having one of them would say less about a character.
+  claim if succeeds { 1 <= result.motifs.size <= result.style.motif_count }
+
   check_style(style)
   Alphabet { motifs: grow_motifs(style, edit rng), style, characters: [] }
 }

@@ -59,6 +59,7 @@ fn motif_placements(motif: Motif, style: Style) -> Placements {
 // The style has to have passed `check_style`.
 pub fn grow_motifs(style: Style, edit rng: Rng) -> List<Motif> {
   claim if is_valid_style(style) { are_valid_motifs(result, style) }
+  claim result.size <= style.motif_count
 
   strokes = stroke_placements(style)
   var motifs = List<Motif>(), outlines = List<Outline>()
