@@ -67,3 +67,27 @@ pub fn has_motif(drawing: [Stroke], motif: [Stroke]) -> Bool {
     motif.all(part => drawing.has(Stroke { ..part, start: moved(part.start, none, dx, dy) }))
   })
 }
+
+// By Euler's count, strokes that are linked end to end take a run for each time that one more
+// leaves a point than arrives there, or a single run if they form a loop.
+pub fn fewest_runs(strokes: [Stroke]) -> Int {
+  var groups = List<Set<Point>>(), surplus = Map<Point, Int>()
+  for stroke in strokes {
+    end = Point {
+      x: stroke.start.x + stroke.moves.sum(move => move.dx),
+      y: stroke.start.y + stroke.moves.sum(move => move.dy),
+    }
+
+    surplus.get_or_insert(stroke.start, 0) += 1
+    surplus.get_or_insert(end, 0) -= 1
+    var linked = Set.of([stroke.start, end])
+    for group in groups {
+      if group.has_any(linked) { linked.add_all(group) }
+    }
+
+    groups.retain(group => not group.has_any(linked))
+    groups.push(linked)
+  }
+
+  groups.sum(group => max(1, group.keys().sum(point => max(0, surplus[point]))))
+}

@@ -190,6 +190,7 @@ fn check_character(character: Character, style: Style) {
   })
 
   expect turns.is_sorted()
+  check_runs(body, style.direction)
 
   // Everything can be reached from the habits, or from any one line if there are none.
   var reached =
@@ -209,6 +210,24 @@ fn check_character(character: Character, style: Style) {
   })
 
   expect Set.of(character.joins.junctions) == Set.of(shared)
+}
+
+// The pen is put down as few times as it can be, at points that follow the direction of writing.
+fn check_runs(strokes: [Stroke], direction: Direction) {
+  var starts = List<Point>(), pen: Point? = none
+  for stroke in strokes {
+    if pen != stroke.start { starts.push(stroke.start) }
+    pen = stroke.end()
+  }
+
+  expect starts.size == model.fewest_runs(strokes)
+  expect starts
+    .map(start => match direction {
+      :left_to_right => start.x
+      :right_to_left => -start.x
+      :top_to_bottom => start.y
+    })
+    .is_sorted()
 }
 
 fn ends(lines: [Line]) -> Set<Point> { Set.of(lines.flat_map(((a, b)) => [a, b])) }
