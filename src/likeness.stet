@@ -29,6 +29,8 @@ pub fn Outline.of(segments: [Segment], grid: Grid, mirrors: [Mirror]) -> Outline
   var views = slid_views(segments, grid, none)
   for done, mirror in different {
     invariant views.size <= (done + 1) * (max_side * max_side + 1)
+
+    // Each view is a pose that counts, and none is missing for the mirrors so far.
     invariant every view in views { view.shows(lines, grid, mirrors) }
     invariant every one in different[..done] { has_every_view(views, one, lines, grid, mirrors) }
 

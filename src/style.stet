@@ -60,6 +60,7 @@ pub fn check_style(style: Style) fails StyleError {
   habits = Draft.of(habit_strokes(style))
   var any_fits = false
   for index, moves in style.strokes {
+    // `any_fits` speaks for the strokes so far.
     invariant any_fits == any done in style.strokes[..index] { can_start(done, style) }
 
     if moves.is_empty() { fail :empty_stroke(index) }
@@ -88,7 +89,6 @@ fn fits_but_retraces(moves: [Move], grid: Grid) -> Bool {
   cornered = shifted(shape, Offset { dx: -bounds.left, dy: -bounds.top })
   fits = grid.has(Point { x: bounds.right - bounds.left, y: bounds.bottom - bounds.top })
   proof box_decides_fit(cornered, shape, -bounds.left, -bounds.top, bounds, grid)
-  prove fits == is_position(cornered, moves, grid)
   prove every placed: List<Stroke> {
     if is_position(placed, moves, grid) {
       fits and if never_retrace(cornered) { never_retrace(placed) }
