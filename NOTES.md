@@ -3,14 +3,26 @@
 ## Open questions
 - **What is a "grid segment"?** Here it's the link between two neighboring anchors: across, down or
   diagonal. A curve through a cell is the same segment as the diagonal with the same ends, so two
-  characters that differ only in how they bend are lookalikes.
+  characters that differ only in how they bend are lookalikes, and a leaf of two curves in one cell
+  is refused for drawing a segment twice.
 - **How small is "a small grid"?** Here it's 2 to 16 anchors each way.
 - **What are "joining points"?** They could be where a character's strokes meet, or where it meets
   its neighbors. Both are returned.
 - **Should two characters be slid at once?** Here one is slid while the other stays put. So
   `[:right, :down_right]` and `[:down, :down_right]`, both from the top left, are 4 apart, though
   sliding both would line up their diagonals and leave 2. Sliding both would find more lookalikes,
-  but would change what a seed grows, and could give a saved alphabet new shortfalls.
+  but would change what a seed grows, and could give a saved alphabet new shortfalls. In the demo's
+  Seal style, which asks for 5, it would find a closer pair in 22 of 50 alphabets, and as close as 2.
+  It finds none in the other three styles. Letting a slide overhang the grid would find one in 21 to
+  48 of 50, in each of the four.
+- **Should the copies be spread out when the shapes run out?** Here they're all of the largest
+  shapes, which keeps the common symbols unique. But the shortfalls then grow with the square of the
+  copies: 3,000 symbols in `stock.square` on a 3 by 3 grid give 3.5 million, in 340 MB. Spreading
+  them would give far fewer, and give common symbols lookalikes too.
+- **May a saved file come from a stranger?** Here nothing limits its lists. Loading takes memory in
+  proportion to the file, but one that's made to be slow, with 50,000 repeats of a habit and 5,000
+  characters in 1 MB, takes 2 s, and that grows with the square of its size. A limit would stop it,
+  but would refuse styles that are accepted today.
 
 ## Rules that must always hold
 1. Any two characters differ by at least the number of segments that I chose, or I'm told which
@@ -29,7 +41,8 @@
 - An allowed stroke is drawn only in the direction given, and is never turned or mirrored. One that
   is too large for the grid is never used, and the style is refused only if none can be.
 - The pen draws the habits first, except for a headline, which it draws last. It draws the rest with
-  the fewest lifts, and starts those runs in the direction of writing.
+  the fewest lifts, and orders those runs by where they start, in the direction of writing. A run
+  that's a closed loop may start at any of its strokes.
 - Characters join at the ends of the first habit that runs along the line of writing. With no such
   habit, or at an end that a redrawn character doesn't reach, they join at their first and last
   anchors in that direction. Where several tie, the entry is the top or left one, and the exit is the
@@ -43,4 +56,7 @@
 - A symbol still gets a character when the search falls short, even if it's a copy of another. The
   search then favors large shapes, so that lookalikes tend to go to rare symbols.
 - Loading refuses a character that's empty, off the grid or retraced. It accepts one that was
-  redrawn by hand outside the style's strokes or habits.
+  redrawn by hand outside the style's strokes or habits. It also accepts more motifs than
+  `motif_count`, and motifs of more than two strokes.
+- A mirror that's listed twice counts once.
+- `svg.chart` doesn't make room for a long name, which may overlap its neighbors or be cut off.

@@ -127,3 +127,4 @@ rules above a second time. Only tests cover these:
   no habits it sits at the top left.
 - The order of a batch's characters, of the shortfalls, and of equally similar pairs.
 - Which reason a refusal gives, and SVG.
+- That loading or refusing a saved file takes little memory, even if one of its lists is long.
