@@ -1,13 +1,6 @@
 # Notes
 
 ## Open questions
-- **What is a "grid segment"?** Here it's the link between two neighboring anchors: across, down or
-  diagonal. A curve through a cell is the same segment as the diagonal with the same ends, so two
-  characters that differ only in how they bend are lookalikes, and a leaf of two curves in one cell
-  is refused for drawing a segment twice.
-- **How small is "a small grid"?** Here it's 2 to 16 anchors each way.
-- **What are "joining points"?** They could be where a character's strokes meet, or where it meets
-  its neighbors. Both are returned.
 - **Should two characters be slid at once?** Here one is slid while the other stays put. So
   `[:right, :down_right]` and `[:down, :down_right]`, both from the top left, are 4 apart, though
   sliding both would line up their diagonals and leave 2. Sliding both would find more lookalikes,
@@ -15,14 +8,6 @@
   Seal style, which asks for 5, it would find a closer pair in 22 of 50 alphabets, and as close as 2.
   It finds none in the other three styles. Letting a slide overhang the grid would find one in 21 to
   48 of 50, in each of the four.
-- **Should the copies be spread out when the shapes run out?** Here they're all of the largest
-  shapes, which keeps the common symbols unique. But the shortfalls then grow with the square of the
-  copies: 3,000 symbols in `stock.square` on a 3 by 3 grid give 3.5 million, in 340 MB. Spreading
-  them would give far fewer, and give common symbols lookalikes too.
-- **May a saved file come from a stranger?** Here nothing limits its lists. Loading takes memory in
-  proportion to the file, but one that's made to be slow, with 50,000 repeats of a habit and 5,000
-  characters in 1 MB, takes 2 s, and that grows with the square of its size. A limit would stop it,
-  but would refuse styles that are accepted today.
 
 ## Rules that must always hold
 1. Any two characters differ by at least the number of segments that I chose, or I'm told which
@@ -37,6 +22,8 @@
 7. The same input and the same random numbers give the same alphabet.
 
 ## Other rules
+- Two characters that differ only in how they bend are lookalikes, and a leaf of two curves in one
+  cell is refused for drawing a segment twice.
 - A habit's segments count toward a character's size. Two habits that name one line draw it once.
 - An allowed stroke is drawn only in the direction given, and is never turned or mirrored. One that
   is too large for the grid is never used, and the style is refused only if none can be.
@@ -54,7 +41,8 @@
 - Symbols of equal frequency keep the order in which they were given.
 - Pairs of equal distance are in order of their later character, and then of their earlier one.
 - A symbol still gets a character when the search falls short, even if it's a copy of another. The
-  search then favors large shapes, so that lookalikes tend to go to rare symbols.
+  search then favors large shapes, so that copies stay with the rare symbols. They aren't spread
+  out, though the shortfalls then grow with the square of the copies.
 - Loading refuses a character that's empty, off the grid or retraced. It accepts one that was
   redrawn by hand outside the style's strokes or habits. It also accepts more motifs than
   `motif_count`, and motifs of more than two strokes.

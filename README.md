@@ -81,6 +81,10 @@ so a simple character may happen to look like a real letter.
 grows with the square of the count. A distance that's out of reach is the slow case, at up to a few
 seconds for each character on the largest grid.
 
+Nothing limits the lists in a saved file. Loading takes memory in proportion to the file, but a file
+that's made to be slow can be slow to load: 1 MB of repeated habits and characters takes 2 s, and
+that grows with the square of its size.
+
 ## What's proved
 These hold on every grid, for batches of any size, and are about the `strokes` that you draw.
 - Any two characters are at least `min_distance` apart, slides and chosen mirrors included, or
