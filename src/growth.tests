@@ -20,9 +20,7 @@ test "with room to spare, drawings are distinct, and each has a motif" {
   expect motifs.size == 5 and drawings.size == 26
   for i, drawing in drawings {
     expect motifs.any(motif => model.has_motif(drawing, motif))
-    for other in drawings[..i] {
-      expect model.distance(drawing, other, style.grid, style.mirrors) >= 3
-    }
+    for other in drawings[..i] { expect model.distance(drawing, other, style.mirrors) >= 3 }
   }
 }
 

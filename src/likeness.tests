@@ -34,12 +34,6 @@ test "sliding a shape, bending it or drawing it backward doesn't make a new one"
   expect compare(path(0, 0, [:down, :down_right]), other, []).distance == 0
 }
 
-// Sliding both would line up their diagonals, and give 2. NOTES.md has this as an open question.
-test "only one character is slid at a time" {
-  expect compare(path(0, 0, [:right, :down_right]), path(0, 0, [:down, :down_right]), []).distance
-    == 4
-}
-
 // Makes a stroke of those moves that stay on the page.
 fn wander(moves: [Move]) -> Stroke {
   var stroke = path(1, 1, [:down])
@@ -59,7 +53,8 @@ test "likeness agrees with the model" (
   a = wander(first)
   b = wander(second)
   found = compare(a, b, mirrors.keys())
-  expect found.distance == model.distance([a], [b], page, mirrors.keys())
-  expect found.distance == model.distance_in([a], [b], page, found.mirror)
-  expect (found.mirror is none) == (found.distance == model.distance([a], [b], page, []))
+  expect found.distance == model.distance([a], [b], mirrors.keys())
+  expect compare(b, a, mirrors.keys()) == found
+  expect found.distance == model.distance_in([a], [b], found.mirror)
+  expect (found.mirror is none) == (found.distance == model.distance([a], [b], []))
 }

@@ -35,28 +35,31 @@ fn moved(point: Point, mirror: Mirror?, dx: Int, dy: Int) -> Point {
   }
 }
 
-// The least difference when either drawing is put in this mirror, anywhere on the grid.
-pub fn distance_in(a: [Stroke], b: [Stroke], grid: Grid, mirror: Mirror?) -> Int {
-  var least = Int.max_value()
-  for (moving, still) in [(lines_of(a), lines_of(b)), (lines_of(b), lines_of(a))] {
-    first = moved(moving[0].0, mirror, 0, 0)
-    for dx in -first.x..grid.columns - first.x {
-      for dy in -first.y..grid.rows - first.y {
-        image = moving.map(((p, q)) => line(moved(p, mirror, dx, dy), moved(q, mirror, dx, dy)))
-        if not is_on_grid(image, grid) { continue }
-        extra = Set.of(image.filter(one => not still.has(one)))
-        missing = Set.of(still.filter(one => not image.has(one)))
-        least = min(least, extra.size + missing.size)
-      }
-    }
+fn all_moved(lines: [Line], mirror: Mirror?, dx: Int, dy: Int) -> Set<Line> {
+  Set.of(lines.map(((p, q)) => line(moved(p, mirror, dx, dy), moved(q, mirror, dx, dy))))
+}
+
+// The least difference when `a` is put in this mirror, and laid over `b` at any offset.
+pub fn distance_in(a: [Stroke], b: [Stroke], mirror: Mirror?) -> Int {
+  image = all_moved(lines_of(a), mirror, 0, 0).keys()
+  still = Set.of(lines_of(b))
+
+  // They share no line unless the offset takes the start of one to the start of another.
+  offsets = Set.of(image.flat_map(((p, _)) => still.map(((q, _)) => (q.x - p.x, q.y - p.y))))
+  var least = image.size + still.size
+  for (dx, dy) in offsets {
+    slid = all_moved(image, none, dx, dy)
+    extra = slid.count(one => not still.has(one))
+    missing = still.count(one => not slid.has(one))
+    least = min(least, extra + missing)
   }
 
   least
 }
 
-pub fn distance(a: [Stroke], b: [Stroke], grid: Grid, mirrors: [Mirror]) -> Int {
-  var least = distance_in(a, b, grid, none)
-  for mirror in mirrors { least = min(least, distance_in(a, b, grid, mirror)) }
+pub fn distance(a: [Stroke], b: [Stroke], mirrors: [Mirror]) -> Int {
+  var least = distance_in(a, b, none)
+  for mirror in mirrors { least = min(least, distance_in(a, b, mirror)) }
   least
 }
 

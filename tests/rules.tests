@@ -155,8 +155,10 @@ fn check_pairs(alphabet: Alphabet, reported: [Pair]) {
   for j, b in alphabet.characters {
     for a in alphabet.characters[..j] {
       listed = pairs.filter(pair => pair.first == a.symbol.name and pair.second == b.symbol.name)
-      distance = model.distance(a.strokes, b.strokes, style.grid, style.mirrors)
+      distance = model.distance(a.strokes, b.strokes, style.mirrors)
       expect listed.map(pair => pair.distance) == [distance]
+      expect model.distance_in(a.strokes, b.strokes, listed[0].mirror) == distance
+      expect listed[0].mirror is none or model.distance(a.strokes, b.strokes, []) > distance
       if distance < style.min_distance { short.append(listed) }
     }
   }
