@@ -1,20 +1,14 @@
 # Notes
 
 ## Open questions
-- **Should two characters be slid at once?** Here one is slid while the other stays put. So
-  `[:right, :down_right]` and `[:down, :down_right]`, both from the top left, are 4 apart, though
-  sliding both would line up their diagonals and leave 2. Sliding both would find more lookalikes,
-  but would change what a seed grows, and could give a saved alphabet new shortfalls. In the demo's
-  Seal style, which asks for 5, it would find a closer pair in 22 of 50 alphabets, and as close as 2.
-  It finds none in the other three styles. Letting a slide overhang the grid would find one in 21 to
-  48 of 50, in each of the four.
+None.
 
 ## Rules that must always hold
-1. Any two characters differ by at least the number of segments that I chose, or I'm told which
-   pairs fall short. If I asked for it, that goes for mirror images too.
+1. However I lay one character over another, in any mirror that I chose, they differ by at least my
+   number of segments, or I'm told of the pair.
 2. Within one batch, a more frequent symbol never gets more segments than a rarer one.
 3. Extending an alphabet never alters the characters that I already have, even if I save it and load
-   it in between.
+   it in between, or saved it with an earlier version.
 4. Each symbol gets exactly one character, and a batch that's refused changes nothing.
 5. A character stays on my grid, has all of my habits and one of the motifs, and otherwise uses only
    strokes I allowed.
@@ -46,5 +40,6 @@
 - Loading refuses a character that's empty, off the grid or retraced. It accepts one that was
   redrawn by hand outside the style's strokes or habits. It also accepts more motifs than
   `motif_count`, and motifs of more than two strokes.
-- A mirror that's listed twice counts once.
+- A mirror that's listed twice counts once. If two bring a pair equally close, the one that's listed
+  first is named.
 - `svg.chart` doesn't make room for a long name, which may overlap its neighbors or be cut off.

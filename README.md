@@ -59,8 +59,9 @@ seed gives other scripts.
 
 A *segment* links two neighboring anchors, and a curve counts as the diagonal with the same ends.
 The *distance* between two characters is how many segments only one of them has. It's the least
-such count when either one stays put, and the other is slid anywhere on the grid, as it is or in any
-of the style's mirrors.
+such count when one is laid over the other at any offset of whole cells, as it is or in any of the
+style's mirrors. The grid's edges play no part. Segments that overhang still count, and so do the
+habits'. A pair names a mirror only if that brings it closer than any plain slide does.
 
 ## Calls
 | Call | What it does |
@@ -80,6 +81,10 @@ so a simple character may happen to look like a real letter.
 26 letters take about a millisecond, and 3,000 characters on a 5 by 5 grid take a few seconds. Time
 grows with the square of the count. A distance that's out of reach is the slow case, at up to a few
 seconds for each character on the largest grid.
+
+A file from an earlier version loads with the very same characters and motifs. But it may show new
+shortfalls, since those versions only counted slides that stayed on the grid. `shortfalls` lists
+them, and a later `extend` returns only pairs that have a new character.
 
 Nothing limits the lists in a saved file. Loading takes memory in proportion to the file, but a file
 that's made to be slow can be slow to load: 1 MB of repeated habits and characters takes 2 s, and

@@ -26,13 +26,15 @@ fn styles() -> List<(Text, Style)> {
   ]
 }
 
-fn specimen(title: Str, style: Style, edit rng: random.Rng) -> Text {
-  letters = List.filled_by(english.size, i => {
+fn letters() -> List<Symbol> {
+  List.filled_by(english.size, i => {
     Symbol { name: "{Char(u8('a') + u8(i))}", frequency: english[i] }
   })
+}
 
+fn specimen(title: Str, style: Style, edit rng: random.Rng) -> Text {
   var alphabet = Alphabet.new(style, edit rng)
-  shortfalls = alphabet.extend(letters, edit rng)
+  shortfalls = alphabet.extend(letters(), edit rng)
   closest = alphabet.most_similar(4).map(pair => "{pair.first} and {pair.second} ({pair.distance})")
   words = sentence.words().map(word => word.char_list().map(letter => "{letter}"))
   """

@@ -80,7 +80,7 @@ pub fn grow_motifs(style: Style, edit rng: Rng) -> List<Motif> {
     }
 
     (best, _) = fresh.min_by(((_, cost)) => cost) else break
-    outlines.push(Outline.of(best.segments, style.grid, style.mirrors))
+    outlines.push(Outline.of(best.segments, style.mirrors))
     motifs.push(best.strokes)
   }
 
@@ -131,7 +131,7 @@ pub fn grow_drawings(
   var drawings = List<List<Stroke>>()
   for _ in 0..count {
     draft = search(parts, taken, edit rng)
-    taken.push(Outline.of(draft.segments, style.grid, style.mirrors))
+    taken.push(Outline.of(draft.segments, style.mirrors))
     ordered = in_pen_order(draft.strokes, style)
     proof if parts.are_sound() {
       clean_strokes_differ(draft.strokes, style.grid)
@@ -326,7 +326,7 @@ fn pick(shapes: [Placements], edit rng: Rng, fits: fn(Piece) -> Bool) -> read Pi
 fn clearance(draft: Draft, style: Style, taken: [Outline], needed: Int) -> Int {
   claim result >= 0 and if taken.is_empty() { result > 0 }
 
-  outline = Outline.of(draft.segments, style.grid, style.mirrors)
+  outline = Outline.of(draft.segments, style.mirrors)
   var nearest = Int.max_value()
   for other in taken {
     nearest = min(nearest, outline.likeness(other).distance)

@@ -1,9 +1,19 @@
-// A set of segments, kept as bits so that two characters can be compared in a few instructions.
-import ./geometry { Axis, Segment, max_side }
-import ./lines { Line, as_lines, line_at }
+// A set of segments, kept as bits so that two characters can be compared a row at a time.
+import ./distance { Pose, posed, segments_shared }
+import ./drawing { all_differ }
+import ./geometry { Axis, Coordinate, Segment, max_side }
+import ./lines { Line, Spot, as_line, as_lines, line_at }
 
 // Each row of anchors has a word, in which each anchor has a bit for each of the four axes.
-pub type Ink { rows: [u64; max_side] }
+pub type Ink {
+  rows: [u64; max_side],
+  // A box around the anchors that have a bit set.
+  left: Coordinate,
+  top: Coordinate,
+  right: Coordinate,
+  bottom: Coordinate,
+}
+  claim is_boxed(@rows, @left, @top, @right, @bottom)
 
 fn bit_of(segment: Segment) -> Int { segment.x * 4 + Int(segment.axis) }
 
@@ -13,9 +23,16 @@ pub fn Ink.of(segments: [Segment]) -> Ink {
   claim result.holds(as_lines(segments))
 
   var rows: [u64; max_side] = [0; max_side]
-  for segment in segments { rows[segment.y] = with_bit(rows[segment.y], bit_of(segment)) }
+  var left = max_side - 1, top = max_side - 1, right = 0, bottom = 0
+  for segment in segments {
+    rows[segment.y] = with_bit(rows[segment.y], bit_of(segment))
+    left = min(left, segment.x)
+    top = min(top, segment.y)
+    right = max(right, segment.x)
+    bottom = max(bottom, segment.y)
+  }
 
-  Ink { rows }
+  Ink { rows, left, top, right, bottom }
 }
 
 fn with_bit(word: u64, bit: Int) -> u64 {
@@ -29,28 +46,45 @@ fn with_bit(word: u64, bit: Int) -> u64 {
 
 pub fn Ink.has(self, segment: Segment) -> Bool { is_set(@rows[segment.y], bit_of(segment)) }
 
-// Counts the segments that one has and the other lacks.
-pub fn Ink.difference(self, other: Ink) -> Int {
-  claim result == bits_apart(self, other)
+pub fn Ink.size(self) -> Int {
+  claim result == bits_shared(self, self, Spot { x: 0, y: 0 })
+
+  @shared_at(self, 0, 0)
+}
+
+// Returns the most segments that the two have in common, however this one is slid.
+pub fn Ink.most_shared(self, other: Ink) -> Int {
+  claim every slide: Spot { bits_shared(self, other, slide) <= result }
+  claim any slide: Spot { bits_shared(self, other, slide) == result }
+
+  // At any other offset, their boxes are apart.
+  var most = 0
+  for dy in other.top - @bottom..other.bottom - @top + 1 {
+    for dx in other.left - @right..other.right - @left + 1 {
+      most = max(most, @shared_at(other, dx, dy))
+    }
+  }
+
+  most
+}
+
+fn Ink.shared_at(self, other: Ink, dx: Int, dy: Int) -> Int {
+  require -max_side < dx < max_side, -max_side < dy < max_side
+  claim result == bits_shared(self, other, Spot { x: dx, y: dy })
 
   var total = 0
-  for y in 0..max_side {
-    // The total is that of the rows above this one.
-    invariant total == range_list(0, y).sum(row => row_bits_apart(self, other, row))
-
-    proof counts_differing_bits(@rows[y], other.rows[y])
-    total += (@rows[y] ^ other.rows[y]).count_ones()
+  for y in max(@top, other.top - dy)..min(@bottom, other.bottom - dy) + 1 {
+    total += (@rows[y] & slid_back(other.rows[y + dy], dx)).count_ones()
   }
 
   total
 }
 
-// What it means for two drawings to differ by some number of grid segments: of all the places where
-// a segment can be, that many are drawn in one and not in the other.
-pub spec fn segments_apart(a: [Line], b: [Line]) -> Int {
-  range_list(0, max_side).sum(y => {
-    range_list(0, 64).count(place => draws(a, y, place) != draws(b, y, place))
-  })
+// Bits that leave the word are dropped, since the other row has nothing there for them to match.
+fn slid_back(word: u64, dx: Int) -> u64 {
+  require -max_side < dx < max_side
+
+  if dx >= 0 { word >> (4 * dx) } else { word <<% (-4 * dx) }
 }
 
 // A row's places are numbered by anchor, and then by axis.
@@ -71,41 +105,37 @@ pub spec fn Ink.holds(self, lines: [Line]) -> Bool {
   }
 }
 
-pub spec fn bits_apart(a: Ink, b: Ink) -> Int {
-  range_list(0, max_side).sum(row => row_bits_apart(a, b, row))
-}
-
-spec fn row_bits_apart(a: Ink, b: Ink, y: Int) -> Int {
-  if 0 <= y < max_side { low_bits_apart(a.rows[y], b.rows[y], 64) } else { 0 }
-}
-
-spec fn low_bits_apart(a: u64, b: u64, width: Int) -> Int {
-  range_list(0, width).count(bit => 0 <= bit < 64 and is_set(a, bit) != is_set(b, bit))
-}
-
-pub proof fn bits_count_segments(a: Ink, b: Ink, in_a: [Line], in_b: [Line]) {
-  require a.holds(in_a), b.holds(in_b)
-  claim bits_apart(a, b) == segments_apart(in_a, in_b)
-}
-
-proof fn counts_differing_bits(a: u64, b: u64) {
-  claim (a ^ b).count_ones() == low_bits_apart(a, b, 64)
-
-  counts_low_bits(a, b, 64)
-}
-
-// By induction on the width. The shift drops all but the lowest `width` bits.
-proof fn counts_low_bits(a: u64, b: u64, width: Int) {
-  require 1 <= width <= 64
-  claim ((a ^ b) <<% (64 - width)).count_ones() == low_bits_apart(a, b, width)
-  decreases width
-
-  if width > 1 {
-    counts_low_bits(a, b, width - 1)
-    prove ((a ^ b) <<% (64 - width)).count_ones()
-      == ((a ^ b) <<% (65 - width)).count_ones()
-        + Int(is_set(a, width - 1) != is_set(b, width - 1)) by bits
-  } else {
-    prove ((a ^ b) <<% 63).count_ones() == Int(is_set(a, 0) != is_set(b, 0)) by bits
+spec fn is_boxed(rows: [u64; max_side], left: Int, top: Int, right: Int, bottom: Int) -> Bool {
+  every y in 0..max_side {
+    every place in 0..64 {
+      if is_set(rows[y], place) { top <= y <= bottom and left <= place / 4 <= right }
+    }
   }
+}
+
+spec fn Ink.has_bit(self, y: Int, place: Int) -> Bool {
+  0 <= y < max_side and 0 <= place < 64 and is_set(@rows[y], place)
+}
+
+// How many bits of `a` land on a bit of `b`, when it's slid this far.
+pub spec fn bits_shared(a: Ink, b: Ink, slide: Spot) -> Int {
+  range_list(0, max_side).sum(y => row_bits_shared(a, b, slide, y))
+}
+
+spec fn row_bits_shared(a: Ink, b: Ink, slide: Spot, y: Int) -> Int {
+  range_list(0, 64)
+    .count(place => a.has_bit(y, place) and b.has_bit(y + slide.y, place + 4 * slide.x))
+}
+
+// Each line is a segment of the largest grid, and none is there twice.
+pub spec fn are_segments(lines: [Line]) -> Bool {
+  all_differ(lines) and every line in lines {
+    any segment: Segment { as_line(segment) == line }
+  }
+}
+
+pub proof fn bits_count_segments(a: Ink, b: Ink, in_a: [Line], in_b: [Line], slide: Spot) {
+  require a.holds(in_a), b.holds(in_b), are_segments(in_a), are_segments(in_b)
+  claim bits_shared(a, b, slide)
+    == segments_shared(posed(in_a, Pose { mirror: none, dx: slide.x, dy: slide.y }), in_b)
 }

@@ -1,3 +1,4 @@
+import ./geometry { Grid, Point }
 import ./model
 import ./strokes { Move, Stroke, segments_of }
 
@@ -8,7 +9,7 @@ fn path(x: Int, y: Int, take moves: List<Move>) -> Stroke {
 }
 
 fn compare(a: Stroke, b: Stroke, mirrors: [Mirror]) -> Likeness {
-  Outline.of(segments_of([a]), page, mirrors).likeness(Outline.of(segments_of([b]), page, mirrors))
+  Outline.of(segments_of([a]), mirrors).likeness(Outline.of(segments_of([b]), mirrors))
 }
 
 test "b is a lookalike of d, p and q only in the mirror that's asked for" {
@@ -32,6 +33,11 @@ test "sliding a shape, bending it or drawing it backward doesn't make a new one"
   )
 
   expect compare(path(0, 0, [:down, :down_right]), other, []).distance == 0
+}
+
+test "of two mirrors that bring a pair equally close, the first is named" {
+  mirrors: List<Mirror> = each([:left_right, :top_bottom], [:top_bottom, :left_right])
+  expect compare(path(0, 0, [:down_right]), path(1, 0, [:down_left]), mirrors).mirror == mirrors[0]
 }
 
 // Makes a stroke of those moves that stay on the page.

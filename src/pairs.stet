@@ -1,6 +1,7 @@
 // Reports on the pairs of characters that look most alike.
 import ./characters { Character, have_own_names }
 import ./distance { differ_by, is_exact }
+import ./drawing { never_retrace }
 import ./likeness { Likeness, Mirror, Outline, likeness_is_exact }
 import ./lines { lines_of, traces }
 import ./style { Style }
@@ -9,8 +10,8 @@ pub data Pair {
   // The names of two symbols, in the alphabet's order.
   first: Text,
   second: Text,
-  // The fewest segments by which their characters differ, however either is slid on the grid or
-  // put in one of the style's mirrors.
+  // The fewest segments by which their characters differ, however one is laid over the other, as
+  // it is or in one of the style's mirrors.
   distance: Int,
   // The mirror that brings them this close, or none if they're as close without.
   mirror: Mirror?,
@@ -28,7 +29,7 @@ fn pair_of(a: Character, b: Character, likeness: Likeness) -> Pair {
 pub fn outlines_of(characters: [Character], style: Style) -> List<Outline> {
   claim if can_compare(characters) { are_outlines(result, characters, style) }
 
-  characters.map(character => Outline.of(character.segments, style.grid, style.mirrors))
+  characters.map(character => Outline.of(character.segments, style.mirrors))
 }
 
 // Returns the pairs that are too alike, leaving out those that lie wholly before `first_new`.
@@ -228,7 +229,9 @@ spec fn is_listed_or_cut(
 // An alphabet's characters always meet this. It's a condition of the claims, and not a
 // `proved require`, which every program that imports the package would have to prove again.
 pub spec fn can_compare(characters: [Character]) -> Bool {
-  have_own_names(characters) and every one in characters { traces(one.segments, one.strokes) }
+  have_own_names(characters) and every one in characters {
+    traces(one.segments, one.strokes) and never_retrace(one.strokes)
+  }
 }
 
 // The list has each pair that falls short, once and with its true distance, and has nothing else.
@@ -267,7 +270,7 @@ spec fn is_distinct_or_listed(a: Character, b: Character, style: Style, pairs: [
 }
 
 spec fn are_apart(a: Character, b: Character, style: Style, distance: Int) -> Bool {
-  differ_by(lines_of(a.strokes), lines_of(b.strokes), style.grid, style.mirrors, distance)
+  differ_by(lines_of(a.strokes), lines_of(b.strokes), style.mirrors, distance)
 }
 
 spec fn is_listed(a: Character, b: Character, pairs: [Pair]) -> Bool {
@@ -280,14 +283,7 @@ spec fn Pair.names(self, a: Character, b: Character) -> Bool {
 
 spec fn Pair.is_true_of(self, a: Character, b: Character, style: Style) -> Bool {
   @names(a, b)
-    and is_exact(
-      lines_of(a.strokes),
-      lines_of(b.strokes),
-      style.grid,
-      style.mirrors,
-      @distance,
-      @mirror,
-    )
+    and is_exact(lines_of(a.strokes), lines_of(b.strokes), style.mirrors, @distance, @mirror)
 }
 
 spec fn is_true_of_one_before(j: Int, pair: Pair, characters: [Character], style: Style) -> Bool {
@@ -301,9 +297,8 @@ spec fn has_no_repeat(pairs: [Pair]) -> Bool {
 }
 
 spec fn are_outlines(outlines: [Outline], characters: [Character], style: Style) -> Bool {
-  outlines.size == characters.size and every i, one in characters {
-    outlines[i].shows(lines_of(one.strokes), style.grid, style.mirrors)
-  }
+  outlines.size == characters.size
+    and every i, one in characters { outlines[i].shows(lines_of(one.strokes), style.mirrors) }
 }
 
 proof fn measures_exactly(
@@ -318,9 +313,9 @@ proof fn measures_exactly(
   spec b = lines_of(characters[j].strokes)
 
   require 0 <= i < j < characters.size, are_outlines(outlines, characters, style)
-  require outlines[i].is_as_like(outlines[j], found)
+  require can_compare(characters), outlines[i].is_as_like(outlines[j], found)
 
-  claim is_exact(a, b, style.grid, style.mirrors, found.distance, found.mirror)
+  claim is_exact(a, b, style.mirrors, found.distance, found.mirror)
 
-  likeness_is_exact(outlines[i], outlines[j], a, b, style.grid, style.mirrors, found)
+  likeness_is_exact(outlines[i], outlines[j], a, b, style.mirrors, found)
 }
