@@ -76,7 +76,7 @@ pub fn grow_motifs(style: Style, edit rng: Rng) -> List<Motif> {
 
       // Size counts in a motif's favor, or short straight strokes would always win.
       cost = clutter(draft) - motif.segments.size
-      if clearance(motif, style, outlines, 1) > 0 { fresh.push((motif, cost)) }
+      if clearance(motif, style, outlines, 1, 1) > 0 { fresh.push((motif, cost)) }
     }
 
     (best, _) = fresh.min_by(((_, cost)) => cost) else break
@@ -205,7 +205,7 @@ fn search(parts: Parts, taken: [Outline], edit rng: Rng) -> Draft {
         }
 
         if needed > goal { break }
-        found = min(clearance(finished, style, taken, needed), goal)
+        found = clearance(finished, style, taken, needed, goal)
         if found >= needed { best = Candidate { draft: finished, clearance: found, cost } }
         if found == goal { break }
         has_grown = parts.grow(edit draft, edit rng)
@@ -322,14 +322,15 @@ fn pick(shapes: [Placements], edit rng: Rng, fits: fn(Piece) -> Bool) -> read Pi
   none
 }
 
-// Returns the distance to the nearest of `taken`, but stops at any that's nearer than `needed`.
-fn clearance(draft: Draft, style: Style, taken: [Outline], needed: Int) -> Int {
-  claim result >= 0 and if taken.is_empty() { result > 0 }
+// Returns the distance to the nearest of `taken`, or `goal` if that's less. It stops at any that's
+// nearer than `needed`.
+fn clearance(draft: Draft, style: Style, taken: [Outline], needed: Int, goal: Size) -> Int {
+  claim 0 <= result <= goal and if taken.is_empty() { result == goal }
 
   outline = Outline.of(draft.segments, style.mirrors)
-  var nearest = Int.max_value()
+  var nearest: Int = goal
   for other in taken {
-    nearest = min(nearest, outline.likeness(other).distance)
+    if outline.likeness_below(other, nearest) is some(likeness) { nearest = likeness.distance }
     if nearest < needed { break }
   }
 

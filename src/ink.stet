@@ -52,20 +52,37 @@ pub fn Ink.size(self) -> Int {
   @shared_at(self, 0, 0)
 }
 
-// Returns the most segments that the two have in common, however this one is slid.
-pub fn Ink.most_shared(self, other: Ink) -> Int {
-  claim every slide: Spot { bits_shared(self, other, slide) <= result }
-  claim any slide: Spot { bits_shared(self, other, slide) == result }
+// Returns the most segments that the two have in common, however this one is slid, or `to_beat` if
+// that's more.
+pub fn Ink.most_shared(self, other: Ink, to_beat: Int) -> Int {
+  claim result >= to_beat and every slide: Spot { bits_shared(self, other, slide) <= result }
+  claim result == to_beat or any slide: Spot { bits_shared(self, other, slide) == result }
 
   // At any other offset, their boxes are apart.
-  var most = 0
+  var most = max(to_beat, 0)
   for dy in other.top - @bottom..other.bottom - @top + 1 {
+    if @shared_at_most(other, dy) <= most { continue }
     for dx in other.left - @right..other.right - @left + 1 {
       most = max(most, @shared_at(other, dx, dy))
     }
   }
 
   most
+}
+
+// Two rows can't share more than the emptier one has, however far it's slid sideways.
+fn Ink.shared_at_most(self, other: Ink, dy: Int) -> Int {
+  require -max_side < dy < max_side
+  claim every slide: Spot {
+    if slide.y == dy { bits_shared(self, other, slide) <= result }
+  }
+
+  var total = 0
+  for y in max(@top, other.top - dy)..min(@bottom, other.bottom - dy) + 1 {
+    total += min(@rows[y].count_ones(), other.rows[y + dy].count_ones())
+  }
+
+  total
 }
 
 fn Ink.shared_at(self, other: Ink, dx: Int, dy: Int) -> Int {

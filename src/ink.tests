@@ -13,5 +13,8 @@ test "ink agrees with plain sets" (a: List<Segment>, b: List<Segment>, both: Lis
     }
   }
 
-  expect ink.most_shared(Ink.of(b + both)) == (shared.values().max() else 0)
+  most = shared.values().max() else 0
+  for to_beat in [-1, 0, most - 1, most, most + 1] {
+    expect ink.most_shared(Ink.of(b + both), to_beat) == max(most, to_beat)
+  }
 }

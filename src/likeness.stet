@@ -1,6 +1,6 @@
 // How alike two characters look. A reader doesn't see the grid, so one may be laid over the other
 // anywhere, even if it then overhangs. Mirror images count too, if the style asks for that.
-import ./distance { Pose, is_exact, posed, posed_line }
+import ./distance { Pose, differ_by, is_exact, posed, posed_line }
 import ./geometry { Axis, Segment, max_side }
 import ./ink { Ink, are_segments, bits_shared }
 import ./lines { Line, Spot, as_line, as_lines }
@@ -46,17 +46,23 @@ fn without_repeats(mirrors: [Mirror]) -> List<Mirror> {
   kept
 }
 
-// Only this one is moved, since moving the other would give the same overlays.
-pub fn Outline.likeness(self, other: Outline) -> Likeness {
-  claim @is_as_like(other, result)
+// Returns none if the two differ by `limit` or more, which takes far less work to find out. Only
+// this one is moved, since moving the other would give the same overlays.
+pub fn Outline.likeness_below(self, other: Outline, limit: Int) -> Likeness? {
+  claim @compares_as(other, limit, result)
 
-  var most = @ink.most_shared(other.ink), mirror: Mirror? = none
+  total = @size + other.size
+  too_few = (total - limit).floor_div(2)
+  if min(@size, other.size) <= too_few { return none }
+
+  var most = @ink.most_shared(other.ink, too_few), mirror: Mirror? = none
   for image in @images {
-    shared = image.ink.most_shared(other.ink)
+    shared = image.ink.most_shared(other.ink, most)
     if shared > most { (most, mirror) = (shared, image.mirror) }
   }
 
-  Likeness { distance: @size + other.size - 2 * most, mirror }
+  if most == too_few { return none }
+  Likeness { distance: total - 2 * most, mirror }
 }
 
 // Flips a segment across the middle of the largest grid.
@@ -110,12 +116,12 @@ spec fn Outline.comes_to(self, ink: Ink, other: Outline, distance: Int) -> Bool 
   any slide: Spot { @bits_apart(ink, other, slide) == distance }
 }
 
-pub spec fn Outline.is_apart(self, other: Outline, distance: Int) -> Bool {
+spec fn Outline.is_apart(self, other: Outline, distance: Int) -> Bool {
   @keeps_apart(@ink, other, distance)
     and every image in @images { @keeps_apart(image.ink, other, distance) }
 }
 
-pub spec fn Outline.is_as_like(self, other: Outline, found: Likeness) -> Bool {
+spec fn Outline.is_as_like(self, other: Outline, found: Likeness) -> Bool {
   @is_apart(other, found.distance)
     and if found.mirror is some(mirror) {
       @keeps_apart(@ink, other, found.distance + 1) and any image in @images {
@@ -126,6 +132,28 @@ pub spec fn Outline.is_as_like(self, other: Outline, found: Likeness) -> Bool {
     }
 }
 
+pub spec fn Outline.compares_as(self, other: Outline, limit: Int, found: Likeness?) -> Bool {
+  if found is some(likeness) {
+    likeness.distance < limit and @is_as_like(other, likeness)
+  } else {
+    min(@size, other.size) * 2 <= @size + other.size - limit or @is_apart(other, limit)
+  }
+}
+
+pub spec fn is_true_below(
+  a: [Line],
+  b: [Line],
+  mirrors: [Mirror],
+  limit: Int,
+  found: Likeness?,
+) -> Bool {
+  if found is some(likeness) {
+    likeness.distance < limit and is_exact(a, b, mirrors, likeness.distance, likeness.mirror)
+  } else {
+    differ_by(a, b, mirrors, limit)
+  }
+}
+
 // What's true of two outlines' bits is true of the drawings that they show.
 pub proof fn likeness_is_exact(
   a: Outline,
@@ -133,9 +161,10 @@ pub proof fn likeness_is_exact(
   in_a: [Line],
   in_b: [Line],
   mirrors: [Mirror],
-  found: Likeness,
+  limit: Int,
+  found: Likeness?,
 ) {
   require a.shows(in_a, mirrors), b.shows(in_b, mirrors), are_segments(in_a), are_segments(in_b)
-  require a.is_as_like(b, found)
-  claim is_exact(in_a, in_b, mirrors, found.distance, found.mirror)
+  require a.compares_as(b, limit, found)
+  claim is_true_below(in_a, in_b, mirrors, limit, found)
 }

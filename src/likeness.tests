@@ -8,8 +8,12 @@ fn path(x: Int, y: Int, take moves: List<Move>) -> Stroke {
   Stroke { start: Point { x, y }, moves }
 }
 
+fn compare_below(a: Stroke, b: Stroke, mirrors: [Mirror], limit: Int) -> Likeness? {
+  Outline.of(segments_of([a]), mirrors).likeness_below(Outline.of(segments_of([b]), mirrors), limit)
+}
+
 fn compare(a: Stroke, b: Stroke, mirrors: [Mirror]) -> Likeness {
-  Outline.of(segments_of([a]), mirrors).likeness(Outline.of(segments_of([b]), mirrors))
+  compare_below(a, b, mirrors, Int.max_value()) else panic("no two are that far apart")
 }
 
 test "b is a lookalike of d, p and q only in the mirror that's asked for" {
@@ -63,4 +67,8 @@ test "likeness agrees with the model" (
   expect compare(b, a, mirrors.keys()) == found
   expect found.distance == model.distance_in([a], [b], found.mirror)
   expect (found.mirror is none) == (found.distance == model.distance([a], [b], []))
+  for limit in 0..found.distance + 4 {
+    expect compare_below(a, b, mirrors.keys(), limit)
+      == if found.distance < limit { some(found) } else { none }
+  }
 }

@@ -2,7 +2,7 @@
 import ./characters { Character, have_own_names }
 import ./distance { differ_by, is_exact }
 import ./drawing { never_retrace }
-import ./likeness { Likeness, Mirror, Outline, likeness_is_exact }
+import ./likeness { Likeness, Mirror, Outline, is_true_below, likeness_is_exact }
 import ./lines { lines_of, traces }
 import ./style { Style }
 
@@ -81,14 +81,12 @@ fn shortfalls_before(
       }
     }
 
-    likeness = outlines[i].likeness(outlines[j])
+    found = outlines[i].likeness_below(outlines[j], style.min_distance)
     proof if is_ready {
-      measures_exactly(i, j, characters, outlines, style, likeness)
+      measures_exactly(i, j, characters, outlines, style, style.min_distance, found)
     }
 
-    if likeness.distance < style.min_distance {
-      pairs.push(pair_of(characters[i], characters[j], likeness))
-    }
+    if found is some(likeness) { pairs.push(pair_of(characters[i], characters[j], likeness)) }
   }
 
   pairs
@@ -114,12 +112,13 @@ pub fn find_most_similar(characters: [Character], style: Style, count: Size) -> 
 
       invariant is_cut_at(pairs, count, cutoff)
 
-      likeness = outlines[i].likeness(outlines[j])
+      limit = cutoff else Int.max_value()
+      found = outlines[i].likeness_below(outlines[j], limit)
       proof if can_compare(characters) {
-        measures_exactly(i, j, characters, outlines, style, likeness)
+        measures_exactly(i, j, characters, outlines, style, limit, found)
       }
 
-      if cutoff is some(distance) and likeness.distance >= distance { continue }
+      likeness = found else continue
       pairs.push(pair_of(characters[i], characters[j], likeness))
       if pairs.size > 2 * count { cutoff = keep_closest(edit pairs, count) }
     }
@@ -307,15 +306,16 @@ proof fn measures_exactly(
   characters: [Character],
   outlines: [Outline],
   style: Style,
-  found: Likeness,
+  limit: Int,
+  found: Likeness?,
 ) {
   spec a = lines_of(characters[i].strokes)
   spec b = lines_of(characters[j].strokes)
 
   require 0 <= i < j < characters.size, are_outlines(outlines, characters, style)
-  require can_compare(characters), outlines[i].is_as_like(outlines[j], found)
+  require can_compare(characters), outlines[i].compares_as(outlines[j], limit, found)
 
-  claim is_exact(a, b, style.mirrors, found.distance, found.mirror)
+  claim is_true_below(a, b, style.mirrors, limit, found)
 
-  likeness_is_exact(outlines[i], outlines[j], a, b, style.mirrors, found)
+  likeness_is_exact(outlines[i], outlines[j], a, b, style.mirrors, limit, found)
 }
