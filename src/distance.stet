@@ -1,6 +1,7 @@
 // What the distance between two drawings means, for the claims. A drawing is moved by moving the
 // two ends of each line, so this shares nothing with the code that mirrors and slides segments.
 // No grid comes into it.
+import ./drawing { all_differ }
 import ./likeness { Mirror }
 import ./lines { Line, Spot, line_between }
 
@@ -64,4 +65,94 @@ pub spec fn is_exact(
     and counts(mirror, mirrors)
     and reaches(a, b, distance, mirror)
     and (mirror is none or differ_by(a, b, [], distance + 1))
+}
+
+// No line is there twice, in either direction.
+pub spec fn is_line_set(lines: [Line]) -> Bool {
+  all_differ(lines) and every line in lines { line == line_between(line.first, line.last) }
+}
+
+// The same lines, once each.
+pub spec fn distinct(lines: [Line]) -> List<Line> {
+  claim all_differ(result) and if all_differ(lines) { result == lines }
+  claim every line in lines { result.has(line) }
+  claim every line in result { lines.has(line) }
+
+  last = lines.last() else return []
+  before = distinct(lines[..lines.size - 1])
+  if before.has(last) { before } else { before + [last] }
+}
+
+pub proof fn posing_keeps_lines_apart(lines: [Line], pose: Pose) {
+  require is_line_set(lines)
+  claim is_line_set(posed(lines, pose))
+}
+
+// Each line that's shared is missing from the count on both sides.
+pub proof fn sharing_decides_distance(a: [Line], b: [Line]) {
+  require is_line_set(a), is_line_set(b)
+  claim every pose: Pose {
+    shared = segments_shared(posed(a, pose), b)
+    segments_apart(posed(a, pose), b) == a.size + b.size - 2 * shared
+      and 0 <= shared <= min(a.size, b.size)
+  } by {
+    posing_keeps_lines_apart(a, pose)
+    apart_from_shared(posed(a, pose), b)
+  }
+}
+
+proof fn apart_from_shared(a: [Line], b: [Line]) {
+  require all_differ(a), all_differ(b)
+  claim segments_apart(a, b) == a.size + b.size - 2 * segments_shared(a, b)
+  claim 0 <= segments_shared(a, b) <= min(a.size, b.size)
+
+  sharing_is_mutual(a, b)
+}
+
+proof fn sharing_is_mutual(a: [Line], b: [Line]) {
+  require all_differ(a), all_differ(b)
+  claim segments_shared(a, b) == segments_shared(b, a)
+  decreases a.size
+
+  if a.last() is some(last) {
+    before = a[..a.size - 1]
+    sharing_is_mutual(before, b)
+    if b.find(last) is some(at) {
+      count_differs_at(b, at, line => a.has(line), line => before.has(line))
+    } else {
+      count_same(b, line => a.has(line), line => before.has(line))
+    }
+  }
+}
+
+// A mirror undoes itself, so only the slide has to be turned around.
+spec fn undoing(pose: Pose) -> Pose {
+  back = posed_spot(Spot { x: -pose.dx, y: -pose.dy }, Pose { mirror: pose.mirror })
+  Pose { mirror: pose.mirror, dx: back.x, dy: back.y }
+}
+
+// Laying `b` over `a` is the same as laying `a` over `b` in the opposite pose.
+proof fn either_may_move(a: [Line], b: [Line], pose: Pose) {
+  require is_line_set(a), is_line_set(b)
+  claim segments_apart(posed(b, pose), a) == segments_apart(posed(a, undoing(pose)), b)
+
+  prove every p in a {
+    every q in b {
+      (posed_line(q, pose) == p) == (posed_line(p, undoing(pose)) == q)
+    }
+  }
+
+  count_same(b, line => a.has(posed_line(line, pose)), line => posed(a, undoing(pose)).has(line))
+  count_same(a, line => b.has(posed_line(line, undoing(pose))), line => posed(b, pose).has(line))
+}
+
+pub proof fn one_way_is_enough(a: [Line], b: [Line], mirrors: [Mirror], distance: Int) {
+  require is_line_set(a), is_line_set(b), stays_apart(a, b, mirrors, distance)
+  claim differ_by(a, b, mirrors, distance)
+
+  prove every pose: Pose {
+    if counts(pose.mirror, mirrors) { segments_apart(posed(b, pose), a) >= distance }
+  } by {
+    either_may_move(a, b, pose)
+  }
 }

@@ -1,8 +1,12 @@
 // How alike two characters look. A reader doesn't see the grid, so one may be laid over the other
 // anywhere, even if it then overhangs. Mirror images count too, if the style asks for that.
-import ./distance { Pose, differ_by, is_exact, posed, posed_line }
+import ./distance {
+  Pose, differ_by, distinct, is_exact, is_line_set, one_way_is_enough, posed, posed_line,
+  posing_keeps_lines_apart, segments_shared, sharing_decides_distance,
+}
+import ./drawing { all_differ }
 import ./geometry { Axis, Segment, max_side }
-import ./ink { Ink, are_segments, bits_shared }
+import ./ink { Ink, bits_count_segments, bits_shared, is_most_shared, max_segments }
 import ./lines { Line, Spot, as_line, as_lines }
 
 // These turn a b into a d, a p and a q.
@@ -15,21 +19,53 @@ pub data Likeness { distance: Int, mirror: Mirror? }
 data Image { ink: Ink, mirror: Mirror }
 
 // A character's ink as it's drawn, and in each of the style's mirrors.
-pub type Outline { ink: Ink, size: Int, images: List<Image> }
+pub type Outline {
+  ink: Ink,
+  size: Int,
+  images: List<Image>,
+  lines: ProofOnly<List<Line>>,
+  mirrors: ProofOnly<List<Mirror>>,
+}
+  claim is_line_set(@lines) and @ink.shows(@lines) and @size == @lines.size <= max_segments
+  claim every image in @images {
+    @mirrors.has(image.mirror) and image.ink.shows(posed(@lines, flip(image.mirror)))
+  }
+  claim every mirror in @mirrors {
+    any image in @images { image.mirror == mirror }
+  }
   // Whatever the style says, there are only three mirrors.
   claim @images.size <= 3
 
 // The segments have to lie on a grid.
 pub fn Outline.of(segments: [Segment], mirrors: [Mirror]) -> Outline {
-  claim result.shows(as_lines(segments), mirrors)
+  spec lines = distinct(as_lines(segments))
+
+  claim if all_differ(as_lines(segments)) { result.shows(as_lines(segments), mirrors) }
 
   ink = Ink.of(segments)
-  images = without_repeats(mirrors).map(mirror => Image {
-    ink: Ink.of(segments.map(segment => mirrored(segment, mirror))),
-    mirror,
-  })
+  images = without_repeats(mirrors).map(mirror => Image.of(segments, mirror))
+  prove ink.shows(lines)
+  proof bits_count_segments(ink, ink, lines, lines, Spot { x: 0, y: 0 })
+  prove posed(lines, Pose { mirror: none }) == lines
+  prove every image in images { image.ink.shows(posed(lines, flip(image.mirror))) } by {
+    prove every line in posed(lines, flip(image.mirror)) {
+      posed(as_lines(segments), flip(image.mirror)).has(line)
+    }
 
-  Outline { ink, size: ink.size(), images }
+    prove every line in posed(as_lines(segments), flip(image.mirror)) {
+      posed(lines, flip(image.mirror)).has(line)
+    }
+  }
+
+  Outline { ink, size: ink.size(), images, lines: proof_only(lines), mirrors: proof_only(mirrors) }
+}
+
+fn Image.of(segments: [Segment], mirror: Mirror) -> Image {
+  claim result.mirror == mirror and result.ink.shows(posed(as_lines(segments), flip(mirror)))
+
+  image = segments.map(segment => mirrored(segment, mirror))
+  prove as_lines(image) == posed(as_lines(segments), flip(mirror))
+  Image { ink: Ink.of(image), mirror }
 }
 
 fn without_repeats(mirrors: [Mirror]) -> List<Mirror> {
@@ -49,20 +85,48 @@ fn without_repeats(mirrors: [Mirror]) -> List<Mirror> {
 // Returns none if the two differ by `limit` or more, which takes far less work to find out. Only
 // this one is moved, since moving the other would give the same overlays.
 pub fn Outline.likeness_below(self, other: Outline, limit: Int) -> Likeness? {
-  claim @compares_as(other, limit, result)
+  claim if result is some(found) {
+    0 <= found.distance < limit
+      and is_exact(@lines, other.lines, @mirrors, found.distance, found.mirror)
+  } else {
+    differ_by(@lines, other.lines, @mirrors, limit)
+  }
+
+  // So a limit that's out of reach leaves no pair out.
+  claim if result is none { limit <= 2 * max_segments }
+
+  spec a = @lines
+  spec b = other.lines
+  proof sharing_decides_distance(a, b)
 
   total = @size + other.size
   too_few = (total - limit).floor_div(2)
-  if min(@size, other.size) <= too_few { return none }
+  if min(@size, other.size) <= too_few {
+    proof one_way_is_enough(a, b, @mirrors, limit)
+    return none
+  }
 
   var most = @ink.most_shared(other.ink, too_few), mirror: Mirror? = none
-  for image in @images {
+  proof slides_cover_poses(@ink, other.ink, a, b, none, too_few, most)
+  for done, image in @images {
+    // No pose so far shares more than `most`, and a mirror is kept only if it beats the plain
+    // slides.
+    invariant most >= too_few
+      and share_at_most(a, b, none, if mirror is none { most } else { most - 1 })
+    invariant every one in @images[..done] { share_at_most(a, b, one.mirror, most) }
+    invariant most == too_few or can_share(a, b, mirror, most)
+    invariant if mirror is some(one) { @mirrors.has(one) }
+
     shared = image.ink.most_shared(other.ink, most)
+    proof slides_cover_poses(image.ink, other.ink, a, b, image.mirror, most, shared)
     if shared > most { (most, mirror) = (shared, image.mirror) }
   }
 
+  distance = total - 2 * most
+  proof one_way_is_enough(a, b, @mirrors, distance)
   if most == too_few { return none }
-  Likeness { distance: total - 2 * most, mirror }
+  proof if mirror is not none { one_way_is_enough(a, b, [], distance + 1) }
+  Likeness { distance, mirror }
 }
 
 // Flips a segment across the middle of the largest grid.
@@ -86,85 +150,64 @@ table flipped(axis: Axis) -> Axis {
   :rising     => :falling
 }
 
-spec fn flip(mirror: Mirror) -> Pose {
-  dx = if mirror is :top_bottom { 0 } else { max_side - 1 }
-  dy = if mirror is :left_right { 0 } else { max_side - 1 }
+// The pose in which an outline keeps each of its inks.
+spec fn flip(mirror: Mirror?) -> Pose {
+  dx = if mirror is some(:left_right | :half_turn) { max_side - 1 } else { 0 }
+  dy = if mirror is some(:top_bottom | :half_turn) { max_side - 1 } else { 0 }
   Pose { mirror, dx, dy }
 }
 
 pub spec fn Outline.shows(self, lines: [Line], mirrors: [Mirror]) -> Bool {
-  @ink.holds(lines)
-    and @size == bits_shared(@ink, @ink, Spot { x: 0, y: 0 })
-    and (every image in @images {
-      mirrors.has(image.mirror) and image.ink.holds(posed(lines, flip(image.mirror)))
-    })
-    and every mirror in mirrors {
-      any image in @images { image.mirror == mirror }
-    }
+  @lines == lines and @mirrors == mirrors
 }
 
-// How far an outline is from another, when one of its inks is slid this far.
-spec fn Outline.bits_apart(self, ink: Ink, other: Outline, slide: Spot) -> Int {
-  @size + other.size - 2 * bits_shared(ink, other.ink, slide)
-}
-
-spec fn Outline.keeps_apart(self, ink: Ink, other: Outline, distance: Int) -> Bool {
-  every slide: Spot { @bits_apart(ink, other, slide) >= distance }
-}
-
-spec fn Outline.comes_to(self, ink: Ink, other: Outline, distance: Int) -> Bool {
-  any slide: Spot { @bits_apart(ink, other, slide) == distance }
-}
-
-spec fn Outline.is_apart(self, other: Outline, distance: Int) -> Bool {
-  @keeps_apart(@ink, other, distance)
-    and every image in @images { @keeps_apart(image.ink, other, distance) }
-}
-
-spec fn Outline.is_as_like(self, other: Outline, found: Likeness) -> Bool {
-  @is_apart(other, found.distance)
-    and if found.mirror is some(mirror) {
-      @keeps_apart(@ink, other, found.distance + 1) and any image in @images {
-        image.mirror == mirror and @comes_to(image.ink, other, found.distance)
-      }
-    } else {
-      @comes_to(@ink, other, found.distance)
-    }
-}
-
-pub spec fn Outline.compares_as(self, other: Outline, limit: Int, found: Likeness?) -> Bool {
-  if found is some(likeness) {
-    likeness.distance < limit and @is_as_like(other, likeness)
-  } else {
-    min(@size, other.size) * 2 <= @size + other.size - limit or @is_apart(other, limit)
+spec fn share_at_most(a: [Line], b: [Line], mirror: Mirror?, most: Int) -> Bool {
+  every pose: Pose {
+    if pose.mirror == mirror { segments_shared(posed(a, pose), b) <= most }
   }
 }
 
-pub spec fn is_true_below(
+spec fn can_share(a: [Line], b: [Line], mirror: Mirror?, count: Int) -> Bool {
+  any pose: Pose {
+    pose.mirror == mirror and segments_shared(posed(a, pose), b) == count
+  }
+}
+
+spec fn pose_of(mirror: Mirror?, slide: Spot) -> Pose {
+  Pose { mirror, dx: flip(mirror).dx + slide.x, dy: flip(mirror).dy + slide.y }
+}
+
+// Each slide of an ink is a pose in its mirror, and each such pose is a slide of the ink.
+proof fn slides_cover_poses(
+  moving: Ink,
+  still: Ink,
   a: [Line],
   b: [Line],
-  mirrors: [Mirror],
-  limit: Int,
-  found: Likeness?,
-) -> Bool {
-  if found is some(likeness) {
-    likeness.distance < limit and is_exact(a, b, mirrors, likeness.distance, likeness.mirror)
-  } else {
-    differ_by(a, b, mirrors, limit)
-  }
-}
-
-// What's true of two outlines' bits is true of the drawings that they show.
-pub proof fn likeness_is_exact(
-  a: Outline,
-  b: Outline,
-  in_a: [Line],
-  in_b: [Line],
-  mirrors: [Mirror],
-  limit: Int,
-  found: Likeness?,
+  mirror: Mirror?,
+  to_beat: Int,
+  most: Int,
 ) {
-  require a.shows(in_a, mirrors), b.shows(in_b, mirrors), are_segments(in_a), are_segments(in_b)
-  require a.compares_as(b, limit, found)
-  claim is_true_below(in_a, in_b, mirrors, limit, found)
+  require is_line_set(a),
+    moving.shows(if mirror is none { a } else { posed(a, flip(mirror)) }),
+    still.shows(b)
+  require is_most_shared(moving, still, to_beat, most)
+  claim share_at_most(a, b, mirror, most) and (most == to_beat or can_share(a, b, mirror, most))
+
+  image = posed(a, flip(mirror))
+  prove if mirror is none { image == a }
+  posing_keeps_lines_apart(a, flip(mirror))
+  prove every slide: Spot {
+    bits_shared(moving, still, slide) == segments_shared(posed(a, pose_of(mirror, slide)), b)
+  } by {
+    bits_count_segments(moving, still, image, b, slide)
+    prove posed(image, Pose { mirror: none, dx: slide.x, dy: slide.y })
+      == posed(a, pose_of(mirror, slide))
+  }
+
+  prove every pose: Pose {
+    if pose.mirror == mirror { segments_shared(posed(a, pose), b) <= most }
+  } by {
+    slide = Spot { x: pose.dx - flip(mirror).dx, y: pose.dy - flip(mirror).dy }
+    prove pose_of(mirror, slide) == pose and bits_shared(moving, still, slide) <= most
+  }
 }

@@ -1,8 +1,8 @@
 // Reports on the pairs of characters that look most alike.
 import ./characters { Character, have_own_names }
 import ./distance { differ_by, is_exact }
-import ./drawing { never_retrace }
-import ./likeness { Likeness, Mirror, Outline, is_true_below, likeness_is_exact }
+import ./drawing { all_differ, never_retrace, retracing_repeats_a_line }
+import ./likeness { Likeness, Mirror, Outline }
 import ./lines { lines_of, traces }
 import ./style { Style }
 
@@ -28,6 +28,12 @@ fn pair_of(a: Character, b: Character, likeness: Likeness) -> Pair {
 
 pub fn outlines_of(characters: [Character], style: Style) -> List<Outline> {
   claim if can_compare(characters) { are_outlines(result, characters, style) }
+
+  prove every one in characters {
+    if never_retrace(one.strokes) { all_differ(lines_of(one.strokes)) }
+  } by {
+    retracing_repeats_a_line(one.strokes)
+  }
 
   characters.map(character => Outline.of(character.segments, style.mirrors))
 }
@@ -81,12 +87,8 @@ fn shortfalls_before(
       }
     }
 
-    found = outlines[i].likeness_below(outlines[j], style.min_distance)
-    proof if is_ready {
-      measures_exactly(i, j, characters, outlines, style, style.min_distance, found)
-    }
-
-    if found is some(likeness) { pairs.push(pair_of(characters[i], characters[j], likeness)) }
+    likeness = outlines[i].likeness_below(outlines[j], style.min_distance) else continue
+    pairs.push(pair_of(characters[i], characters[j], likeness))
   }
 
   pairs
@@ -112,13 +114,7 @@ pub fn find_most_similar(characters: [Character], style: Style, count: Size) -> 
 
       invariant is_cut_at(pairs, count, cutoff)
 
-      limit = cutoff else Int.max_value()
-      found = outlines[i].likeness_below(outlines[j], limit)
-      proof if can_compare(characters) {
-        measures_exactly(i, j, characters, outlines, style, limit, found)
-      }
-
-      likeness = found else continue
+      likeness = outlines[i].likeness_below(outlines[j], cutoff else Int.max_value()) else continue
       pairs.push(pair_of(characters[i], characters[j], likeness))
       if pairs.size > 2 * count { cutoff = keep_closest(edit pairs, count) }
     }
@@ -298,24 +294,4 @@ spec fn has_no_repeat(pairs: [Pair]) -> Bool {
 spec fn are_outlines(outlines: [Outline], characters: [Character], style: Style) -> Bool {
   outlines.size == characters.size
     and every i, one in characters { outlines[i].shows(lines_of(one.strokes), style.mirrors) }
-}
-
-proof fn measures_exactly(
-  i: Int,
-  j: Int,
-  characters: [Character],
-  outlines: [Outline],
-  style: Style,
-  limit: Int,
-  found: Likeness?,
-) {
-  spec a = lines_of(characters[i].strokes)
-  spec b = lines_of(characters[j].strokes)
-
-  require 0 <= i < j < characters.size, are_outlines(outlines, characters, style)
-  require can_compare(characters), outlines[i].compares_as(outlines[j], limit, found)
-
-  claim is_true_below(a, b, style.mirrors, limit, found)
-
-  likeness_is_exact(outlines[i], outlines[j], a, b, style.mirrors, limit, found)
 }
