@@ -83,7 +83,7 @@ pub spec fn distinct(lines: [Line]) -> List<Line> {
   if before.has(last) { before } else { before + [last] }
 }
 
-pub proof fn posing_keeps_lines_apart(lines: [Line], pose: Pose) {
+pub proof fn posing_keeps_lines_distinct(lines: [Line], pose: Pose) {
   require is_line_set(lines)
   claim is_line_set(posed(lines, pose))
 }
@@ -96,7 +96,6 @@ pub proof fn sharing_decides_distance(a: [Line], b: [Line]) {
     segments_apart(posed(a, pose), b) == a.size + b.size - 2 * shared
       and 0 <= shared <= min(a.size, b.size)
   } by {
-    posing_keeps_lines_apart(a, pose)
     apart_from_shared(posed(a, pose), b)
   }
 }
@@ -119,8 +118,6 @@ proof fn sharing_is_mutual(a: [Line], b: [Line]) {
     sharing_is_mutual(before, b)
     if b.find(last) is some(at) {
       count_differs_at(b, at, line => a.has(line), line => before.has(line))
-    } else {
-      count_same(b, line => a.has(line), line => before.has(line))
     }
   }
 }
@@ -135,12 +132,6 @@ spec fn undoing(pose: Pose) -> Pose {
 proof fn either_may_move(a: [Line], b: [Line], pose: Pose) {
   require is_line_set(a), is_line_set(b)
   claim segments_apart(posed(b, pose), a) == segments_apart(posed(a, undoing(pose)), b)
-
-  prove every p in a {
-    every q in b {
-      (posed_line(q, pose) == p) == (posed_line(p, undoing(pose)) == q)
-    }
-  }
 
   count_same(b, line => a.has(posed_line(line, pose)), line => posed(a, undoing(pose)).has(line))
   count_same(a, line => b.has(posed_line(line, undoing(pose))), line => posed(b, pose).has(line))

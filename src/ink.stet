@@ -59,27 +59,28 @@ pub fn Ink.size(self) -> Int {
 pub fn Ink.most_shared(self, other: Ink, to_beat: Int) -> Int {
   claim is_most_shared(self, other, to_beat, result)
 
-  // At any other offset, their boxes are apart.
+  // The loops try just the offsets at which the boxes meet.
   prove every slide: Spot {
     if not boxes_meet(self, other, slide) { bits_shared(self, other, slide) == 0 }
   } by {
     apart_boxes_share_nothing(self, other, slide)
   }
 
+  // So they can always share nothing.
   prove bits_shared(self, other, Spot { x: 0, y: max_side }) == 0
 
   var most = max(to_beat, 0)
   for dy in other.top - @bottom..other.bottom - @top + 1 {
-    invariant most >= max(to_beat, 0)
+    // No slide that's higher up shares more.
     invariant every slide: Spot {
       if slide.y < dy { bits_shared(self, other, slide) <= most }
     }
 
+    invariant most >= max(to_beat, 0)
     invariant most == to_beat or any slide: Spot { bits_shared(self, other, slide) == most }
 
     if @shared_at_most(other, dy) <= most { continue }
     for dx in other.left - @right..other.right - @left + 1 {
-      invariant most >= max(to_beat, 0)
       invariant every slide: Spot {
         if slide.y < dy or (slide.y == dy and slide.x < dx) {
           bits_shared(self, other, slide) <= most
@@ -218,22 +219,14 @@ pub proof fn bits_count_segments(a: Ink, b: Ink, in_a: [Line], in_b: [Line], sli
 
   pose = Pose { mirror: none, dx: slide.x, dy: slide.y }
   landing = in_a.filter(line => in_b.has(posed_line(line, pose)))
-  prove are_segments(landing) and all_differ(landing)
-  prove landing.size == segments_shared(posed(in_a, pose), in_b)
+
+  // Each bit that's shared is the place of one line that lands on the other drawing.
   each_line_has_one_place(landing)
   prove every y in 0..max_side { row_bits_shared(a, b, slide, y) == places_in_row(landing, y) } by {
     prove every place in 0..64 {
       b.has_bit(y + slide.y, place + 4 * slide.x) == in_b.has(posed_line(line_in(y, place), pose))
-    } by {
-      bit_lands_on_line(b, in_b, y, place, slide)
     }
   }
-}
-
-proof fn bit_lands_on_line(ink: Ink, lines: [Line], y: Int, place: Int, slide: Spot) {
-  require ink.shows(lines), 0 <= place
-  claim ink.has_bit(y + slide.y, place + 4 * slide.x)
-    == lines.has(posed_line(line_in(y, place), Pose { mirror: none, dx: slide.x, dy: slide.y }))
 }
 
 spec fn place_of(line: Line) -> Int {
@@ -321,9 +314,6 @@ proof fn counts_shared_bits(a: Ink, b: Ink, slide: Spot, y: Int) {
 
   slid = slid_back(b.rows[y + slide.y], slide.x)
   counts_low_bits(a.rows[y] & slid, 64)
-  prove every place in 0..64 {
-    is_set(a.rows[y] & slid, place) == (is_set(a.rows[y], place) and is_set(slid, place))
-  }
 }
 
 proof fn rows_share_at_most(a: Ink, b: Ink, slide: Spot, y: Int) {
@@ -372,7 +362,5 @@ proof fn counts_low_bits(word: u64, width: Int) {
     counts_low_bits(word, width - 1)
     prove (word <<% (64 - width)).count_ones()
       == (word <<% (65 - width)).count_ones() + Int(is_set(word, width - 1)) by bits
-  } else {
-    prove (word <<% 63).count_ones() == Int(is_set(word, 0)) by bits
   }
 }

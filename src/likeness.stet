@@ -2,7 +2,7 @@
 // anywhere, even if it then overhangs. Mirror images count too, if the style asks for that.
 import ./distance {
   Pose, differ_by, distinct, is_exact, is_line_set, one_way_is_enough, posed, posed_line,
-  posing_keeps_lines_apart, segments_shared, sharing_decides_distance,
+  posing_keeps_lines_distinct, segments_shared, sharing_decides_distance,
 }
 import ./drawing { all_differ }
 import ./geometry { Axis, Segment, max_side }
@@ -23,6 +23,7 @@ pub type Outline {
   ink: Ink,
   size: Int,
   images: List<Image>,
+  // What it shows, for the claims.
   lines: ProofOnly<List<Line>>,
   mirrors: ProofOnly<List<Mirror>>,
 }
@@ -64,7 +65,6 @@ fn Image.of(segments: [Segment], mirror: Mirror) -> Image {
   claim result.mirror == mirror and result.ink.shows(posed(as_lines(segments), flip(mirror)))
 
   image = segments.map(segment => mirrored(segment, mirror))
-  prove as_lines(image) == posed(as_lines(segments), flip(mirror))
   Image { ink: Ink.of(image), mirror }
 }
 
@@ -99,12 +99,10 @@ pub fn Outline.likeness_below(self, other: Outline, limit: Int) -> Likeness? {
   spec b = other.lines
   proof sharing_decides_distance(a, b)
 
+  // A pair that shares only `too_few` segments differs by `limit` or more.
   total = @size + other.size
   too_few = (total - limit).floor_div(2)
-  if min(@size, other.size) <= too_few {
-    proof one_way_is_enough(a, b, @mirrors, limit)
-    return none
-  }
+  if min(@size, other.size) <= too_few { return none }
 
   var most = @ink.most_shared(other.ink, too_few), mirror: Mirror? = none
   proof slides_cover_poses(@ink, other.ink, a, b, none, too_few, most)
@@ -115,7 +113,6 @@ pub fn Outline.likeness_below(self, other: Outline, limit: Int) -> Likeness? {
       and share_at_most(a, b, none, if mirror is none { most } else { most - 1 })
     invariant every one in @images[..done] { share_at_most(a, b, one.mirror, most) }
     invariant most == too_few or can_share(a, b, mirror, most)
-    invariant if mirror is some(one) { @mirrors.has(one) }
 
     shared = image.ink.most_shared(other.ink, most)
     proof slides_cover_poses(image.ink, other.ink, a, b, image.mirror, most, shared)
@@ -195,7 +192,7 @@ proof fn slides_cover_poses(
 
   image = posed(a, flip(mirror))
   prove if mirror is none { image == a }
-  posing_keeps_lines_apart(a, flip(mirror))
+  posing_keeps_lines_distinct(a, flip(mirror))
   prove every slide: Spot {
     bits_shared(moving, still, slide) == segments_shared(posed(a, pose_of(mirror, slide)), b)
   } by {
