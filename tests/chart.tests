@@ -1,6 +1,8 @@
 // Charts symbols with names of any length, and reads their places back from the SVG.
 import random
 import ../alphabets { Alphabet, Grid, Style, Symbol }
+import ../src/geometry { Offset }
+import ../src/strokes { shifted }
 import ../stock
 import ../svg
 
@@ -48,4 +50,89 @@ test "long names don't overlap, and lie inside the picture" {
   check_names(svg.chart(named(["mountain pass", "fresh water", "ruined tower"], tall, 1)), [
     13, 11, 12,
   ])
+}
+
+// Where the middle of each character's strokes is, from left to right. Each command of the path
+// ends with an x and a y, which are relative unless it's an M.
+fn middles_in(chart: Str, alphabet: Alphabet) -> List<F64> {
+  path = between(chart, ` d="`, `"`).replace("M", ";M ").replace("l", ";l ").replace("a", ";a ")
+  var ends = List<F64>(), pen = 0.0
+  for command in path.trim_prefix(";").split(';') {
+    x = number(command.words().list().last_items(2)[0])
+    if command.starts_with("M") {
+      pen = x
+    } else {
+      ends.extend([pen, pen + x])
+      pen += x
+    }
+  }
+
+  var middles = List<F64>(), done = 0
+  for character in alphabet.characters {
+    own = ends[done..done + 2 * character.segments.size].sorted_by(x => x)
+    middles.push((own[0] + own[own.size - 1]) / 2.0)
+    done += own.size
+  }
+
+  middles
+}
+
+type Length = Int where 0 <= it <= 30
+type Columns = Int where 1 <= it <= 5
+
+// The last is an e and a combining accent.
+const odd_letters: List<Text> = ["W", " ", "&", "\0", "é", "山", "e\u{301}"]
+
+// Each name starts with its own letter, so no two are the same.
+fn name_at(index: Int, letters: Int, seed: u8) -> Text {
+  "{Char(u8('a') + u8(index))}" + odd_letters[(index + seed) % odd_letters.size].repeat(letters - 1)
+}
+
+test "with a long name, columns are equal, names fit, and each character is centered over its own" (
+  lengths: [Length; 5],
+  grid: Grid,
+  columns: Columns,
+  seed: u8,
+) {
+  var letters = List.filled_by(1 + seed % 5, i => 1 + lengths[i])
+  letters[seed / 5 % letters.size] += 3
+  alphabet = named(List.filled_by(letters.size, i => name_at(i, letters[i], seed)), grid, seed)
+  chart = svg.chart(alphabet, columns)
+  check_names(chart, letters)
+
+  width = max(grid.columns + 1, letters.max() else 0)
+  places = labels_in(chart).map(label => label.x)
+  expect places == List.filled_by(letters.size, i => places[0] + F64(i % columns * width))
+  expect middles_in(chart, alphabet) == places
+}
+
+test "names of up to three letters leave each grid where it was, with one cell on each side" (
+  grid: Grid,
+  columns: Columns,
+  seed: u8,
+) {
+  alphabet = named(List.filled_by(3, i => name_at(i, i + 1, seed)), grid, seed)
+  chart = svg.chart(alphabet, columns)
+  check_names(chart, [1, 2, 3])
+
+  corners = List.filled_by(3, i => Offset {
+    dx: i % columns * (grid.columns + 1),
+    dy: i / columns * (grid.rows + 2),
+  })
+
+  strokes = [0, 1, 2].flat_map(i => shifted(alphabet.characters[i].strokes, corners[i]))
+  expect between(chart, ` d="`, `"`) == svg.path_data(strokes)
+  expect labels_in(chart) == corners.map(corner => Spot {
+    x: F64(corner.dx) + F64(grid.columns - 1) / 2.0,
+    y: F64(corner.dy + grid.rows) + 0.3,
+  })
+
+  expect between(chart, `viewBox="`, `"`)
+    == "-1 -1 {min(3, columns) * (grid.columns + 1)} {corners[2].dy + grid.rows + 2}"
+}
+
+test "a chart of ka, ri and zho keeps its size and places" {
+  chart = svg.chart(named(["ka", "ri", "zho"], tall, 1))
+  expect chart.contains(`viewBox="-1 -1 12 6"`) and chart.contains(`width="168" height="84"`)
+  expect labels_in(chart) == [1.0, 5.0, 9.0].map(x => Spot { x, y: 4.3 })
 }
