@@ -42,4 +42,3 @@ None.
   `motif_count`, and motifs of more than two strokes.
 - A mirror that's listed twice counts once. If two bring a pair equally close, the one that's listed
   first is named.
-- `svg.chart` doesn't make room for a long name, which may overlap its neighbors or be cut off.

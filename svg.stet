@@ -3,6 +3,7 @@
 
 pub module
 
+import unicode
 import ./alphabets { Alphabet, Direction, Point, Stroke }
 import ./src/geometry { Bounds, Offset }
 import ./src/pen { joining_habit }
@@ -13,6 +14,9 @@ const pixels_per_cell = 14
 const character_gap = 1
 const word_gap = 2
 
+// A name of this many letters fits under the narrowest grid.
+const short_name = 3
+
 pub type Columns = Int where it >= 1
 pub data UnknownSymbol { name: Text }
 
@@ -21,10 +25,13 @@ UnknownSymbol is Shown {
 }
 
 // Returns the `d` attribute of a path that draws these strokes in order, measured in cells.
-pub fn path_data(strokes: [Stroke]) -> Text {
+pub fn path_data(strokes: [Stroke]) -> Text { placed_path(strokes, start => "{start.x} {start.y}") }
+
+// `place` gives the coordinates at which to put the pen down, which needn't be whole cells.
+fn placed_path(strokes: [Stroke], place: fn(Point) -> Text) -> Text {
   var path = "", pen: Point? = none
   for stroke in strokes {
-    if pen != stroke.start { path.add("M{stroke.start.x} {stroke.start.y}") }
+    if pen != stroke.start { path.add("M{place(stroke.start)}") }
     for move in stroke.moves {
       is_clockwise = (move.bend == :horizontal_first) == (move.dx == move.dy)
       path.add(if move.bend == :straight { "l" } else { "a1 1 0 0 {Int(is_clockwise)} " })
@@ -37,36 +44,54 @@ pub fn path_data(strokes: [Stroke]) -> Text {
   path
 }
 
-// Draws every character, above the name of its symbol.
+// Draws every character, above the name of its symbol. Each column has room for the longest name.
 pub fn chart(alphabet: Alphabet, columns: Columns = 13) -> Text {
   grid = alphabet.style.grid
-  width = grid.columns + 1
+  longest = alphabet.characters.map(character => name_width(character.symbol.name)).max() else 0
+  width = max(grid.columns + 1, longest)
   height = grid.rows + 2
-  var strokes = List<Stroke>(), labels = List<Text>()
+  var path = "", labels = List<Text>()
   for index, character in alphabet.characters {
-    corner = Offset { dx: index % columns * width, dy: index / columns * height }
-    strokes.append(shifted(character.strokes, corner))
-    x = F64(corner.dx) + F64(grid.columns - 1) / 2.0
-    y = F64(corner.dy + grid.rows) + 0.3
-    labels.push("<text x='{x}' y='{y}'>{escaped(character.symbol.name)}</text>")
+    middle = F64(index % columns * width) + F64(width - 2) / 2.0
+    top = index / columns * height
+
+    // With only short names it's the whole grid that's centered, and otherwise just the strokes.
+    bounds = bounds_of(character.strokes)
+    (first, last) = if longest <= short_name {
+      (0, grid.columns - 1)
+    } else {
+      (bounds.left, bounds.right)
+    }
+
+    dx = middle - F64(first + last) / 2.0
+    path.add(placed_path(character.strokes, start => "{F64(start.x) + dx} {start.y + top}"))
+
+    baseline = F64(top + grid.rows) + 0.3
+    labels.push("<text x='{middle}' y='{baseline}'>{escaped(character.symbol.name)}</text>")
   }
 
   count = max(alphabet.characters.size, 1)
   right = min(count, columns) * width - 2
   bottom = count.ceil_div(columns) * height - 2
-  picture(Bounds { left: 0, top: 0, right, bottom }, path_data(strokes), labels)
+  picture(Bounds { left: 0, top: 0, right, bottom }, path, labels)
 }
 
+// A font's widths can't be known, so each letter gets a cell, which is more than the font's size.
+fn name_width(name: Str) -> Int { unicode.grapheme_count(printable(name)) }
+
 // XML has no way to write most control characters, so they're shown as a replacement character.
-fn escaped(name: Str) -> Text {
-  var printable = "", markup = ""
+fn printable(name: Str) -> Text {
+  var shown = ""
   for char in name.chars {
-    printable.push_char(
-      if char < ' ' or char is '\u{fffe}' | '\u{ffff}' { '\u{fffd}' } else { char }
-    )
+    shown.push_char(if char < ' ' or char is '\u{fffe}' | '\u{ffff}' { '\u{fffd}' } else { char })
   }
 
-  markup.add_html_escaped(printable)
+  shown
+}
+
+fn escaped(name: Str) -> Text {
+  var markup = ""
+  markup.add_html_escaped(printable(name))
   markup
 }
 
