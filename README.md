@@ -75,19 +75,21 @@ habits'. A pair names a mirror only if that brings it closer than any plain slid
 | `svg.chart(alphabet)`, `svg.writing(alphabet, words)`, `svg.path_data(strokes)` | Draw all the characters, a line of words, or one path. |
 
 A chart's columns are all equally wide, and wide enough for the longest name. A name is taken to be
-one cell wide for each letter or space, which is 1.11 times the font's size. A letter with its accents
-counts once. That covers ordinary Latin, Greek, Cyrillic and CJK letters, but a name made of wider
-ones, such as emoji or some ligatures, can still overlap or be cut off. Each character is centered
-over its name. If no name has more than three letters, it's the character's whole grid that's
-centered, so a narrow one may sit to the side.
+one cell wide for each letter or space, which is 1.11 times the font's size. A letter with its
+accents counts once. That covers ordinary Latin, Greek, Cyrillic and CJK letters, but a name made of
+wider ones, such as emoji or some ligatures, can still overlap or be cut off. Each character is
+centered over its name. If no name has more than three letters, it's the character's whole grid
+that's centered, so a narrow one may sit to the side.
 
 The search is random and not exhaustive, so a shortfall doesn't show that no better alphabet exists.
 Try a larger grid, more strokes or motifs, or another seed. Nothing is compared with real scripts,
 so a simple character may happen to look like a real letter.
 
-26 letters take about a millisecond, and 3,000 characters on a 5 by 5 grid take a few seconds. Time
-grows with the square of the count. A distance that's out of reach is the slow case, at up to a few
-seconds for each character on the largest grid.
+26 letters in a demo style take 2 to 5 ms. 3,000 characters in `stock.square` on a 5 by 5 grid take
+2 s at the default distance, 5 s at distance 3 with one mirror, and 15 s at distance 5 with all
+three. Time grows with the square of the count. A distance that's out of reach is the slow case:
+those 3,000 then take over 4 minutes with one mirror, and on the largest grid each character takes 1
+to 6 s.
 
 A file from an earlier version loads with the very same characters and motifs. But it may show new
 shortfalls, since those versions only counted slides that stayed on the grid. `shortfalls` lists
@@ -99,9 +101,10 @@ that grows with the square of its size.
 
 ## What's proved
 These hold on every grid, for batches of any size, and are about the `strokes` that you draw.
-- Any two characters are at least `min_distance` apart, slides and chosen mirrors included, or
-  `shortfalls` lists the pair. So does the `extend` that added the later of them. Those lists have
-  no other pair, and none twice, and each pair has its exact distance and a mirror that gives it.
+- However one character is laid over another, at any offset and in any chosen mirror, they differ by
+  at least `min_distance`, or `shortfalls` lists the pair. So does the `extend` that added the later
+  of them. Those lists have no other pair, and none twice. Each pair has its exact distance, and
+  names a mirror only if that gives the distance and no plain slide does.
 - `most_similar` lists the closest pairs, closest first, once each and with their exact distances.
 - Within one batch, a more frequent symbol never gets more segments than a rarer one.
 - Extending an alphabet never alters its existing characters, its motifs or its style.
@@ -127,7 +130,7 @@ by the ends of each line (src/lines.stet and src/distance.stet), and not by the 
 - The code and the claims share the table of where each move goes. A test checks it against the
   moves' names.
 - Saving is proved for the same text and the same version of this package, and rests on the claims
-  of Stet's JSON library. That an older file still loads is tested on one sample.
+  of Stet's JSON library. That an older file still loads, unchanged, is tested on one sample.
 - A character that was redrawn by hand in a saved file needn't have the habits, a motif or allowed
   strokes, or hold together. Loading checks at run time that it's on the grid and not retraced.
 
@@ -142,5 +145,7 @@ rules above a second time. Only tests cover these:
 - The order of a character's strokes, which anchors are its entry, exit and junctions, and that with
   no habits it sits at the top left.
 - The order of a batch's characters, of the shortfalls, and of equally similar pairs.
-- Which reason a refusal gives, and SVG.
+- Which of two equally close mirrors is named, and which reason a refusal gives.
+- SVG, including a chart's layout.
+- That 3,000 characters on a 5 by 5 grid take under half a minute, in one style.
 - That loading or refusing a saved file takes little memory, even if one of its lists is long.

@@ -1,0 +1,30 @@
+#!/bin/sh
+# Grows 3,000 characters on a 5 by 5 grid, which has to take under half a minute.
+set -eu
+
+package=$PWD
+work=$(mktemp -d)
+trap 'rm -rf "$work"' EXIT
+
+stet new "$work/user" tool empty
+cd "$work/user"
+stet add "$package" local/alphabets
+cat > src/main.stet <<'END'
+import random
+import local/alphabets { Alphabet, Grid, Style, Symbol }
+import local/alphabets/stock
+
+fn main() {
+  grid = Grid { columns: 5, rows: 5 }
+  style = Style { grid, strokes: stock.square, min_distance: 3, mirrors: [:left_right] }
+  batch = List.filled_by(3000, i => Symbol { name: "{i}", frequency: F64(i) })
+  var rng = random.new(1), alphabet = Alphabet.new(style, edit rng)
+  shortfalls = alphabet.extend(batch, edit rng)
+  Console.print("{alphabet.characters.size} characters, {shortfalls.size} shortfalls")
+}
+END
+
+stet build -o "$work/grow"
+started=$(date +%s)
+test "$("$work/grow")" = "3000 characters, 0 shortfalls"
+test $(($(date +%s) - started)) -lt 30
