@@ -1,7 +1,9 @@
 # Notes
 
 ## Open questions
-None.
+- **Should a chart of short names center its characters too?** With a long name, each character's
+  strokes are centered over its name. With none over three letters, the layout had to stay as it
+  was, which centers the whole grid. So adding a long name can move a narrow character sideways.
 
 ## Rules that must always hold
 1. However I lay one character over another, in any mirror that I chose, they differ by at least my
