@@ -48,10 +48,6 @@ pub spec fn is_anchor(spot: Spot, grid: Grid) -> Bool {
   0 <= spot.x < grid.columns and 0 <= spot.y < grid.rows
 }
 
-pub spec fn lie_on(lines: [Line], grid: Grid) -> Bool {
-  every line in lines { is_anchor(line.first, grid) and is_anchor(line.last, grid) }
-}
-
 // The line that a segment stands for.
 pub spec fn as_line(segment: Segment) -> Line { line_at(segment.x, segment.y, segment.axis) }
 
