@@ -212,6 +212,13 @@ spec fn are_segments(lines: [Line]) -> Bool {
   }
 }
 
+pub proof fn repeats_leave_no_ink(ink: Ink, drawn: [Line], lines: [Line]) {
+  require ink.shows(drawn)
+  require every line in drawn { lines.has(line) }
+  require every line in lines { drawn.has(line) }
+  claim ink.shows(lines)
+}
+
 pub proof fn bits_count_segments(a: Ink, b: Ink, in_a: [Line], in_b: [Line], slide: Spot) {
   require a.shows(in_a), b.shows(in_b), all_differ(in_a)
   claim bits_shared(a, b, slide)

@@ -2,11 +2,13 @@
 // anywhere, even if it then overhangs. Mirror images count too, if the style asks for that.
 import ./distance {
   Pose, differ_by, distinct, is_exact, is_line_set, one_way_is_enough, posed, posed_line,
-  posing_keeps_lines_distinct, segments_shared, sharing_decides_distance,
+  posing_keeps_lines_distinct, posing_keeps_repeats, segments_shared, sharing_decides_distance,
 }
 import ./drawing { all_differ }
 import ./geometry { Axis, Segment, max_side }
-import ./ink { Ink, bits_count_segments, bits_shared, is_most_shared, max_segments }
+import ./ink {
+  Ink, bits_count_segments, bits_shared, is_most_shared, max_segments, repeats_leave_no_ink,
+}
 import ./lines { Line, Spot, as_line, as_lines }
 
 // These turn a b into a d, a p and a q.
@@ -45,27 +47,22 @@ pub fn Outline.of(segments: [Segment], mirrors: [Mirror]) -> Outline {
 
   ink = Ink.of(segments)
   images = without_repeats(mirrors).map(mirror => Image.of(segments, mirror))
-  prove ink.shows(lines)
-  proof bits_count_segments(ink, ink, lines, lines, Spot { x: 0, y: 0 })
-  prove posed(lines, Pose { mirror: none }) == lines
-  prove every image in images { image.ink.shows(posed(lines, flip(image.mirror))) } by {
-    prove every line in posed(lines, flip(image.mirror)) {
-      posed(as_lines(segments), flip(image.mirror)).has(line)
-    }
-
-    prove every line in posed(as_lines(segments), flip(image.mirror)) {
-      posed(lines, flip(image.mirror)).has(line)
-    }
-  }
-
+  proof repeats_leave_no_ink(ink, as_lines(segments), lines)
+  proof bits_count_lines(ink, lines)
   Outline { ink, size: ink.size(), images, lines: proof_only(lines), mirrors: proof_only(mirrors) }
 }
 
 fn Image.of(segments: [Segment], mirror: Mirror) -> Image {
-  claim result.mirror == mirror and result.ink.shows(posed(as_lines(segments), flip(mirror)))
+  spec lines = posed(distinct(as_lines(segments)), flip(mirror))
+
+  claim result.mirror == mirror and result.ink.shows(lines)
 
   image = segments.map(segment => mirrored(segment, mirror))
-  Image { ink: Ink.of(image), mirror }
+  ink = Ink.of(image)
+  prove as_lines(image) == posed(as_lines(segments), flip(mirror))
+  proof posing_keeps_repeats(as_lines(segments), flip(mirror))
+  proof repeats_leave_no_ink(ink, as_lines(image), lines)
+  Image { ink, mirror }
 }
 
 fn without_repeats(mirrors: [Mirror]) -> List<Mirror> {
@@ -168,6 +165,16 @@ spec fn can_share(a: [Line], b: [Line], mirror: Mirror?, count: Int) -> Bool {
   any pose: Pose {
     pose.mirror == mirror and segments_shared(posed(a, pose), b) == count
   }
+}
+
+// A drawing that stays put shares all of its lines with itself. This is slow to prove in place.
+proof fn bits_count_lines(ink: Ink, lines: [Line]) {
+  require ink.shows(lines), is_line_set(lines)
+  claim bits_shared(ink, ink, Spot { x: 0, y: 0 }) == lines.size
+
+  bits_count_segments(ink, ink, lines, lines, Spot { x: 0, y: 0 })
+  prove posed(lines, Pose { mirror: none }) == lines
+  prove segments_shared(lines, lines) == lines.size
 }
 
 spec fn pose_of(mirror: Mirror?, slide: Spot) -> Pose {
