@@ -83,11 +83,6 @@ pub spec fn distinct(lines: [Line]) -> List<Line> {
   if before.has(last) { before } else { before + [last] }
 }
 
-pub proof fn posing_keeps_repeats(lines: [Line], pose: Pose) {
-  claim every line in posed(lines, pose) { posed(distinct(lines), pose).has(line) }
-  claim every line in posed(distinct(lines), pose) { posed(lines, pose).has(line) }
-}
-
 pub proof fn posing_keeps_lines_distinct(lines: [Line], pose: Pose) {
   require is_line_set(lines)
   claim is_line_set(posed(lines, pose))

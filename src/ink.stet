@@ -77,7 +77,6 @@ pub fn Ink.most_shared(self, other: Ink, to_beat: Int) -> Int {
     }
 
     invariant most >= max(to_beat, 0)
-    invariant most == to_beat or any slide: Spot { bits_shared(self, other, slide) == most }
 
     if @shared_at_most(other, dy) <= most { continue }
     for dx in other.left - @right..other.right - @left + 1 {

@@ -2,7 +2,7 @@
 // anywhere, even if it then overhangs. Mirror images count too, if the style asks for that.
 import ./distance {
   Pose, differ_by, distinct, is_exact, is_line_set, one_way_is_enough, posed, posed_line,
-  posing_keeps_lines_distinct, posing_keeps_repeats, segments_shared, sharing_decides_distance,
+  posing_keeps_lines_distinct, segments_shared, sharing_decides_distance,
 }
 import ./drawing { all_differ }
 import ./geometry { Axis, Segment, max_side }
@@ -46,7 +46,12 @@ pub fn Outline.of(segments: [Segment], mirrors: [Mirror]) -> Outline {
   claim if all_differ(as_lines(segments)) { result.shows(as_lines(segments), mirrors) }
 
   ink = Ink.of(segments)
-  images = without_repeats(mirrors).map(mirror => Image.of(segments, mirror))
+  different = without_repeats(mirrors)
+  images = different.map(mirror => Image.of(segments, mirror))
+
+  // Each mirror has its image, which is slow to prove without this step.
+  prove images.size == different.size
+    and every i, mirror in different { images[i].mirror == mirror }
   proof repeats_leave_no_ink(ink, as_lines(segments), lines)
   proof bits_count_lines(ink, lines)
   Outline { ink, size: ink.size(), images, lines: proof_only(lines), mirrors: proof_only(mirrors) }
@@ -60,7 +65,6 @@ fn Image.of(segments: [Segment], mirror: Mirror) -> Image {
   image = segments.map(segment => mirrored(segment, mirror))
   ink = Ink.of(image)
   prove as_lines(image) == posed(as_lines(segments), flip(mirror))
-  proof posing_keeps_repeats(as_lines(segments), flip(mirror))
   proof repeats_leave_no_ink(ink, as_lines(image), lines)
   Image { ink, mirror }
 }
@@ -119,6 +123,8 @@ pub fn Outline.likeness_below(self, other: Outline, limit: Int) -> Likeness? {
   distance = total - 2 * most
   proof one_way_is_enough(a, b, @mirrors, distance)
   if most == too_few { return none }
+
+  // A mirror beats every plain slide, whichever of the two is moved.
   proof if mirror is not none { one_way_is_enough(a, b, [], distance + 1) }
   Likeness { distance, mirror }
 }
@@ -173,8 +179,6 @@ proof fn bits_count_lines(ink: Ink, lines: [Line]) {
   claim bits_shared(ink, ink, Spot { x: 0, y: 0 }) == lines.size
 
   bits_count_segments(ink, ink, lines, lines, Spot { x: 0, y: 0 })
-  prove posed(lines, Pose { mirror: none }) == lines
-  prove segments_shared(lines, lines) == lines.size
 }
 
 spec fn pose_of(mirror: Mirror?, slide: Spot) -> Pose {
