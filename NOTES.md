@@ -1,9 +1,10 @@
 # Notes
 
 ## Open questions
-- **Should a chart of short names center its characters too?** With a long name, each character's
-  strokes are centered over its name. With none over three letters, the layout had to stay as it
-  was, which centers the whole grid. So adding a long name can move a narrow character sideways.
+- **What should happen if every motif holds a sign?** Growing should steer clear of a shape even
+  when a motif holds it, but a character has to have a motif (rule 5), and giving shapes can't alter
+  them (rule 9). So such a motif is passed over while there's a better one. If there's none, as can
+  happen with a `motif_count` of 1, every new character has a sign, and is reported.
 
 ## Rules that must always hold
 1. However I lay one character over another, in any mirror that I chose, they differ by at least my
@@ -16,6 +17,10 @@
    strokes I allowed.
 6. No stroke floats loose from its character or its habits, and no segment is drawn twice.
 7. The same input and the same random numbers give the same alphabet.
+8. The clashes that I'm shown are all that there are, and no others, whether the shape or the
+   character came first.
+9. Giving shapes never alters my characters or motifs, and a list that's refused changes nothing. No
+   later call, saving or loading loses or alters a shape.
 
 ## Other rules
 - Two characters that differ only in how they bend are lookalikes, and a leaf of two curves in one
@@ -37,10 +42,15 @@
 - Symbols of equal frequency keep the order in which they were given.
 - Pairs of equal distance are in order of their later character, and then of their earlier one.
 - A symbol still gets a character when the search falls short, even if it's a copy of another. The
-  search then favors large shapes, so that copies stay with the rare symbols. They aren't spread
-  out, though the shortfalls then grow with the square of the copies.
+  search still avoids letters, and then favors large drawings, so that copies stay with the rare
+  symbols. They aren't spread out, though the shortfalls then grow with the square of the copies.
+- The search first avoids signs, then keeps characters apart, and then avoids letters. It goes by
+  how many signs or letters a character clashes with, and not by how near it is to a letter.
 - Loading refuses a character that's empty, off the grid or retraced. It accepts one that was
   redrawn by hand outside the style's strokes or habits. It also accepts more motifs than
   `motif_count`, and motifs of more than two strokes.
 - A mirror that's listed twice counts once. If two bring a pair equally close, the one that's listed
   first is named.
+- If a list has several bad shapes, the first is named. Two shapes may have the same strokes, and a
+  character then clashes with each.
+- Every chart centers each character's strokes over its name.
