@@ -77,9 +77,8 @@ habits'. A pair names a mirror only if that brings it closer than any plain slid
 A chart's columns are all equally wide, and wide enough for the longest name. A name is taken to be
 one cell wide for each letter or space, which is 1.11 times the font's size. A letter with its
 accents counts once. That covers ordinary Latin, Greek, Cyrillic and CJK letters, but a name made of
-wider ones, such as emoji or some ligatures, can still overlap or be cut off. Each character is
-centered over its name. If no name has more than three letters, it's the character's whole grid
-that's centered, so a narrow one may sit to the side.
+wider ones, such as emoji or some ligatures, can still overlap or be cut off. Each character's
+strokes are centered over its name.
 
 The search is random and not exhaustive, so a shortfall doesn't show that no better alphabet exists.
 Try a larger grid, more strokes or motifs, or another seed. Nothing is compared with real scripts,

@@ -14,9 +14,6 @@ const pixels_per_cell = 14
 const character_gap = 1
 const word_gap = 2
 
-// A name of this many letters fits under the narrowest grid.
-const short_name = 3
-
 pub type Columns = Int where it >= 1
 pub data UnknownSymbol { name: Text }
 
@@ -44,7 +41,7 @@ fn placed_path(strokes: [Stroke], place: fn(Point) -> Text) -> Text {
   path
 }
 
-// Draws every character, above the name of its symbol. Each column has room for the longest name.
+// Draws every character, centered over its name. Each column has room for the longest name.
 pub fn chart(alphabet: Alphabet, columns: Columns = 13) -> Text {
   grid = alphabet.style.grid
   longest = alphabet.characters.map(character => name_width(character.symbol.name)).max() else 0
@@ -55,15 +52,8 @@ pub fn chart(alphabet: Alphabet, columns: Columns = 13) -> Text {
     middle = F64(index % columns * width) + F64(width - 2) / 2.0
     top = index / columns * height
 
-    // With only short names it's the whole grid that's centered, and otherwise just the strokes.
     bounds = bounds_of(character.strokes)
-    (first, last) = if longest <= short_name {
-      (0, grid.columns - 1)
-    } else {
-      (bounds.left, bounds.right)
-    }
-
-    dx = middle - F64(first + last) / 2.0
+    dx = middle - F64(bounds.left + bounds.right) / 2.0
     path.add(placed_path(character.strokes, start => "{F64(start.x) + dx} {start.y + top}"))
 
     baseline = F64(top + grid.rows) + 0.3

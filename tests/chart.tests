@@ -106,7 +106,12 @@ test "with a long name, columns are equal, names fit, and each character is cent
   expect middles_in(chart, alphabet) == places
 }
 
-test "names of up to three letters leave each grid where it was, with one cell on each side" (
+// Keeps all of a path but the x of each place where the pen is put down.
+fn without_columns(path: Str) -> List<Text> {
+  path.split('M').map(run => "{run.cut(' ').1 else ""}")
+}
+
+test "with names of up to three letters, columns fit the grid, and characters are centered too" (
   grid: Grid,
   columns: Columns,
   seed: u8,
@@ -121,7 +126,8 @@ test "names of up to three letters leave each grid where it was, with one cell o
   })
 
   strokes = [0, 1, 2].flat_map(i => shifted(alphabet.characters[i].strokes, corners[i]))
-  expect between(chart, ` d="`, `"`) == svg.path_data(strokes)
+  expect without_columns(between(chart, ` d="`, `"`)) == without_columns(svg.path_data(strokes))
+  expect middles_in(chart, alphabet) == labels_in(chart).map(label => label.x)
   expect labels_in(chart) == corners.map(corner => Spot {
     x: F64(corner.dx) + F64(grid.columns - 1) / 2.0,
     y: F64(corner.dy + grid.rows) + 0.3,
@@ -135,4 +141,15 @@ test "a chart of ka, ri and zho keeps its size and places" {
   chart = svg.chart(named(["ka", "ri", "zho"], tall, 1))
   expect chart.contains(`viewBox="-1 -1 12 6"`) and chart.contains(`width="168" height="84"`)
   expect labels_in(chart) == [1.0, 5.0, 9.0].map(x => Spot { x, y: 4.3 })
+}
+
+test "a narrow character stands right above the middle of a short name" {
+  // No second stroke can meet the first, so the random numbers don't matter.
+  style = Style { grid: Grid { columns: 3, rows: 3 }, strokes: [[:down, :down]] }
+  var rng = random.new(1), alphabet = Alphabet.new(style, edit rng)
+  _ = alphabet.extend([Symbol { name: "i", frequency: 1.0 }], edit rng)
+  chart = svg.chart(alphabet)
+  expect between(chart, ` d="`, `"`) == "M1 0l0 1l0 1"
+  expect labels_in(chart) == [Spot { x: 1.0, y: 3.3 }]
+  expect chart.contains(`viewBox="-1 -1 4 5"`) and chart.contains(`width="56" height="70"`)
 }
