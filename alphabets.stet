@@ -20,6 +20,7 @@ import ./src/pairs {
 import ./src/pen { joins_of }
 import ./src/rules { are_valid_motifs, is_clean, is_well_drawn }
 import ./src/saving { Saved, SavedCharacter, is_sound, read_saved }
+import ./src/shapes { are_valid_shapes, check_shapes }
 import ./src/strokes
 import ./src/style { check_style, is_valid_style }
 
@@ -36,6 +37,9 @@ pub type Move = strokes.Move
 pub type Habit = style.Habit
 pub type Direction = style.Direction
 pub type Mirror = likeness.Mirror
+pub type Shape = shapes.Shape
+pub type ShapeKind = shapes.ShapeKind
+pub type Margin = shapes.Margin
 
 // What you get back.
 pub type Character = characters.Character
@@ -48,8 +52,9 @@ pub type Joins = pen.Joins
 pub type Motif = growth.Motif
 pub type Pair = pairs.Pair
 
-// Why a style, or a saved alphabet, is refused.
+// Why a style, a list of shapes or a saved alphabet is refused.
 pub type StyleError = style.StyleError
+pub type ShapeError = shapes.ShapeError
 pub type Damage = saving.Damage
 
 // Each case holds the name of the symbol.
@@ -70,6 +75,8 @@ pub type Alphabet {
   pub readonly motifs: List<Motif>,
   // One batch after another, each with its most frequent symbol first.
   pub readonly characters: List<Character>,
+  // The letters and signs to avoid, in the order that they were given.
+  pub readonly shapes: List<Shape>,
 }
   // There's always something to grow another character from.
   claim is_valid_style(@style) and are_valid_motifs(@motifs, @style)
@@ -90,26 +97,40 @@ pub type Alphabet {
   claim every one in @characters {
     one.symbol.frequency.is_finite() and one.symbol.frequency >= 0.0
   }
-  // No method alters the style, the motifs or a character that's already there.
+  claim are_valid_shapes(@shapes)
+  // No method alters the style, the motifs, or a character or shape that's already there.
   claim every pub method {
     identical(@style, old @style)
       and identical(@motifs, old @motifs)
       and @characters.size >= old @characters.size
       and identical(@characters[..old @characters.size], old @characters)
+      and @shapes.size >= old @shapes.size
+      and @shapes[..old @shapes.size] == old @shapes
   }
 
 // Returns an alphabet that has its motifs, but no characters yet.
 pub fn Alphabet.new(take style: Style, edit rng: Rng) -> Alphabet fails StyleError uses nothing {
   claim fails == not is_valid_style(old style)
   claim if succeeds {
-    identical(result.style, old style) and result.characters.is_empty()
+    identical(result.style, old style) and result.characters.is_empty() and result.shapes.is_empty()
   }
 
   // With more motifs, having one of them would say less about a character.
   claim if succeeds { 1 <= result.motifs.size <= result.style.motif_count }
 
   check_style(style)
-  Alphabet { motifs: grow_motifs(style, edit rng), style, characters: [] }
+  Alphabet { motifs: grow_motifs(style, edit rng), style, characters: [], shapes: [] }
+}
+
+// Adds to the shapes that the alphabet avoids.
+pub fn Alphabet.avoid(edit self, added: [Shape]) fails ShapeError uses nothing {
+  claim fails == not are_valid_shapes(old @shapes + added)
+  claim @shapes == if succeeds { old @shapes + added } else { old @shapes }
+  claim identical(@characters, old @characters)
+
+  all = @shapes + added
+  check_shapes(all)
+  @shapes = all
 }
 
 // Adds a character for each symbol of a batch. If the search can't keep them all as far apart as
@@ -120,6 +141,7 @@ pub fn Alphabet.extend(edit self, batch: [Symbol], edit rng: Rng) -> List<Pair> 
 
   claim fails == not is_valid_batch(batch, old @characters)
   claim if fails { identical(self, old self) and identical(rng, old rng) }
+  claim @shapes == old @shapes
   claim if succeeds {
     is_permutation(@characters[kept..].map(added => added.symbol), batch)
   }
@@ -175,7 +197,7 @@ fn Alphabet.to_saved(self) -> Saved {
   claim @is_saved_as(result) and is_sound(result)
 
   drawn = @characters.map(one => SavedCharacter { symbol: one.symbol, strokes: one.strokes })
-  Saved { style: @style, motifs: @motifs, characters: drawn }
+  Saved { style: @style, motifs: @motifs, characters: drawn, shapes: @shapes }
 }
 
 fn Alphabet.from_saved(saved: Saved) -> Alphabet fails SymbolError {
@@ -184,18 +206,20 @@ fn Alphabet.from_saved(saved: Saved) -> Alphabet fails SymbolError {
     if original.is_saved_as(saved) { succeeds and identical(result, original) }
   }
 
-  Saved { style, motifs, characters: drawn } = saved
+  Saved { style, motifs, characters: drawn, shapes } = saved
   check_batch(drawn.map(one => one.symbol), [])
   Alphabet {
     characters: drawn.map(one => character_of(one.symbol, one.strokes, style)),
     style,
     motifs,
+    shapes,
   }
 }
 
 spec fn Alphabet.is_saved_as(self, saved: Saved) -> Bool {
   saved.style == @style
     and saved.motifs == @motifs
+    and saved.shapes == @shapes
     and saved.characters.size == @characters.size
     and every i, one in @characters {
       identical(saved.characters[i].symbol, one.symbol)

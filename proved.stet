@@ -9,13 +9,14 @@ pub fn save_and_load(alphabet: Alphabet) -> Alphabet {
   Alphabet.from_json(alphabet.to_json())
 }
 
-// So extending it in a later run never alters the characters that it had.
+// So extending it in a later run never alters the characters or the shapes that it had.
 pub fn extend_in_later_run(alphabet: Alphabet, batch: [Symbol], edit rng: Rng) -> Alphabet {
   spec kept = alphabet.characters.size
 
   claim if succeeds {
     result.characters.size == kept + batch.size
       and identical(result.characters[..kept], alphabet.characters)
+      and result.shapes == alphabet.shapes
   }
 
   var loaded = save_and_load(alphabet)

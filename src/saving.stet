@@ -1,12 +1,13 @@
 // An alphabet as JSON, so that it can be extended in a later run.
 import json { Json }
 import ./characters { Symbol }
-import ./draft { Draft, Piece, placements }
+import ./draft { Draft, Piece, is_drawing, placements }
 import ./drawing { all_stay_on, can_join, meet }
 import ./geometry { Grid }
 import ./growth { Motif }
 import ./lines { is_anchor, spots_of, stroke_spots }
 import ./rules { are_valid_motifs, is_clean, is_valid_motif }
+import ./shapes { Shape, are_valid_shapes, check_shapes }
 import ./strokes { Stroke, points_of }
 import ./style {
   Style, check_style, habit_strokes, is_valid_style, joining_the_habits, joins_habits,
@@ -14,9 +15,19 @@ import ./style {
 
 // Segments and joins follow from the strokes, so they aren't saved.
 pub data SavedCharacter { symbol: Symbol, strokes: List<Stroke> }
-pub data Saved { style: Style, motifs: List<Motif>, characters: List<SavedCharacter> }
 
-pub Saved is Json { is_saved = true }
+pub data Saved {
+  style: Style,
+  motifs: List<Motif>,
+  characters: List<SavedCharacter>,
+  shapes: List<Shape> = [],
+}
+
+// With no shapes the field is left out, so an earlier version can still load the file.
+pub Saved is Json {
+  is_saved = true
+  omits_defaults = true
+}
 
 pub type Damage = no_motifs | bad_motif(Int) | bad_character(Text)
 
@@ -62,21 +73,11 @@ fn check_saved(saved: Saved) {
   for SavedCharacter { symbol, strokes } in saved.characters {
     if not is_drawing(strokes, saved.style.grid) { fail Damage.bad_character(symbol.name) }
   }
-}
 
-// The starts are tested first, since a move from a huge one would overflow.
-fn is_drawing(strokes: [Stroke], grid: Grid) -> Bool {
-  claim result == (not strokes.is_empty() and is_clean(strokes, grid))
-
-  prove every stroke in strokes {
-    is_anchor(stroke_spots(stroke)[0], grid) == grid.has(stroke.start)
+  // A new kind of failure, or a new case of Damage, would break a caller that handles each one.
+  check_shapes(saved.shapes) catch e {
+    fail json.Error { path: "shapes", reason: "{e}" }.with_logged_path("shapes")
   }
-
-  prove all_stay_on(strokes, grid) == every spot in spots_of(strokes) { is_anchor(spot, grid) }
-  not strokes.is_empty()
-    and strokes.all(stroke => grid.has(stroke.start) and not stroke.moves.is_empty())
-    and points_of(strokes).all(point => grid.has(point))
-    and not Piece.of(strokes).retraces()
 }
 
 fn is_motif(motif: Motif, style: Style) -> Bool {
@@ -106,6 +107,7 @@ fn is_motif(motif: Motif, style: Style) -> Bool {
 pub spec fn is_sound(saved: Saved) -> Bool {
   is_valid_style(saved.style)
     and are_valid_motifs(saved.motifs, saved.style)
+    and are_valid_shapes(saved.shapes)
     and every one in saved.characters {
       not one.strokes.is_empty() and is_clean(one.strokes, saved.style.grid)
     }

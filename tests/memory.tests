@@ -2,7 +2,7 @@
 import json
 import random
 import tasks
-import ../alphabets { Alphabet, Grid, Mirror, Move, Style, StyleError, Symbol }
+import ../alphabets { Alphabet, Grid, Mirror, Move, Shape, Style, StyleError, Symbol }
 import ../src/saving { Saved }
 
 const largest = Grid { columns: 16, rows: 16 }
@@ -38,6 +38,9 @@ type Part =
   | characters
   | character_strokes
   | character_moves
+  | shapes
+  | shape_strokes
+  | shape_moves
 
 fn many<T: Copy + Owned>(items: [T]) -> List<T> { List.filled_by(5000, i => items[i % items.size]) }
 
@@ -45,6 +48,8 @@ test "a file is loaded or refused in modest memory, whichever of its lists is lo
   set_time_limit(120s)
   style = Style { grid: largest, strokes: [[:down]], habits: [:headline], mirrors: Mirror.all }
   var saved = json.decode<Saved>(grown(style).to_json())
+  sign = Shape { name: "sign", kind: :sign, strokes: saved.motifs[0] }
+  saved.shapes.push(sign)
   moves = many([Move.down, each(Move.up, Move.down)])
   match each(Part.all) {
     :strokes => saved.style.strokes = many(style.strokes)
@@ -57,6 +62,9 @@ test "a file is loaded or refused in modest memory, whichever of its lists is lo
     :characters => saved.characters = many(saved.characters)
     :character_strokes => saved.characters[0].strokes = many(saved.characters[0].strokes)
     :character_moves => saved.characters[0].strokes[0].moves = moves
+    :shapes => saved.shapes = List.filled_by(5000, i => Shape { ..sign, name: "{i}" })
+    :shape_strokes => saved.shapes[0].strokes = many(sign.strokes)
+    :shape_moves => saved.shapes[0].strokes[0].moves = moves
   }
 
   text = json.encode(saved)

@@ -26,7 +26,7 @@ fn load_with(before: Str, after: Str) -> Alphabet {
 
 test "a saved alphabet loads as it was, and can be extended" {
   var alphabet = Alphabet.from_json(saved()), rng = random.new(1)
-  expect alphabet.to_json() == saved()
+  expect alphabet.to_json() == saved() and alphabet.shapes.is_empty()
   expect alphabet.extend([Symbol { name: "t", frequency: 9.1 }], edit rng).is_empty()
   expect alphabet.characters.size == 2 and alphabet.to_json().contains(character)
 }
@@ -90,4 +90,53 @@ test "a character that was redrawn without its headline joins at its own ends" {
   redrawn = `[{"start":{"x":0,"y":1},"moves":["down"]}]`
   joins = Alphabet.from_json(text.replace(drawing, redrawn)).characters[0].joins
   expect (joins.entry, joins.exit) == (Point { x: 0, y: 1 }, Point { x: 0, y: 2 })
+}
+
+const bar = `[{"start":{"x":9,"y":9},"moves":["right"]}]`
+
+// This one has to load in every later version too.
+fn saved_with_shapes() -> Text {
+  letter = `{"name":"dash","kind":{"letter":2},"strokes":` + bar + "}"
+  sign = `{"name":"e","kind":"sign","strokes":` + drawing + "}"
+  saved().trim_suffix("}") + `,"shapes":[` + letter + "," + sign + "]}"
+}
+
+test "shapes are loaded and saved as they were" {
+  alphabet = Alphabet.from_json(saved_with_shapes())
+  expect alphabet.shapes.map(shape => shape.kind) == [:letter(2), :sign]
+  expect alphabet.to_json() == saved_with_shapes()
+}
+
+// It handles just the failures that loading had before there were shapes, and has to compile.
+fn refusal(text: Str) -> Text {
+  _ = Alphabet.from_json(text) catch e {
+    return match e {
+      json.Error(error) => "{error}"
+      StyleError(_) | SymbolError(_) => "bad style or symbol"
+      Damage(:no_motifs | :bad_motif(_) | :bad_character(_)) => "damaged"
+    }
+  }
+
+  "loaded"
+}
+
+test "a saved shape that's empty, off the largest grid or drawn twice is refused by name" {
+  damaged = each(
+    `[]`,
+    `[{"start":{"x":0,"y":0},"moves":[]}]`,
+    `[{"start":{"x":15,"y":0},"moves":["right"]}]`,
+    `[{"start":{"x":9223372036854775807,"y":0},"moves":["right"]}]`,
+    `[{"start":{"x":0,"y":0},"moves":["right","left"]}]`,
+  )
+
+  expect refusal(saved_with_shapes().replace(bar, damaged))
+    == `"shapes": the strokes of the shape dash are empty, off the 16 by 16 grid or drawn twice`
+}
+
+test "a saved shape is refused for a repeated name, or a margin under 1" {
+  expect refusal(saved_with_shapes().replace(`"dash"`, `"e"`))
+    == `"shapes": the alphabet would have two shapes named e`
+  margin = each("0", "-1")
+  expect refusal(saved_with_shapes().replace(`"letter":2`, `"letter":` + margin))
+    == `"shapes[0].kind.letter": must be at least 1`
 }

@@ -1,0 +1,45 @@
+// The real letters and unwanted signs that an alphabet is to avoid.
+import ./draft { is_drawing, largest_grid }
+import ./geometry { Grid }
+import ./rules { is_clean }
+import ./strokes { Stroke }
+
+pub type Margin = Int where it >= 1
+
+// A character clashes with a letter if their distance is less than the margin, and with a sign if
+// it has all of the sign's segments.
+pub type ShapeKind = letter(margin: Margin) | sign
+
+// The strokes may be anywhere on the largest grid, and needn't suit the style or hold together.
+pub data Shape { name: Text, kind: ShapeKind, strokes: List<Stroke> }
+
+// Each case holds the name of the shape.
+pub type ShapeError = bad_strokes(Text) | repeated(Text)
+
+pub ShapeError is Shown {
+  fn text(self) -> LogLine {
+    match self {
+      :bad_strokes(name) =>
+        "the strokes of the shape {name} are empty, off the 16 by 16 grid or drawn twice"
+      :repeated(name) => "the alphabet would have two shapes named {name}"
+    }
+  }
+}
+
+pub fn check_shapes(shapes: [Shape]) fails ShapeError {
+  claim fails == not are_valid_shapes(shapes)
+
+  var names = Set<Text>()
+  for Shape { name, strokes, .. } in shapes {
+    if not is_drawing(strokes, largest_grid) { fail :bad_strokes(name) }
+    if not names.add(name) { fail :repeated(name) }
+  }
+}
+
+pub spec fn are_valid_shapes(shapes: [Shape]) -> Bool {
+  every j, shape in shapes {
+    not shape.strokes.is_empty()
+      and is_clean(shape.strokes, Grid { columns: 16, rows: 16 })
+      and every i in 0..j { shapes[i].name != shape.name }
+  }
+}
