@@ -10,6 +10,7 @@ pub module
 import json
 import random { Rng }
 import ./src/characters { assign, character_of, frequent_are_simpler, have_own_names }
+import ./src/clashes { are_the_clashes, find_clashes }
 import ./src/geometry
 import ./src/growth { grow_drawings, grow_motifs }
 import ./src/likeness
@@ -51,6 +52,7 @@ pub type Axis = geometry.Axis
 pub type Joins = pen.Joins
 pub type Motif = growth.Motif
 pub type Pair = pairs.Pair
+pub type Clash = clashes.Clash
 
 // Why a style, a list of shapes or a saved alphabet is refused.
 pub type StyleError = style.StyleError
@@ -122,15 +124,18 @@ pub fn Alphabet.new(take style: Style, edit rng: Rng) -> Alphabet fails StyleErr
   Alphabet { motifs: grow_motifs(style, edit rng), style, characters: [], shapes: [] }
 }
 
-// Adds to the shapes that the alphabet avoids.
-pub fn Alphabet.avoid(edit self, added: [Shape]) fails ShapeError uses nothing {
+// Adds to the shapes that the alphabet avoids, and returns just their clashes with the characters
+// that it already has.
+pub fn Alphabet.avoid(edit self, added: [Shape]) -> List<Clash> fails ShapeError uses nothing {
   claim fails == not are_valid_shapes(old @shapes + added)
   claim @shapes == if succeeds { old @shapes + added } else { old @shapes }
   claim identical(@characters, old @characters)
+  claim if succeeds { are_the_clashes(@characters, added, @style, result) }
 
   all = @shapes + added
   check_shapes(all)
   @shapes = all
+  find_clashes(@characters, added, @style)
 }
 
 // Adds a character for each symbol of a batch. If the search can't keep them all as far apart as
@@ -176,6 +181,13 @@ pub fn Alphabet.shortfalls(self) -> List<Pair> {
   claim are_the_shortfalls(@characters, @style, 0, result)
 
   find_shortfalls(@characters, @style, 0)
+}
+
+// Returns every clash, in the order of the characters and then of the shapes.
+pub fn Alphabet.clashes(self) -> List<Clash> {
+  claim are_the_clashes(@characters, @shapes, @style, result)
+
+  find_clashes(@characters, @shapes, @style)
 }
 
 // Returns the `count` most similar pairs, or all if there are fewer, with the closest first.

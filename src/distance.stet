@@ -67,6 +67,24 @@ pub spec fn is_exact(
     and (mirror is none or differ_by(a, b, [], distance + 1))
 }
 
+// Some slide of `part`, in this mirror, puts every one of its lines on a line of `whole`.
+pub spec fn fits_inside(part: [Line], whole: [Line], mirror: Mirror?) -> Bool {
+  any pose: Pose {
+    pose.mirror == mirror and every line in posed(part, pose) { whole.has(line) }
+  }
+}
+
+pub spec fn is_within(part: [Line], whole: [Line], mirrors: [Mirror]) -> Bool {
+  fits_inside(part, whole, none) or any mirror in mirrors { fits_inside(part, whole, mirror) }
+}
+
+// `mirror` puts one drawing inside the other. It's none if a plain slide does.
+pub spec fn is_found_by(part: [Line], whole: [Line], mirrors: [Mirror], mirror: Mirror?) -> Bool {
+  counts(mirror, mirrors)
+    and fits_inside(part, whole, mirror)
+    and (mirror is none or not fits_inside(part, whole, none))
+}
+
 // No line is there twice, in either direction.
 pub spec fn is_line_set(lines: [Line]) -> Bool {
   all_differ(lines) and every line in lines { line == line_between(line.first, line.last) }

@@ -1,8 +1,9 @@
 // How alike two characters look. A reader doesn't see the grid, so one may be laid over the other
 // anywhere, even if it then overhangs. Mirror images count too, if the style asks for that.
 import ./distance {
-  Pose, differ_by, distinct, is_exact, is_line_set, one_way_is_enough, posed, posed_line,
-  posing_keeps_lines_distinct, segments_shared, sharing_decides_distance,
+  Pose, differ_by, distinct, fits_inside, is_exact, is_found_by, is_line_set, is_within,
+  one_way_is_enough, posed, posed_line, posing_keeps_lines_distinct, segments_shared,
+  sharing_decides_distance,
 }
 import ./drawing { all_differ }
 import ./geometry { Axis, Segment, max_side }
@@ -17,6 +18,9 @@ pub type Mirror = left_right | top_bottom | half_turn
 // `distance` is the fewest segments by which two characters differ, however either one is slid or
 // mirrored. `mirror` is the one that it took, or none if they're as close without.
 pub data Likeness { distance: Int, mirror: Mirror? }
+
+// One drawing was found inside another. `mirror` is none if a plain slide finds it.
+pub data Sighting { mirror: Mirror? }
 
 data Image { ink: Ink, mirror: Mirror }
 
@@ -129,6 +133,26 @@ pub fn Outline.likeness_below(self, other: Outline, limit: Int) -> Likeness? {
   Likeness { distance, mirror }
 }
 
+// Looks for all of this one's segments in the other, as they are and then in each mirror.
+pub fn Outline.find_in(self, whole: Outline) -> Sighting? {
+  claim if result is some(found) {
+    is_found_by(@lines, whole.lines, @mirrors, found.mirror)
+  } else {
+    not is_within(@lines, whole.lines, @mirrors)
+  }
+
+  plain = @ink.most_shared(whole.ink, @size - 1)
+  proof sharing_all_is_fitting(@ink, whole.ink, @lines, whole.lines, none, plain)
+  if plain == @size { return Sighting { mirror: none } }
+  for image in @images {
+    shared = image.ink.most_shared(whole.ink, @size - 1)
+    proof sharing_all_is_fitting(image.ink, whole.ink, @lines, whole.lines, image.mirror, shared)
+    if shared == @size { return Sighting { mirror: image.mirror } }
+  }
+
+  none
+}
+
 // Flips a segment across the middle of the largest grid.
 fn mirrored(segment: Segment, mirror: Mirror) -> Segment {
   claim as_line(result) == posed_line(as_line(segment), flip(mirror))
@@ -217,5 +241,27 @@ proof fn slides_cover_poses(
   } by {
     slide = Spot { x: pose.dx - flip(mirror).dx, y: pose.dy - flip(mirror).dy }
     prove pose_of(mirror, slide) == pose and bits_shared(moving, still, slide) <= most
+  }
+}
+
+proof fn sharing_all_is_fitting(
+  moving: Ink,
+  still: Ink,
+  part: [Line],
+  whole: [Line],
+  mirror: Mirror?,
+  most: Int,
+) {
+  require is_line_set(part),
+    moving.shows(if mirror is none { part } else { posed(part, flip(mirror)) }),
+    still.shows(whole)
+  require is_most_shared(moving, still, part.size - 1, most)
+  claim (most == part.size) == fits_inside(part, whole, mirror)
+
+  slides_cover_poses(moving, still, part, whole, mirror, part.size - 1, most)
+  prove every pose: Pose {
+    segments_shared(posed(part, pose), whole) <= part.size
+      and (segments_shared(posed(part, pose), whole) == part.size)
+        == every line in posed(part, pose) { whole.has(line) }
   }
 }

@@ -1,7 +1,10 @@
 // A slow, plain account of what's in a drawing, and of how far apart two are. It works on the ends
 // of each line, and shares no code with the package.
+import ./characters { Character }
+import ./clashes { Clash }
 import ./geometry { Grid, Point }
 import ./likeness { Mirror }
+import ./shapes { Shape }
 import ./strokes { Stroke }
 
 pub type Line = (Point, Point)
@@ -61,6 +64,39 @@ pub fn distance(a: [Stroke], b: [Stroke], mirrors: [Mirror]) -> Int {
   var least = distance_in(a, b, none)
   for mirror in mirrors { least = min(least, distance_in(a, b, mirror)) }
   least
+}
+
+// Whether `whole` has every line of `sign`, when that's put in this mirror and at some offset.
+pub fn has_sign_in(whole: [Stroke], sign: [Stroke], mirror: Mirror?) -> Bool {
+  image = all_moved(lines_of(sign), mirror, 0, 0).keys()
+  still = Set.of(lines_of(whole))
+  from = image[0].0
+  still.any(((to, _)) => still.has_all(all_moved(image, none, to.x - from.x, to.y - from.y)))
+}
+
+pub fn clashes(characters: [Character], shapes: [Shape], mirrors: [Mirror]) -> List<Clash> {
+  characters.flat_map(character => shapes.filter_map(shape => clash(character, shape, mirrors)))
+}
+
+fn clash(character: Character, shape: Shape, mirrors: [Mirror]) -> Clash? {
+  var views: List<Mirror?> = [none]
+  for mirror in mirrors { views.push(mirror) }
+
+  named = Clash { symbol: character.symbol.name, shape: shape.name, distance: none, mirror: none }
+  match shape.kind {
+    :letter(margin) => {
+      least = distance(character.strokes, shape.strokes, mirrors)
+      if least >= margin { return none }
+      at = try views.find_where(
+        view => distance_in(character.strokes, shape.strokes, view) == least
+      )
+      Clash { ..named, distance: least, mirror: views[at] }
+    }
+    :sign => {
+      at = try views.find_where(view => has_sign_in(character.strokes, shape.strokes, view))
+      Clash { ..named, mirror: views[at] }
+    }
+  }
 }
 
 pub fn has_motif(drawing: [Stroke], motif: [Stroke]) -> Bool {

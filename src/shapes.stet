@@ -1,8 +1,11 @@
 // The real letters and unwanted signs that an alphabet is to avoid.
 import ./draft { is_drawing, largest_grid }
+import ./drawing { never_retrace, retracing_repeats_a_line }
 import ./geometry { Grid }
+import ./likeness { Mirror, Outline }
+import ./lines { lines_of }
 import ./rules { is_clean }
-import ./strokes { Stroke }
+import ./strokes { Stroke, segments_of }
 
 pub type Margin = Int where it >= 1
 
@@ -12,6 +15,14 @@ pub type ShapeKind = letter(margin: Margin) | sign
 
 // The strokes may be anywhere on the largest grid, and needn't suit the style or hold together.
 pub data Shape { name: Text, kind: ShapeKind, strokes: List<Stroke> }
+
+// The shape has to have passed `check_shapes`.
+pub fn outline_of(shape: Shape, mirrors: [Mirror]) -> Outline {
+  claim if never_retrace(shape.strokes) { result.shows(lines_of(shape.strokes), mirrors) }
+
+  proof retracing_repeats_a_line(shape.strokes)
+  Outline.of(segments_of(shape.strokes), mirrors)
+}
 
 // Each case holds the name of the shape.
 pub type ShapeError = bad_strokes(Text) | repeated(Text)

@@ -1,7 +1,10 @@
 // Gives shapes to alphabets whose characters were drawn by hand in a saved file.
 import json
 import random
-import ../alphabets { Alphabet, Grid, Move, Point, Shape, ShapeKind, Stroke, Style, Symbol }
+import ../alphabets {
+  Alphabet, Clash, Grid, Mirror, Move, Point, Shape, ShapeKind, Stroke, Style, Symbol,
+}
+import ../src/model
 import ../src/saving { Saved, SavedCharacter }
 
 fn path(x: Int, y: Int, take moves: List<Move>) -> Stroke {
@@ -33,9 +36,9 @@ fn drawn(style: Style, characters: [(Text, List<Stroke>)]) -> Alphabet {
 
 test "lists of shapes add up, and outlast extending, saving and loading" {
   var alphabet = drawn(plain(), [("ell", [path(0, 0, [:down])])]), rng = random.new(1)
-  alphabet.avoid([ell(:letter(2))])
-  alphabet.avoid([])
-  alphabet.avoid([box(:sign)])
+  _ = alphabet.avoid([ell(:letter(2))])
+  _ = alphabet.avoid([])
+  _ = alphabet.avoid([box(:sign)])
   _ = alphabet.extend([Symbol { name: "box", frequency: 1.0 }], edit rng)
   expect alphabet.shapes == [ell(:letter(2)), box(:sign)]
   expect Alphabet.from_json(alphabet.to_json()) == alphabet
@@ -64,7 +67,124 @@ test "a name is refused if this list or an earlier one already has it" {
   namesake = Shape { ..box(:sign), name: "ell" }
   expect alphabet.avoid([ell(:letter(1)), namesake]) fails :repeated("ell")
   expect alphabet.shapes.is_empty()
-  alphabet.avoid([ell(:letter(1))])
+  _ = alphabet.avoid([ell(:letter(1))])
   expect alphabet.avoid([box(:sign), namesake]) fails :repeated("ell")
   expect alphabet.shapes == [ell(:letter(1))]
+}
+
+fn clash(symbol: Str, shape: Str, distance: Int?, mirror: Mirror? = none) -> Clash {
+  Clash { symbol, shape, distance, mirror }
+}
+
+// Returns the clashes from giving one shape, which has to leave the rest of the alphabet alone.
+fn giving(shape: Shape, before: Alphabet) -> List<Clash> {
+  var alphabet = copy before
+  found = alphabet.avoid([shape])
+  expect alphabet.characters == before.characters and alphabet.motifs == before.motifs
+  expect alphabet.shortfalls() == before.shortfalls()
+  expect alphabet.most_similar(99) == before.most_similar(99)
+  found
+}
+
+fn hooks(mirrors: [Mirror]) -> Alphabet {
+  drawn(Style { ..plain(), mirrors }, [
+    ("a", [path(1, 0, [:down, :down, :right])]),
+    ("b", [path(1, 0, [:down, :down, :left])]),
+    ("c", [path(0, 0, [:down, :down, :right, :right])]),
+  ])
+}
+
+test "a letter clashes with what's inside its margin, in any of the style's mirrors" {
+  a = clash("a", "ell", 0)
+  c = clash("c", "ell", 1)
+  expect giving(ell(:letter(1)), hooks([])) == [a]
+  expect giving(ell(:letter(2)), hooks([])) == [a, c]
+  expect giving(ell(:letter(2)), hooks([:left_right])) == [a, clash("b", "ell", 0, :left_right), c]
+  expect giving(ell(:letter(Int.max_value())), hooks([])) == [a, clash("b", "ell", 2), c]
+}
+
+test "giving shapes returns just their own clashes, and all are listed by character" {
+  var alphabet = drawn(plain(), [
+    ("p", [path(0, 2, [:up, :up, :right, :down, :left])]),
+    ("o", [path(0, 0, [:right, :down, :down, :left, :up, :up])]),
+  ])
+
+  far = Shape { name: "far", kind: :sign, strokes: [path(14, 14, [:right, :down, :left, :up])] }
+  expect alphabet.avoid([box(:letter(1))]).is_empty()
+  expect alphabet.avoid([far]) == [clash("p", "far", none)]
+  expect alphabet.avoid([ell(:letter(4))]) == [clash("o", "ell", 3)]
+  expect alphabet.clashes() == [clash("p", "far", none), clash("o", "ell", 3)]
+  expect Alphabet.from_json(alphabet.to_json()).clashes() == alphabet.clashes()
+}
+
+test "a habit's segments count toward both kinds of clash" {
+  tee = [path(0, 0, [:right, :right]), path(1, 0, [:down, :down])]
+  style = Style { ..plain(), grid: Grid { columns: 3, rows: 4 }, habits: [:headline] }
+  alphabet = drawn(style, [("t", tee)])
+  expect giving(Shape { name: "T", kind: :letter(1), strokes: tee }, alphabet)
+    == [clash("t", "T", 0)]
+
+  bar = Shape { name: "bar", kind: :sign, strokes: [path(0, 0, [:down, :down])] }
+  expect giving(bar, alphabet) == [clash("t", "bar", none)]
+  expect giving(Shape { ..bar, kind: :letter(2) }, alphabet).is_empty()
+  expect giving(Shape { ..bar, kind: :letter(3) }, alphabet) == [clash("t", "bar", 2)]
+}
+
+test "a sign names a mirror only if no slide finds it, and then the first listed that does" {
+  mirrors: List<Mirror> =
+    each([:half_turn, :left_right, :top_bottom], [:half_turn, :top_bottom, :left_right])
+
+  alphabet = drawn(Style { ..plain(), mirrors }, [
+    ("same", [path(0, 0, [:down, :down_right])]),
+    ("flipped", [path(1, 0, [:down, :curve_down_left])]),
+  ])
+
+  slant = Shape { name: "slant", kind: :sign, strokes: [path(0, 0, [:curve_right_down])] }
+  expect giving(slant, alphabet)
+    == [clash("same", "slant", none), clash("flipped", "slant", none, mirrors[1])]
+}
+
+// Makes up to three loose strokes, of those random moves that stay on the grid and are new.
+fn scribble(grid: Grid, most_moves: Int, edit rng: random.Rng) -> List<Stroke> {
+  corner = Point { x: rng.below(grid.columns - 1), y: rng.below(grid.rows - 1) }
+  var strokes = List<Stroke>()
+  while strokes.is_empty() {
+    for at in 0..rng.between(1, 3) {
+      strokes.push(path(corner.x + rng.below(2), corner.y + rng.below(2), []))
+      for _ in 0..rng.between(1, most_moves) {
+        strokes[at].moves.push(Move.all[rng.below(rng.between(4, Move.all.size))])
+        lines = model.lines_of(strokes)
+        if not model.is_on_grid(lines, grid) or Set.of(lines).size < lines.size {
+          _ = strokes[at].moves.pop()
+        }
+      }
+    }
+
+    strokes.retain(stroke => not stroke.moves.is_empty())
+  }
+
+  strokes
+}
+
+test "the clashes are the model's, whether the shape or the character came first" (
+  grid: Grid,
+  mirrors: Set<Mirror>,
+  seed: Int,
+) {
+  var rng = random.new(seed)
+  style = Style { ..plain(), grid, mirrors: mirrors.keys(), motif_count: 1, min_distance: 1 }
+  var alphabet = drawn(style, List.filled_by(3, i => ("{i}", scribble(grid, 6, edit rng))))
+  shapes = List.filled_by(6, i => Shape {
+    name: "{i}",
+    kind: if i % 2 == 0 { :sign } else { :letter(rng.between(1, 6)) },
+    strokes: scribble(Grid { columns: 16, rows: 16 }, 2, edit rng),
+  })
+
+  for number, added in [shapes[..3], shapes[3..]] {
+    expect alphabet.avoid(added) == model.clashes(alphabet.characters, added, style.mirrors)
+    _ = alphabet.extend([Symbol { name: "grown {number}", frequency: 1.0 }], edit rng)
+  }
+
+  expect alphabet.clashes() == model.clashes(alphabet.characters, shapes, style.mirrors)
+  expect Alphabet.from_json(alphabet.to_json()).shapes == shapes
 }
