@@ -139,7 +139,8 @@ pub fn Alphabet.avoid(edit self, added: [Shape]) -> List<Clash> fails ShapeError
 }
 
 // Adds a character for each symbol of a batch. If the search can't keep them all as far apart as
-// the style asks, they're still added, and the result lists each new pair that falls short.
+// the style asks, they're still added, and the result lists each new pair that falls short. The
+// same goes for one that can't be kept clear of the shapes, which `clashes` then lists.
 pub fn Alphabet.extend(edit self, batch: [Symbol], edit rng: Rng) -> List<Pair> fails SymbolError
     uses nothing {
   spec kept = old @characters.size
@@ -159,7 +160,8 @@ pub fn Alphabet.extend(edit self, batch: [Symbol], edit rng: Rng) -> List<Pair> 
   claim if succeeds { are_the_shortfalls(@characters, @style, kept, result) }
 
   check_batch(batch, @characters)
-  drawings = grow_drawings(@style, @motifs, outlines_of(@characters, @style), batch.size, edit rng)
+  taken = outlines_of(@characters, @style)
+  drawings = grow_drawings(@style, @motifs, @shapes, taken, batch.size, edit rng)
   first_new = @characters.size
   @characters.append(assign(batch, drawings, @style))
   prove can_compare(@characters)

@@ -13,7 +13,11 @@ import ./strokes { Stroke, bounds_of, points_of, segments_of, shifted }
 pub const largest_grid = Grid { columns: max_side, rows: max_side }
 
 // A stroke or a motif, at one position on the grid.
-pub type Piece { pub readonly strokes: List<Stroke>, segments: List<Segment>, anchors: BitSet }
+pub type Piece {
+  pub readonly strokes: List<Stroke>,
+  pub readonly segments: List<Segment>,
+  anchors: BitSet,
+}
   claim traces(@segments, @strokes) and marks(@anchors, @strokes)
 
 // The strokes have to lie on a grid.

@@ -1,6 +1,7 @@
-// The search for new characters. What it finds is proved to keep the style, but not to be distinct:
-// the alphabet ranks it by size, and measures the shortfalls itself.
+// The search for new characters. What it finds is proved to keep the style, but not to be distinct
+// or clear of the shapes: the alphabet ranks it by size, and finds shortfalls and clashes itself.
 import random { Rng }
+import ./avoided { Avoided }
 import ./draft { Draft, Piece, placements }
 import ./drawing { box_decides_fit, can_join }
 import ./geometry { Offset }
@@ -13,6 +14,7 @@ import ./rules {
   joining_keeps_rules, keeps_style, motif_grows, placement_is_part, reordering_keeps_rules,
   sliding_keeps_rules,
 }
+import ./shapes { Shape }
 import ./strokes { Stroke, bounds_of, shifted }
 import ./style {
   Style, are_the_habits, habit_strokes, habits_are_clean, is_valid_style, joining_the_habits,
@@ -100,7 +102,8 @@ fn draft_motif(strokes: [Placements], style: Style, edit rng: Rng) -> (Draft, Dr
     }
 
     // Strokes that met only by way of a habit would come apart when the motif is moved.
-    chosen = pick(strokes, edit rng, one => draft.can_add(one) and motif.can_add(one)) else break
+    chosen = pick(strokes, edit rng, one => draft.can_add(one) and motif.can_add(one), _ => true)
+      else break
     proof if are_allowed_strokes(strokes, style) {
       motif_grows(habits, motif.strokes, chosen.strokes, style)
     }
@@ -113,11 +116,12 @@ fn draft_motif(strokes: [Placements], style: Style, edit rng: Rng) -> (Draft, Dr
   (motif, draft)
 }
 
-// Returns `count` drawings in pen order. They keep their distance from `taken` and each other where
-// they can.
+// Returns `count` drawings in pen order. Where they can, they first avoid the signs, then keep
+// their distance from `taken` and each other, and then avoid the letters.
 pub fn grow_drawings(
   style: Style,
   motifs: [Motif],
+  shapes: [Shape],
   take taken: List<Outline>,
   count: Size,
   edit rng: Rng,
@@ -127,7 +131,7 @@ pub fn grow_drawings(
     every drawing in result { is_well_drawn(drawing, style, motifs) }
   }
 
-  parts = Parts.of(style, motifs)
+  parts = Parts.of(style, motifs, shapes)
   var drawings = List<List<Stroke>>()
   for _ in 0..count {
     draft = search(parts, taken, edit rng)
@@ -151,36 +155,68 @@ data Parts {
   habits: Draft,
   placed_motifs: List<Placements>,
   placed_strokes: List<Placements>,
+  avoided: Avoided,
+  starts: Starts,
 }
 
-fn Parts.of(style: Style, motifs: [Motif]) -> Parts {
+fn Parts.of(style: Style, motifs: [Motif], shapes: [Shape]) -> Parts {
   claim if is_valid_style(style) and are_valid_motifs(motifs, style) { result.are_sound() }
   claim result.style == style and result.motifs == motifs
 
   habits = Draft.of(habit_strokes(style))
   proof if is_valid_style(style) { habits_are_clean(habits.strokes, style) }
+  placed_motifs = motifs.map(motif => motif_placements(motif, style))
+  avoided = Avoided.of(shapes, style.mirrors)
+  starts = Starts.of(habits, placed_motifs, avoided)
   Parts {
     style,
     motifs,
     habits,
-    placed_motifs: motifs.map(motif => motif_placements(motif, style)),
+    placed_motifs,
     placed_strokes: stroke_placements(style),
+    avoided,
+    starts,
   }
 }
 
-data Candidate { draft: Draft, clearance: Int, cost: Int }
+// The positions of each motif that a character may start from, and how many signs each one makes
+// with the habits. A motif with no such position is left out.
+data Starts { placed_motifs: List<Placements>, signs: Int }
 
-// Grows drafts a piece at a time until they're distinct, and returns the least awkward. If none
-// gets there, it returns the one that came closest.
+// Growing a draft never takes a sign out of it, so only the starts that have the fewest are used.
+fn Starts.of(habits: Draft, placed_motifs: [Placements], avoided: Avoided) -> Starts {
+  var best = List<Placements>(), fewest = Int.max_value()
+  for pieces in placed_motifs {
+    var kept = List<Piece>()
+    for piece in pieces {
+      if not habits.can_add(piece) { continue }
+      signs = avoided.count_signs(habits, piece)
+      if signs < fewest { (best, kept, fewest) = ([], [], signs) }
+      if signs == fewest { kept.push(piece) }
+    }
+
+    if not kept.is_empty() { best.push(kept) }
+  }
+
+  Starts { placed_motifs: best, signs: fewest }
+}
+
+// `letters` is how many it clashes with. Signs aren't counted, since every draft has equally few.
+data Candidate { draft: Draft, clearance: Int, letters: Int, cost: Int }
+
+// Grows drafts a piece at a time until they're distinct and like no letter, and returns the least
+// awkward. If none gets there, it returns the one that came closest.
 fn search(parts: Parts, taken: [Outline], edit rng: Rng) -> Draft {
   claim parts.allow(result)
 
   style = parts.style
   goal = style.min_distance
-  var best = Candidate { draft: parts.habits, clearance: -1, cost: 0 }  // Any draft beats this.
+
+  // Any draft beats this.
+  var best = Candidate { draft: parts.habits, clearance: -1, letters: 0, cost: 0 }
   for round in 0..max_rounds {
     // The motifs take turns, or the smallest would start nearly every character.
-    turn = (taken.size + round) % parts.placed_motifs.size
+    turn = (taken.size + round) % parts.starts.placed_motifs.size
     for tries in 0..drafts_per_round {
       // The very first draft replaces the bare habits, so those are never returned.
       invariant if round == 0 and tries == 0 {
@@ -196,32 +232,39 @@ fn search(parts: Parts, taken: [Outline], edit rng: Rng) -> Draft {
 
         finished = settled(draft, style)
         cost = awkwardness(finished, style.grid)
+        letters = parts.avoided.count_letters(finished)
 
         // This is the clearance that it would take to replace the best so far.
-        needed = if wins_tie(finished, cost, best, goal) {
+        needed = if wins_tie(finished, letters, cost, best, goal) {
           best.clearance
         } else {
           best.clearance + 1
         }
 
-        if needed > goal { break }
+        // While the best is like a letter, a larger draft may still beat it.
+        if needed > goal and best.letters == 0 { break }
         found = clearance(finished, style, taken, needed, goal)
-        if found >= needed { best = Candidate { draft: finished, clearance: found, cost } }
-        if found == goal { break }
+        if found >= needed {
+          best = Candidate { draft: finished, clearance: found, letters, cost }
+        }
+
+        if found == goal and letters == 0 { break }
         has_grown = parts.grow(edit draft, edit rng)
       }
     }
 
-    if best.clearance == goal { break }
+    if best.clearance == goal and best.letters == 0 { break }
   }
 
   best.draft
 }
 
-// Of two drafts that fall equally short, the larger wins. It will go to a rarer symbol, where a
-// lookalike does less harm.
-fn wins_tie(draft: Draft, cost: Int, best: Candidate, goal: Int) -> Bool {
-  if best.clearance == goal {
+// Of two drafts with the same clearance, the one that's like fewer letters wins. After that, if
+// both fall short, the larger does. It will go to a rarer symbol, where a lookalike does less harm.
+fn wins_tie(draft: Draft, letters: Int, cost: Int, best: Candidate, goal: Int) -> Bool {
+  if letters != best.letters {
+    letters < best.letters
+  } else if best.clearance == goal {
     cost < best.cost
   } else {
     draft.segments.size > best.draft.segments.size
@@ -230,15 +273,15 @@ fn wins_tie(draft: Draft, cost: Int, best: Candidate, goal: Int) -> Bool {
 
 // Draws the habits and one motif.
 fn Parts.start(self, motif: Int, edit rng: Rng) -> Draft {
-  require 0 <= motif < @placed_motifs.size
+  require 0 <= motif < @starts.placed_motifs.size
   claim @allow(result)
 
   var draft = copy @habits
   prove if @are_sound() {
-    any piece in @placed_motifs[motif..=motif][0] { can_join(draft.strokes, piece.strokes) }
+    any piece in @starts.placed_motifs[motif..=motif][0] { can_join(draft.strokes, piece.strokes) }
   }
 
-  _ = add_one_of(edit draft, @placed_motifs[motif..=motif], edit rng)
+  _ = @add_one_of(edit draft, @starts.placed_motifs[motif..=motif], edit rng)
 
   // A motif always fits beside the habits, so it was added.
   proof if @are_sound() {
@@ -250,13 +293,13 @@ fn Parts.start(self, motif: Int, edit rng: Rng) -> Draft {
   draft
 }
 
-// Adds a motif or a stroke, and returns false if there's no room for either.
+// Adds a motif or a stroke, and returns false if there's no room for either without another sign.
 fn Parts.grow(self, edit draft: Draft, edit rng: Rng) -> Bool {
   claim if @allow(old draft) { @allow(draft) }
 
   spec before = draft.strokes
-  has_grown = (rng.below(motif_odds) == 0 and add_one_of(edit draft, @placed_motifs, edit rng))
-    or add_one_of(edit draft, @placed_strokes, edit rng)
+  has_grown = (rng.below(motif_odds) == 0 and @add_one_of(edit draft, @placed_motifs, edit rng))
+    or @add_one_of(edit draft, @placed_strokes, edit rng)
   proof if has_grown and @are_sound() and is_well_drawn(before, @style, @motifs) {
     joining_keeps_rules(before, draft.strokes[before.size..], @style, @motifs)
   }
@@ -264,8 +307,9 @@ fn Parts.grow(self, edit draft: Draft, edit rng: Rng) -> Bool {
   has_grown
 }
 
-// Returns false if none of the shapes fits anywhere.
-fn add_one_of(edit draft: Draft, shapes: [Placements], edit rng: Rng) -> Bool {
+// Returns false if none of the choices fits anywhere, or each would make a sign that can be
+// avoided.
+fn Parts.add_one_of(self, edit draft: Draft, shapes: [Placements], edit rng: Rng) -> Bool {
   claim result == any pieces in shapes {
     any piece in pieces { can_join(old draft.strokes, piece.strokes) }
   }
@@ -281,14 +325,25 @@ fn add_one_of(edit draft: Draft, shapes: [Placements], edit rng: Rng) -> Bool {
     draft.strokes == old draft.strokes
   }
 
-  chosen = pick(shapes, edit rng, piece => draft.can_add(piece)) else return false
+  chosen = pick(
+    shapes,
+    edit rng,
+    piece => draft.can_add(piece),
+    piece => @avoided.count_signs(draft, piece) <= @starts.signs,
+  ) else return false
   draft.add(chosen)
   true
 }
 
 // Picks a random stroke or motif at a random position where it fits. It picks the shape first,
-// since a short one has more positions and would crowd out the others.
-fn pick(shapes: [Placements], edit rng: Rng, fits: fn(Piece) -> Bool) -> read Piece? {
+// since a short one has more positions and would crowd out the others. `is_wanted` may be slow, so
+// it's only asked of a piece that has been picked.
+fn pick(
+  shapes: [Placements],
+  edit rng: Rng,
+  fits: fn(Piece) -> Bool,
+  is_wanted: fn(Piece) -> Bool,
+) -> read Piece? {
   claim if result is some(piece) {
     fits(piece) and any pieces in shapes {
       any one in pieces { one.strokes == piece.strokes }
@@ -316,7 +371,10 @@ fn pick(shapes: [Placements], edit rng: Rng, fits: fn(Piece) -> Bool) -> read Pi
       if fits(piece) { fitting.push(index) }
     }
 
-    if rng.choice(fitting) is some(index) { return pieces[index] }
+    while not fitting.is_empty() {
+      index = fitting.swap_remove(rng.below(fitting.size))
+      if is_wanted(pieces[index]) { return pieces[index] }
+    }
   }
 
   none

@@ -188,3 +188,56 @@ test "the clashes are the model's, whether the shape or the character came first
   expect alphabet.clashes() == model.clashes(alphabet.characters, shapes, style.mirrors)
   expect Alphabet.from_json(alphabet.to_json()).shapes == shapes
 }
+
+fn grown(style: Style, shapes: [Shape], count: Size, seed: Int) -> Alphabet {
+  var rng = random.new(seed), alphabet = Alphabet.new(style, edit rng)
+  _ = alphabet.avoid(shapes)
+  _ = alphabet.extend(
+    List.filled_by(count, i => Symbol { name: "{i}", frequency: F64(i) }),
+    edit rng,
+  )
+  expect alphabet.characters.size == count
+  alphabet
+}
+
+test "when the drawings run out, a sign is worse than a shortfall, and a letter is better" {
+  style = Style { ..plain(), grid: Grid { columns: 2, rows: 2 }, min_distance: 1 }
+  (kind, count) = each((ShapeKind.sign, 0), (ShapeKind.letter(1), 1))
+  alphabet = grown(style, [box(kind)], 12, each(1..=5))
+  boxes = alphabet.characters.filter(character => character.segments.size == 4)
+  expect boxes.size == count and not alphabet.shortfalls().is_empty()
+  expect alphabet.clashes() == boxes.map(character => clash(character.symbol.name, "box", 0))
+}
+
+test "the one motif without a sign is found, however many have it" {
+  var motifs: List<List<Stroke>> = List.filled(30, [path(0, 0, [:down]), path(0, 1, [:down])])
+  motifs[each(0, 15, 29)] = [path(0, 0, [:right])]
+  saved = Saved { style: Style { ..plain(), min_distance: 1 }, motifs, characters: [] }
+  var alphabet = Alphabet.from_json(json.encode(saved)), rng = random.new(1)
+  _ = alphabet.avoid([Shape { name: "bar", kind: :sign, strokes: [path(0, 0, [:down, :down])] }])
+  batch = List.filled_by(8, i => Symbol { name: "{i}", frequency: 1.0 })
+  expect alphabet.extend(batch, edit rng).is_empty() and alphabet.clashes().is_empty()
+}
+
+test "a motif that's a letter is grown until it's outside the margin" {
+  style = Style { ..plain(), motif_count: 1, min_distance: each(0, 2) }
+  letter = Shape {
+    name: "motif",
+    kind: :letter(each(1, 3)),
+    strokes: grown(style, [], 0, 1).motifs[0],
+  }
+
+  alphabet = grown(style, [letter], 8, 1)
+  expect alphabet.clashes().is_empty() and alphabet.shortfalls().is_empty()
+}
+
+test "a shape that can't be avoided doesn't stop the others from being avoided" {
+  style = Style { ..plain(), motif_count: 1 }
+  seed = each(1..=3)
+  motif = grown(style, [], 0, seed).motifs[0]
+  certain = Shape { name: "certain", kind: each(:sign, :letter(Int.max_value())), strokes: motif }
+  alphabet = grown(style, [certain, box(:sign), ell(:letter(2))], 12, seed)
+  expect alphabet.clashes().map(one => one.shape) == List.filled(12, certain.name)
+  expect alphabet.shortfalls().is_empty()
+  expect alphabet.characters.all(character => model.has_motif(character.strokes, motif))
+}
