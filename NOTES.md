@@ -51,6 +51,8 @@
   `motif_count`, and motifs of more than two strokes.
 - A mirror that's listed twice counts once. If two bring a pair equally close, the one that's listed
   first is named.
+- A character starts from a motif that meets the habits. If every such start makes a sign, the motif
+  may be linked to them by one stroke instead. Longer links aren't tried.
 - If a list has several bad shapes, the first is named. Two shapes may have the same strokes, and a
   character then clashes with each.
 - Every chart centers each character's strokes over its name.

@@ -15,6 +15,7 @@ import ./rules {
   sliding_keeps_rules,
 }
 import ./shapes { Shape }
+import ./starts { Starts }
 import ./strokes { Stroke, bounds_of, shifted }
 import ./style {
   Style, are_the_habits, habit_strokes, habits_are_clean, is_valid_style, joining_the_habits,
@@ -35,7 +36,7 @@ const max_rounds = 8
 const motif_odds = 4
 
 // The positions of one stroke or motif.
-type Placements = List<Piece>
+pub type Placements = List<Piece>
 
 fn stroke_placements(style: Style) -> List<Placements> {
   claim if is_valid_style(style) { are_allowed_strokes(result, style) }
@@ -166,39 +167,10 @@ fn Parts.of(style: Style, motifs: [Motif], shapes: [Shape]) -> Parts {
   habits = Draft.of(habit_strokes(style))
   proof if is_valid_style(style) { habits_are_clean(habits.strokes, style) }
   placed_motifs = motifs.map(motif => motif_placements(motif, style))
+  placed_strokes = stroke_placements(style)
   avoided = Avoided.of(shapes, style.mirrors)
-  starts = Starts.of(habits, placed_motifs, avoided)
-  Parts {
-    style,
-    motifs,
-    habits,
-    placed_motifs,
-    placed_strokes: stroke_placements(style),
-    avoided,
-    starts,
-  }
-}
-
-// The positions of each motif that a character may start from, and how many signs each one makes
-// with the habits. A motif with no such position is left out.
-data Starts { placed_motifs: List<Placements>, signs: Int }
-
-// Growing a draft never takes a sign out of it, so only the starts that have the fewest are used.
-fn Starts.of(habits: Draft, placed_motifs: [Placements], avoided: Avoided) -> Starts {
-  var best = List<Placements>(), fewest = Int.max_value()
-  for pieces in placed_motifs {
-    var kept = List<Piece>()
-    for piece in pieces {
-      if not habits.can_add(piece) { continue }
-      signs = avoided.count_signs(habits, piece)
-      if signs < fewest { (best, kept, fewest) = ([], [], signs) }
-      if signs == fewest { kept.push(piece) }
-    }
-
-    if not kept.is_empty() { best.push(kept) }
-  }
-
-  Starts { placed_motifs: best, signs: fewest }
+  starts = Starts.of(habits, placed_motifs, placed_strokes, avoided)
+  Parts { style, motifs, habits, placed_motifs, placed_strokes, avoided, starts }
 }
 
 // `letters` is how many it clashes with. Signs aren't counted, since every draft has equally few.
@@ -216,7 +188,7 @@ fn search(parts: Parts, taken: [Outline], edit rng: Rng) -> Draft {
   var best = Candidate { draft: parts.habits, clearance: -1, letters: 0, cost: 0 }
   for round in 0..max_rounds {
     // The motifs take turns, or the smallest would start nearly every character.
-    turn = (taken.size + round) % parts.starts.placed_motifs.size
+    turn = (taken.size + round) % parts.starts.by_motif.size
     for tries in 0..drafts_per_round {
       // The very first draft replaces the bare habits, so those are never returned.
       invariant if round == 0 and tries == 0 {
@@ -273,15 +245,15 @@ fn wins_tie(draft: Draft, letters: Int, cost: Int, best: Candidate, goal: Int) -
 
 // Draws the habits and one motif.
 fn Parts.start(self, motif: Int, edit rng: Rng) -> Draft {
-  require 0 <= motif < @starts.placed_motifs.size
+  require 0 <= motif < @starts.by_motif.size
   claim @allow(result)
 
   var draft = copy @habits
   prove if @are_sound() {
-    any piece in @starts.placed_motifs[motif..=motif][0] { can_join(draft.strokes, piece.strokes) }
+    any piece in @starts.by_motif[motif..=motif][0] { can_join(draft.strokes, piece.strokes) }
   }
 
-  _ = @add_one_of(edit draft, @starts.placed_motifs[motif..=motif], edit rng)
+  _ = @add_one_of(edit draft, @starts.by_motif[motif..=motif], edit rng)
 
   // A motif always fits beside the habits, so it was added.
   proof if @are_sound() {

@@ -219,6 +219,22 @@ test "the one motif without a sign is found, however many have it" {
   expect alphabet.extend(batch, edit rng).is_empty() and alphabet.clashes().is_empty()
 }
 
+test "a motif that makes a sign with a habit is hung from it by another stroke" {
+  bowl = path(0, 0, [:down, :right, :up])
+  style = Style {
+    grid: Grid { columns: 4, rows: 4 },
+    strokes: [bowl.moves, [:down]],
+    habits: [:headline],
+  }
+
+  saved = Saved { style, motifs: [[bowl]], characters: [] }
+  var alphabet = Alphabet.from_json(json.encode(saved)), rng = random.new(1)
+  _ = alphabet.avoid([box(:sign)])
+  batch = List.filled_by(8, i => Symbol { name: "{i}", frequency: 1.0 })
+  expect alphabet.extend(batch, edit rng).is_empty() and alphabet.clashes().is_empty()
+  expect alphabet.characters.all(character => model.has_motif(character.strokes, [bowl]))
+}
+
 test "a motif that's a letter is grown until it's outside the margin" {
   style = Style { ..plain(), motif_count: 1, min_distance: each(0, 2) }
   letter = Shape {
