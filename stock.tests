@@ -1,0 +1,89 @@
+import random
+import ./alphabets { Alphabet, Grid, Style }
+import ./src/model
+import ./src/strokes { bounds_of }
+
+test "an alphabet of any size takes both lists" {
+  var rng = random.new(1)
+  var alphabet =
+    Alphabet.new(Style { grid: Grid { columns: 2, rows: 2 }, strokes: square }, edit rng)
+  expect alphabet.avoid(latin_letters + signs).is_empty()
+  expect latin_letters.all(shape => shape.kind == :letter(1))
+  expect signs.all(shape => shape.kind == :sign)
+}
+
+test "the letters are the capitals, the digits, and b, d, h and q" {
+  expect Set.of(latin_letters.map(shape => shape.name[0]))
+    == Set.of("ABCDEFGHIJKLMNOPQRSTUVWXYZ0123456789bdhq".bytes)
+}
+
+// The sizes in which a letter is listed with only upright and level lines.
+fn block_sizes(letter: u8) -> Set<(Int, Int)> {
+  forms = latin_letters.filter(shape => {
+    shape.name[0] == letter
+      and model.lines_of(shape.strokes).all(((a, b)) => a.x == b.x or a.y == b.y)
+  })
+
+  Set.of(
+    forms
+      .map(shape => bounds_of(shape.strokes))
+      .map(box => (box.right - box.left, box.bottom - box.top))
+  )
+}
+
+test "block letters come 1 and 2 cells wide and 2 and 3 tall, wherever they can" {
+  for letter in "ACEFGHJLOPSU023456789bdhq".bytes {
+    expect block_sizes(letter) == Set.of([(1, 2), (1, 3), (2, 2), (2, 3)])
+  }
+
+  for letter in "MTWY".bytes { expect block_sizes(letter) == Set.of([(2, 2), (2, 3)]) }
+  expect block_sizes('I') == Set.of([(0, 2), (0, 3), (2, 2), (2, 3)])
+  expect block_sizes('1') == Set.of([(0, 2), (0, 3)])
+}
+
+// Draws a shape's upright and level lines, a row at a time.
+fn picture(name: Str) -> Text {
+  all = latin_letters + signs
+  shape = all.first_where(one => one.name == name) else panic("no {name}")
+  bounds = bounds_of(shape.strokes)
+  var rows = List.filled(bounds.bottom + 1, List.filled(2 * bounds.right + 1, u8('.')))
+  for (a, b) in model.lines_of(shape.strokes) {
+    rows[b.y][a.x + b.x] = if a.x == b.x { '|' } else { '_' }
+  }
+
+  rows.map(row => row.utf8_lossy()).join("\n")
+}
+
+test "a form looks like its name" {
+  expect picture("E 1x2") == """
+    ._.
+    |_.
+    |_.
+    """
+
+  expect picture("G 2x3 #4") == """
+    ._._.
+    |....
+    |.._.
+    |_._|
+    """
+
+  expect picture("h 1x3 #2") == """
+    ...
+    |..
+    |_.
+    |.|
+    """
+
+  expect picture("right-facing swastika") == """
+    ..._.
+    |_|_.
+    ._|.|
+    """
+
+  expect picture("left-facing swastika") == """
+    ._...
+    ._|_|
+    |.|_.
+    """
+}
