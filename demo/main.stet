@@ -34,6 +34,7 @@ fn letters() -> List<Symbol> {
 
 fn specimen(title: Str, style: Style, edit rng: random.Rng) -> Text {
   var alphabet = Alphabet.new(style, edit rng)
+  _ = alphabet.avoid(stock.latin_letters + stock.signs)
   shortfalls = alphabet.extend(letters(), edit rng)
   closest = alphabet.most_similar(4).map(pair => "{pair.first} and {pair.second} ({pair.distance})")
   words = sentence.words().map(word => word.char_list().map(letter => "{letter}"))
@@ -41,7 +42,8 @@ fn specimen(title: Str, style: Style, edit rng: random.Rng) -> Text {
     <h2>{title}</h2>
     <div>{svg.chart(alphabet, 26)}</div>
     <div>{svg.writing(alphabet, words)}</div>
-    <p>Most alike: {closest.join(", ")}. Shortfalls: {shortfalls.size}.</p>
+    <p>Most alike: {closest.join(", ")}. Shortfalls: {shortfalls.size}.
+    Clashes with real letters and signs: {alphabet.clashes().size}.</p>
     """
 }
 

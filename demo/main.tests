@@ -1,8 +1,11 @@
-test "each style gives 26 letters with no shortfall" {
+import alphabets { Move, Point, Shape, Stroke }
+
+test "each style gives 26 letters with no shortfall or clash" {
   (title, style) = styles()[each(0..4)]
   var rng = random.new(each(1..=2))
   section = specimen(title, style, edit rng)
   expect section.count("<text ") == 26 and section.contains("Shortfalls: 0.")
+  expect section.contains("signs: 0.")
 }
 
 test "in each style, at least 38 of 40 seeds give no shortfall" {
@@ -15,4 +18,49 @@ test "in each style, at least 38 of 40 seeds give no shortfall" {
   }
 
   expect distinct >= 38
+}
+
+fn sign(name: Str, take moves: List<Move>) -> Shape {
+  Shape { name, kind: :sign, strokes: [Stroke { start: Point { x: 0, y: 0 }, moves }] }
+}
+
+fn box() -> Shape { sign("box", [:right, :down, :left, :up]) }
+
+// Returns an alphabet for each seed from 1 to `count`.
+fn grown_avoiding(shapes: [Shape], style: Style, count: Size) -> List<Alphabet> {
+  List.filled_by(count, i => {
+    var rng = random.new(i + 1), alphabet = Alphabet.new(style, edit rng)
+    _ = alphabet.avoid(shapes)
+    _ = alphabet.extend(letters(), edit rng)
+    alphabet
+  })
+}
+
+fn is_flawless(alphabet: Alphabet) -> Bool {
+  alphabet.clashes().is_empty() and alphabet.shortfalls().is_empty()
+}
+
+test "with both lists, at least 38 of 40 seeds give no clash and no shortfall" {
+  set_time_limit(120s)
+  small = Style { grid: Grid { columns: 3, rows: 3 }, strokes: stock.square }
+  style = each(styles().map(((_, one)) => one) + [small])
+  expect grown_avoiding(stock.latin_letters + stock.signs, style, 40).count(is_flawless) >= 38
+}
+
+test "in Seal, at least 36 of 40 seeds keep a box out with no shortfall" {
+  set_time_limit(120s)
+  (_, seal) = styles()[3]
+  expect grown_avoiding([box()], seal, 40).count(is_flawless) >= 36
+}
+
+test "Temple's headline is reported as a sign, and a box is still kept out" {
+  set_time_limit(120s)
+  (_, temple) = styles()[0]
+  grown = grown_avoiding([sign("bar", [:right, :right]), box()], temple, 10)
+  for alphabet in grown {
+    expect alphabet.clashes().count(clash => clash.shape == "bar") == 26
+  }
+
+  expect grown.count(alphabet => alphabet.clashes().size == 26 and alphabet.shortfalls().is_empty())
+    >= 9
 }
