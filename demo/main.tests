@@ -1,4 +1,6 @@
 import alphabets { Move, Point, Shape, Stroke }
+import codec
+import sha256
 
 test "each style gives 26 letters with no shortfall or clash" {
   (title, style) = styles()[each(0..4)]
@@ -63,4 +65,17 @@ test "Temple's headline is reported as a sign, and a box is still kept out" {
 
   expect grown.count(alphabet => alphabet.clashes().size == 26 and alphabet.shortfalls().is_empty())
     >= 9
+}
+
+// The digest is of what the version before shapes saved.
+test "with no shapes, a seed grows the alphabet that it did before there were any" {
+  var saved = "", rng = random.new(1)
+  for (_, style) in styles() {
+    var alphabet = Alphabet.new(style, edit rng)
+    _ = alphabet.extend(letters(), edit rng)
+    saved.add(alphabet.to_json())
+  }
+
+  expect codec.hex(sha256.sha256(saved))
+    == "93804e80f55a424bc7db50245ab61608aebe73398704c5bd444eee0dac1ae61a"
 }

@@ -1,7 +1,8 @@
 // Grows alphabets in generated styles, and checks them against the rules in NOTES.md.
 import random
 import ../alphabets {
-  Alphabet, Character, Direction, Grid, Habit, Mirror, Move, Pair, Point, Stroke, Style, Symbol,
+  Alphabet, Character, Direction, Grid, Habit, Mirror, Move, Pair, Point, Shape, Stroke, Style,
+  Symbol,
 }
 import ../src/model { Line, lines_of }
 import ../stock
@@ -44,7 +45,38 @@ test "two batches keep every rule" (
   var rng = random.new(seed)
   style = style_from(recipe, Grid { columns, rows }, edit rng)
   if start(style, edit rng) is some(alphabet) {
-    check_growth(alphabet, [sizes[0], sizes[1]], edit rng)
+    _ = check_growth(alphabet, [sizes[0], sizes[1]], edit rng)
+  }
+}
+
+// The shapes are cut from characters of the same style and motifs, so the search does meet them.
+test "shapes to avoid cost no rule, and no character has more signs than it must" (
+  recipe: Recipe,
+  columns: SmallSide,
+  rows: SmallSide,
+  seed: Int,
+) {
+  var rng = random.new(seed)
+  style = style_from(recipe, Grid { columns, rows }, edit rng)
+  var alphabet = start(style, edit rng) else return
+  var unaware = copy alphabet
+  _ = unaware.extend(List.filled_by(4, i => Symbol { name: "{i}", frequency: 1.0 }), edit rng)
+  shapes = unaware.characters.map(character => Shape {
+    name: character.symbol.name,
+    kind: if rng.below(2) == 0 { :sign } else { :letter(rng.between(1, 3)) },
+    strokes: rng.sample(character.strokes, rng.between(1, character.strokes.size)),
+  })
+
+  _ = alphabet.avoid(shapes)
+  grown = check_growth(alphabet, [2, 1], edit rng)
+  expect grown.shapes == shapes
+  expect grown.clashes() == model.clashes(grown.characters, shapes, style.mirrors)
+
+  signs = shapes.filter(shape => shape.kind == :sign)
+  possible = unaware.characters.map(one => model.clashes([one], signs, style.mirrors).size)
+  for character in grown.characters {
+    found = model.clashes([character], signs, style.mirrors).size
+    expect possible.all(count => found <= count)
   }
 }
 
@@ -60,7 +92,7 @@ test "every size of grid keeps every rule" {
 
   for _ in 0..100 {
     alphabet = start(style_from(recipe, grid, edit rng), edit rng) else continue
-    check_growth(alphabet, [5, 1], edit rng)
+    _ = check_growth(alphabet, [5, 1], edit rng)
     return
   }
 
@@ -78,7 +110,7 @@ test "large batches of each stock set keep every rule" {
   }
 
   var rng = random.new(1)
-  check_growth(Alphabet.new(style, edit rng), [70, 0, 30], edit rng)
+  _ = check_growth(Alphabet.new(style, edit rng), [70, 0, 30], edit rng)
 }
 
 // The last row and column are the last word of an Ink, and its top bits.
@@ -96,7 +128,7 @@ test "characters that fill the largest grid keep every rule" {
   }
 
   var rng = random.new(1)
-  check_growth(Alphabet.new(style, edit rng), [8, 4], edit rng)
+  _ = check_growth(Alphabet.new(style, edit rng), [8, 4], edit rng)
 }
 
 // Returns none if nothing can be drawn in the style.
@@ -107,8 +139,8 @@ fn start(style: Style, edit rng: random.Rng) -> Alphabet? {
   }
 }
 
-// Adds a batch of each size.
-fn check_growth(take alphabet: Alphabet, sizes: [Size], edit rng: random.Rng) {
+// Adds a batch of each size, and returns the alphabet that results.
+fn check_growth(take alphabet: Alphabet, sizes: [Size], edit rng: random.Rng) -> Alphabet {
   var reported = List<Pair>()
   for number, size in sizes {
     before = alphabet.characters
@@ -134,6 +166,7 @@ fn check_growth(take alphabet: Alphabet, sizes: [Size], edit rng: random.Rng) {
 
   check_pairs(alphabet, reported)
   expect Alphabet.from_json(alphabet.to_json()) == alphabet
+  alphabet
 }
 
 fn check_batch(added: [Character], batch: [Symbol]) {
