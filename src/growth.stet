@@ -15,7 +15,7 @@ import ./rules {
   sliding_keeps_rules,
 }
 import ./shapes { Shape }
-import ./starts { Starts }
+import ./starts { Starts, all_join, carry_motifs }
 import ./strokes { Stroke, bounds_of, shifted }
 import ./style {
   Style, are_the_habits, habit_strokes, habits_are_clean, is_valid_style, joining_the_habits,
@@ -253,12 +253,12 @@ fn Parts.start(self, motif: Int, edit rng: Rng) -> Draft {
     any piece in @starts.by_motif[motif..=motif][0] { can_join(draft.strokes, piece.strokes) }
   }
 
-  _ = @add_one_of(edit draft, @starts.by_motif[motif..=motif], edit rng)
+  _ = add_one_of(edit draft, @starts.by_motif[motif..=motif], edit rng, (_, _) => true)
 
   // A motif always fits beside the habits, so it was added.
   proof if @are_sound() {
     added = draft.strokes[@habits.strokes.size..]
-    prove is_part(added, @style) and has_motif(added, @motifs[motif])
+    prove is_part(added, @style) and any one in @motifs { has_motif(added, one) }
     joining_keeps_rules(@habits.strokes, added, @style, @motifs)
   }
 
@@ -270,8 +270,19 @@ fn Parts.grow(self, edit draft: Draft, edit rng: Rng) -> Bool {
   claim if @allow(old draft) { @allow(draft) }
 
   spec before = draft.strokes
-  has_grown = (rng.below(motif_odds) == 0 and @add_one_of(edit draft, @placed_motifs, edit rng))
-    or @add_one_of(edit draft, @placed_strokes, edit rng)
+  has_grown = (rng.below(motif_odds) == 0
+      and add_one_of(
+        edit draft,
+        @placed_motifs,
+        edit rng,
+        (so_far, piece) => @adds_no_sign(so_far, piece),
+      ))
+    or add_one_of(
+      edit draft,
+      @placed_strokes,
+      edit rng,
+      (so_far, piece) => @adds_no_sign(so_far, piece),
+    )
   proof if has_grown and @are_sound() and is_well_drawn(before, @style, @motifs) {
     joining_keeps_rules(before, draft.strokes[before.size..], @style, @motifs)
   }
@@ -279,71 +290,80 @@ fn Parts.grow(self, edit draft: Draft, edit rng: Rng) -> Bool {
   has_grown
 }
 
-// Returns false if none of the choices fits anywhere, or each would make a sign that can be
-// avoided.
-fn Parts.add_one_of(self, edit draft: Draft, shapes: [Placements], edit rng: Rng) -> Bool {
-  claim result == any pieces in shapes {
-    any piece in pieces { can_join(old draft.strokes, piece.strokes) }
+fn Parts.adds_no_sign(self, draft: Draft, piece: Piece) -> Bool {
+  @avoided.count_signs(draft, piece) <= @starts.signs
+}
+
+// Returns false if none of the choices fits anywhere that it's wanted.
+fn add_one_of(
+  edit draft: Draft,
+  choices: [Placements],
+  edit rng: Rng,
+  is_wanted: fn(Draft, Piece) -> Bool,
+) -> Bool {
+  claim result == any pieces in choices {
+    any piece in pieces {
+      can_join(old draft.strokes, piece.strokes) and is_wanted(old draft, piece)
+    }
   }
 
   claim if result {
     added = draft.strokes[min(old draft.strokes.size, draft.strokes.size)..]
     draft.strokes == old draft.strokes + added
       and can_join(old draft.strokes, added)
-      and any pieces in shapes {
+      and any pieces in choices {
         any piece in pieces { piece.strokes == added }
       }
   } else {
     draft.strokes == old draft.strokes
   }
 
-  chosen = pick(
-    shapes,
-    edit rng,
-    piece => draft.can_add(piece),
-    piece => @avoided.count_signs(draft, piece) <= @starts.signs,
-  ) else return false
+  chosen = pick(choices, edit rng, one => draft.can_add(one), one => is_wanted(draft, one))
+    else return false
   draft.add(chosen)
   true
 }
 
-// Picks a random stroke or motif at a random position where it fits. It picks the shape first,
+// Picks a random stroke or motif at a random position where it fits. It picks which one first,
 // since a short one has more positions and would crowd out the others. `is_wanted` may be slow, so
 // it's only asked of a piece that has been picked.
 fn pick(
-  shapes: [Placements],
+  choices: [Placements],
   edit rng: Rng,
   fits: fn(Piece) -> Bool,
   is_wanted: fn(Piece) -> Bool,
 ) -> read Piece? {
   claim if result is some(piece) {
-    fits(piece) and any pieces in shapes {
-      any one in pieces { one.strokes == piece.strokes }
+    fits(piece) and is_wanted(piece) and any pieces in choices {
+      any one in pieces { identical(one, piece) }
     }
   } else {
-    every pieces in shapes {
-      every piece in pieces { not fits(piece) }
+    every pieces in choices {
+      every piece in pieces { not (fits(piece) and is_wanted(piece)) }
     }
   }
 
-  var untried = List.filled_by(shapes.size, index => index)
+  var untried = List.filled_by(choices.size, index => index)
   while not untried.is_empty() {
-    invariant every at, shape in shapes {
-      untried.has(at) or every piece in shape { not fits(piece) }
+    invariant every at, choice in choices {
+      untried.has(at) or every piece in choice { not (fits(piece) and is_wanted(piece)) }
     }
 
-    pieces = shapes[untried.swap_remove(rng.below(untried.size))]
+    pieces = choices[untried.swap_remove(rng.below(untried.size))]
     var fitting = List<Int>()
     for index, piece in pieces {
       invariant every at in fitting { 0 <= at < index and fits(pieces[at]) }
-      invariant if fitting.is_empty() {
-        every at in 0..index { not fits(pieces[at]) }
-      }
+      invariant every at in 0..index { fitting.has(at) or not fits(pieces[at]) }
 
       if fits(piece) { fitting.push(index) }
     }
 
     while not fitting.is_empty() {
+      invariant every at in fitting { 0 <= at < pieces.size and fits(pieces[at]) }
+      invariant every at, piece in pieces {
+        fitting.has(at) or not (fits(piece) and is_wanted(piece))
+      }
+
       index = fitting.swap_remove(rng.below(fitting.size))
       if is_wanted(pieces[index]) { return pieces[index] }
     }
@@ -394,6 +414,8 @@ spec fn Parts.are_sound(self) -> Bool {
     and are_allowed_strokes(@placed_strokes, @style)
     and @placed_motifs.size == @motifs.size
     and every i, pieces in @placed_motifs { are_positions_of(@motifs[i], pieces, @style) }
+    and all_join(@starts.by_motif, @habits)
+    and carry_motifs(@starts.by_motif, @style, @motifs)
 }
 
 // Sound parts allow only a draft that's well drawn.
@@ -409,11 +431,11 @@ spec fn are_positions_of(motif: Motif, pieces: [Piece], style: Style) -> Bool {
 }
 
 // Each piece is one allowed stroke, and at least one of them can start a character.
-spec fn are_allowed_strokes(shapes: [Placements], style: Style) -> Bool {
-  (every pieces in shapes {
+pub spec fn are_allowed_strokes(choices: [Placements], style: Style) -> Bool {
+  (every pieces in choices {
     every piece in pieces { piece.strokes.size == 1 and is_part(piece.strokes, style) }
   })
-    and any pieces in shapes {
+    and any pieces in choices {
       any piece in pieces { joins_habits(piece.strokes, style) }
     }
 }

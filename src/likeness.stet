@@ -50,15 +50,31 @@ pub fn Outline.of(segments: [Segment], mirrors: [Mirror]) -> Outline {
   claim if all_differ(as_lines(segments)) { result.shows(as_lines(segments), mirrors) }
 
   ink = Ink.of(segments)
+  images = images_of(segments, mirrors)
+  proof repeats_leave_no_ink(ink, as_lines(segments), lines)
+  proof bits_count_lines(ink, lines)
+  Outline { ink, size: ink.size(), images, lines: proof_only(lines), mirrors: proof_only(mirrors) }
+}
+
+fn images_of(segments: [Segment], mirrors: [Mirror]) -> List<Image> {
+  spec lines = distinct(as_lines(segments))
+
+  claim result.size <= 3
+  claim every image in result {
+    mirrors.has(image.mirror) and image.ink.shows(posed(lines, flip(image.mirror)))
+  }
+
+  claim every mirror in mirrors {
+    any image in result { image.mirror == mirror }
+  }
+
   different = without_repeats(mirrors)
   images = different.map(mirror => Image.of(segments, mirror))
 
   // Each mirror has its image, which is slow to prove without this step.
   prove images.size == different.size
     and every i, mirror in different { images[i].mirror == mirror }
-  proof repeats_leave_no_ink(ink, as_lines(segments), lines)
-  proof bits_count_lines(ink, lines)
-  Outline { ink, size: ink.size(), images, lines: proof_only(lines), mirrors: proof_only(mirrors) }
+  images
 }
 
 fn Image.of(segments: [Segment], mirror: Mirror) -> Image {

@@ -139,7 +139,7 @@ proof fn chain_stays_whole(group: [Stroke], chain: [Stroke], count: Int) {
   if count > 0 { chain_stays_whole(group, chain, count - 1) }
 }
 
-proof fn more_strokes_keep_motifs(more: [Stroke], strokes: [Stroke], motifs: [Motif]) {
+pub proof fn more_strokes_keep_motifs(more: [Stroke], strokes: [Stroke], motifs: [Motif]) {
   require every stroke in strokes { more.has(stroke) }
   claim every motif in motifs {
     if has_motif(strokes, motif) { has_motif(more, motif) }
