@@ -5,6 +5,9 @@
   when a motif holds it, but a character has to have a motif (rule 5), and giving shapes can't alter
   them (rule 9). So such a motif is passed over while there's a better one. If there's none, as can
   happen with a `motif_count` of 1, every new character has a sign, and is reported.
+- **Does any program take an `Alphabet` apart by a pattern with no `..`?** Older programs should
+  still compile, but Stet has such a pattern name every field, and the shapes need a new one. So
+  `Alphabet { style, motifs, characters } = alphabet` now has to end in `..`.
 
 ## Rules that must always hold
 1. However I lay one character over another, in any mirror that I chose, they differ by at least my

@@ -3,7 +3,8 @@
 A Stet package that invents a script, for a game, a fictional map or a recognition experiment. You
 give it symbols with frequencies, a grid, the strokes it may use and some habits. It grows a
 character for each symbol from a few shared motifs, rejects lookalikes, and gives the simplest
-shapes to the commonest symbols. It uses no files, clock or random numbers of its own.
+ones to the commonest symbols. It can keep real letters and unwanted signs out. It uses no files,
+clock or random numbers of its own.
 
 ## Start here
 Add it to your project with `stet add PATH/TO/THIS/FOLDER local/alphabets`. Then:
@@ -63,6 +64,63 @@ such count when one is laid over the other at any offset of whole cells, as it i
 style's mirrors. The grid's edges play no part. Segments that overhang still count, and so do the
 habits'. A pair names a mirror only if that brings it closer than any plain slide does.
 
+## Shapes to avoid
+At any time, you can give an alphabet shapes to avoid. Do it before you grow any characters, since
+those that it already has are never altered.
+
+```stet
+import random
+import local/alphabets { Alphabet, Grid, Point, Shape, Stroke, Style, Symbol }
+import local/alphabets/stock
+
+fn main() {
+  style = Style { grid: Grid { columns: 3, rows: 3 }, strokes: stock.square }
+  box = Shape {
+    name: "box",
+    kind: :sign,
+    strokes: [Stroke { start: Point { x: 0, y: 0 }, moves: [:right, :down, :left, :up] }],
+  }
+
+  var rng = random.new(7), alphabet = Alphabet.new(style, edit rng)
+  _ = alphabet.avoid(stock.latin_letters + stock.signs + [box])
+  _ = alphabet.extend(["ka", "ri", "zho"].map(name => Symbol { name, frequency: 1.0 }), edit rng)
+
+  clashes = alphabet.clashes()
+  for clash in clashes { Console.print("{clash.symbol} clashes with {clash.shape}") }
+  Console.print("{clashes.size} clashes")
+}
+```
+
+| Kind | A character clashes with it if |
+|-|-|
+| `:letter(margin)` | Their distance is less than the margin, which is 1 or more. |
+| `:sign` | At some offset, it has all of the sign's segments. |
+
+The style's mirrors and the habits' segments count for both. A shape can be anywhere on a 16 by 16
+grid, and needn't fit your grid, use your strokes or hold together.
+
+The search first avoids signs, then keeps characters apart, and then avoids letters. **Every symbol
+gets a character even if it clashes, and `extend` returns only shortfalls, so check `clashes()`.** A
+sign can't be avoided if it's in your habits, or in every one of the motifs.
+
+`stock.latin_letters` has 181 forms of the 26 capitals, the ten digits, and small b, d, h and q, at
+margin 1. **Only the listed forms are avoided,** so a character may still look like another, such as
+a round O or a pointed A. They're drawn in src/latin.stet, and have names such as `E 2x3`.
+- A, C, E, F, G, H, J, L, O, P, S, U, 0, 2 to 9, b, d, h and q come in upright and level lines, 1 and
+  2 cells wide and 2 and 3 tall, with any middle bar at each height. So do M, T, W, Y and a barred
+  I, which are always 2 wide, and 1 and a plain I, which have no width.
+- B, D, K, M, N, Q, R, V, W, X, Y and Z have one or two forms with diagonals. A square B, D or Z is
+  avoided as an 8, an O or a 2.
+
+`stock.signs` has the smallest upright swastika, turning each way. A larger or a tilted one isn't
+avoided.
+
+With both lists, 26 letters in a demo style take 5 to 10 ms, which is 3 to 5 times as long as with
+none. 3,000 characters on a 5 by 5 grid take about a quarter longer. Time grows in step with the
+number of shapes, and with 10,000 of them, 26 letters take 0.2 s. A margin that's out of reach is
+slow in the way that such a distance is: 0.1 s for 26 letters, and on the largest grid about half a
+second for each.
+
 ## Calls
 | Call | What it does |
 |-|-|
@@ -70,6 +128,8 @@ habits'. A pair names a mirror only if that brings it closer than any plain slid
 | `extend(batch, edit rng)` | Adds a character for each symbol, and returns the new pairs that fall short of `min_distance`. It fails on a repeated name, or a frequency that's negative or not finite. |
 | `characters`, `get(name)` | Each character has its `strokes` in pen order, its `segments`, and its `joins`: an `entry` and an `exit` to link it to its neighbors, and the `junctions` where its strokes meet. |
 | `shortfalls()` | Returns every pair that falls short. |
+| `avoid(shapes)` | Adds to the alphabet's `shapes`, and returns just the new ones' clashes. It refuses the whole list with a `ShapeError` if a shape has no strokes or an empty one, leaves the 16 by 16 grid, draws a segment twice or repeats a shape's name. |
+| `clashes()` | Returns every clash, by character and then by shape. Each has the names of its `symbol` and `shape`, their `distance` if it's a letter, and a `mirror` if no plain slide does as well. |
 | `most_similar(count)` | Returns the table of closest pairs, each with its distance and any mirror. |
 | `to_json()`, `Alphabet.from_json(text)` | Save an alphabet and load it, to extend it later. Keep this and not just a seed, since a later version may grow other characters from the same seed. |
 | `svg.chart(alphabet)`, `svg.writing(alphabet, words)`, `svg.path_data(strokes)` | Draw all the characters, a line of words, or one path. |
@@ -81,8 +141,8 @@ wider ones, such as emoji or some ligatures, can still overlap or be cut off. Ea
 strokes are centered over its name.
 
 The search is random and not exhaustive, so a shortfall doesn't show that no better alphabet exists.
-Try a larger grid, more strokes or motifs, or another seed. Nothing is compared with real scripts,
-so a simple character may happen to look like a real letter.
+Try a larger grid, more strokes or motifs, or another seed. Nothing is compared with real scripts
+unless you give shapes to avoid.
 
 26 letters in a demo style take 2 to 5 ms. 3,000 characters in `stock.square` on a 5 by 5 grid take
 2 s at the default distance, 5 s at distance 3 with one mirror, and 15 s at distance 5 with all
@@ -93,6 +153,9 @@ to 6 s.
 A file from an earlier version loads with the very same characters and motifs. But it may show new
 shortfalls, since those versions only counted slides that stayed on the grid. `shortfalls` lists
 them, and a later `extend` returns only pairs that have a new character.
+
+A file keeps the shapes, and one from before there were any loads with none. A bad shape is refused
+with a `json.Error`. Earlier versions can load a file only if it has no shapes.
 
 Nothing limits the lists in a saved file. Loading takes memory in proportion to the file, but a file
 that's made to be slow can be slow to load: 1 MB of repeated habits and characters takes 2 s, and
@@ -106,9 +169,15 @@ These hold on every grid, for batches of any size, and are about the `strokes` t
   names a mirror only if that gives the distance and no plain slide does.
 - `most_similar` lists the closest pairs, closest first, once each and with their exact distances.
 - Within one batch, a more frequent symbol never gets more segments than a rarer one.
-- Extending an alphabet never alters its existing characters, its motifs or its style.
+- Extending an alphabet never alters its existing characters, its motifs, its shapes or its style.
+- `clashes` lists every character and shape that clash, once each, and nothing else, whichever came
+  first. So does `avoid`, for the shapes that it adds. A letter's distance is exact. A mirror is
+  named only if it gives that distance, or finds that sign, and no plain slide does.
+- `avoid` never alters the characters, the motifs, the style or an earlier shape. It refuses a list
+  exactly when a shape is badly drawn or repeats a name, and nothing changes then. Otherwise it
+  keeps each shape just as it was given.
 - What `to_json` saves is never refused by `from_json`, and loads as the very same alphabet. So
-  extending it in a later run never alters its characters either.
+  extending it in a later run never alters its characters or shapes either.
 - Each character that `extend` grows has all of the habits and one of the motifs, and otherwise uses
   only allowed strokes. Every stroke is linked by shared anchors to a habit, or with no habits, to
   all of the others.
@@ -139,12 +208,16 @@ up to 16 by 16, and in batches of up to 70. They check them against a slow model
 rules above a second time. Only tests cover these:
 - That the search finds distinct characters when there's room. The proofs would allow one that
   always fell short, as long as it said so.
+- That the search steers clear of shapes, and in what order. Again, the proofs only say that it
+  can't hide a clash.
+- What's in the ready-made lists, and that with no shapes a seed grows what it did before.
 - That the same random numbers give the same alphabet, though the compiler does check that growing
   one reads nothing but its arguments.
 - The order of a character's strokes, which anchors are its entry, exit and junctions, and that with
   no habits it sits at the top left.
-- The order of a batch's characters, of the shortfalls, and of equally similar pairs.
-- Which of two equally close mirrors is named, and which reason a refusal gives.
+- The order of a batch's characters, of the shortfalls, of the clashes, and of equally similar pairs.
+- Which mirror is named if two are equally close or both find a sign, and which reason a refusal gives.
 - SVG, including a chart's layout.
-- That 3,000 characters on a 5 by 5 grid take under half a minute, in one style.
+- That 3,000 characters on a 5 by 5 grid take under half a minute, in one style, and that 26
+  letters in Seal take under half a second with both lists.
 - That loading or refusing a saved file takes little memory, even if one of its lists is long.

@@ -1,5 +1,5 @@
 #!/bin/sh
-# Proves and runs the README's example in a project of its own. A claim can pass here and still
+# Proves and runs the README's examples in a project of their own. A claim can pass here and still
 # stop a user's release, as a `proved require` on a `pub` function may.
 set -eu
 
@@ -10,7 +10,15 @@ trap 'rm -rf "$work"' EXIT
 stet new "$work/user" tool empty
 cd "$work/user"
 stet add "$package" local/alphabets
-sed -n '/^```stet/,/^```$/p' "$package/README.md" | grep -v '^```' > src/main.stet
-stet prove
-stet run src/main.stet > "$work/printed"
+
+run_example() {
+  awk -v wanted="$1" '/^```$/ { on = 0 } on; /^```stet/ { on = ++seen == wanted }' \
+    "$package/README.md" > src/main.stet
+  stet prove
+  stet run src/main.stet > "$work/printed"
+}
+
+run_example 1
 test "$(cut -d: -f1 "$work/printed" | tr '\n' ' ')" = "ka ri zho "
+run_example 2
+test "$(cat "$work/printed")" = "0 clashes"

@@ -1,5 +1,6 @@
 #!/bin/sh
-# Grows 3,000 characters on a 5 by 5 grid, which has to take under half a minute.
+# Grows 3,000 characters on a 5 by 5 grid, which has to take under half a minute. Then grows 26
+# letters with both ready-made lists in Seal, the slowest demo style, in under half a second.
 set -eu
 
 package=$PWD
@@ -28,3 +29,22 @@ stet build -o "$work/grow"
 started=$(date +%s)
 test "$("$work/grow")" = "3000 characters, 0 shortfalls"
 test $(($(date +%s) - started)) -lt 30
+
+cat > src/main.stet <<'END'
+import random
+import local/alphabets { Alphabet, Grid, Style, Symbol }
+import local/alphabets/stock
+
+fn main() {
+  grid = Grid { columns: 4, rows: 4 }
+  style = Style { grid, strokes: stock.square, min_distance: 5, mirrors: [:left_right] }
+  started = Clock.monotonic()
+  var rng = random.new(1), alphabet = Alphabet.new(style, edit rng)
+  _ = alphabet.avoid(stock.latin_letters + stock.signs)
+  _ = alphabet.extend(List.filled_by(26, i => Symbol { name: "{i}", frequency: F64(i) }), edit rng)
+  Console.print("{alphabet.clashes().size} clashes, in time: {Clock.monotonic() - started < 500ms}")
+}
+END
+
+stet build -o "$work/avoid"
+test "$("$work/avoid")" = "0 clashes, in time: true"
