@@ -37,9 +37,7 @@ pub type Outline {
   claim every image in @images {
     @mirrors.has(image.mirror) and image.ink.shows(posed(@lines, flip(image.mirror)))
   }
-  claim every mirror in @mirrors {
-    any image in @images { image.mirror == mirror }
-  }
+  claim cover(@images, @mirrors)
   // Whatever the style says, there are only three mirrors.
   claim @images.size <= 3
 
@@ -59,13 +57,9 @@ pub fn Outline.of(segments: [Segment], mirrors: [Mirror]) -> Outline {
 fn images_of(segments: [Segment], mirrors: [Mirror]) -> List<Image> {
   spec lines = distinct(as_lines(segments))
 
-  claim result.size <= 3
+  claim result.size <= 3 and cover(result, mirrors)
   claim every image in result {
     mirrors.has(image.mirror) and image.ink.shows(posed(lines, flip(image.mirror)))
-  }
-
-  claim every mirror in mirrors {
-    any image in result { image.mirror == mirror }
   }
 
   different = without_repeats(mirrors)
@@ -195,6 +189,12 @@ spec fn flip(mirror: Mirror?) -> Pose {
   dx = if mirror is some(:left_right | :half_turn) { max_side - 1 } else { 0 }
   dy = if mirror is some(:top_bottom | :half_turn) { max_side - 1 } else { 0 }
   Pose { mirror, dx, dy }
+}
+
+spec fn cover(images: [Image], mirrors: [Mirror]) -> Bool {
+  every mirror in mirrors {
+    any image in images { image.mirror == mirror }
+  }
 }
 
 pub spec fn Outline.shows(self, lines: [Line], mirrors: [Mirror]) -> Bool {
