@@ -37,7 +37,6 @@ pub type Outline {
   claim every image in @images {
     @mirrors.has(image.mirror) and image.ink.shows(posed(@lines, flip(image.mirror)))
   }
-  claim cover(@images, @mirrors)
   // Whatever the style says, there are only three mirrors.
   claim @images.size <= 3
 
@@ -45,30 +44,19 @@ pub type Outline {
 pub fn Outline.of(segments: [Segment], mirrors: [Mirror]) -> Outline {
   spec lines = distinct(as_lines(segments))
 
+  claim result.has_every_image()
   claim if all_differ(as_lines(segments)) { result.shows(as_lines(segments), mirrors) }
 
   ink = Ink.of(segments)
-  images = images_of(segments, mirrors)
-  proof repeats_leave_no_ink(ink, as_lines(segments), lines)
-  proof bits_count_lines(ink, lines)
-  Outline { ink, size: ink.size(), images, lines: proof_only(lines), mirrors: proof_only(mirrors) }
-}
-
-fn images_of(segments: [Segment], mirrors: [Mirror]) -> List<Image> {
-  spec lines = distinct(as_lines(segments))
-
-  claim result.size <= 3 and cover(result, mirrors)
-  claim every image in result {
-    mirrors.has(image.mirror) and image.ink.shows(posed(lines, flip(image.mirror)))
-  }
-
   different = without_repeats(mirrors)
   images = different.map(mirror => Image.of(segments, mirror))
 
   // Each mirror has its image, which is slow to prove without this step.
   prove images.size == different.size
     and every i, mirror in different { images[i].mirror == mirror }
-  images
+  proof repeats_leave_no_ink(ink, as_lines(segments), lines)
+  proof bits_count_lines(ink, lines)
+  Outline { ink, size: ink.size(), images, lines: proof_only(lines), mirrors: proof_only(mirrors) }
 }
 
 fn Image.of(segments: [Segment], mirror: Mirror) -> Image {
@@ -100,11 +88,13 @@ fn without_repeats(mirrors: [Mirror]) -> List<Mirror> {
 // Returns none if the two differ by `limit` or more, which takes far less work to find out. Only
 // this one is moved, since moving the other would give the same overlays.
 pub fn Outline.likeness_below(self, other: Outline, limit: Int) -> Likeness? {
-  claim if result is some(found) {
-    0 <= found.distance < limit
-      and is_exact(@lines, other.lines, @mirrors, found.distance, found.mirror)
-  } else {
-    differ_by(@lines, other.lines, @mirrors, limit)
+  claim if @has_every_image() {
+    if result is some(found) {
+      0 <= found.distance < limit
+        and is_exact(@lines, other.lines, @mirrors, found.distance, found.mirror)
+    } else {
+      differ_by(@lines, other.lines, @mirrors, limit)
+    }
   }
 
   // So a limit that's out of reach leaves no pair out.
@@ -135,7 +125,7 @@ pub fn Outline.likeness_below(self, other: Outline, limit: Int) -> Likeness? {
   }
 
   distance = total - 2 * most
-  proof one_way_is_enough(a, b, @mirrors, distance)
+  proof if @has_every_image() { one_way_is_enough(a, b, @mirrors, distance) }
   if most == too_few { return none }
 
   // A mirror beats every plain slide, whichever of the two is moved.
@@ -145,16 +135,21 @@ pub fn Outline.likeness_below(self, other: Outline, limit: Int) -> Likeness? {
 
 // Looks for all of this one's segments in the other, as they are and then in each mirror.
 pub fn Outline.find_in(self, whole: Outline) -> Sighting? {
-  claim if result is some(found) {
-    is_found_by(@lines, whole.lines, @mirrors, found.mirror)
-  } else {
-    not is_within(@lines, whole.lines, @mirrors)
+  claim if @has_every_image() {
+    if result is some(found) {
+      is_found_by(@lines, whole.lines, @mirrors, found.mirror)
+    } else {
+      not is_within(@lines, whole.lines, @mirrors)
+    }
   }
 
   plain = @ink.most_shared(whole.ink, @size - 1)
   proof sharing_all_is_fitting(@ink, whole.ink, @lines, whole.lines, none, plain)
   if plain == @size { return Sighting { mirror: none } }
-  for image in @images {
+  for done, image in @images {
+    // No mirror so far finds it.
+    invariant every one in @images[..done] { not fits_inside(@lines, whole.lines, one.mirror) }
+
     shared = image.ink.most_shared(whole.ink, @size - 1)
     proof sharing_all_is_fitting(image.ink, whole.ink, @lines, whole.lines, image.mirror, shared)
     if shared == @size { return Sighting { mirror: image.mirror } }
@@ -191,14 +186,15 @@ spec fn flip(mirror: Mirror?) -> Pose {
   Pose { mirror, dx, dy }
 }
 
-spec fn cover(images: [Image], mirrors: [Mirror]) -> Bool {
-  every mirror in mirrors {
-    any image in images { image.mirror == mirror }
-  }
+pub spec fn Outline.shows(self, lines: [Line], mirrors: [Mirror]) -> Bool {
+  @lines == lines and @mirrors == mirrors and @has_every_image()
 }
 
-pub spec fn Outline.shows(self, lines: [Line], mirrors: [Mirror]) -> Bool {
-  @lines == lines and @mirrors == mirrors
+// Every outline has. As a claim on the type, this was proved in some runs and not in others.
+spec fn Outline.has_every_image(self) -> Bool {
+  every mirror in @mirrors {
+    any image in @images { image.mirror == mirror }
+  }
 }
 
 spec fn share_at_most(a: [Line], b: [Line], mirror: Mirror?, most: Int) -> Bool {
