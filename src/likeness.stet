@@ -54,6 +54,8 @@ pub fn Outline.of(segments: [Segment], mirrors: [Mirror]) -> Outline {
   // Each mirror has its image, which is slow to prove without this step.
   prove images.size == different.size
     and every i, mirror in different { images[i].mirror == mirror }
+
+  // A segment that's listed twice sets just one bit.
   proof repeats_leave_no_ink(ink, as_lines(segments), lines)
   proof bits_count_lines(ink, lines)
   Outline { ink, size: ink.size(), images, lines: proof_only(lines), mirrors: proof_only(mirrors) }
@@ -271,9 +273,4 @@ proof fn sharing_all_is_fitting(
   claim (most == part.size) == fits_inside(part, whole, mirror)
 
   slides_cover_poses(moving, still, part, whole, mirror, part.size - 1, most)
-  prove every pose: Pose {
-    segments_shared(posed(part, pose), whole) <= part.size
-      and (segments_shared(posed(part, pose), whole) == part.size)
-        == every line in posed(part, pose) { whole.has(line) }
-  }
 }

@@ -45,7 +45,6 @@ fn with_fewest_signs(habits: Draft, motifs: [Placements], avoided: Avoided) -> S
 
     var kept = List<Piece>()
     for piece in pieces {
-      invariant all_join(by_motif, habits) and every one in by_motif { are_among(one, motifs) }
       invariant are_among(kept, motifs)
         and every one in kept { can_join(habits.strokes, one.strokes) }
 
@@ -69,11 +68,7 @@ fn with_link(motif: Piece, habits: Draft, strokes: [Placements], avoided: Avoide
   alone = Draft.of(motif.strokes)
   var best = copy motif, fewest = Int.max_value()
   for links in strokes {
-    invariant stands_in_for(best, motif, strokes)
-
     for link in links {
-      invariant stands_in_for(best, motif, strokes)
-
       if not (habits.can_add(link) and alone.can_add(link)) { continue }
       linked = Piece.of(copy motif.strokes + link.strokes)
       proof linking_keeps_motif(linked, motif, link, strokes)
