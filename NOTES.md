@@ -36,8 +36,8 @@
   that's a closed loop may start at any of its strokes.
 - Characters join at the ends of the first habit that runs along the line of writing. With no such
   habit, or at an end that a redrawn character doesn't reach, they join at their first and last
-  anchors in that direction. Where several tie, the entry is the top or left one, and the exit is the
-  bottom or right one.
+  anchors in that direction. Where several tie, the entry is the top or left one, and the exit is
+  the bottom or right one.
 - In a style with such a habit, `svg.writing` links two characters of a word if the first one's exit
   is level with the second one's entry. It always is, unless one was redrawn by hand.
 - Strokes that cross inside a cell make no junction, since there's no anchor there.

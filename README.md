@@ -106,9 +106,9 @@ sign can't be avoided if it's in your habits, or in every one of the motifs.
 `stock.latin_letters` has 181 forms of the 26 capitals, the ten digits, and small b, d, h and q, at
 margin 1. **Only the listed forms are avoided,** so a character may still look like another, such as
 a round O or a pointed A. They're drawn in src/latin.stet, and have names such as `E 2x3`.
-- A, C, E, F, G, H, J, L, O, P, S, U, 0, 2 to 9, b, d, h and q come in upright and level lines, 1 and
-  2 cells wide and 2 and 3 tall, with any middle bar at each height. So do M, T, W, Y and a barred
-  I, which are always 2 wide, and 1 and a plain I, which have no width.
+- A, C, E, F, G, H, J, L, O, P, S, U, 0, 2 to 9, b, d, h and q come in upright and level lines, 1
+  and 2 cells wide and 2 and 3 tall, with any middle bar at each height. So do M, T, W, Y and a
+  barred I, which are always 2 wide, and 1 and a plain I, which have no width.
 - B, D, K, M, N, Q, R, V, W, X, Y and Z have one or two forms with diagonals. A square B, D or Z is
   avoided as an 8, an O or a 2.
 
@@ -215,8 +215,10 @@ rules above a second time. Only tests cover these:
   one reads nothing but its arguments.
 - The order of a character's strokes, which anchors are its entry, exit and junctions, and that with
   no habits it sits at the top left.
-- The order of a batch's characters, of the shortfalls, of the clashes, and of equally similar pairs.
-- Which mirror is named if two are equally close or both find a sign, and which reason a refusal gives.
+- The order of a batch's characters, of the shortfalls, of the clashes, and of equally similar
+  pairs.
+- Which mirror is named if two are equally close or both find a sign, and which reason a refusal
+  gives.
 - SVG, including a chart's layout.
 - That 3,000 characters on a 5 by 5 grid take under half a minute, in one style, and that 26
   letters in Seal take under half a second with both lists.
