@@ -1,13 +1,14 @@
 # Notes
 
 ## Open questions
-- **What should happen if every motif holds a sign?** Growing should steer clear of a shape even
-  when a motif holds it, but a character has to have a motif (rule 5), and giving shapes can't alter
-  them (rule 9). So such a motif is passed over while there's a better one. If there's none, as can
-  happen with a `motif_count` of 1, every new character has a sign, and is reported.
-- **Does any program take an `Alphabet` apart by a pattern with no `..`?** Older programs should
-  still compile, but Stet has such a pattern name every field, and the shapes need a new one. So
-  `Alphabet { style, motifs, characters } = alphabet` now has to end in `..`.
+- **May a regrown character break the order of sizes in its batch?** The ticket on regrowing doesn't
+  name rule 2, and all of its cases have one frequency, so the rule is kept. The new character is no
+  smaller than a more frequent symbol's in its batch, and no larger than a rarer one's. If the
+  search finds only other sizes, the symbol keeps its old character.
+- **Should an alphabet record its batches?** No saved file does, so regrowing goes by the order of
+  the symbols, and takes a batch to end only where the frequency rises. Within that, any two
+  characters whose sizes are in order stay in order. So if a later batch starts no more frequent
+  than the last one ended, regrowing has fewer sizes to choose from than rule 2 would allow.
 
 ## Rules that must always hold
 1. However I lay one character over another, in any mirror that I chose, they differ by at least my
@@ -24,6 +25,10 @@
    character came first.
 9. Giving shapes never alters my characters or motifs, and a list that's refused changes nothing. No
    later call, saving or loading loses or alters a shape.
+10. Regrowing alters no other character, and no symbol, motif, shape or style. If it's refused or
+    finds nothing, my alphabet is just as it was.
+11. A character that has just been regrown is in no shortfall and no clash. It differs from the one
+    that it replaced by my least distance, and by at least 1.
 
 ## Other rules
 - Two characters that differ only in how they bend are lookalikes, and a leaf of two curves in one
@@ -44,11 +49,11 @@
 - With no habits, a character sits against the grid's top and left edges.
 - Symbols of equal frequency keep the order in which they were given.
 - Pairs of equal distance are in order of their later character, and then of their earlier one.
-- A symbol still gets a character when the search falls short, even if it's a copy of another. The
-  search still avoids letters, and then favors large drawings, so that copies stay with the rare
+- A new symbol still gets a character when the search falls short, even if it's a copy of another.
+  The search still avoids letters, and then favors large drawings, so that copies stay with the rare
   symbols. They aren't spread out, though the shortfalls then grow with the square of the copies.
-- The search first avoids signs, then keeps characters apart, and then avoids letters. It goes by
-  how many signs or letters a character clashes with, and not by how near it is to a letter.
+- Extending first avoids signs, then keeps characters apart, and then avoids letters. It goes by how
+  many signs or letters a character clashes with, and not by how near it is to a letter.
 - Loading refuses a character that's empty, off the grid or retraced. It accepts one that was
   redrawn by hand outside the style's strokes or habits. It also accepts more motifs than
   `motif_count`, and motifs of more than two strokes.
@@ -59,3 +64,6 @@
 - If a list has several bad shapes, the first is named. Two shapes may have the same strokes, and a
   character then clashes with each.
 - Every chart centers each character's strokes over its name.
+- A regrown character may start from any motif, and needn't keep the old one's.
+- With a least distance of 0, a regrown character may be a copy of another symbol's.
+- Regrowing that finds nothing may still use random numbers, so another try may find something.
