@@ -71,6 +71,12 @@ SymbolError is Shown {
   }
 }
 
+pub data UnknownSymbol { name: Text }
+
+UnknownSymbol is Shown {
+  fn text(self) -> Text { "the alphabet has no symbol \"{@name}\"" }
+}
+
 pub type Alphabet {
   pub readonly style: Style,
   // Every character is grown around at least one of these.

@@ -15,11 +15,7 @@ const character_gap = 1
 const word_gap = 2
 
 pub type Columns = Int where it >= 1
-pub data UnknownSymbol { name: Text }
-
-UnknownSymbol is Shown {
-  fn text(self) -> Text { "the alphabet has no symbol \"{@name}\"" }
-}
+pub type UnknownSymbol = alphabets.UnknownSymbol
 
 // Returns the `d` attribute of a path that draws these strokes in order, measured in cells.
 pub fn path_data(strokes: [Stroke]) -> Text { placed_path(strokes, start => "{start.x} {start.y}") }
