@@ -19,6 +19,7 @@ import ./src/pairs {
   are_the_closest, are_the_shortfalls, can_compare, find_most_similar, find_shortfalls, outlines_of,
 }
 import ./src/pen { joins_of }
+import ./src/regrowth { regrown }
 import ./src/rules { are_valid_motifs, is_clean, is_well_drawn }
 import ./src/saving { Saved, SavedCharacter, is_sound, read_saved }
 import ./src/shapes { are_valid_shapes, check_shapes }
@@ -106,14 +107,17 @@ pub type Alphabet {
     one.symbol.frequency.is_finite() and one.symbol.frequency >= 0.0
   }
   claim are_valid_shapes(@shapes)
-  // No method alters the style, the motifs, or a character or shape that's already there.
+  // No method alters the style, the motifs, or a shape that's already there.
   claim every pub method {
     identical(@style, old @style)
       and identical(@motifs, old @motifs)
-      and @characters.size >= old @characters.size
-      and identical(@characters[..old @characters.size], old @characters)
       and @shapes.size >= old @shapes.size
       and @shapes[..old @shapes.size] == old @shapes
+  }
+  // Only regrowing alters a character that's already there.
+  claim every pub method except [regrow] {
+    @characters.size >= old @characters.size
+      and identical(@characters[..old @characters.size], old @characters)
   }
 
 // Returns an alphabet that has its motifs, but no characters yet.
@@ -172,6 +176,15 @@ pub fn Alphabet.extend(edit self, batch: [Symbol], edit rng: Rng) -> List<Pair> 
   @characters.append(assign(batch, drawings, @style))
   prove can_compare(@characters)
   find_shortfalls(@characters, @style, first_new)
+}
+
+// Gives one symbol a new character, which is unlike its old one and in no shortfall or clash.
+// Returns false if the search finds none, and the symbol then keeps its old one.
+pub fn Alphabet.regrow(edit self, name: Str, edit rng: Rng) -> Bool fails UnknownSymbol
+    uses nothing {
+  at = @characters.find_where(one => one.symbol.name == name) else fail UnknownSymbol { name }
+  @characters[at] = regrown(@characters, at, @style, @motifs, @shapes, edit rng) else return false
+  true
 }
 
 // Returns the character of the symbol with this name.

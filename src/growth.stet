@@ -2,6 +2,7 @@
 // or clear of the shapes: the alphabet ranks it by size, and finds shortfalls and clashes itself.
 import random { Rng }
 import ./avoided { Avoided }
+import ./batches { Sizes }
 import ./draft { Draft, Piece, placements }
 import ./drawing { box_decides_fit, can_join }
 import ./geometry { Offset }
@@ -31,6 +32,9 @@ const drafts_per_motif = 8
 // A round grows drafts from one motif. If none is distinct, the next round takes the next motif.
 const drafts_per_round = 24
 const max_rounds = 8
+
+// A replacement gets more rounds, since it may have to be of one exact size.
+const max_replacement_rounds = 16
 
 // After its first motif, a draft grows by another one time in this many, and otherwise by a stroke.
 const motif_odds = 4
@@ -149,6 +153,31 @@ pub fn grow_drawings(
   drawings
 }
 
+// Returns a drawing in pen order that's one of the `sizes`, is `goal` or more from each of `taken`,
+// and clashes with no shape. It settles for nothing less.
+pub fn grow_replacement(
+  style: Style,
+  motifs: [Motif],
+  shapes: [Shape],
+  taken: [Outline],
+  goal: Size,
+  sizes: Sizes,
+  edit rng: Rng,
+) -> List<Stroke>? {
+  parts = Parts.of(style, motifs, shapes)
+  if parts.starts.signs > 0 { return none }
+
+  // The first motif is random, or every replacement in an alphabet would start from the same one.
+  first = rng.below(parts.starts.by_motif.size)
+  for round in 0..max_replacement_rounds {
+    turn = (first + round) % parts.starts.by_motif.size
+    draft = search_for_suitable(parts, turn, taken, goal, sizes, edit rng) else continue
+    return in_pen_order(draft.strokes, style)
+  }
+
+  none
+}
+
 // All that the characters of one style are built from.
 data Parts {
   style: Style,
@@ -241,6 +270,37 @@ fn wins_tie(draft: Draft, letters: Int, cost: Int, best: Candidate, goal: Int) -
   } else {
     draft.segments.size > best.draft.segments.size
   }
+}
+
+// Grows a round of drafts from one motif, and returns the least awkward that has no fault.
+fn search_for_suitable(
+  parts: Parts,
+  motif: Int,
+  taken: [Outline],
+  goal: Size,
+  sizes: Sizes,
+  edit rng: Rng,
+) -> Draft? {
+  style = parts.style
+  var best: Draft? = none, best_cost = Int.max_value()
+  for _ in 0..drafts_per_round {
+    var draft = parts.start(motif, edit rng)
+    while draft.segments.size <= sizes.most {
+      finished = settled(draft, style)
+      cost = awkwardness(finished, style.grid)
+      if cost >= best_cost { break }
+      if draft.segments.size >= sizes.least
+          and clearance(finished, style, taken, goal, goal) == goal
+          and parts.avoided.count_letters(finished) == 0 {
+        (best, best_cost) = (finished, cost)
+        break
+      }
+
+      if not parts.grow(edit draft, edit rng) { break }
+    }
+  }
+
+  best
 }
 
 // Draws the habits and one motif.

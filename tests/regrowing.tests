@@ -1,0 +1,142 @@
+// Regrows one character at a time, in alphabets that were grown or drawn by hand.
+import json
+import random
+import ../alphabets {
+  Alphabet, Grid, Move, Pair, Point, Shape, Stroke, Style, Symbol, UnknownSymbol,
+}
+import ../src/model
+import ../src/saving { Saved, SavedCharacter }
+import ../stock
+import ../svg
+
+fn plain() -> Style {
+  Style { grid: Grid { columns: 3, rows: 3 }, strokes: stock.square }
+}
+
+fn tiny() -> Style {
+  Style { grid: Grid { columns: 2, rows: 2 }, strokes: [[:down], [:right]], min_distance: 1 }
+}
+
+fn temple() -> Style {
+  Style {
+    grid: Grid { columns: 3, rows: 4 },
+    strokes: stock.rounded,
+    habits: [:headline],
+    min_distance: 3,
+    mirrors: [:left_right],
+  }
+}
+
+fn path(x: Int, y: Int, take moves: List<Move>) -> Stroke {
+  Stroke { start: Point { x, y }, moves }
+}
+
+// The symbols are named by their places, and all have the same frequency.
+fn grown(style: Style, count: Size, edit rng: random.Rng) -> Alphabet {
+  var alphabet = Alphabet.new(style, edit rng)
+  _ = alphabet.extend(List.filled_by(count, i => Symbol { name: "{i}", frequency: 1.0 }), edit rng)
+  alphabet
+}
+
+fn drawn(style: Style, characters: [(Text, Stroke)], edit rng: random.Rng) -> Alphabet {
+  Alphabet.from_json(json.encode(Saved {
+    style,
+    motifs: Alphabet.new(style, edit rng).motifs,
+    characters: characters.map(((name, stroke)) => SavedCharacter {
+      symbol: Symbol { name, frequency: 1.0 },
+      strokes: [stroke],
+    }),
+  }))
+}
+
+fn with_twins(edit rng: random.Rng) -> Alphabet {
+  ell = path(0, 0, [:down, :down, :right])
+  drawn(plain(), [("a", ell), ("b", ell), ("c", path(0, 0, [:right, :down, :left, :up]))], edit rng)
+}
+
+test "regrowing one of two twins mends their shortfall, and alters nothing else" {
+  var rng = random.new(each(1..=5))
+  before = with_twins(edit rng)
+  expect before.shortfalls() == [Pair { first: "a", second: "b", distance: 0, mirror: none }]
+
+  var alphabet = copy before, again = copy before, same_rng = copy rng
+  expect alphabet.regrow("b", edit rng)
+  expect alphabet.shortfalls().is_empty()
+  expect alphabet.characters.map(one => one.symbol) == before.characters.map(one => one.symbol)
+  expect alphabet.get("a") == before.get("a") and alphabet.get("c") == before.get("c")
+  expect Alphabet.from_json(alphabet.to_json()) == alphabet
+  expect again.regrow("b", edit same_rng) and again == alphabet
+}
+
+test "charts and writing show the new character" {
+  var rng = random.new(1)
+  before = with_twins(edit rng)
+  var alphabet = copy before
+  expect alphabet.regrow("b", edit rng)
+  expect svg.chart(alphabet) != svg.chart(before)
+  expect svg.writing(alphabet, [["b"]]).contains(svg.path_data(alphabet.characters[1].strokes))
+  expect svg.writing(alphabet, [["a", "c"]]) == svg.writing(before, [["a", "c"]])
+}
+
+test "the one drawing that's left is found, and the replaced one is forgotten" {
+  var rng = random.new(each(1..=2)), alphabet = grown(tiny(), 8, edit rng)
+  rng = random.new(each(1..=10))
+  before = alphabet.characters
+  expect alphabet.shortfalls().is_empty() and alphabet.regrow("0", edit rng)
+  expect before.all(one => model.distance(one.strokes, alphabet.characters[0].strokes, []) >= 1)
+  expect alphabet.regrow("0", edit rng)
+  expect Set.of(alphabet.characters[0].segments) == Set.of(before[0].segments)
+}
+
+test "with every drawing taken, regrowing finds nothing and changes nothing" {
+  var rng = random.new(each(1..=2)), alphabet = grown(tiny(), 9, edit rng)
+  saved = alphabet.to_json()
+  expect not alphabet.regrow("{each(0..9)}", edit rng)
+  expect alphabet.to_json() == saved
+}
+
+test "regrowing finds nothing if the headline is a sign, and the clashes are still reported" {
+  var rng = random.new(1), alphabet = grown(temple(), 3, edit rng)
+  bar = Shape { name: "bar", kind: :sign, strokes: [path(0, 0, [:right, :right])] }
+  clashes = alphabet.avoid([bar])
+  before = alphabet
+  expect not alphabet.regrow("{each(0..3)}", edit rng)
+  expect clashes.size == 3 and alphabet.clashes() == clashes and alphabet == before
+}
+
+test "a character that was drawn without its headline is regrown with one" {
+  var rng = random.new(each(1..=5))
+  var alphabet = drawn(temple(), [("t", path(1, 0, [:down, :down]))], edit rng)
+  expect alphabet.regrow("t", edit rng)
+  t = alphabet.characters[0]
+  expect t.strokes.last() == path(0, 0, [:right, :right])
+  expect (t.joins.entry, t.joins.exit) == (Point { x: 0, y: 0 }, Point { x: 2, y: 0 })
+}
+
+test "with a least distance of 0, each new character still differs from the one before" {
+  var rng = random.new(each(1..=5))
+  var alphabet = grown(Style { ..plain(), min_distance: 0 }, 1, edit rng)
+  for _ in 0..20 {
+    before = alphabet.characters[0].strokes
+    expect alphabet.regrow("0", edit rng)
+    expect model.distance(before, alphabet.characters[0].strokes, []) >= 1
+  }
+}
+
+test "with a least distance of 0, it needn't differ from any other" {
+  var rng = random.new(1)
+  nine = grown(tiny(), 9, edit rng).to_json()
+  var alphabet = Alphabet.from_json(nine.replace(`"min_distance":1`, `"min_distance":0`))
+  expect alphabet.regrow("{each(0..9)}", edit rng)
+  expect alphabet.most_similar(1)[0].distance == 0
+}
+
+test "an unknown name is refused, even if a shape has it, and uses no random numbers" {
+  var rng = random.new(1), alphabet = grown(plain(), each(0, 3), edit rng)
+  zho = Shape { name: "zho", kind: :sign, strokes: [path(0, 0, [:down_right])] }
+  if each(false, true) { _ = alphabet.avoid([zho]) }
+  before = alphabet
+  var unused = copy rng
+  expect alphabet.regrow("zho", edit rng) fails UnknownSymbol { name: "zho" }
+  expect alphabet == before and rng.below(1 << 60) == unused.below(1 << 60)
+}
