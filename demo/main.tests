@@ -1,6 +1,7 @@
 import alphabets { Move, Point, Shape, Stroke }
 import codec
 import sha256
+import ../src/model
 
 test "each style gives 26 letters with no shortfall or clash" {
   (title, style) = styles()[each(0..4)]
@@ -78,4 +79,59 @@ test "with no shapes, a seed grows the alphabet that it did before there were an
 
   expect codec.hex(sha256.sha256(saved))
     == "93804e80f55a424bc7db50245ab61608aebe73398704c5bd444eee0dac1ae61a"
+}
+
+fn equal_letters() -> List<Symbol> { letters().map(symbol => Symbol { ..symbol, frequency: 1.0 }) }
+
+// Regrows each symbol in turn for the seeds 1 to 10, and returns how many got a new character.
+fn count_regrown(style: Style, batch: [Symbol]) -> Int {
+  var count = 0
+  for seed in 1..=10 {
+    var rng = random.new(seed), alphabet = Alphabet.new(style, edit rng)
+    _ = alphabet.avoid(stock.latin_letters + stock.signs)
+    _ = alphabet.extend(batch, edit rng)
+    for at, before in copy alphabet.characters {
+      name = before.symbol.name
+      if not alphabet.regrow(name, edit rng) { continue }
+      count += 1
+      after = alphabet.characters[at]
+      expect model.distance(before.strokes, after.strokes, style.mirrors) >= style.min_distance
+      expect alphabet.shortfalls().all(pair => pair.first != name and pair.second != name)
+      expect alphabet.clashes().all(clash => clash.symbol != name)
+      expect model.frequent_are_simpler(alphabet.characters)
+    }
+  }
+
+  count
+}
+
+test "in each style, at least 255 of 260 characters can be regrown" {
+  set_time_limit(120s)
+  expect count_regrown(styles()[each(0..4)].1, equal_letters()) >= 255
+}
+
+// The commonest few have to stay small, and there are few small drawings.
+test "with English frequencies, at least 215 of 260 can be, and their sizes stay in order" {
+  set_time_limit(120s)
+  expect count_regrown(styles()[each(0..4)].1, letters()) >= 215
+}
+
+test "regrowing mends the clashes with lists that came late, for at least 38 of 40 seeds" {
+  set_time_limit(120s)
+  plain = Style { grid: Grid { columns: 3, rows: 3 }, strokes: stock.square }
+  var mended = 0
+  for seed in 1..=40 {
+    var rng = random.new(seed), alphabet = Alphabet.new(plain, edit rng)
+    _ = alphabet.extend(equal_letters(), edit rng)
+    before = alphabet.characters
+    clashing = Set.of(alphabet.avoid(stock.latin_letters + stock.signs).map(clash => clash.symbol))
+    expect not clashing.is_empty()
+    for name in clashing { _ = alphabet.regrow(name, edit rng) }
+    if is_flawless(alphabet) { mended += 1 }
+    for at, one in before {
+      expect clashing.has(one.symbol.name) or alphabet.characters[at] == one
+    }
+  }
+
+  expect mended >= 38
 }

@@ -99,6 +99,11 @@ fn clash(character: Character, shape: Shape, mirrors: [Mirror]) -> Clash? {
   }
 }
 
+pub fn frequent_are_simpler(batch: [Character]) -> Bool {
+  sized = batch.map(one => (one.symbol.frequency, lines_of(one.strokes).size))
+  sized.all(a => sized.all(b => a.0 <= b.0 or a.1 <= b.1))
+}
+
 pub fn has_motif(drawing: [Stroke], motif: [Stroke]) -> Bool {
   drawing.any(stroke => {
     dx = stroke.start.x - motif[0].start.x
