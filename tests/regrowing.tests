@@ -131,6 +131,52 @@ test "with a least distance of 0, it needn't differ from any other" {
   expect alphabet.most_similar(1)[0].distance == 0
 }
 
+// Nine characters take every drawing, and the last of them is the box, which is the largest.
+fn lacking_the_box() -> Saved {
+  var rng = random.new(1)
+  nine = grown(tiny(), 9, edit rng)
+  eight =
+    nine.characters[..8].map(one => SavedCharacter { symbol: one.symbol, strokes: one.strokes })
+  Saved { style: tiny(), motifs: nine.motifs, characters: eight }
+}
+
+test "a symbol keeps its character if the only other is larger than a rarer symbol's" {
+  var saved = lacking_the_box(), rng = random.new(1)
+  saved.characters[0].symbol.frequency = 2.0
+  var alphabet = Alphabet.from_json(json.encode(saved))
+  expect not alphabet.regrow("0", edit rng) and alphabet.to_json() == json.encode(saved)
+  expect alphabet.regrow("1", edit rng) and alphabet.characters[1].segments.size == 4
+}
+
+test "a rarer symbol of an earlier batch sets no limit" {
+  var saved = lacking_the_box(), rng = random.new(1)
+  saved.characters.reverse()
+  saved.characters[7].symbol.frequency = 2.0
+  var alphabet = Alphabet.from_json(json.encode(saved))
+  expect alphabet.regrow("0", edit rng) and alphabet.characters[7].segments.size == 4
+}
+
+test "a replacement may start from any motif" {
+  motifs: List<List<Stroke>> = [
+    [path(0, 0, [:down])],
+    [path(0, 0, [:right])],
+    [path(0, 0, [:down, :down])],
+  ]
+  hook = SavedCharacter {
+    symbol: Symbol { name: "a", frequency: 1.0 },
+    strokes: [path(0, 0, [:down, :right, :up, :right, :down, :down])],
+  }
+
+  saved = json.encode(Saved { style: plain(), motifs, characters: [hook] })
+  replacements = List.filled_by(20, seed => {
+    var alphabet = Alphabet.from_json(saved), rng = random.new(seed)
+    expect alphabet.regrow("a", edit rng)
+    alphabet.characters[0].strokes
+  })
+
+  expect motifs.all(motif => replacements.has(motif))
+}
+
 test "an unknown name is refused, even if a shape has it, and uses no random numbers" {
   var rng = random.new(1), alphabet = grown(plain(), each(0, 3), edit rng)
   zho = Shape { name: "zho", kind: :sign, strokes: [path(0, 0, [:down_right])] }

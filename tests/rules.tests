@@ -59,14 +59,8 @@ test "shapes to avoid cost no rule, and no character has more signs than it must
   var rng = random.new(seed)
   style = style_from(recipe, Grid { columns, rows }, edit rng)
   var alphabet = start(style, edit rng) else return
-  var unaware = copy alphabet
-  _ = unaware.extend(List.filled_by(4, i => Symbol { name: "{i}", frequency: 1.0 }), edit rng)
-  shapes = unaware.characters.map(character => Shape {
-    name: character.symbol.name,
-    kind: if rng.below(2) == 0 { :sign } else { :letter(rng.between(1, 3)) },
-    strokes: rng.sample(character.strokes, rng.between(1, character.strokes.size)),
-  })
-
+  unaware = with_four_more(alphabet, edit rng)
+  shapes = shapes_cut_from(unaware.characters, edit rng)
   _ = alphabet.avoid(shapes)
   grown = check_growth(alphabet, [2, 1], edit rng)
   expect grown.shapes == shapes
@@ -78,6 +72,35 @@ test "shapes to avoid cost no rule, and no character has more signs than it must
     found = model.clashes([character], signs, style.mirrors).size
     expect possible.all(count => found <= count)
   }
+}
+
+fn with_four_more(take alphabet: Alphabet, edit rng: random.Rng) -> Alphabet {
+  _ = alphabet.extend(List.filled_by(4, i => Symbol { name: "{i}", frequency: 1.0 }), edit rng)
+  alphabet
+}
+
+fn shapes_cut_from(characters: [Character], edit rng: random.Rng) -> List<Shape> {
+  characters.map(character => Shape {
+    name: character.symbol.name,
+    kind: if rng.below(2) == 0 { :sign } else { :letter(rng.between(1, 3)) },
+    strokes: rng.sample(character.strokes, rng.between(1, character.strokes.size)),
+  })
+}
+
+test "regrowing keeps every rule, with shapes that came late" (
+  recipe: Recipe,
+  columns: SmallSide,
+  rows: SmallSide,
+  sizes: [Few; 2],
+  seed: Int,
+) {
+  var rng = random.new(seed)
+  style = style_from(recipe, Grid { columns, rows }, edit rng)
+  empty = start(style, edit rng) else return
+  var alphabet = check_growth(empty, [sizes[0] + 1, sizes[1]], edit rng)
+  shapes = shapes_cut_from(with_four_more(empty, edit rng).characters, edit rng)
+  _ = alphabet.avoid(shapes[..rng.below(3)])
+  check_regrowth(alphabet, sizes[0] + 1, 6, edit rng)
 }
 
 test "every size of grid keeps every rule" {
@@ -92,7 +115,7 @@ test "every size of grid keeps every rule" {
 
   for _ in 0..100 {
     alphabet = start(style_from(recipe, grid, edit rng), edit rng) else continue
-    _ = check_growth(alphabet, [5, 1], edit rng)
+    check_regrowth(check_growth(alphabet, [5, 1], edit rng), 5, 2, edit rng)
     return
   }
 
@@ -110,7 +133,8 @@ test "large batches of each stock set keep every rule" {
   }
 
   var rng = random.new(1)
-  _ = check_growth(Alphabet.new(style, edit rng), [70, 0, 30], edit rng)
+  alphabet = check_growth(Alphabet.new(style, edit rng), [70, 0, 30], edit rng)
+  check_regrowth(alphabet, 70, 20, edit rng)
 }
 
 // The last row and column are the last word of an Ink, and its top bits.
@@ -128,7 +152,7 @@ test "characters that fill the largest grid keep every rule" {
   }
 
   var rng = random.new(1)
-  _ = check_growth(Alphabet.new(style, edit rng), [8, 4], edit rng)
+  check_regrowth(check_growth(Alphabet.new(style, edit rng), [8, 4], edit rng), 8, 2, edit rng)
 }
 
 // Returns none if nothing can be drawn in the style.
@@ -167,6 +191,38 @@ fn check_growth(take alphabet: Alphabet, sizes: [Size], edit rng: random.Rng) ->
   check_pairs(alphabet, reported)
   expect Alphabet.from_json(alphabet.to_json()) == alphabet
   alphabet
+}
+
+// Regrows `count` characters at random. The alphabet has two batches, which meet at `second_batch`.
+fn check_regrowth(take alphabet: Alphabet, second_batch: Size, count: Size, edit rng: random.Rng) {
+  style = alphabet.style
+  for _ in 0..count {
+    before = copy alphabet
+    at = rng.below(before.characters.size)
+    symbol = before.characters[at].symbol
+    var loaded = Alphabet.from_json(alphabet.to_json()), later_rng = copy rng
+    is_new = alphabet.regrow(symbol.name, edit rng)
+    expect loaded.regrow(symbol.name, edit later_rng) == is_new and loaded == alphabet
+    if not is_new {
+      expect alphabet == before
+      continue
+    }
+
+    Alphabet { characters, motifs, shapes, .. } = alphabet
+    expect alphabet.style == style and motifs == before.motifs and shapes == before.shapes
+    expect characters.size == before.characters.size and characters[at].symbol == symbol
+    for i, other in before.characters {
+      expect i == at or characters[i] == other
+      least = if i == at { max(style.min_distance, 1) } else { style.min_distance }
+      expect model.distance(characters[at].strokes, other.strokes, style.mirrors) >= least
+    }
+
+    check_character(characters[at], style)
+    expect motifs.any(motif => model.has_motif(characters[at].strokes, motif))
+    expect model.clashes(characters[at..=at], shapes, style.mirrors).is_empty()
+    expect model.frequent_are_simpler(characters[..second_batch])
+    expect model.frequent_are_simpler(characters[second_batch..])
+  }
 }
 
 fn check_batch(added: [Character], batch: [Symbol]) {

@@ -31,6 +31,12 @@ test "a saved alphabet loads as it was, and can be extended" {
   expect alphabet.characters.size == 2 and alphabet.to_json().contains(character)
 }
 
+test "a saved character can be regrown, and the new one is saved" {
+  var alphabet = Alphabet.from_json(saved()), rng = random.new(1)
+  expect alphabet.regrow("e", edit rng)
+  expect alphabet.to_json() != saved() and Alphabet.from_json(alphabet.to_json()) == alphabet
+}
+
 test "a drawing that's empty, off the grid or drawn twice is refused" {
   damaged = each(
     `[]`,
