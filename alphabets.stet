@@ -9,7 +9,10 @@ pub module
 
 import json
 import random { Rng }
-import ./src/characters { assign, character_of, frequent_are_simpler, have_own_names }
+import ./src/batches { keeps_order }
+import ./src/characters {
+  assign, character_of, frequent_are_simpler, have_own_names, is_most_frequent_first,
+}
 import ./src/clashes { are_the_clashes, find_clashes }
 import ./src/geometry
 import ./src/growth { grow_drawings, grow_motifs }
@@ -19,7 +22,7 @@ import ./src/pairs {
   are_the_closest, are_the_shortfalls, can_compare, find_most_similar, find_shortfalls, outlines_of,
 }
 import ./src/pen { joins_of }
-import ./src/regrowth { regrown }
+import ./src/regrowth { may_replace, regrown }
 import ./src/rules { are_valid_motifs, is_clean, is_well_drawn }
 import ./src/saving { Saved, SavedCharacter, is_sound, read_saved }
 import ./src/shapes { are_valid_shapes, check_shapes }
@@ -167,6 +170,7 @@ pub fn Alphabet.extend(edit self, batch: [Symbol], edit rng: Rng) -> List<Pair> 
   }
 
   claim if succeeds { frequent_are_simpler(@characters[kept..]) }
+  claim if succeeds { is_most_frequent_first(@characters[kept..]) }
   claim if succeeds { are_the_shortfalls(@characters, @style, kept, result) }
 
   check_batch(batch, @characters)
@@ -182,6 +186,25 @@ pub fn Alphabet.extend(edit self, batch: [Symbol], edit rng: Rng) -> List<Pair> 
 // Returns false if the search finds none, and the symbol then keeps its old one.
 pub fn Alphabet.regrow(edit self, name: Str, edit rng: Rng) -> Bool fails UnknownSymbol
     uses nothing {
+  spec before = old @characters
+
+  claim fails == every one in before { one.symbol.name != name }
+  claim if fails { identical(rng, old rng) }
+  claim if fails or not result { identical(self, old self) }
+  claim @shapes == old @shapes and @characters.size == before.size
+  claim every i, one in before {
+    identical(@characters[i].symbol, one.symbol)
+      and (one.symbol.name == name or identical(@characters[i], one))
+  }
+
+  claim every i, one in @characters {
+    if succeeds and result and one.symbol.name == name {
+      is_well_drawn(one.strokes, @style, @motifs) and may_replace(one, before, i, @style, @shapes)
+    }
+  }
+
+  claim keeps_order(before, @characters)
+
   at = @characters.find_where(one => one.symbol.name == name) else fail UnknownSymbol { name }
   @characters[at] = regrown(@characters, at, @style, @motifs, @shapes, edit rng) else return false
   true

@@ -1,6 +1,8 @@
 // Rules that span several calls. Each function makes the real calls, and is proved for all inputs.
 import random { Rng }
-import ./alphabets { Alphabet, Symbol }
+import ./alphabets { Alphabet, Clash, Pair, Symbol }
+import ./src/batches { batch_stays_in_order }
+import ./src/characters { frequent_are_simpler, is_most_frequent_first }
 
 // What's saved is never refused, and loads as just the alphabet that it was.
 pub fn save_and_load(alphabet: Alphabet) -> Alphabet {
@@ -22,4 +24,45 @@ pub fn extend_in_later_run(alphabet: Alphabet, batch: [Symbol], edit rng: Rng) -
   var loaded = save_and_load(alphabet)
   _ = loaded.extend(batch, edit rng)
   loaded
+}
+
+// A character that has just been regrown is in neither report.
+pub fn regrow_and_report(
+  edit alphabet: Alphabet,
+  name: Str,
+  edit rng: Rng,
+) -> (List<Pair>, List<Clash>)? {
+  claim if succeeds and result is some((shortfalls, clashes)) {
+    (every pair in shortfalls { pair.first != name and pair.second != name })
+      and every clash in clashes { clash.symbol != name }
+  }
+
+  if alphabet.regrow(name, edit rng) { (alphabet.shortfalls(), alphabet.clashes()) } else { none }
+}
+
+// However often any characters are regrown, a batch's more frequent symbols never get more
+// segments.
+pub fn extend_and_regrow(
+  edit alphabet: Alphabet,
+  batch: [Symbol],
+  later: [Symbol],
+  names: [Text],
+  edit rng: Rng,
+) {
+  spec from = old alphabet.characters.size
+  spec to = from + batch.size
+
+  claim if succeeds { frequent_are_simpler(alphabet.characters[from..to]) }
+
+  _ = alphabet.extend(batch, edit rng)
+  _ = alphabet.extend(later, edit rng)
+  for name in names {
+    invariant to <= alphabet.characters.size
+      and is_most_frequent_first(alphabet.characters[from..to])
+      and frequent_are_simpler(alphabet.characters[from..to])
+
+    spec before = alphabet.characters
+    _ = alphabet.regrow(name, edit rng)
+    proof batch_stays_in_order(before, alphabet.characters, from, to)
+  }
 }

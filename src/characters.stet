@@ -28,7 +28,7 @@ pub fn assign(symbols: [Symbol], drawings: [List<Stroke>], style: Style) -> List
   require drawings.size == symbols.size
   require every symbol in symbols { symbol.frequency.is_finite() }
   claim is_permutation(result.map(character => character.symbol), symbols)
-  claim frequent_are_simpler(result)
+  claim frequent_are_simpler(result) and is_most_frequent_first(result)
   claim every one in result {
     if joins_of(one.strokes, style) returns joins { joins == one.joins }
   }
@@ -53,6 +53,12 @@ pub spec fn frequent_are_simpler(batch: [Character]) -> Bool {
         lines_of(a.strokes).size <= lines_of(b.strokes).size
       }
     }
+  }
+}
+
+pub spec fn is_most_frequent_first(batch: [Character]) -> Bool {
+  every j, later in batch {
+    every i in 0..j { batch[i].symbol.frequency >= later.symbol.frequency }
   }
 }
 

@@ -108,7 +108,7 @@ spec fn is_clear_or_listed(
   is_clear_of(character, shape, style) or any clash in clashes { clash.names(character, shape) }
 }
 
-spec fn is_clear_of(character: Character, shape: Shape, style: Style) -> Bool {
+pub spec fn is_clear_of(character: Character, shape: Shape, style: Style) -> Bool {
   drawn = lines_of(character.strokes)
   match shape.kind {
     :letter(margin) => differ_by(drawn, lines_of(shape.strokes), style.mirrors, margin)

@@ -141,13 +141,7 @@ pub fn grow_drawings(
   for _ in 0..count {
     draft = search(parts, taken, edit rng)
     taken.push(Outline.of(draft.segments, style.mirrors))
-    ordered = in_pen_order(draft.strokes, style)
-    proof if parts.are_sound() {
-      clean_strokes_differ(draft.strokes, style.grid)
-      reordering_keeps_rules(ordered, draft.strokes, style, motifs)
-    }
-
-    drawings.push(ordered)
+    drawings.push(for_the_pen(draft, parts))
   }
 
   drawings
@@ -164,6 +158,10 @@ pub fn grow_replacement(
   sizes: Sizes,
   edit rng: Rng,
 ) -> List<Stroke>? {
+  claim if is_valid_style(style) and are_valid_motifs(motifs, style) and result is some(drawing) {
+    is_well_drawn(drawing, style, motifs)
+  }
+
   parts = Parts.of(style, motifs, shapes)
   if parts.starts.signs > 0 { return none }
 
@@ -172,10 +170,24 @@ pub fn grow_replacement(
   for round in 0..max_replacement_rounds {
     turn = (first + round) % parts.starts.by_motif.size
     draft = search_for_suitable(parts, turn, taken, goal, sizes, edit rng) else continue
-    return in_pen_order(draft.strokes, style)
+    return for_the_pen(draft, parts)
   }
 
   none
+}
+
+fn for_the_pen(draft: Draft, parts: Parts) -> List<Stroke> {
+  spec is_ready = is_well_drawn(draft.strokes, parts.style, parts.motifs)
+
+  claim if is_ready { is_well_drawn(result, parts.style, parts.motifs) }
+
+  ordered = in_pen_order(draft.strokes, parts.style)
+  proof if is_ready {
+    clean_strokes_differ(draft.strokes, parts.style.grid)
+    reordering_keeps_rules(ordered, draft.strokes, parts.style, parts.motifs)
+  }
+
+  ordered
 }
 
 // All that the characters of one style are built from.
@@ -281,11 +293,17 @@ fn search_for_suitable(
   sizes: Sizes,
   edit rng: Rng,
 ) -> Draft? {
+  claim if result is some(draft) { parts.allow(draft) }
+
   style = parts.style
   var best: Draft? = none, best_cost = Int.max_value()
   for _ in 0..drafts_per_round {
+    invariant if best is some(one) { parts.allow(one) }
+
     var draft = parts.start(motif, edit rng)
     while draft.segments.size <= sizes.most {
+      invariant parts.allow(draft) and if best is some(one) { parts.allow(one) }
+
       finished = settled(draft, style)
       cost = awkwardness(finished, style.grid)
       if cost >= best_cost { break }

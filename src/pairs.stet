@@ -264,7 +264,7 @@ spec fn is_distinct_or_listed(a: Character, b: Character, style: Style, pairs: [
   are_apart(a, b, style, style.min_distance) or is_listed(a, b, pairs)
 }
 
-spec fn are_apart(a: Character, b: Character, style: Style, distance: Int) -> Bool {
+pub spec fn are_apart(a: Character, b: Character, style: Style, distance: Int) -> Bool {
   differ_by(lines_of(a.strokes), lines_of(b.strokes), style.mirrors, distance)
 }
 

@@ -1,11 +1,17 @@
-// Finds a character to replace one that an alphabet has.
+// Finds a character to replace one that an alphabet has. The search only proposes it, and the
+// proved measures here decide.
 import random { Rng }
-import ./batches { sizes_in_order }
+import ./batches { keeps_order, sizes_in_order }
 import ./characters { Character, character_of }
+import ./clashes { find_clashes, is_clear_of }
 import ./growth { Motif, grow_replacement }
-import ./pairs { outlines_of }
-import ./shapes { Shape }
-import ./style { Style }
+import ./likeness { Outline }
+import ./lines { traces }
+import ./pairs { are_apart, can_compare, outlines_of }
+import ./pen { joins_of }
+import ./rules { are_valid_motifs, is_well_drawn }
+import ./shapes { Shape, are_valid_shapes }
+import ./style { Style, is_valid_style }
 
 // Returns a new character for the symbol at `at`, or none if the search finds no suitable one.
 pub fn regrown(
@@ -17,6 +23,23 @@ pub fn regrown(
   edit rng: Rng,
 ) -> Character? {
   require at < characters.size
+  spec is_ready = is_valid_style(style)
+    and are_valid_motifs(motifs, style)
+    and are_valid_shapes(shapes)
+    and can_compare(characters)
+
+  claim if result is some(new) {
+    identical(new.symbol, characters[at].symbol)
+      and traces(new.segments, new.strokes)
+      and new.joins.touch(new.strokes)
+      and if joins_of(new.strokes, style) returns joins { joins == new.joins }
+  }
+
+  claim if is_ready and result is some(new) { is_well_drawn(new.strokes, style, motifs) }
+  claim if is_ready and result is some(new) { may_replace(new, characters, at, style, shapes) }
+  claim if result is some(new) {
+    keeps_order(characters, characters[..at] + [new] + characters[at + 1..])
+  }
 
   // With a least distance of 0, it only has to differ from the one that it replaces.
   rivals = if style.min_distance == 0 { characters[at..=at] } else { characters }
@@ -24,5 +47,25 @@ pub fn regrown(
   taken = outlines_of(rivals, style)
   sizes = sizes_in_order(characters, at)
   strokes = try grow_replacement(style, motifs, shapes, taken, goal, sizes, edit rng)
-  character_of(characters[at].symbol, strokes, style)
+
+  new = character_of(characters[at].symbol, strokes, style)
+  outline = outlines_of([new], style)[0]
+  is_suitable = sizes.least <= new.segments.size <= sizes.most
+    and taken.all(other => outline.likeness_below(other, goal) is none)
+    and find_clashes([new], shapes, style).is_empty()
+  if is_suitable { new } else { none }
+}
+
+// It keeps its distance from every character, differs from the one at `at`, and has no clash.
+pub spec fn may_replace(
+  new: Character,
+  characters: [Character],
+  at: Int,
+  style: Style,
+  shapes: [Shape],
+) -> Bool {
+  (every other in characters { are_apart(new, other, style, style.min_distance) })
+    and 0 <= at < characters.size
+    and are_apart(new, characters[at], style, 1)
+    and every shape in shapes { is_clear_of(new, shape, style) }
 }
