@@ -4,7 +4,8 @@
 - **May a regrown character break the order of sizes in its batch?** The ticket on regrowing doesn't
   name rule 2, and all of its cases have one frequency, so the rule is kept. The new character is no
   smaller than a more frequent symbol's in its batch, and no larger than a rarer one's. If the
-  search finds only other sizes, the symbol keeps its old character.
+  search finds only other sizes, the symbol keeps its old character. That's usual for the commonest
+  three or four of 26 letters with English frequencies, even if they clash.
 - **Should an alphabet record its batches?** No saved file does, so regrowing goes by the order of
   the symbols, and takes a batch to end only where the frequency rises. Within that, any two
   characters whose sizes are in order stay in order. So if a later batch starts no more frequent

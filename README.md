@@ -3,8 +3,8 @@
 A Stet package that invents a script, for a game, a fictional map or a recognition experiment. You
 give it symbols with frequencies, a grid, the strokes it may use and some habits. It grows a
 character for each symbol from a few shared motifs, rejects lookalikes, and gives the simplest
-ones to the commonest symbols. It can keep real letters and unwanted signs out. It uses no files,
-clock or random numbers of its own.
+ones to the commonest symbols. It can keep real letters and unwanted signs out, and regrow a character
+that you don't like. It uses no files, clock or random numbers of its own.
 
 ## Start here
 Add it to your project with `stet add PATH/TO/THIS/FOLDER local/alphabets`. Then:
@@ -66,7 +66,7 @@ habits'. A pair names a mirror only if that brings it closer than any plain slid
 
 ## Shapes to avoid
 At any time, you can give an alphabet shapes to avoid. Do it before you grow any characters, since
-those that it already has are never altered.
+those that it already has stay as they are until you regrow them.
 
 ```stet
 import random
@@ -101,7 +101,8 @@ grid, and needn't fit your grid, use your strokes or hold together.
 
 The search first avoids signs, then keeps characters apart, and then avoids letters. **Every symbol
 gets a character even if it clashes, and `extend` returns only shortfalls, so check `clashes()`.** A
-sign can't be avoided if it's in your habits, or in every one of the motifs.
+sign can't be avoided if it's in your habits, or in every one of the motifs. If it's in the motifs,
+regrowing won't help, so start again with another seed or more motifs (a larger `motif_count`).
 
 `stock.latin_letters` has 181 forms of the 26 capitals, the ten digits, and small b, d, h and q, at
 margin 1. **Only the listed forms are avoided,** so a character may still look like another, such as
@@ -121,11 +122,61 @@ number of shapes, and with 10,000 of them, 26 letters take 0.2 s. A margin that'
 slow in the way that such a distance is: 0.1 s for 26 letters, and on the largest grid about half a
 second for each.
 
+## Regrowing a character
+`regrow` gives one symbol a new character, and leaves all the others alone. Use it on one that you
+don't like, or to mend a shortfall or a clash.
+
+```stet
+import random
+import local/alphabets { Alphabet, Grid, Style, Symbol }
+import local/alphabets/stock
+
+fn main() {
+  style = Style { grid: Grid { columns: 3, rows: 3 }, strokes: stock.square }
+  var rng = random.new(7), alphabet = Alphabet.new(style, edit rng)
+  _ = alphabet.extend(["ka", "ri", "zho"].map(name => Symbol { name, frequency: 1.0 }), edit rng)
+
+  if not alphabet.regrow("ri", edit rng) { Console.print("ri keeps its old character") }
+
+  // These shapes came late, so some characters may clash with them.
+  clashes = alphabet.avoid(stock.latin_letters + stock.signs)
+  for name in Set.of(clashes.map(clash => clash.symbol)) {
+    Console.print(if alphabet.regrow(name, edit rng) { "mended {name}" } else { "kept {name}" })
+  }
+
+  Console.print("{alphabet.clashes().size} clashes")
+}
+```
+
+The symbol keeps its name, its frequency and its place. Its new character is grown in your style,
+from your motifs, and:
+- is `min_distance` or more from every other character, and clashes with no shape;
+- differs from the old one by `min_distance`, and by at least 1. The old one is then forgotten, so
+  it may come up again later;
+- is no smaller than a more frequent symbol's in its batch, and no larger than a rarer one's.
+
+If the search finds no such character, `regrow` returns false and the alphabet is as it was. A name
+that no symbol has fails with an `UnknownSymbol`, and uses no random numbers.
+
+**The commonest few symbols of a batch often can't be regrown,** since they have to stay small and
+there are few small drawings. With 26 letters in a demo style and both lists, each of 1,040 tries
+found a character when the frequencies were equal. With English ones, 85 to 92% did, and the misses
+were all among the six commonest. So give shapes first if you can.
+
+Batches aren't recorded, so one is taken to end only where the frequency rises from one character to
+the next. Any two characters in such a stretch whose sizes are in order stay in order. A later batch
+of rarer symbols can therefore limit the sizes in the one before it, and be limited by them.
+
+In a demo style with both lists, regrowing takes under 1 ms among 26 characters. Among 3,000 it
+takes 5 ms, or up to 60 ms to find nothing. On the largest grid, a distance that's out of reach
+takes about 6 s to give up on.
+
 ## Calls
 | Call | What it does |
 |-|-|
 | `Alphabet.new(style, edit rng)` | Grows the motifs. It fails if the style can't be drawn. |
 | `extend(batch, edit rng)` | Adds a character for each symbol, and returns the new pairs that fall short of `min_distance`. It fails on a repeated name, or a frequency that's negative or not finite. |
+| `regrow(name, edit rng)` | Gives one symbol a new character, and returns false if it finds no suitable one. It fails on an unknown name. |
 | `characters`, `get(name)` | Each character has its `strokes` in pen order, its `segments`, and its `joins`: an `entry` and an `exit` to link it to its neighbors, and the `junctions` where its strokes meet. |
 | `shortfalls()` | Returns every pair that falls short. |
 | `avoid(shapes)` | Adds to the alphabet's `shapes`, and returns just the new ones' clashes. It refuses the whole list with a `ShapeError` if a shape has no strokes or an empty one, leaves the 16 by 16 grid, draws a segment twice or repeats a shape's name. |
@@ -168,8 +219,15 @@ These hold on every grid, for batches of any size, and are about the `strokes` t
   of them. Those lists have no other pair, and none twice. Each pair has its exact distance, and
   names a mirror only if that gives the distance and no plain slide does.
 - `most_similar` lists the closest pairs, closest first, once each and with their exact distances.
-- Within one batch, a more frequent symbol never gets more segments than a rarer one.
+- Within one batch, a more frequent symbol never gets more segments than a rarer one, and comes
+  before it. That stays so however often any characters are regrown.
 - Extending an alphabet never alters its existing characters, its motifs, its shapes or its style.
+- Regrowing alters no other character, and no symbol, motif, shape or style. It's refused exactly
+  when no symbol has the name, and then uses no random numbers. If it's refused or finds nothing,
+  the alphabet is just as it was.
+- A character that has just been regrown is in no shortfall and no clash, and differs from the one
+  that it replaced by `min_distance`, and by at least 1. That and its size are checked on every
+  call, before it's accepted. It's the check that's proved, and not the search.
 - `clashes` lists every character and shape that clash, once each, and nothing else, whichever came
   first. So does `avoid`, for the shapes that it adds. A letter's distance is exact. A mirror is
   named only if it gives that distance, or finds that sign, and no plain slide does.
@@ -178,9 +236,9 @@ These hold on every grid, for batches of any size, and are about the `strokes` t
   keeps each shape just as it was given.
 - What `to_json` saves is never refused by `from_json`, and loads as the very same alphabet. So
   extending it in a later run never alters its characters or shapes either.
-- Each character that `extend` grows has all of the habits and one of the motifs, and otherwise uses
-  only allowed strokes. Every stroke is linked by shared anchors to a habit, or with no habits, to
-  all of the others.
+- Each character that `extend` or `regrow` grows has all of the habits and one of the motifs, and
+  otherwise uses only allowed strokes. Every stroke is linked by shared anchors to a habit, or with
+  no habits, to all of the others.
 - Every character, grown or loaded, stays on the grid and draws no segment twice. Its `segments`
   are just those that its strokes draw, in the same order.
 - Every character, grown or loaded, has its `entry` and `exit` at anchors that its strokes pass.
@@ -210,16 +268,19 @@ rules above a second time. Only tests cover these:
   always fell short, as long as it said so.
 - That the search steers clear of shapes, and in what order. Again, the proofs only say that it
   can't hide a clash.
+- That regrowing finds a character when there's room, and that its size is limited no more than is
+  said above. The proofs would allow it to find nothing every time.
 - What's in the ready-made lists, and that with no shapes a seed grows what it did before.
 - That the same random numbers give the same alphabet, though the compiler does check that growing
   one reads nothing but its arguments.
 - The order of a character's strokes, which anchors are its entry, exit and junctions, and that with
   no habits it sits at the top left.
-- The order of a batch's characters, of the shortfalls, of the clashes, and of equally similar
+- The order of equally frequent symbols, of the shortfalls, of the clashes, and of equally similar
   pairs.
 - Which mirror is named if two are equally close or both find a sign, and which reason a refusal
   gives.
 - SVG, including a chart's layout.
 - That 3,000 characters on a 5 by 5 grid take under half a minute, in one style, and that 26
-  letters in Seal take under half a second with both lists.
+  letters in Seal take under half a second with both lists. Regrowing any of those letters takes
+  under a tenth of a second, and so does regrowing one of the 3,000.
 - That loading or refusing a saved file takes little memory, even if one of its lists is long.

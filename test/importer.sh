@@ -22,3 +22,5 @@ run_example 1
 test "$(cut -d: -f1 "$work/printed" | tr '\n' ' ')" = "ka ri zho "
 run_example 2
 test "$(cat "$work/printed")" = "0 clashes"
+run_example 3
+test "$(tr '\n' ',' < "$work/printed")" = "mended ka,mended ri,0 clashes,"

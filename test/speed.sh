@@ -1,6 +1,7 @@
 #!/bin/sh
 # Grows 3,000 characters on a 5 by 5 grid, which has to take under half a minute. Then grows 26
 # letters with both ready-made lists in Seal, the slowest demo style, in under half a second.
+# In both, regrowing a character has to take under a tenth of a second.
 set -eu
 
 package=$PWD
@@ -22,12 +23,16 @@ fn main() {
   var rng = random.new(1), alphabet = Alphabet.new(style, edit rng)
   shortfalls = alphabet.extend(batch, edit rng)
   Console.print("{alphabet.characters.size} characters, {shortfalls.size} shortfalls")
+  started = Clock.monotonic()
+  is_new = alphabet.regrow("1500", edit rng)
+  Console.print("regrown: {is_new}, in time: {Clock.monotonic() - started < 100ms}")
 }
 END
 
 stet build -o "$work/grow"
 started=$(date +%s)
-test "$("$work/grow")" = "3000 characters, 0 shortfalls"
+test "$("$work/grow")" = "3000 characters, 0 shortfalls
+regrown: true, in time: true"
 test $(($(date +%s) - started)) -lt 30
 
 cat > src/main.stet <<'END'
@@ -43,8 +48,18 @@ fn main() {
   _ = alphabet.avoid(stock.latin_letters + stock.signs)
   _ = alphabet.extend(List.filled_by(26, i => Symbol { name: "{i}", frequency: F64(i) }), edit rng)
   Console.print("{alphabet.clashes().size} clashes, in time: {Clock.monotonic() - started < 500ms}")
+
+  var slowest = 0ms
+  for i in 0..26 {
+    asked = Clock.monotonic()
+    _ = alphabet.regrow("{i}", edit rng)
+    slowest = max(slowest, Clock.monotonic() - asked)
+  }
+
+  Console.print("regrowing in time: {slowest < 100ms}")
 }
 END
 
 stet build -o "$work/avoid"
-test "$("$work/avoid")" = "0 clashes, in time: true"
+test "$("$work/avoid")" = "0 clashes, in time: true
+regrowing in time: true"
