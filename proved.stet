@@ -57,6 +57,7 @@ pub fn extend_and_regrow(
   _ = alphabet.extend(batch, edit rng)
   _ = alphabet.extend(later, edit rng)
   for name in names {
+    // Regrowing relies on the order of the symbols to tell where the batch may lie.
     invariant to <= alphabet.characters.size
       and is_most_frequent_first(alphabet.characters[from..to])
       and frequent_are_simpler(alphabet.characters[from..to])

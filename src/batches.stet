@@ -74,10 +74,4 @@ pub proof fn batch_stays_in_order(before: [Character], after: [Character], from:
 
   require is_most_frequent_first(before[from..to]), frequent_are_simpler(before[from..to])
   claim frequent_are_simpler(after[from..to])
-
-  prove every i in from..to {
-    every j in from..to {
-      if before[i].symbol.frequency > before[j].symbol.frequency { are_in_order(before, i, j) }
-    }
-  }
 }

@@ -298,8 +298,6 @@ fn search_for_suitable(
   style = parts.style
   var best: Draft? = none, best_cost = Int.max_value()
   for _ in 0..drafts_per_round {
-    invariant if best is some(one) { parts.allow(one) }
-
     var draft = parts.start(motif, edit rng)
     while draft.segments.size <= sizes.most {
       invariant parts.allow(draft) and if best is some(one) { parts.allow(one) }
