@@ -3,8 +3,8 @@
 A Stet package that invents a script, for a game, a fictional map or a recognition experiment. You
 give it symbols with frequencies, a grid, the strokes it may use and some habits. It grows a
 character for each symbol from a few shared motifs, rejects lookalikes, and gives the simplest
-ones to the commonest symbols. It can keep real letters and unwanted signs out, and regrow a character
-that you don't like. It uses no files, clock or random numbers of its own.
+ones to the commonest symbols. It can keep real letters and unwanted signs out, and regrow a
+character that you don't like. It uses no files, clock or random numbers of its own.
 
 ## Start here
 Add it to your project with `stet add PATH/TO/THIS/FOLDER local/alphabets`. Then:
@@ -167,9 +167,9 @@ Batches aren't recorded, so one is taken to end only where the frequency rises f
 the next. Any two characters in such a stretch whose sizes are in order stay in order. A later batch
 of rarer symbols can therefore limit the sizes in the one before it, and be limited by them.
 
-In a demo style with both lists, regrowing takes under 1 ms among 26 characters. Among 3,000 it
+In a demo style with both lists, regrowing takes 1 ms or less among 26 characters. Among 3,000 it
 takes 5 ms, or up to 60 ms to find nothing. On the largest grid, a distance that's out of reach
-takes about 6 s to give up on.
+takes 6 to 10 s to give up on.
 
 ## Calls
 | Call | What it does |
