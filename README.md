@@ -213,24 +213,27 @@ that's made to be slow can be slow to load: 1 MB of repeated habits and characte
 that grows with the square of its size.
 
 ## What's proved
-These hold on every grid, for batches of any size, and are about the `strokes` that you draw.
+These hold on every grid, and for batches of any size. Sizes and distances are measured on each
+character's `strokes`, which are what gets drawn.
 - However one character is laid over another, at any offset and in any chosen mirror, they differ by
   at least `min_distance`, or `shortfalls` lists the pair. So does the `extend` that added the later
   of them. Those lists have no other pair, and none twice. Each pair has its exact distance, and
   names a mirror only if that gives the distance and no plain slide does.
 - `most_similar` lists the closest pairs, closest first, once each and with their exact distances.
 - Within one batch, a more frequent symbol never gets more segments than a rarer one, and comes
-  before it. That stays so however often any characters are regrown.
+  before it. That stays so however often any characters are regrown. It isn't proved once you've
+  edited a saved file (see below).
 - Extending an alphabet never alters its existing characters, its motifs, its shapes or its style.
 - Regrowing alters no other character, and no symbol, motif, shape or style. It's refused exactly
   when no symbol has the name, and then uses no random numbers. If it's refused or finds nothing,
   the alphabet is just as it was.
 - A character that has just been regrown is in no shortfall and no clash, and differs from the one
-  that it replaced by `min_distance`, and by at least 1. That and its size are checked on every
-  call, before it's accepted. It's the check that's proved, and not the search.
-- `clashes` lists every character and shape that clash, once each, and nothing else, whichever came
-  first. So does `avoid`, for the shapes that it adds. A letter's distance is exact. A mirror is
-  named only if it gives that distance, or finds that sign, and no plain slide does.
+  that it replaced by `min_distance`, and by at least 1. This is checked on every call, as is the
+  new character's size. The check is proved, and a character that fails it isn't used.
+- `clashes` lists every character and shape that clash, once each, and nothing else, whether the
+  shape or the character came first. So does `avoid`, for the shapes that it adds. A letter's
+  distance is exact. A mirror is named only if it gives that distance, or finds that sign, and no
+  plain slide does.
 - `avoid` never alters the characters, the motifs, the style or an earlier shape. It refuses a list
   exactly when a shape is badly drawn or repeats a name, and nothing changes then. Otherwise it
   keeps each shape just as it was given.
@@ -259,6 +262,10 @@ by the ends of each line (src/lines.stet and src/distance.stet), and not by the 
   of Stet's JSON library. That an older file still loads, unchanged, is tested on one sample.
 - A character that was redrawn by hand in a saved file needn't have the habits, a motif or allowed
   strokes, or hold together. Loading checks at run time that it's on the grid and not retraced.
+- Regrowing is proved to keep sizes in order of frequency, but not to put them back in order. If you
+  redraw a character too large or too small in a saved file, its replacement may be so too. If you
+  change the file's frequencies or the order of its characters, regrowing may give a common symbol
+  more segments than a rare one. Neither is reported.
 
 ## What's only tested
 The tests grow alphabets in generated styles on small grids, in one style on each of the 225 grids
@@ -268,8 +275,8 @@ rules above a second time. Only tests cover these:
   always fell short, as long as it said so.
 - That the search steers clear of shapes, and in what order. Again, the proofs only say that it
   can't hide a clash.
-- That regrowing finds a character when there's room, and that its size is limited no more than is
-  said above. The proofs would allow it to find nothing every time.
+- That regrowing finds a character when there's room, and rules out only the sizes that "Regrowing a
+  character" describes. The proofs would allow it to find nothing every time.
 - What's in the ready-made lists, and that with no shapes a seed grows what it did before.
 - That the same random numbers give the same alphabet, though the compiler does check that growing
   one reads nothing but its arguments.
