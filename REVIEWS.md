@@ -53,3 +53,49 @@ README.md or NOTES.md names each of these gaps, so they aren't counted as bugs.
    characters, took 5 s.
 
 Wide names in a chart, such as emoji, weren't looked at in a browser.
+
+## 2027-01-08: a second look, where the first didn't (c169da9)
+The code is as it was, so the bug above is still open. "Seed n" and "English" mean the same here.
+
+### Tried
+All of this went through programs that import the package, and found nothing wrong.
+- 23,296 characters of up to 72 strokes, in 2,912 random styles, against a separate model of the pen
+  order, the fewest lifts, the joins and the junctions. None had more signs than the best start that
+  NOTES.md describes.
+- 720 English alphabets on cramped grids, of which 408 had copies. A copy never went to e unless e
+  was as large as any character.
+- Charts and writing in all three directions, and all 183 ready-made shapes, drawn to pixels and
+  looked at. The curves bend the right way, and no stroke is cut off.
+- Three alphabets grown, regrown and saved in a simulated web page match the native build's.
+- The largest `min_distance`, `motif_count`, margin, `count` and `columns`, and habits far off the
+  grid. On the largest grid, signs and a distance of 100 take under half a second for 26 letters.
+- Saved files that were reindented, or had a byte order mark, load unchanged. Those with a repeated
+  or misspelled field, a fraction for a coordinate or a second document are refused.
+- Among 3,000 characters, listing all 4.5 million pairs took 4 s, and writing a text of 100,000
+  took under 1 s. Adding those 3,000 one at a time took 12 s, against 8 s in one batch.
+
+### Bug
+**1. Giving many shapes one at a time takes minutes, where one list takes milliseconds.**
+- **Input.** In Plain, with no characters, take 20,000 shapes, which are `stock.latin_letters` over
+  and over, named "0" to "19999". Run `for shape in shapes { _ = alphabet.avoid([shape]) }`. That's
+  the plain way to bring in a real script's glyphs and skip the bad ones, since one bad shape gets a
+  whole list refused.
+- **Right answer.** Seconds at most. `avoid(shapes)` gives an equal alphabet in 37 ms, and README.md
+  says that shapes can be given at any time, and quotes a time for 10,000 of them.
+- **What it did.** It took 247 s, in an optimized build. It took 3.5 s for 2,500 shapes, 13 s for
+  5,000 and 58 s for 10,000, so the time grows with the square of the count. README.md doesn't warn
+  of that. The answers are right, and a few hundred shapes are no trouble.
+
+### For the owner to decide
+README.md or NOTES.md names each of these gaps, so they aren't counted as bugs.
+1. **An ordinary F gets past `stock.latin_letters`.** The list's square F and E have bars of equal
+   length, but in print the middle one is shorter. With both lists given first, 11 of 200 English
+   alphabets in Temple have a character that's exactly such an F, and report no clash. With seed 6
+   it's e, the commonest letter: the headline, `down, down` from (0, 0), and `right` from (0, 1).
+   Seal had one such F, and Plain three such Es. The ticket began with a Temple character that
+   looked like an F. Should the list have these forms?
+2. **A sign may be drawn though a link of two strokes would avoid it.** That was so in 6 of the 628
+   random styles that had a clash with a sign, and the clash is reported. It never came up in the
+   demo's styles, with any of eight signs such as a cross or a box, over 40 seeds.
+
+There was no browser, so the names in a chart still haven't been seen in a real font.
