@@ -1,6 +1,8 @@
+import json
 import random
-import ./alphabets { Alphabet, Grid, Style }
+import ./alphabets { Alphabet, Clash, Grid, Style, Symbol }
 import ./src/model
+import ./src/saving { Saved, SavedCharacter }
 import ./src/strokes { bounds_of }
 
 test "an alphabet of any size takes both lists" {
@@ -86,4 +88,27 @@ test "a form looks like its name" {
     ._|_|
     |.|_.
     """
+}
+
+fn path(x: Int, y: Int, take moves: List<Move>) -> Stroke {
+  Stroke { start: Point { x, y }, moves }
+}
+
+// Returns the clashes of a character that was drawn by hand in a saved file.
+fn clashes_of(strokes: [Stroke], shapes: [Shape], style: Style) -> List<Clash> {
+  drawn = SavedCharacter { symbol: Symbol { name: "drawn", frequency: 1.0 }, strokes }
+  saved = Saved { style, motifs: [[path(0, 0, [:down])]], characters: [drawn], shapes }
+  Alphabet.from_json(json.encode(saved)).clashes()
+}
+
+fn has_sign(strokes: [Stroke]) -> Bool {
+  style = Style { grid: Grid { columns: 5, rows: 5 }, strokes: square }
+  not clashes_of(strokes, signs, style).is_empty()
+}
+
+test "a swastika with one longer arm is a sign" {
+  expect has_sign([
+    path(0, 0, [:right, :right, :down, :down, :down, :right]),
+    path(1, 3, [:up, :up, :right, :right, :up]),
+  ])
 }
