@@ -112,3 +112,27 @@ test "a swastika with one longer arm is a sign" {
     path(1, 3, [:up, :up, :right, :right, :up]),
   ])
 }
+
+type Turn = clockwise | counterclockwise | straight
+
+// Draws one arm from the middle of a 5 by 5 grid. The ways are numbered clockwise from the top.
+fn arm(way: Int, length: Size, turn: Turn) -> Stroke {
+  ways: List<Move> = [:up, :right, :down, :left]
+  hook: List<Move> = match turn {
+    :clockwise => [ways[(way + 1) % 4]]
+    :counterclockwise => [ways[(way + 3) % 4]]
+    :straight => []
+  }
+
+  path(2, 2, List.filled(length, ways[way]) + hook)
+}
+
+test "a cross with arms of 1 or 2 cells is a sign exactly when all four turn the same way" {
+  turns = [each(Turn.all), each(Turn.all), each(Turn.all), each(Turn.all)]
+  is_swastika = turns.all(turn => turn == turns[0] and turn != :straight)
+  for long_arms in 0..16 {
+    cross = List.filled_by(4, way => arm(way, 1 + ((long_arms >> way) & 1), turns[way]))
+    expect has_sign(cross) == is_swastika
+    expect model.has_swastika(cross) == is_swastika
+  }
+}

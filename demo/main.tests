@@ -43,11 +43,13 @@ fn is_flawless(alphabet: Alphabet) -> Bool {
   alphabet.clashes().is_empty() and alphabet.shortfalls().is_empty()
 }
 
-test "with both lists, at least 38 of 40 seeds give no clash and no shortfall" {
+test "with both lists, no character has a swastika, and at least 38 of 40 seeds are flawless" {
   set_time_limit(120s)
   small = Style { grid: Grid { columns: 3, rows: 3 }, strokes: stock.square }
   style = each(styles().map(((_, one)) => one) + [small])
-  expect grown_avoiding(stock.latin_letters + stock.signs, style, 40).count(is_flawless) >= 38
+  grown = grown_avoiding(stock.latin_letters + stock.signs, style, 40)
+  expect grown.count(is_flawless) >= 38
+  expect not grown.any(alphabet => alphabet.characters.any(one => model.has_swastika(one.strokes)))
 }
 
 test "in Seal, at least 36 of 40 seeds keep a box out with no shortfall" {

@@ -74,6 +74,23 @@ pub fn has_sign_in(whole: [Stroke], sign: [Stroke], mirror: Mirror?) -> Bool {
   still.any(((to, _)) => still.has_all(all_moved(image, none, to.x - from.x, to.y - from.y)))
 }
 
+// Whether four upright or level arms leave one anchor, run 1 or 2 cells, and all turn the same way.
+pub fn has_swastika(strokes: [Stroke]) -> Bool {
+  lines = Set.of(lines_of(strokes))
+  ways = [(0, -1), (1, 0), (0, 1), (-1, 0)]
+  lines.any(((center, _)) => [1, -1].any(turn => ways.all(((dx, dy)) => {
+    var tip = center
+    for _ in 0..2 {
+      next = moved(tip, none, dx, dy)
+      if not lines.has(line(tip, next)) { return false }
+      if lines.has(line(next, moved(next, none, -dy * turn, dx * turn))) { return true }
+      tip = next
+    }
+
+    false
+  })))
+}
+
 pub fn clashes(characters: [Character], shapes: [Shape], mirrors: [Mirror]) -> List<Clash> {
   characters.flat_map(character => shapes.filter_map(shape => clash(character, shape, mirrors)))
 }
