@@ -113,8 +113,31 @@ a round O or a pointed A. They're drawn in src/latin.stet, and have names such a
 - B, D, K, M, N, Q, R, V, W, X, Y and Z have one or two forms with diagonals. A square B, D or Z is
   avoided as an 8, an O or a 2.
 
-`stock.signs` has the smallest upright swastika, turning each way. A larger or a tilted one isn't
-avoided.
+`stock.signs` has 32 shapes, which catch every upright swastika, turning either way, whose four arms
+each run 1 or 2 cells before they turn. **One with a longer arm, or a tilted one, isn't caught.** A
+name such as `left-facing swastika 1121` gives the arms' lengths, clockwise from the top.
+
+A saved file keeps just the shapes that it has, so one from an earlier version lacks the newer
+ready-made ones. Give it those whose names it doesn't have, and regrow whatever then clashes:
+
+```stet
+import io
+import random
+import local/alphabets { Alphabet }
+import local/alphabets/stock
+
+fn main() {
+  var rng = random.new(1), alphabet = Alphabet.from_json(io.read_text("alphabet.json"))
+  known = Set.of(alphabet.shapes.map(shape => shape.name))
+  missing = (stock.latin_letters + stock.signs).filter(shape => not known.has(shape.name))
+  for name in Set.of(alphabet.avoid(missing).map(clash => clash.symbol)) {
+    Console.print(if alphabet.regrow(name, edit rng) { "mended {name}" } else { "kept {name}" })
+  }
+
+  io.save("alphabet.json", alphabet.to_json())
+  Console.print("{alphabet.clashes().size} clashes")
+}
+```
 
 With both lists, 26 letters in a demo style take 5 to 10 ms, which is 3 to 5 times as long as with
 none. 3,000 characters on a 5 by 5 grid take about a quarter longer. Time grows in step with the

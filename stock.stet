@@ -2,8 +2,9 @@
 
 pub module
 
-import ./alphabets { Move, Point, Shape, Stroke }
+import ./alphabets { Move, Shape }
 import ./src/latin { latin_forms }
+import ./src/swastikas { swastika_forms }
 
 // Uprights and slants, as if cut into wood.
 pub const carved: List<List<Move>> = [
@@ -44,22 +45,5 @@ pub const rounded: List<List<Move>> = [
 // The 26 capitals, the ten digits, and small b, d, h and q, each in a few forms and at margin 1.
 pub const latin_letters: List<Shape> = latin_forms()
 
-// The smallest upright swastika, named for the way that its top arm turns.
-pub const signs: List<Shape> = [
-  Shape {
-    name: "right-facing swastika",
-    kind: :sign,
-    strokes: [
-      Stroke { start: Point { x: 0, y: 0 }, moves: [:down, :right, :right, :down] },
-      Stroke { start: Point { x: 2, y: 0 }, moves: [:left, :down, :down, :left] },
-    ],
-  },
-  Shape {
-    name: "left-facing swastika",
-    kind: :sign,
-    strokes: [
-      Stroke { start: Point { x: 2, y: 0 }, moves: [:down, :left, :left, :down] },
-      Stroke { start: Point { x: 0, y: 0 }, moves: [:right, :down, :down, :right] },
-    ],
-  },
-]
+// The 32 upright swastikas, turning either way, whose arms each run 1 or 2 cells before they turn.
+pub const signs: List<Shape> = swastika_forms()

@@ -1,6 +1,6 @@
 import json
 import random
-import ./alphabets { Alphabet, Clash, Grid, Style, Symbol }
+import ./alphabets { Alphabet, Clash, Grid, Point, Stroke, Style, Symbol }
 import ./src/model
 import ./src/saving { Saved, SavedCharacter }
 import ./src/strokes { bounds_of }
@@ -87,6 +87,13 @@ test "a form looks like its name" {
     ._...
     ._|_|
     |.|_.
+    """
+
+  expect picture("left-facing swastika 1221") == """
+    ._.....
+    ._|_._|
+    |.|....
+    ..|_...
     """
 }
 

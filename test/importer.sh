@@ -14,6 +14,7 @@ stet add "$package" local/alphabets
 run_example() {
   awk -v wanted="$1" '/^```$/ { on = 0 } on; /^```stet/ { on = ++seen == wanted }' \
     "$package/README.md" > src/main.stet
+  stet needs src/main.stet --fix
   stet prove
   stet run src/main.stet > "$work/printed"
 }
@@ -22,5 +23,8 @@ run_example 1
 test "$(cut -d: -f1 "$work/printed" | tr '\n' ' ')" = "ka ri zho "
 run_example 2
 test "$(cat "$work/printed")" = "0 clashes"
+cp "$package/tests/earlier/seal_138.json" alphabet.json
 run_example 3
+test "$(tr '\n' ',' < "$work/printed")" = "mended g,0 clashes,"
+run_example 4
 test "$(tr '\n' ',' < "$work/printed")" = "mended ka,mended ri,0 clashes,"
