@@ -143,3 +143,28 @@ test "a cross with arms of 1 or 2 cells is a sign exactly when all four turn the
     expect model.has_swastika(cross) == is_swastika
   }
 }
+
+fn temple() -> Style {
+  Style {
+    grid: Grid { columns: 3, rows: 4 },
+    strokes: rounded,
+    habits: [:headline],
+    min_distance: 3,
+    mirrors: [:left_right],
+  }
+}
+
+// Returns the letters that a drawing is an exact copy of, in Temple.
+fn letters_like(strokes: [Stroke]) -> List<u8> {
+  clashes_of(strokes, latin_letters, temple())
+    .filter(clash => clash.distance == 0)
+    .map(clash => clash.shape[0])
+}
+
+test "an F with a short middle bar is a letter" {
+  expect letters_like([
+    path(0, 0, [:right, :right]),
+    path(0, 0, [:down, :down]),
+    path(0, 1, [:right]),
+  ]) == ['F']
+}
