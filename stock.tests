@@ -168,3 +168,16 @@ test "an F with a short middle bar is a letter" {
     path(0, 1, [:right]),
   ]) == ['F']
 }
+
+test "an F or an E is a letter at each size, wherever its middle bar is and however long" {
+  (width, bar) = each((1, 1), (2, 1), (2, 2))
+  (height, waist) = each((2, 1), (3, 1), (3, 2))
+  eff = [
+    path(0, 0, List.filled(height, :down)),
+    path(0, 0, List.filled(width, :right)),
+    path(0, waist, List.filled(bar, :right)),
+  ]
+
+  expect letters_like(eff) == ['F']
+  expect letters_like(eff + [path(0, height, List.filled(width, :right))]).has('E')
+}
