@@ -104,12 +104,13 @@ gets a character even if it clashes, and `extend` returns only shortfalls, so ch
 sign can't be avoided if it's in your habits, or in every one of the motifs. If it's in the motifs,
 regrowing won't help, so start again with another seed or more motifs (a larger `motif_count`).
 
-`stock.latin_letters` has 181 forms of the 26 capitals, the ten digits, and small b, d, h and q, at
+`stock.latin_letters` has 187 forms of the 26 capitals, the ten digits, and small b, d, h and q, at
 margin 1. **Only the listed forms are avoided,** so a character may still look like another, such as
 a round O or a pointed A. They're drawn in src/latin.stet, and have names such as `E 2x3`.
 - A, C, E, F, G, H, J, L, O, P, S, U, 0, 2 to 9, b, d, h and q come in upright and level lines, 1
   and 2 cells wide and 2 and 3 tall, with any middle bar at each height. So do M, T, W, Y and a
   barred I, which are always 2 wide, and 1 and a plain I, which have no width.
+- An E or an F that's 2 wide also comes with a middle bar of 1 cell, at each height.
 - B, D, K, M, N, Q, R, V, W, X, Y and Z have one or two forms with diagonals. A square B, D or Z is
   avoided as an 8, an O or a 2.
 

@@ -12,7 +12,7 @@ const english = [
 
 const sentence = "here the old road meets the sea"
 
-fn styles() -> List<(Text, Style)> {
+pub fn styles() -> List<(Text, Style)> {
   tall = Grid { columns: 3, rows: 4 }
   base = Style { grid: tall, strokes: stock.rounded, min_distance: 3, mirrors: [:left_right] }
   [
@@ -26,7 +26,7 @@ fn styles() -> List<(Text, Style)> {
   ]
 }
 
-fn letters() -> List<Symbol> {
+pub fn letters() -> List<Symbol> {
   List.filled_by(english.size, i => {
     Symbol { name: "{Char(u8('a') + u8(i))}", frequency: english[i] }
   })

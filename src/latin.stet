@@ -17,13 +17,16 @@ type Bar =
   | center
   | upper_center
   | lower_center
+  | left_waist
   | right_waist
 
 const block_letters: List<(Text, List<Bar>)> = [
   ("A", [:left, :top, :waist, :right]),
   ("C", [:left, :top, :bottom]),
   ("E", [:left, :top, :waist, :bottom]),
+  ("E", [:left, :top, :left_waist, :bottom]),
   ("F", [:left, :top, :waist]),
+  ("F", [:left, :top, :left_waist]),
   ("G", [:left, :top, :bottom, :lower_right]),
   ("G", [:left, :top, :bottom, :lower_right, :right_waist]),
   ("H", [:left, :waist, :right]),
@@ -85,7 +88,8 @@ fn path(x: Int, y: Int, take moves: List<Move>) -> Stroke {
 }
 
 // Each form is named for its letter and its size in cells, as in "E 2x3". Any other form of that
-// letter and size is numbered, as in "E 2x3 #2".
+// letter and size is numbered, as in "E 2x3 #2". Saved files have these names, so a new form goes
+// after the others of its letter.
 pub fn latin_forms() -> List<Shape> {
   blocks = block_letters.flat_map(((letter, bars)) => block_forms(bars).map(form => (letter, form)))
   var shapes = List<Shape>(), counts = Map<Text, Int>()
@@ -104,7 +108,8 @@ data Frame { width: Size, height: Size, waist: Size }
 
 // Draws a block letter in each size that has room for it, with its waist at each height.
 fn block_forms(bars: [Bar]) -> List<List<Stroke>> {
-  needs_center = bars.any(bar => bar is :center | :upper_center | :lower_center | :right_waist)
+  needs_center =
+    bars.any(bar => bar is :center | :upper_center | :lower_center | :left_waist | :right_waist)
   var forms = List<List<Stroke>>()
   for width in (if needs_center { 2 } else { 1 })..=2 {
     for height in 2..=3 {
@@ -133,6 +138,7 @@ fn bar_stroke(bar: Bar, frame: Frame) -> Stroke {
     :center => upright(center, 0, height)
     :upper_center => upright(center, 0, waist)
     :lower_center => upright(center, waist, height)
+    :left_waist => level(waist, 0, center)
     :right_waist => level(waist, center, width)
   }
 }
