@@ -37,4 +37,33 @@ fn check_one_at_a_time() {
   if singly != at_once or loaded != at_once { panic("one list makes another alphabet") }
 }
 
-fn main() { check_one_at_a_time() }
+// Times 3,000 calls, of which a third are taken, a third repeat a name and a third are badly drawn.
+// It stops early once they've taken `limit`.
+fn time_calls(take alphabet: Alphabet, limit: Duration) -> Duration {
+  started = Clock.monotonic()
+  for i in 0..1000 {
+    shape = ell("new {i}")
+    bad = Shape { ..ell("bad"), strokes: [] }
+    if [shape, shape, bad].map(one => is_refused(edit alphabet, one)) != [false, true, true] {
+      panic("the wrong shapes were refused")
+    }
+
+    if Clock.monotonic() - started >= limit { break }
+  }
+
+  Clock.monotonic() - started
+}
+
+// No call does work for each shape that's already there. Even a quick look at each would be too
+// slow.
+fn check_earlier_shapes_cost_nothing() {
+  var crowded = plain()
+  _ = crowded.avoid(List.filled_by(200_000, i => ell("{i}")))
+  limit = time_calls(plain(), 10s) * 5 + 250ms
+  if time_calls(crowded, limit) >= limit { panic("giving a shape is slow after 200,000 others") }
+}
+
+fn main() {
+  check_earlier_shapes_cost_nothing()
+  check_one_at_a_time()
+}
