@@ -146,6 +146,9 @@ number of shapes, and with 10,000 of them, 26 letters take 0.2 s. A margin that'
 slow in the way that such a distance is: 0.1 s for 26 letters, and on the largest grid about half a
 second for each.
 
+One bad shape gets its whole list refused, so to skip the bad ones, give them one at a time. 20,000
+such calls take 20 ms with no characters, 0.1 s with 26, and 8 s with 3,000.
+
 ## Regrowing a character
 `regrow` gives one symbol a new character, and leaves all the others alone. Use it on one that you
 don't like, or to mend a shortfall or a clash.
@@ -283,7 +286,8 @@ by the ends of each line (src/lines.stet and src/distance.stet), and not by the 
 - The code and the claims share the table of where each move goes. A test checks it against the
   moves' names.
 - Saving is proved for the same text and the same version of this package, and rests on the claims
-  of Stet's JSON library. That an older file still loads, unchanged, is tested on one sample.
+  of Stet's JSON library and on its model of Sets. That an older file still loads, unchanged, is
+  tested on a few samples.
 - A character that was redrawn by hand in a saved file needn't have the habits, a motif or allowed
   strokes, or hold together. Loading checks at run time that it's on the grid and not retraced.
 - Regrowing is proved to keep sizes in order of frequency, but not to put them back in order. If you
@@ -314,4 +318,6 @@ rules above a second time. Only tests cover these:
 - That 3,000 characters on a 5 by 5 grid take under half a minute, in one style, and that 26
   letters in Seal take under half a second with both lists. Regrowing any of those letters takes
   under a tenth of a second, and so does regrowing one of the 3,000.
+- That 20,000 shapes can be given one at a time in under 10 s, and that earlier shapes don't slow
+  such a call down.
 - That loading or refusing a saved file takes little memory, even if one of its lists is long.

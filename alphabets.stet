@@ -25,7 +25,7 @@ import ./src/pen { joins_of }
 import ./src/regrowth { may_replace, regrown }
 import ./src/rules { are_valid_motifs, is_clean, is_well_drawn }
 import ./src/saving { Saved, SavedCharacter, is_sound, read_saved }
-import ./src/shapes { are_valid_shapes, check_shapes }
+import ./src/shapes { add_names, are_valid_shapes, check_shapes }
 import ./src/strokes
 import ./src/style { check_style, is_valid_style }
 
@@ -89,6 +89,8 @@ pub type Alphabet {
   pub readonly characters: List<Character>,
   // The letters and signs to avoid, in the order that they were given.
   pub readonly shapes: List<Shape>,
+  // So that giving one more shape doesn't have to look at them all.
+  shape_names: Set<Text>,
 }
   // There's always something to grow another character from.
   claim is_valid_style(@style) and are_valid_motifs(@motifs, @style)
@@ -109,7 +111,7 @@ pub type Alphabet {
   claim every one in @characters {
     one.symbol.frequency.is_finite() and one.symbol.frequency >= 0.0
   }
-  claim are_valid_shapes(@shapes)
+  claim are_valid_shapes(@shapes) and @shape_names.keys() == @shapes.map(shape => shape.name)
   // No method alters the style, the motifs, or a shape that's already there.
   claim every pub method {
     identical(@style, old @style)
@@ -123,6 +125,9 @@ pub type Alphabet {
       and identical(@characters[..old @characters.size], old @characters)
   }
 
+// Other packages can compare alphabets, though some fields are private.
+Alphabet is Equal
+
 // Returns an alphabet that has its motifs, but no characters yet.
 pub fn Alphabet.new(take style: Style, edit rng: Rng) -> Alphabet fails StyleError uses nothing {
   claim fails == not is_valid_style(old style)
@@ -134,7 +139,13 @@ pub fn Alphabet.new(take style: Style, edit rng: Rng) -> Alphabet fails StyleErr
   claim if succeeds { 1 <= result.motifs.size <= result.style.motif_count }
 
   check_style(style)
-  Alphabet { motifs: grow_motifs(style, edit rng), style, characters: [], shapes: [] }
+  Alphabet {
+    motifs: grow_motifs(style, edit rng),
+    style,
+    characters: [],
+    shapes: [],
+    shape_names: Set(),
+  }
 }
 
 // Adds to the shapes that the alphabet avoids, and returns just their clashes with the characters
@@ -145,9 +156,9 @@ pub fn Alphabet.avoid(edit self, added: [Shape]) -> List<Clash> fails ShapeError
   claim identical(@characters, old @characters)
   claim if succeeds { are_the_clashes(@characters, added, @style, result) }
 
-  all = @shapes + added
-  check_shapes(all)
-  @shapes = all
+  check_shapes(added, @shape_names)
+  @shapes.extend(added)
+  add_names(edit @shape_names, added)
   find_clashes(@characters, added, @style)
 }
 
@@ -259,16 +270,19 @@ fn Alphabet.to_saved(self) -> Saved {
 fn Alphabet.from_saved(saved: Saved) -> Alphabet fails SymbolError {
   proved require is_sound(saved)
   claim every original: Alphabet {
-    if original.is_saved_as(saved) { succeeds and identical(result, original) }
+    if original.is_saved_as(saved) { succeeds and result.has_contents_of(original) }
   }
 
   Saved { style, motifs, characters: drawn, shapes } = saved
   check_batch(drawn.map(one => one.symbol), [])
+  var shape_names = Set<Text>()
+  add_names(edit shape_names, shapes)
   Alphabet {
     characters: drawn.map(one => character_of(one.symbol, one.strokes, style)),
     style,
     motifs,
     shapes,
+    shape_names,
   }
 }
 
@@ -281,6 +295,15 @@ spec fn Alphabet.is_saved_as(self, saved: Saved) -> Bool {
       identical(saved.characters[i].symbol, one.symbol)
         and saved.characters[i].strokes == one.strokes
     }
+}
+
+// Only the hash tables of their sets may differ, which no code can see.
+spec fn Alphabet.has_contents_of(self, other: Alphabet) -> Bool {
+  identical(@style, other.style)
+    and identical(@motifs, other.motifs)
+    and identical(@characters, other.characters)
+    and identical(@shapes, other.shapes)
+    and @shape_names.keys() == other.shape_names.keys()
 }
 
 fn check_batch(batch: [Symbol], existing: [Character]) fails SymbolError {

@@ -8,6 +8,7 @@ import ./src/characters { frequent_are_simpler, is_most_frequent_first }
 pub fn save_and_load(alphabet: Alphabet) -> Alphabet {
   claim succeeds and identical(result, alphabet)
 
+  proof maps_go_by_entries()
   Alphabet.from_json(alphabet.to_json())
 }
 

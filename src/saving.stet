@@ -75,7 +75,7 @@ fn check_saved(saved: Saved) {
   }
 
   // A new kind of failure, or a new case of Damage, would break a caller that handles each one.
-  check_shapes(saved.shapes) catch e {
+  check_shapes(saved.shapes, Set()) catch e {
     fail json.Error { path: "shapes", reason: "{e}" }.with_logged_path("shapes")
   }
 }

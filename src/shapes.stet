@@ -37,14 +37,24 @@ pub ShapeError is Shown {
   }
 }
 
-pub fn check_shapes(shapes: [Shape]) fails ShapeError {
-  claim fails == not are_valid_shapes(shapes)
+// `taken` has the names of the shapes that these are to join.
+pub fn check_shapes(shapes: [Shape], taken: Set<Text>) fails ShapeError {
+  claim fails
+    == not (are_valid_shapes(shapes) and every shape in shapes { not taken.has(shape.name) })
 
   var names = Set<Text>()
   for Shape { name, strokes, .. } in shapes {
     if not is_drawing(strokes, largest_grid) { fail :bad_strokes(name) }
-    if not names.add(name) { fail :repeated(name) }
+    if taken.has(name) or not names.add(name) { fail :repeated(name) }
   }
+}
+
+pub fn add_names(edit names: Set<Text>, shapes: [Shape]) {
+  claim if are_valid_shapes(shapes) and every shape in shapes { not (old names).has(shape.name) } {
+    names.keys() == (old names).keys() + shapes.map(shape => shape.name)
+  }
+
+  for shape in shapes { names.add(shape.name) }
 }
 
 pub spec fn are_valid_shapes(shapes: [Shape]) -> Bool {

@@ -6,11 +6,12 @@ import alphabets/stock
 import ../demo/main { letters, styles }
 
 fn main() -> u8 {
+  both = stock.latin_letters + stock.signs
   for (title, style) in styles() {
     for seed in 1..=200 {
       started = Clock.monotonic()
       var rng = random.new(seed), alphabet = Alphabet.new(style, edit rng)
-      _ = alphabet.avoid(stock.latin_letters + stock.signs)
+      _ = alphabet.avoid(both)
       shortfalls = alphabet.extend(letters(), edit rng)
       took = Clock.monotonic() - started
       clashes = alphabet.clashes()

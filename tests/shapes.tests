@@ -68,8 +68,10 @@ test "a name is refused if this list or an earlier one already has it" {
   expect alphabet.avoid([ell(:letter(1)), namesake]) fails :repeated("ell")
   expect alphabet.shapes.is_empty()
   _ = alphabet.avoid([ell(:letter(1))])
+  if each(false, true) { alphabet = Alphabet.from_json(alphabet.to_json()) }
   expect alphabet.avoid([box(:sign), namesake]) fails :repeated("ell")
   expect alphabet.shapes == [ell(:letter(1))]
+  expect alphabet.avoid([box(:sign)]) succeeds
 }
 
 fn clash(symbol: Str, shape: Str, distance: Int?, mirror: Mirror? = none) -> Clash {
