@@ -137,3 +137,19 @@ test "regrowing mends the clashes with lists that came late, for at least 38 of 
 
   expect mended >= 38
 }
+
+// Adds b to z, all rarer than a, and returns for how many of 100 seeds a can then be regrown.
+fn count_with_later_batch(take alphabet: Alphabet, edit rng: random.Rng) -> Int {
+  _ = alphabet.extend(letters()[1..].map(symbol => Symbol { ..symbol, frequency: 0.5 }), edit rng)
+  if each(false, true) { alphabet = Alphabet.from_json(alphabet.to_json()) }
+  List.filled_by(100, i => i + 1).count(seed => {
+    var attempt = copy alphabet, fresh = random.new(seed)
+    attempt.regrow("a", edit fresh)
+  })
+}
+
+test "a later batch of rarer symbols doesn't stop a character from being regrown" {
+  var rng = random.new(1), alphabet = Alphabet.new(styles()[0].1, edit rng)
+  _ = alphabet.extend([Symbol { name: "a", frequency: 1.0 }], edit rng)
+  expect count_with_later_batch(alphabet, edit rng) >= 95
+}
