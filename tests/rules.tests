@@ -103,6 +103,34 @@ test "regrowing keeps every rule, with shapes that came late" (
   check_regrowth(alphabet, sizes[0] + 1, 6, edit rng)
 }
 
+// Only the order of a batch's own frequencies decides what it grows. So if one batch limited the
+// sizes in another, lifting all of a batch's frequencies would change what's regrown.
+test "no batch limits the sizes in another, however their frequencies compare" (
+  sizes: [Few; 3],
+  lifts: [Few; 3],
+  seed: Int,
+) {
+  expect regrown_with_lifts(sizes, lifts, seed) == regrown_with_lifts(sizes, [0, 4, 8], seed)
+}
+
+// Grows three batches, saving and loading at random, and then regrows each character in turn.
+fn regrown_with_lifts(sizes: [Few], lifts: [Int], seed: Int) -> List<List<Stroke>> {
+  style = Style { grid: Grid { columns: 3, rows: 3 }, strokes: stock.square }
+  var rng = random.new(seed), alphabet = Alphabet.new(style, edit rng)
+  for number, size in sizes {
+    batch = List.filled_by(size, i => Symbol {
+      name: "{number}.{i}",
+      frequency: F64(lifts[number] + rng.below(3)),
+    })
+
+    _ = alphabet.extend(batch, edit rng)
+    if rng.below(2) == 0 { alphabet = Alphabet.from_json(alphabet.to_json()) }
+  }
+
+  for one in copy alphabet.characters { _ = alphabet.regrow(one.symbol.name, edit rng) }
+  alphabet.characters.map(one => one.strokes)
+}
+
 test "every size of grid keeps every rule" {
   set_time_limit(120s)
   grid = Grid { columns: each(2..=16), rows: each(2..=16) }
