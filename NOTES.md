@@ -6,10 +6,6 @@
   smaller than a more frequent symbol's in its batch, and no larger than a rarer one's. If the
   search finds only other sizes, the symbol keeps its old character. That's usual for the commonest
   three or four of 26 letters with English frequencies, even if they clash.
-- **Should an alphabet record its batches?** No saved file does, so regrowing goes by the order of
-  the symbols, and takes a batch to end only where the frequency rises. Within that, any two
-  characters whose sizes are in order stay in order. So if a later batch starts no more frequent
-  than the last one ended, regrowing has fewer sizes to choose from than rule 2 would allow.
 
 ## Rules that must always hold
 1. However I lay one character over another, in any mirror that I chose, they differ by at least my
@@ -30,6 +26,8 @@
     finds nothing, my alphabet is just as it was.
 11. A character that has just been regrown is in no shortfall and no clash. It differs from the one
     that it replaced by my least distance, and by at least 1.
+12. One batch never limits the sizes in another, except among the characters of an earlier file.
+13. A saved alphabet, old or new, loads with the very same characters, motifs and shapes.
 
 ## Other rules
 - Two characters that differ only in how they bend are lookalikes, and a leaf of two curves in one
@@ -68,3 +66,6 @@
 - A regrown character may start from any motif, and needn't keep the old one's.
 - With a least distance of 0, a regrown character may be a copy of another symbol's.
 - Regrowing that finds nothing may still use random numbers, so another try may find something.
+- A new batch takes the lowest number from 1 up that no character has. A file may have any numbers.
+- Characters with no batch number are taken in their order in the file, passing over any that have
+  one. They stay without, even when they're regrown.

@@ -190,9 +190,15 @@ there are few small drawings. With 26 letters in a demo style and both lists, ea
 found a character when the frequencies were equal. With English ones, 85 to 92% did, and the misses
 were all among the six commonest. So give shapes first if you can.
 
-Batches aren't recorded, so one is taken to end only where the frequency rises from one character to
-the next. Any two characters in such a stretch whose sizes are in order stay in order. A later batch
-of rarer symbols can therefore limit the sizes in the one before it, and be limited by them.
+One batch never limits the sizes in another. A saved file gives each character a `batch` number, so
+you can redraw, add, remove or move characters by hand. To add one to a batch, give it that number.
+
+**A file from an earlier version can't tell where its batches end,** since its characters have no
+numbers. Among those, a batch is taken to end only where the frequency rises from one to the next.
+Any two in such a stretch whose sizes are in order stay in order, and that's all. So one of its
+batches can limit the sizes in another, and reordering them by hand can lose the order of sizes. The
+same goes for characters that you add by hand with no number. Batches that you add with `extend` do
+get numbers, and you can number the earlier ones yourself.
 
 In a demo style with both lists, regrowing takes 1 ms or less among 26 characters. Among 3,000 it
 takes 5 ms, or up to 60 ms to find nothing. On the largest grid, a distance that's out of reach
@@ -233,7 +239,7 @@ shortfalls, since those versions only counted slides that stayed on the grid. `s
 them, and a later `extend` returns only pairs that have a new character.
 
 A file keeps the shapes, and one from before there were any loads with none. A bad shape is refused
-with a `json.Error`. Earlier versions can load a file only if it has no shapes.
+with a `json.Error`. Earlier versions can't load a file that has batch numbers.
 
 Nothing limits the lists in a saved file. Loading takes memory in proportion to the file, but a file
 that's made to be slow can be slow to load: 1 MB of repeated habits and characters takes 2 s, and

@@ -9,7 +9,7 @@ pub module
 
 import json
 import random { Rng }
-import ./src/batches { keeps_order }
+import ./src/batches { Batch, is_one_batch, keeps_order, unused_number }
 import ./src/characters {
   assign, character_of, frequent_are_simpler, have_own_names, is_most_frequent_first,
 }
@@ -87,6 +87,8 @@ pub type Alphabet {
   pub readonly motifs: List<Motif>,
   // One batch after another, each with its most frequent symbol first.
   pub readonly characters: List<Character>,
+  // Each character's batch. It isn't in Character, since users' programs build and compare those.
+  internal readonly batches: List<Batch>,
   // The letters and signs to avoid, in the order that they were given.
   pub readonly shapes: List<Shape>,
   // So that giving one more shape doesn't have to look at them all.
@@ -111,13 +113,16 @@ pub type Alphabet {
   claim every one in @characters {
     one.symbol.frequency.is_finite() and one.symbol.frequency >= 0.0
   }
+  claim @batches.size == @characters.size
   claim are_valid_shapes(@shapes) and @shape_names.keys() == @shapes.map(shape => shape.name)
-  // No method alters the style, the motifs, or a shape that's already there.
+  // No method alters the style, the motifs, a shape that's already there, or a character's batch.
   claim every pub method {
     identical(@style, old @style)
       and identical(@motifs, old @motifs)
       and @shapes.size >= old @shapes.size
       and @shapes[..old @shapes.size] == old @shapes
+      and @batches.size >= old @batches.size
+      and @batches[..old @batches.size] == old @batches
   }
   // Only regrowing alters a character that's already there.
   claim every pub method except [regrow] {
@@ -143,6 +148,7 @@ pub fn Alphabet.new(take style: Style, edit rng: Rng) -> Alphabet fails StyleErr
     motifs: grow_motifs(style, edit rng),
     style,
     characters: [],
+    batches: [],
     shapes: [],
     shape_names: Set(),
   }
@@ -182,6 +188,11 @@ pub fn Alphabet.extend(edit self, batch: [Symbol], edit rng: Rng) -> List<Pair> 
 
   claim if succeeds { frequent_are_simpler(@characters[kept..]) }
   claim if succeeds { is_most_frequent_first(@characters[kept..]) }
+  claim if succeeds {
+    is_one_batch(@batches[kept..])
+      and every added in @batches[kept..] { not (old @batches).has(added) }
+  }
+
   claim if succeeds { are_the_shortfalls(@characters, @style, kept, result) }
 
   check_batch(batch, @characters)
@@ -189,6 +200,7 @@ pub fn Alphabet.extend(edit self, batch: [Symbol], edit rng: Rng) -> List<Pair> 
   drawings = grow_drawings(@style, @motifs, @shapes, taken, batch.size, edit rng)
   first_new = @characters.size
   @characters.append(assign(batch, drawings, @style))
+  @batches.grow_by(batch.size, unused_number(@batches))
   prove can_compare(@characters)
   find_shortfalls(@characters, @style, first_new)
 }
@@ -214,10 +226,11 @@ pub fn Alphabet.regrow(edit self, name: Str, edit rng: Rng) -> Bool fails Unknow
     }
   }
 
-  claim keeps_order(before, @characters)
+  claim keeps_order(before, @characters, @batches)
 
   at = @characters.find_where(one => one.symbol.name == name) else fail UnknownSymbol { name }
-  @characters[at] = regrown(@characters, at, @style, @motifs, @shapes, edit rng) else return false
+  @characters[at] =
+    regrown(@characters, @batches, at, @style, @motifs, @shapes, edit rng) else return false
   true
 }
 
@@ -263,7 +276,12 @@ pub fn Alphabet.from_json(text: Str) -> Alphabet
 fn Alphabet.to_saved(self) -> Saved {
   claim @is_saved_as(result) and is_sound(result)
 
-  drawn = @characters.map(one => SavedCharacter { symbol: one.symbol, strokes: one.strokes })
+  drawn = List.filled_by(@characters.size, i => SavedCharacter {
+    symbol: @characters[i].symbol,
+    strokes: @characters[i].strokes,
+    batch: @batches[i],
+  })
+
   Saved { style: @style, motifs: @motifs, characters: drawn, shapes: @shapes }
 }
 
@@ -279,6 +297,7 @@ fn Alphabet.from_saved(saved: Saved) -> Alphabet fails SymbolError {
   add_names(edit shape_names, shapes)
   Alphabet {
     characters: drawn.map(one => character_of(one.symbol, one.strokes, style)),
+    batches: drawn.map(one => one.batch),
     style,
     motifs,
     shapes,
@@ -294,6 +313,7 @@ spec fn Alphabet.is_saved_as(self, saved: Saved) -> Bool {
     and every i, one in @characters {
       identical(saved.characters[i].symbol, one.symbol)
         and saved.characters[i].strokes == one.strokes
+        and saved.characters[i].batch == @batches[i]
     }
 }
 
@@ -302,6 +322,7 @@ spec fn Alphabet.has_contents_of(self, other: Alphabet) -> Bool {
   identical(@style, other.style)
     and identical(@motifs, other.motifs)
     and identical(@characters, other.characters)
+    and identical(@batches, other.batches)
     and identical(@shapes, other.shapes)
     and @shape_names.keys() == other.shape_names.keys()
 }

@@ -1,8 +1,8 @@
 // Rules that span several calls. Each function makes the real calls, and is proved for all inputs.
 import random { Rng }
 import ./alphabets { Alphabet, Clash, Pair, Symbol }
-import ./src/batches { batch_stays_in_order }
-import ./src/characters { frequent_are_simpler, is_most_frequent_first }
+import ./src/batches { batch_stays_in_order, is_one_batch }
+import ./src/characters { frequent_are_simpler }
 
 // What's saved is never refused, and loads as just the alphabet that it was.
 pub fn save_and_load(alphabet: Alphabet) -> Alphabet {
@@ -58,13 +58,12 @@ pub fn extend_and_regrow(
   _ = alphabet.extend(batch, edit rng)
   _ = alphabet.extend(later, edit rng)
   for name in names {
-    // Regrowing relies on the order of the symbols to tell where the batch may lie.
     invariant to <= alphabet.characters.size
-      and is_most_frequent_first(alphabet.characters[from..to])
+      and is_one_batch(alphabet.batches[from..to])
       and frequent_are_simpler(alphabet.characters[from..to])
 
     spec before = alphabet.characters
     _ = alphabet.regrow(name, edit rng)
-    proof batch_stays_in_order(before, alphabet.characters, from, to)
+    proof batch_stays_in_order(before, alphabet.characters, alphabet.batches, from, to)
   }
 }

@@ -70,13 +70,16 @@ test "Temple's headline is reported as a sign, and a box is still kept out" {
     >= 9
 }
 
+// Returns what an earlier version saved for an alphabet of one batch.
+fn without_batches(alphabet: Alphabet) -> Text { alphabet.to_json().replace(`,"batch":1`, "") }
+
 // The digest is of what the version before shapes saved.
 test "with no shapes, a seed grows the alphabet that it did before there were any" {
   var saved = "", rng = random.new(1)
   for (_, style) in styles() {
     var alphabet = Alphabet.new(style, edit rng)
     _ = alphabet.extend(letters(), edit rng)
-    saved.add(alphabet.to_json())
+    saved.add(without_batches(alphabet))
   }
 
   expect codec.hex(sha256.sha256(saved))
@@ -151,5 +154,7 @@ fn count_with_later_batch(take alphabet: Alphabet, edit rng: random.Rng) -> Int 
 test "a later batch of rarer symbols doesn't stop a character from being regrown" {
   var rng = random.new(1), alphabet = Alphabet.new(styles()[0].1, edit rng)
   _ = alphabet.extend([Symbol { name: "a", frequency: 1.0 }], edit rng)
+  if each(false, true) { alphabet = Alphabet.from_json(without_batches(alphabet)) }
+
   expect count_with_later_batch(alphabet, edit rng) >= 95
 }

@@ -1,32 +1,46 @@
-// Which sizes keep a character in order with its batch. An alphabet doesn't record its batches, but
-// each has its most frequent symbol first, so none goes on past a rise in frequency.
-import ./characters { Character, frequent_are_simpler, is_most_frequent_first }
+// Which sizes keep a character in order with its batch.
+import ./characters { Character, frequent_are_simpler }
 import ./lines { lines_of, traces }
+
+// The number of a character's batch. It's none if the character came from a file that doesn't say.
+pub type Batch = Int?
+
+// A file that was edited by hand may have any numbers, so the largest may have none after it.
+pub fn unused_number(batches: [Batch]) -> Int {
+  claim not batches.has(result)
+
+  used = Set.of(batches)
+  var number = 1
+  while used.has(number) { number += 1 }
+  number
+}
 
 // Both are counts of segments.
 pub data Sizes { least: Int, most: Int }
 
 // Returns the sizes that may replace the character at `at`. A pair that's already out of order sets
 // no limit, since it's from two batches or was redrawn by hand.
-pub fn sizes_in_order(characters: [Character], at: Size) -> Sizes {
-  require at < characters.size
-  claim every i in 0..at { is_floor(result.least, characters, i, at) }
-  claim every i in at + 1..characters.size { is_ceiling(result.most, characters, at, i) }
+pub fn sizes_in_order(characters: [Character], batches: [Batch], at: Size) -> Sizes {
+  require at < characters.size, batches.size == characters.size
+  claim every i, other in characters {
+    (if are_in_order(characters, batches, i, at) { other.segments.size <= result.least })
+      and if are_in_order(characters, batches, at, i) { result.most <= other.segments.size }
+  }
 
+  // Another batch never sets a limit.
+  claim result.least == 0 or is_size_in_batch(result.least, characters, batches, at)
+  claim result.most == Int.max_value() or is_size_in_batch(result.most, characters, batches, at)
+
+  groups = groups_of(characters, batches)
   frequency = characters[at].symbol.frequency
   size = characters[at].segments.size
   var least = 0, most = Int.max_value()
-  for i in reverse 0..at {
-    other = characters[i]
-    if other.symbol.frequency < characters[i + 1].symbol.frequency { break }
+  for i, other in characters {
+    if groups[i] != groups[at] { continue }
     if other.symbol.frequency > frequency and other.segments.size <= size {
       least = max(least, other.segments.size)
     }
-  }
 
-  for i in at + 1..characters.size {
-    other = characters[i]
-    if other.symbol.frequency > characters[i - 1].symbol.frequency { break }
     if other.symbol.frequency < frequency and other.segments.size >= size {
       most = min(most, other.segments.size)
     }
@@ -35,43 +49,113 @@ pub fn sizes_in_order(characters: [Character], at: Size) -> Sizes {
   Sizes { least, most }
 }
 
-// The frequency never rises from `i` to `j`, so the two may be of one batch. The first is the more
-// frequent, and is no larger.
-spec fn are_in_order(characters: [Character], i: Int, j: Int) -> Bool {
-  0 <= i < j < characters.size
-    and (every k in i..j {
-      characters[k].symbol.frequency >= characters[k + 1].symbol.frequency
+// The characters that may be of one batch. Each batch has its most frequent symbol first, so those
+// with no number are split into stretches wherever their frequency rises.
+type Group = batch(Int) | stretch(Int)
+
+fn groups_of(characters: [Character], batches: [Batch]) -> List<Group> {
+  require batches.size == characters.size
+  claim result.size == characters.size and are_grouped(result, characters, batches)
+
+  var groups = List<Group>(), rises = 0, previous = F64.infinity()
+  spec var last = -1
+  for i, one in characters {
+    invariant groups.size == i and are_grouped(groups, characters, batches)
+
+    // `last` is the latest character with no number.
+    invariant -1 <= last < i and every k in last + 1..i { batches[k] is not none }
+    invariant if last >= 0 {
+      batches[last] is none
+        and groups[last] == :stretch(rises)
+        and identical(previous, characters[last].symbol.frequency)
+    }
+
+    if batches[i] is some(number) {
+      groups.push(:batch(number))
+    } else {
+      if one.symbol.frequency > previous { rises += 1 }
+      previous = one.symbol.frequency
+      groups.push(:stretch(rises))
+      spec last = i
+    }
+  }
+
+  groups
+}
+
+// Those that may be of one batch are in one group, and no others are with a numbered character.
+spec fn are_grouped(groups: [Group], characters: [Character], batches: [Batch]) -> Bool {
+  groups.size <= batches.size and every j, group in groups {
+    (match group {
+      :batch(number) => batches[j] == number
+      :stretch(_) => batches[j] is none
     })
-    and characters[i].symbol.frequency > characters[j].symbol.frequency
-    and characters[i].segments.size <= characters[j].segments.size
+      and every i in 0..j {
+        if may_share_batch(characters, batches, i, j) { groups[i] == group }
+      }
+  }
 }
 
-spec fn is_floor(least: Int, characters: [Character], i: Int, at: Int) -> Bool {
-  if are_in_order(characters, i, at) { characters[i].segments.size <= least }
+// They have the same number. Or neither has one, and of those with none from `i` to `j`, no
+// character is more frequent than an earlier one.
+spec fn may_share_batch(characters: [Character], batches: [Batch], i: Int, j: Int) -> Bool {
+  batches.size == characters.size
+    and 0 <= i < batches.size
+    and 0 <= j < batches.size
+    and batches[i] == batches[j]
+    and (batches[i] is not none or (i < j and never_rises(characters, batches, i, j)))
 }
 
-spec fn is_ceiling(most: Int, characters: [Character], at: Int, i: Int) -> Bool {
-  if are_in_order(characters, at, i) { most <= characters[i].segments.size }
-}
-
-// Each pair that was in order still is.
-pub spec fn keeps_order(before: [Character], after: [Character]) -> Bool {
-  after.size == before.size and every j in 0..before.size {
-    every i in 0..j {
-      if are_in_order(before, i, j) { are_in_order(after, i, j) }
+spec fn never_rises(characters: [Character], batches: [Batch], i: Int, j: Int) -> Bool {
+  every later in i..=j {
+    every earlier in i..later {
+      if batches[earlier] is none and batches[later] is none {
+        characters[earlier].symbol.frequency >= characters[later].symbol.frequency
+      }
     }
   }
 }
 
-// Wherever a batch really lies, each of its pairs is among those that are kept in order.
-pub proof fn batch_stays_in_order(before: [Character], after: [Character], from: Int, to: Int) {
-  require keeps_order(before, after), 0 <= from <= to <= before.size
+spec fn is_size_in_batch(size: Int, characters: [Character], batches: [Batch], at: Int) -> Bool {
+  0 <= at < batches.size == characters.size
+    and any i, other in characters { batches[i] == batches[at] and other.segments.size == size }
+}
+
+// The two may be of one batch. The first is the more frequent, and is no larger.
+spec fn are_in_order(characters: [Character], batches: [Batch], i: Int, j: Int) -> Bool {
+  may_share_batch(characters, batches, i, j)
+    and characters[i].symbol.frequency > characters[j].symbol.frequency
+    and characters[i].segments.size <= characters[j].segments.size
+}
+
+// Each pair that was in order still is.
+pub spec fn keeps_order(before: [Character], after: [Character], batches: [Batch]) -> Bool {
+  after.size == before.size and every j in 0..before.size {
+    every i in 0..before.size {
+      if are_in_order(before, batches, i, j) { after[i].segments.size <= after[j].segments.size }
+    }
+  }
+}
+
+// These characters have one number.
+pub spec fn is_one_batch(batches: [Batch]) -> Bool {
+  every batch in batches { batch is not none and batch == batches[0] }
+}
+
+pub proof fn batch_stays_in_order(
+  before: [Character],
+  after: [Character],
+  batches: [Batch],
+  from: Int,
+  to: Int,
+) {
+  require keeps_order(before, after, batches), 0 <= from <= to <= before.size == batches.size
   require every i, one in before {
     identical(one.symbol, after[i].symbol)
       and traces(one.segments, one.strokes)
       and traces(after[i].segments, after[i].strokes)
   }
 
-  require is_most_frequent_first(before[from..to]), frequent_are_simpler(before[from..to])
+  require is_one_batch(batches[from..to]), frequent_are_simpler(before[from..to])
   claim frequent_are_simpler(after[from..to])
 }

@@ -1,7 +1,7 @@
 // Finds a character to replace one that an alphabet has. The search only proposes it, and the
 // proved measures here decide.
 import random { Rng }
-import ./batches { keeps_order, sizes_in_order }
+import ./batches { Batch, keeps_order, sizes_in_order }
 import ./characters { Character, character_of }
 import ./clashes { find_clashes, is_clear_of }
 import ./growth { Motif, grow_replacement }
@@ -16,13 +16,14 @@ import ./style { Style, is_valid_style }
 // Returns a new character for the symbol at `at`, or none if the search finds no suitable one.
 pub fn regrown(
   characters: [Character],
+  batches: [Batch],
   at: Size,
   style: Style,
   motifs: [Motif],
   shapes: [Shape],
   edit rng: Rng,
 ) -> Character? {
-  require at < characters.size
+  require at < characters.size, batches.size == characters.size
   spec is_ready = is_valid_style(style)
     and are_valid_motifs(motifs, style)
     and are_valid_shapes(shapes)
@@ -38,14 +39,14 @@ pub fn regrown(
   claim if is_ready and result is some(new) { is_well_drawn(new.strokes, style, motifs) }
   claim if is_ready and result is some(new) { may_replace(new, characters, at, style, shapes) }
   claim if result is some(new) {
-    keeps_order(characters, characters[..at] + [new] + characters[at + 1..])
+    keeps_order(characters, characters[..at] + [new] + characters[at + 1..], batches)
   }
 
   // With a least distance of 0, it only has to differ from the one that it replaces.
   rivals = if style.min_distance == 0 { characters[at..=at] } else { characters }
   goal = max(style.min_distance, 1)
   taken = outlines_of(rivals, style)
-  sizes = sizes_in_order(characters, at)
+  sizes = sizes_in_order(characters, batches, at)
   strokes = try grow_replacement(style, motifs, shapes, taken, goal, sizes, edit rng)
 
   new = character_of(characters[at].symbol, strokes, style)

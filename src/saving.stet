@@ -1,5 +1,6 @@
 // An alphabet as JSON, so that it can be extended in a later run.
 import json { Json }
+import ./batches { Batch }
 import ./characters { Symbol }
 import ./draft { Draft, Piece, is_drawing, placements }
 import ./drawing { all_stay_on, can_join, meet }
@@ -13,8 +14,9 @@ import ./style {
   Style, check_style, habit_strokes, is_valid_style, joining_the_habits, joins_habits,
 }
 
-// Segments and joins follow from the strokes, so they aren't saved.
-pub data SavedCharacter { symbol: Symbol, strokes: List<Stroke> }
+// Segments and joins follow from the strokes, so they aren't saved. Each character has its own
+// batch number, so the batches are still right after any are added, removed or moved by hand.
+pub data SavedCharacter { symbol: Symbol, strokes: List<Stroke>, batch: Batch = none }
 
 pub data Saved {
   style: Style,
@@ -23,7 +25,7 @@ pub data Saved {
   shapes: List<Shape> = [],
 }
 
-// With no shapes the field is left out, so an earlier version can still load the file.
+// With no shapes the field is left out, so a file from before there were any is saved as it was.
 pub Saved is Json {
   is_saved = true
   omits_defaults = true
@@ -70,7 +72,7 @@ fn check_saved(saved: Saved) {
     if not is_motif(motif, saved.style) { fail Damage.bad_motif(index) }
   }
 
-  for SavedCharacter { symbol, strokes } in saved.characters {
+  for SavedCharacter { symbol, strokes, batch: _ } in saved.characters {
     if not is_drawing(strokes, saved.style.grid) { fail Damage.bad_character(symbol.name) }
   }
 

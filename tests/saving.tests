@@ -31,6 +31,15 @@ test "a saved alphabet loads as it was, and can be extended" {
   expect alphabet.characters.size == 2 and alphabet.to_json().contains(character)
 }
 
+// This one has to load in every later version too.
+test "a character's batch is loaded and saved, and a later batch gets another number" {
+  numbered = saved().replace(drawing, drawing + `,"batch":1`)
+  var alphabet = Alphabet.from_json(numbered), rng = random.new(1)
+  expect alphabet.to_json() == numbered
+  _ = alphabet.extend([Symbol { name: "t", frequency: 9.1 }], edit rng)
+  expect alphabet.to_json().ends_with(`,"batch":2}]}`)
+}
+
 test "a saved character can be regrown, and the new one is saved" {
   var alphabet = Alphabet.from_json(saved()), rng = random.new(1)
   expect alphabet.regrow("e", edit rng)
