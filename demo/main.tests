@@ -1,7 +1,9 @@
 import alphabets { Move, Point, Shape, Stroke }
 import codec
+import json
 import sha256
 import ../src/model
+import ../src/saving { Saved }
 
 test "each style gives 26 letters with no shortfall or clash" {
   (title, style) = styles()[each(0..4)]
@@ -157,4 +159,64 @@ test "a later batch of rarer symbols doesn't stop a character from being regrown
   if each(false, true) { alphabet = Alphabet.from_json(without_batches(alphabet)) }
 
   expect count_with_later_batch(alphabet, edit rng) >= 95
+}
+
+// Grows English in Temple, and redraws one letter by hand in the saved file.
+fn with_redrawn(name: Str, take stroke: Stroke, seed: Int) -> Alphabet {
+  var rng = random.new(seed), alphabet = Alphabet.new(styles()[0].1, edit rng)
+  _ = alphabet.extend(letters(), edit rng)
+  var saved = json.decode<Saved>(alphabet.to_json())
+  for edit one in saved.characters {
+    if one.symbol.name == name { one.strokes = [stroke] }
+  }
+
+  Alphabet.from_json(json.encode(saved))
+}
+
+fn with_small_z(seed: Int) -> Alphabet {
+  with_redrawn("z", Stroke { start: Point { x: 1, y: 0 }, moves: [:down, :down] }, seed)
+}
+
+fn regrow_afresh(edit alphabet: Alphabet, name: Str) -> Bool {
+  var rng = random.new(1)
+  alphabet.regrow(name, edit rng)
+}
+
+test "a rare letter that was redrawn too small is regrown in order, for at least 38 of 40 seeds" {
+  set_time_limit(120s)
+  var count = 0
+  for seed in 1..=40 {
+    var alphabet = with_small_z(seed)
+    if not regrow_afresh(edit alphabet, "z") { continue }
+    count += 1
+    expect model.frequent_are_simpler(alphabet.characters)
+  }
+
+  expect count >= 38
+}
+
+test "a common letter that was redrawn too large is regrown in order, or not at all" {
+  set_time_limit(120s)
+  moves: List<Move> = [:right, :right, :down, :down, :down, :left, :left, :up, :up, :up]
+  before = with_redrawn("e", Stroke { start: Point { x: 0, y: 0 }, moves }, each(1..=40))
+  var alphabet = copy before
+  if regrow_afresh(edit alphabet, "e") {
+    expect model.frequent_are_simpler(alphabet.characters)
+  } else {
+    expect alphabet == before
+  }
+}
+
+test "where a redrawn letter leaves no size, another is still regrown in order with the rest" {
+  set_time_limit(120s)
+  var count = 0
+  for seed in 1..=40 {
+    var alphabet = with_small_z(seed)
+    if not regrow_afresh(edit alphabet, "m") { continue }
+    count += 1
+    expect model.frequent_are_simpler(alphabet.characters.filter(one => one.symbol.name != "z"))
+    expect seed != 1 or alphabet.get("m")?.segments.size == 8
+  }
+
+  expect count >= 38
 }
