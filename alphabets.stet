@@ -9,7 +9,7 @@ pub module
 
 import json
 import random { Rng }
-import ./src/batches { Batch, is_one_batch, keeps_order, unused_number }
+import ./src/batches { Batch, is_one_batch, keeps_order, suits_batch, unused_number }
 import ./src/characters {
   assign, character_of, frequent_are_simpler, have_own_names, is_most_frequent_first,
 }
@@ -223,6 +223,19 @@ pub fn Alphabet.regrow(edit self, name: Str, edit rng: Rng) -> Bool fails Unknow
   claim every i, one in @characters {
     if succeeds and result and one.symbol.name == name {
       is_well_drawn(one.strokes, @style, @motifs) and may_replace(one, before, i, @style, @shapes)
+    }
+  }
+
+  // If any size is in order with all the rest of its batch, the new one is, whatever the old one
+  // was.
+  claim every i, one in @characters {
+    every size: Int {
+      if succeeds
+          and result
+          and one.symbol.name == name
+          and suits_batch(size, before, @batches, i) {
+        suits_batch(one.segments.size, before, @batches, i)
+      }
     }
   }
 

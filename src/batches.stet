@@ -137,6 +137,23 @@ pub spec fn keeps_order(before: [Character], after: [Character], batches: [Batch
   }
 }
 
+// At this size, the character at `at` is no smaller than any more frequent one with its number, and
+// no larger than any rarer one.
+pub spec fn suits_batch(size: Int, characters: [Character], batches: [Batch], at: Int) -> Bool {
+  0 <= at < batches.size == characters.size
+    and batches[at] is not none
+    and every i, other in characters {
+      if batches[i] == batches[at] {
+        (if other.symbol.frequency > characters[at].symbol.frequency {
+          other.segments.size <= size
+        })
+          and if other.symbol.frequency < characters[at].symbol.frequency {
+            size <= other.segments.size
+          }
+      }
+    }
+}
+
 // These characters have one number.
 pub spec fn is_one_batch(batches: [Batch]) -> Bool {
   every batch in batches { batch is not none and batch == batches[0] }

@@ -1,10 +1,12 @@
 // Grows alphabets in generated styles, and checks them against the rules in NOTES.md.
+import json
 import random
 import ../alphabets {
   Alphabet, Character, Direction, Grid, Habit, Mirror, Move, Pair, Point, Shape, Stroke, Style,
   Symbol,
 }
 import ../src/model { Line, lines_of }
+import ../src/saving { Saved, SavedCharacter }
 import ../stock
 
 type SmallSide = Int where 2 <= it <= 4
@@ -129,6 +131,71 @@ fn regrown_with_lifts(sizes: [Few], lifts: [Int], seed: Int) -> List<List<Stroke
 
   for one in copy alphabet.characters { _ = alphabet.regrow(one.symbol.name, edit rng) }
   alphabet.characters.map(one => one.strokes)
+}
+
+type HandEdit = redraw | add | remove | move
+
+test "after any edits by hand, a regrown character is in order with its batch if any size is" (
+  edits: [HandEdit; 4],
+  seed: Int,
+) {
+  style = Style { grid: Grid { columns: 4, rows: 4 }, strokes: stock.square }
+  var rng = random.new(seed), alphabet = Alphabet.new(style, edit rng)
+
+  // A symbol's name begins with its batch's.
+  for batch in ["a", "b"] {
+    symbols = List.filled_by(4, i => Symbol { name: "{batch}{i}", frequency: F64(rng.below(4)) })
+    _ = alphabet.extend(symbols, edit rng)
+  }
+
+  var saved = json.decode<Saved>(alphabet.to_json())
+  for number, change in edits {
+    edit_by_hand(edit saved.characters, change, number, edit rng)
+  }
+
+  before = Alphabet.from_json(json.encode(saved))
+  for at, one in before.characters {
+    alphabet = copy before
+    if not alphabet.regrow(one.symbol.name, edit rng) { continue }
+    size = alphabet.characters[at].segments.size
+    batch = before.characters.filter(other => other.symbol.name[0] == one.symbol.name[0])
+    has_room = batch.any(like => batch.all(other => is_in_order(one, like.segments.size, other)))
+    for other in batch {
+      if has_room or is_in_order(one, one.segments.size, other) {
+        expect is_in_order(one, size, other)
+      }
+    }
+  }
+}
+
+fn edit_by_hand(
+  edit characters: List<SavedCharacter>,
+  change: HandEdit,
+  number: Int,
+  edit rng: random.Rng,
+) {
+  at = rng.below(characters.size)
+  to = rng.below(characters.size)
+  border = [Move.right, :down, :left, :up].flat_map(move => List.filled(3, move))
+  strokes: List<Stroke> = [
+    Stroke { start: Point { x: 0, y: 0 }, moves: border[..rng.between(1, 12)] },
+  ]
+  match change {
+    :redraw => characters[at].strokes = strokes
+    :add => {
+      name = "{characters[at].symbol.name}+{number}"
+      symbol = Symbol { name, frequency: F64(rng.below(4)) }
+      characters.insert(to, SavedCharacter { ..characters[at], symbol, strokes })
+    }
+    :remove => _ = characters.remove(at)
+    :move => characters.swap(at, to)
+  }
+}
+
+// Whether `one` would be in order with `other` at this size.
+fn is_in_order(one: Character, size: Int, other: Character) -> Bool {
+  (one.symbol.frequency <= other.symbol.frequency or size <= other.segments.size)
+    and (other.symbol.frequency <= one.symbol.frequency or other.segments.size <= size)
 }
 
 test "every size of grid keeps every rule" {
