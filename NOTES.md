@@ -1,16 +1,17 @@
 # Notes
 
 ## Open questions
-- **May a regrown character break the order of sizes in its batch?** The ticket on regrowing doesn't
-  name rule 2, and all of its cases have one frequency, so the rule is kept. The new character is no
-  smaller than a more frequent symbol's in its batch, and no larger than a rarer one's. If the
-  search finds only other sizes, the symbol keeps its old character. That's usual for the commonest
-  three or four of 26 letters with English frequencies, even if they clash.
+- **Does a size that the style can't draw count as a size that's left?** It's taken to, since that
+  keeps rule 2. If z is redrawn with 2 segments in Temple, e may have at most 2, which the headline
+  uses up. So regrowing e finds nothing until z is regrown or redrawn.
 
 ## Rules that must always hold
 1. However I lay one character over another, in any mirror that I chose, they differ by at least my
    number of segments, or I'm told of the pair.
-2. Within one batch, a more frequent symbol never gets more segments than a rarer one.
+2. Within one batch, a more frequent symbol never gets more segments than a rarer one, even if that
+   leaves a clash. A regrown character is in order with all the rest of its batch, whatever its old
+   size. Only where other redrawn characters leave no such size, or among the characters of an
+   earlier file, is it enough that pairs which were in order stay so.
 3. Extending an alphabet never alters the characters that I already have, even if I save it and load
    it in between, or saved it with an earlier version.
 4. Each symbol gets exactly one character, and a batch that's refused changes nothing.
@@ -66,6 +67,7 @@
 - A regrown character may start from any motif, and needn't keep the old one's.
 - With a least distance of 0, a regrown character may be a copy of another symbol's.
 - Regrowing that finds nothing may still use random numbers, so another try may find something.
+- A character that was added by hand, or whose frequency was changed, counts as a redrawn one.
 - A new batch takes the lowest number from 1 up that no character has. A file may have any numbers.
 - Characters with no batch number are taken in their order in the file, passing over any that have
   one. They stay without, even when they're regrown.

@@ -180,7 +180,8 @@ from your motifs, and:
 - is `min_distance` or more from every other character, and clashes with no shape;
 - differs from the old one by `min_distance`, and by at least 1. The old one is then forgotten, so
   it may come up again later;
-- is no smaller than a more frequent symbol's in its batch, and no larger than a rarer one's.
+- is no smaller than a more frequent symbol's in its batch, and no larger than a rarer one's,
+  whatever size the old one was. There are two limits to that, for files (see below).
 
 If the search finds no such character, `regrow` returns false and the alphabet is as it was. A name
 that no symbol has fails with an `UnknownSymbol`, and uses no random numbers.
@@ -188,10 +189,18 @@ that no symbol has fails with an `UnknownSymbol`, and uses no random numbers.
 **The commonest few symbols of a batch often can't be regrown,** since they have to stay small and
 there are few small drawings. With 26 letters in a demo style and both lists, each of 1,040 tries
 found a character when the frequencies were equal. With English ones, 85 to 92% did, and the misses
-were all among the six commonest. So give shapes first if you can.
+were all among the six commonest.
+
+**The order of sizes stands, even if that leaves a clash.** With English frequencies and both lists
+given late, 56 of 160 demo alphabets had a clash, and regrowing cleared only 5 of them. (It was 55
+and 4 with the earlier lists of 183 shapes.) So give shapes first if you can.
 
 One batch never limits the sizes in another. A saved file gives each character a `batch` number, so
 you can redraw, add, remove or move characters by hand. To add one to a batch, give it that number.
+
+**Characters that you redraw can leave no size that's in order with the whole batch,** as when a
+rare one is now smaller than a common one, and you regrow one in between. Then pairs whose sizes
+were in order stay so, and that's all.
 
 **A file from an earlier version can't tell where its batches end,** since its characters have no
 numbers. Among those, a batch is taken to end only where the frequency rises from one to the next.
@@ -254,8 +263,11 @@ character's `strokes`, which are what gets drawn.
   names a mirror only if that gives the distance and no plain slide does.
 - `most_similar` lists the closest pairs, closest first, once each and with their exact distances.
 - Within one batch, a more frequent symbol never gets more segments than a rarer one, and comes
-  before it. That stays so however often any characters are regrown. It isn't proved once you've
-  edited a saved file (see below).
+  before it. That stays so however often any characters are regrown.
+- Even in a file that you've edited, a regrown character with a batch number is in order of size
+  with all the rest of its batch, if any size would be. Either way, pairs of one batch that were in
+  order stay so. So do pairs of one stretch, among characters with no number.
+- Each batch gets a number that no other character has, and no call alters it.
 - Extending an alphabet never alters its existing characters, its motifs, its shapes or its style.
 - Regrowing alters no other character, and no symbol, motif, shape or style. It's refused exactly
   when no symbol has the name, and then uses no random numbers. If it's refused or finds nothing,
@@ -296,10 +308,8 @@ by the ends of each line (src/lines.stet and src/distance.stet), and not by the 
   tested on a few samples.
 - A character that was redrawn by hand in a saved file needn't have the habits, a motif or allowed
   strokes, or hold together. Loading checks at run time that it's on the grid and not retraced.
-- Regrowing is proved to keep sizes in order of frequency, but not to put them back in order. If you
-  redraw a character too large or too small in a saved file, its replacement may be so too. If you
-  change the file's frequencies or the order of its characters, regrowing may give a common symbol
-  more segments than a rare one. Neither is reported.
+- Under the two limits in "Regrowing a character", a regrown character may be out of order of size
+  with its batch. That isn't reported.
 
 ## What's only tested
 The tests grow alphabets in generated styles on small grids, in one style on each of the 225 grids
@@ -310,7 +320,8 @@ rules above a second time. Only tests cover these:
 - That the search steers clear of shapes, and in what order. Again, the proofs only say that it
   can't hide a clash.
 - That regrowing finds a character when there's room, and rules out only the sizes that "Regrowing a
-  character" describes. The proofs would allow it to find nothing every time.
+  character" describes, so that no batch limits another. The proofs would allow it to find nothing
+  every time.
 - What's in the ready-made lists, and that with no shapes a seed grows what it did before.
 - That the same random numbers give the same alphabet, though the compiler does check that growing
   one reads nothing but its arguments.

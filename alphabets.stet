@@ -229,7 +229,7 @@ pub fn Alphabet.regrow(edit self, name: Str, edit rng: Rng) -> Bool fails Unknow
   // If any size is in order with all the rest of its batch, the new one is, whatever the old one
   // was.
   claim every i, one in @characters {
-    every size: Int {
+    every size: Size {
       if succeeds
           and result
           and one.symbol.name == name

@@ -200,11 +200,8 @@ test "a common letter that was redrawn too large is regrown in order, or not at 
   moves: List<Move> = [:right, :right, :down, :down, :down, :left, :left, :up, :up, :up]
   before = with_redrawn("e", Stroke { start: Point { x: 0, y: 0 }, moves }, each(1..=40))
   var alphabet = copy before
-  if regrow_afresh(edit alphabet, "e") {
-    expect model.frequent_are_simpler(alphabet.characters)
-  } else {
-    expect alphabet == before
-  }
+  is_new = regrow_afresh(edit alphabet, "e")
+  expect if is_new { model.frequent_are_simpler(alphabet.characters) } else { alphabet == before }
 }
 
 test "where a redrawn letter leaves no size, another is still regrown in order with the rest" {

@@ -18,13 +18,22 @@ pub fn unused_number(batches: [Batch]) -> Int {
 // Both are counts of segments.
 pub data Sizes { least: Int, most: Int }
 
-// Returns the sizes that may replace the character at `at`. A pair that's already out of order sets
-// no limit, since it's from two batches or was redrawn by hand.
+// Returns the sizes that may replace the character at `at`, which are those in order with all the
+// rest of its batch. If redrawn characters leave none, or it has no number, so that the others may
+// be from another batch, then only the pairs that are already in order set limits.
 pub fn sizes_in_order(characters: [Character], batches: [Batch], at: Size) -> Sizes {
   require at < characters.size, batches.size == characters.size
   claim every i, other in characters {
     (if are_in_order(characters, batches, i, at) { other.segments.size <= result.least })
       and if are_in_order(characters, batches, at, i) { result.most <= other.segments.size }
+  }
+
+  claim every size: Size {
+    if suits_batch(size, characters, batches, at) {
+      result.least <= size <= result.most
+        and suits_batch(result.least, characters, batches, at)
+        and suits_batch(result.most, characters, batches, at)
+    }
   }
 
   // Another batch never sets a limit.
@@ -34,19 +43,24 @@ pub fn sizes_in_order(characters: [Character], batches: [Batch], at: Size) -> Si
   groups = groups_of(characters, batches)
   frequency = characters[at].symbol.frequency
   size = characters[at].segments.size
-  var least = 0, most = Int.max_value()
+  var with_all = Sizes { least: 0, most: Int.max_value() }, as_before = with_all
   for i, other in characters {
-    if groups[i] != groups[at] { continue }
-    if other.symbol.frequency > frequency and other.segments.size <= size {
-      least = max(least, other.segments.size)
+    invariant every one: Size {
+      if suits_batch(one, characters, batches, at) { with_all.least <= one <= with_all.most }
     }
 
-    if other.symbol.frequency < frequency and other.segments.size >= size {
-      most = min(most, other.segments.size)
+    if groups[i] != groups[at] { continue }
+    limit = other.segments.size
+    if other.symbol.frequency > frequency {
+      with_all.least = max(with_all.least, limit)
+      if limit <= size { as_before.least = max(as_before.least, limit) }
+    } else if other.symbol.frequency < frequency {
+      with_all.most = min(with_all.most, limit)
+      if limit >= size { as_before.most = min(as_before.most, limit) }
     }
   }
 
-  Sizes { least, most }
+  if batches[at] is not none and with_all.least <= with_all.most { with_all } else { as_before }
 }
 
 // The characters that may be of one batch. Each batch has its most frequent symbol first, so those

@@ -50,6 +50,18 @@ test "where there are no numbers, a pair that's out of order sets no limit, and 
   expect limits(redrawn, 2, none) == (3, unlimited)
 }
 
+test "in a numbered batch, a character's old size plays no part" {
+  size = each(1, 4, 12)
+  expect limits([(9.0, 3), (5.0, size), (1.0, 5)], 1, 1) == (3, 5)
+  expect limits([(9.0, 3), (5.0, size), (1.0, 3)], 1, 1) == (3, 3)
+}
+
+test "a redrawn character limits the others, unless that leaves them no size" {
+  redrawn: List<(F64, Size)> = [(9.0, 3), (7.0, 4), (5.0, 6), (1.0, 2)]
+  expect limits(redrawn, 0, 1) == (0, 2)
+  expect limits(redrawn, 1, 1) == (3, 6)
+}
+
 test "a batch is told by its number, wherever its characters are" {
   mixed: List<(F64, Size)> = [(1.0, 9), (4.0, 6), (5.0, 5), (8.0, 4), (9.0, 2)]
   expect limits_in(mixed, [1, 2, 1, none, 1], 2) == (2, 9)

@@ -1,7 +1,7 @@
 // Finds a character to replace one that an alphabet has. The search only proposes it, and the
 // proved measures here decide.
 import random { Rng }
-import ./batches { Batch, keeps_order, sizes_in_order }
+import ./batches { Batch, keeps_order, sizes_in_order, suits_batch }
 import ./characters { Character, character_of }
 import ./clashes { find_clashes, is_clear_of }
 import ./growth { Motif, grow_replacement }
@@ -40,6 +40,12 @@ pub fn regrown(
   claim if is_ready and result is some(new) { may_replace(new, characters, at, style, shapes) }
   claim if result is some(new) {
     keeps_order(characters, characters[..at] + [new] + characters[at + 1..], batches)
+  }
+
+  claim every size: Size {
+    if result is some(new) and suits_batch(size, characters, batches, at) {
+      suits_batch(new.segments.size, characters, batches, at)
+    }
   }
 
   // With a least distance of 0, it only has to differ from the one that it replaces.
