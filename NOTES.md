@@ -4,6 +4,9 @@
 - **Does a size that the style can't draw count as a size that's left?** It's taken to, since that
   keeps rule 2. If z is redrawn with 2 segments in Temple, e may have at most 2, which the headline
   uses up. So regrowing e finds nothing until z is regrown or redrawn.
+- **Is one change to today's programs acceptable?** A pattern that lists all four of `Alphabet`'s
+  fields now has to end with `..`. The batches need a new field somewhere, and Stet's patterns must
+  list every field. In `Character` or `Symbol`, it would break many more programs.
 
 ## Rules that must always hold
 1. However I lay one character over another, in any mirror that I chose, they differ by at least my
@@ -67,7 +70,8 @@
 - A regrown character may start from any motif, and needn't keep the old one's.
 - With a least distance of 0, a regrown character may be a copy of another symbol's.
 - Regrowing that finds nothing may still use random numbers, so another try may find something.
-- A character that was added by hand, or whose frequency was changed, counts as a redrawn one.
+- For rule 2, a character counts as redrawn if it's out of order for any reason: it was added by
+  hand, its frequency was changed, or it was regrown while others left it no size.
 - A new batch takes the lowest number from 1 up that no character has. A file may have any numbers.
 - Characters with no batch number are taken in their order in the file, passing over any that have
   one. They stay without, even when they're regrown.

@@ -140,7 +140,7 @@ fn main() {
 }
 ```
 
-With both lists, 26 letters in a demo style take 5 to 10 ms, which is 3 to 5 times as long as with
+With both lists, 26 letters in a demo style take 5 to 10 ms, which is 4 to 7 times as long as with
 none. 3,000 characters on a 5 by 5 grid take about a quarter longer. Time grows in step with the
 number of shapes, and with 10,000 of them, 26 letters take 0.2 s. A margin that's out of reach is
 slow in the way that such a distance is: 0.1 s for 26 letters, and on the largest grid about half a
@@ -209,7 +209,7 @@ batches can limit the sizes in another, and reordering them by hand can lose the
 same goes for characters that you add by hand with no number. Batches that you add with `extend` do
 get numbers, and you can number the earlier ones yourself.
 
-In a demo style with both lists, regrowing takes 1 ms or less among 26 characters. Among 3,000 it
+In a demo style with both lists, regrowing takes 3 ms or less among 26 characters. Among 3,000 it
 takes 5 ms, or up to 60 ms to find nothing. On the largest grid, a distance that's out of reach
 takes 6 to 10 s to give up on.
 
@@ -249,6 +249,8 @@ them, and a later `extend` returns only pairs that have a new character.
 
 A file keeps the shapes, and one from before there were any loads with none. A bad shape is refused
 with a `json.Error`. Earlier versions can't load a file that has batch numbers.
+
+`Alphabet` has private fields, so a pattern that takes one apart has to end with `..`.
 
 Nothing limits the lists in a saved file. Loading takes memory in proportion to the file, but a file
 that's made to be slow can be slow to load: 1 MB of repeated habits and characters takes 2 s, and
@@ -332,6 +334,7 @@ rules above a second time. Only tests cover these:
 - Which mirror is named if two are equally close or both find a sign, and which reason a refusal
   gives.
 - SVG, including a chart's layout.
+- That in each demo style, 200 seeds with both lists give no clash and no shortfall.
 - That 3,000 characters on a 5 by 5 grid take under half a minute, in one style, and that 26
   letters in Seal take under half a second with both lists. Regrowing any of those letters takes
   under a tenth of a second, and so does regrowing one of the 3,000.

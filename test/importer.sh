@@ -28,3 +28,22 @@ run_example 3
 test "$(tr '\n' ',' < "$work/printed")" = "mended g,0 clashes,"
 run_example 4
 test "$(tr '\n' ',' < "$work/printed")" = "mended ka,mended ri,0 clashes,"
+
+# Programs from earlier versions compare alphabets, and build characters and take them apart.
+cat > src/main.stet <<'END'
+import random
+import local/alphabets { Alphabet, Character, Grid, Style, Symbol }
+import local/alphabets/stock
+
+fn main() {
+  style = Style { grid: Grid { columns: 3, rows: 3 }, strokes: stock.square }
+  var rng = random.new(7), alphabet = Alphabet.new(style, edit rng)
+  _ = alphabet.extend([Symbol { name: "ka", frequency: 1.0 }], edit rng)
+  Alphabet { characters, .. } = alphabet
+  Character { symbol, strokes, segments, joins } = characters[0]
+  Console.print("{Character { symbol, strokes, segments, joins } == characters[0]}")
+  Console.print("{Alphabet.from_json(alphabet.to_json()) == alphabet}")
+}
+END
+
+test "$(stet run src/main.stet | tr '\n' ' ')" = "true true "
