@@ -58,6 +58,7 @@ pub fn extend_and_regrow(
   _ = alphabet.extend(batch, edit rng)
   _ = alphabet.extend(later, edit rng)
   for name in names {
+    // The batch keeps its number, and that is what regrowing goes by.
     invariant to <= alphabet.characters.size
       and is_one_batch(alphabet.batches[from..to])
       and frequent_are_simpler(alphabet.characters[from..to])

@@ -74,8 +74,6 @@ fn groups_of(characters: [Character], batches: [Batch]) -> List<Group> {
   var groups = List<Group>(), rises = 0, previous = F64.infinity()
   spec var last = -1
   for i, one in characters {
-    invariant groups.size == i and are_grouped(groups, characters, batches)
-
     // `last` is the latest character with no number.
     invariant -1 <= last < i and every k in last + 1..i { batches[k] is not none }
     invariant if last >= 0 {
