@@ -1,41 +1,32 @@
 # Notes
 
-## Open questions
-- **Does a size that the style can't draw count as a size that's left?** It's taken to, since that
-  keeps rule 2. If z is redrawn with 2 segments in Temple, e may have at most 2, which the headline
-  uses up. So regrowing e finds nothing until z is regrown or redrawn.
-- **Is one change to today's programs acceptable?** A pattern that lists all four of `Alphabet`'s
-  fields now has to end with `..`. The batches need a new field somewhere, and Stet's patterns must
-  list every field. In `Character` or `Symbol`, it would break many more programs.
+There are no open questions.
 
 ## Rules that must always hold
 1. However I lay one character over another, in any mirror that I chose, they differ by at least my
    number of segments, or I'm told of the pair.
 2. Within one batch, a more frequent symbol never gets more segments than a rarer one, even if that
-   leaves a clash. A regrown character is in order with all the rest of its batch, whatever its old
-   size. Only where other redrawn characters leave no such size, or among the characters of an
-   earlier file, is it enough that pairs which were in order stay so.
-3. Extending an alphabet never alters the characters that I already have, even if I save it and load
-   it in between, or saved it with an earlier version.
-4. Each symbol gets exactly one character, and a batch that's refused changes nothing.
-5. A character stays on my grid, has all of my habits and one of the motifs, and otherwise uses only
+   leaves a clash, and one batch never limits the sizes in another. A regrown character is in order
+   with all the rest of its batch, whatever its old size. There are just two exceptions, in which
+   it's enough that pairs which were in order stay so:
+   - Other redrawn characters leave no such size.
+   - It has no batch number, as in an earlier file. Another batch of that file may then limit it.
+3. What I already have is never lost or altered, except for a character that I regrow. That goes for
+   my characters, symbols, motifs, shapes and style, through every call and through saving and
+   loading, even if an earlier version saved them.
+4. A call that's refused changes nothing, and nor does regrowing that finds nothing.
+5. Each symbol gets exactly one character.
+6. A character stays on my grid, has all of my habits and one of the motifs, and otherwise uses only
    strokes I allowed.
-6. No stroke floats loose from its character or its habits, and no segment is drawn twice.
-7. The same input and the same random numbers give the same alphabet.
-8. The clashes that I'm shown are all that there are, and no others, whether the shape or the
+7. No stroke floats loose from its character or its habits, and no segment is drawn twice.
+8. The same input and the same random numbers give the same alphabet.
+9. The clashes that I'm shown are all that there are, and no others, whether the shape or the
    character came first.
-9. Giving shapes never alters my characters or motifs, and a list that's refused changes nothing. No
-   later call, saving or loading loses or alters a shape.
-10. Regrowing alters no other character, and no symbol, motif, shape or style. If it's refused or
-    finds nothing, my alphabet is just as it was.
-11. A character that has just been regrown is in no shortfall and no clash. It differs from the one
+10. A character that has just been regrown is in no shortfall and no clash. It differs from the one
     that it replaced by my least distance, and by at least 1.
-12. One batch never limits the sizes in another, except among the characters of an earlier file.
-13. A saved alphabet, old or new, loads with the very same characters, motifs and shapes.
 
 ## Other rules
-- Two characters that differ only in how they bend are lookalikes, and a leaf of two curves in one
-  cell is refused for drawing a segment twice.
+- A leaf of two curves in one cell is refused for drawing a segment twice.
 - A habit's segments count toward a character's size. Two habits that name one line draw it once.
 - An allowed stroke is drawn only in the direction given, and is never turned or mirrored. One that
   is too large for the grid is never used, and the style is refused only if none can be.
@@ -55,18 +46,15 @@
 - A new symbol still gets a character when the search falls short, even if it's a copy of another.
   The search still avoids letters, and then favors large drawings, so that copies stay with the rare
   symbols. They aren't spread out, though the shortfalls then grow with the square of the copies.
-- Extending first avoids signs, then keeps characters apart, and then avoids letters. It goes by how
-  many signs or letters a character clashes with, and not by how near it is to a letter.
-- Loading refuses a character that's empty, off the grid or retraced. It accepts one that was
-  redrawn by hand outside the style's strokes or habits. It also accepts more motifs than
-  `motif_count`, and motifs of more than two strokes.
+- Extending goes by how many signs or letters a character clashes with, and not by how near it is to
+  a letter.
+- Loading accepts more motifs than `motif_count`, and motifs of more than two strokes.
 - A mirror that's listed twice counts once. If two bring a pair equally close, the one that's listed
   first is named.
 - A character starts from a motif that meets the habits. If every such start makes a sign, the motif
   may be linked to them by one stroke instead. Longer links aren't tried.
 - If a list has several bad shapes, the first is named. Two shapes may have the same strokes, and a
   character then clashes with each.
-- Every chart centers each character's strokes over its name.
 - A regrown character may start from any motif, and needn't keep the old one's.
 - With a least distance of 0, a regrown character may be a copy of another symbol's.
 - Regrowing that finds nothing may still use random numbers, so another try may find something.

@@ -202,6 +202,10 @@ you can redraw, add, remove or move characters by hand. To add one to a batch, g
 rare one is now smaller than a common one, and you regrow one in between. Then pairs whose sizes
 were in order stay so, and that's all.
 
+**A size that the style can't draw still counts as a size that's left.** If you redraw z with 2
+segments in Temple, e may have at most 2, which the headline uses up. So regrowing e finds nothing
+until z is regrown or redrawn.
+
 **A file from an earlier version can't tell where its batches end,** since its characters have no
 numbers. Among those, a batch is taken to end only where the frequency rises from one to the next.
 Any two in such a stretch whose sizes are in order stay in order, and that's all. So one of its
