@@ -88,6 +88,22 @@ test "with no shapes, a seed grows the alphabet that it did before there were an
     == "93804e80f55a424bc7db50245ab61608aebe73398704c5bd444eee0dac1ae61a"
 }
 
+test "with both lists, a seed grows and regrows the alphabets that it always has" {
+  var saved = "", counts = List<Int>()
+  for (_, style) in styles() {
+    var rng = random.new(1), alphabet = Alphabet.new(style, edit rng), count = 0
+    _ = alphabet.avoid(stock.latin_letters + stock.signs)
+    _ = alphabet.extend(letters(), edit rng)
+    for one in copy alphabet.characters { count += Int(alphabet.regrow(one.symbol.name, edit rng)) }
+    counts.push(count)
+    saved.add(alphabet.to_json())
+  }
+
+  expect counts == [22, 22, 22, 23]
+  expect codec.hex(sha256.sha256(saved))
+    == "92a88c6255550a94523fbfb92aa4387f8cba9772a13fd08c640b7c715505c824"
+}
+
 fn equal_letters() -> List<Symbol> { letters().map(symbol => Symbol { ..symbol, frequency: 1.0 }) }
 
 // Regrows each symbol in turn for the seeds 1 to 10, and returns how many got a new character.
