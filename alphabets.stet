@@ -54,7 +54,7 @@ pub type Point = geometry.Point
 pub type Segment = geometry.Segment
 pub type Axis = geometry.Axis
 pub type Joins = pen.Joins
-pub type Motif = growth.Motif
+pub type Motif = strokes.Motif
 pub type Pair = pairs.Pair
 pub type Clash = clashes.Clash
 

@@ -40,6 +40,9 @@ pub fn Piece.of(strokes: [Stroke]) -> Piece {
 
 fn anchor_number(x: Coordinate, y: Coordinate) -> Size { y * max_side + x }
 
+// The positions of one stroke or motif.
+pub type Placements = List<Piece>
+
 // Returns a piece for each position where these strokes fit on the grid.
 pub fn placements(strokes: [Stroke], grid: Grid) -> List<Piece> {
   claim are_placements(result, strokes, grid)

@@ -3,7 +3,7 @@
 import random { Rng }
 import ./avoided { Avoided }
 import ./batches { Sizes }
-import ./draft { Draft, Piece, placements }
+import ./draft { Draft, Piece, Placements, placements }
 import ./drawing { box_decides_fit, can_join }
 import ./geometry { Offset }
 import ./legibility { awkwardness, clutter }
@@ -11,20 +11,17 @@ import ./likeness { Outline }
 import ./lines { is_anchor, spots_of }
 import ./pen { in_pen_order }
 import ./rules {
-  are_valid_motifs, clean_strokes_differ, has_motif, is_part, is_valid_motif, is_well_drawn,
-  joining_keeps_rules, keeps_style, motif_grows, placement_is_part, reordering_keeps_rules,
-  sliding_keeps_rules,
+  are_allowed_strokes, are_valid_motifs, clean_strokes_differ, has_motif, is_part, is_valid_motif,
+  is_well_drawn, joining_keeps_rules, keeps_style, motif_grows, placement_is_part,
+  reordering_keeps_rules, sliding_keeps_rules,
 }
 import ./shapes { Shape }
 import ./starts { Starts, all_join, carry_motifs }
-import ./strokes { Stroke, bounds_of, shifted }
+import ./strokes { Motif, Stroke, bounds_of, shifted }
 import ./style {
   Style, are_the_habits, habit_strokes, habits_are_clean, is_valid_style, joining_the_habits,
   joins_habits, positions_of,
 }
-
-// Strokes that many characters share, in any position.
-pub type Motif = List<Stroke>
 
 const strokes_per_motif = 2
 const drafts_per_motif = 8
@@ -38,9 +35,6 @@ const max_replacement_rounds = 16
 
 // After its first motif, a draft grows by another one time in this many, and otherwise by a stroke.
 const motif_odds = 4
-
-// The positions of one stroke or motif.
-pub type Placements = List<Piece>
 
 fn stroke_placements(style: Style) -> List<Placements> {
   claim if is_valid_style(style) { are_allowed_strokes(result, style) }
@@ -504,14 +498,4 @@ spec fn are_positions_of(motif: Motif, pieces: [Piece], style: Style) -> Bool {
   (every piece in pieces {
     is_part(piece.strokes, style) and has_motif(piece.strokes, motif)
   }) and any piece in pieces { joins_habits(piece.strokes, style) }
-}
-
-// Each piece is one allowed stroke, and at least one of them can start a character.
-pub spec fn are_allowed_strokes(choices: [Placements], style: Style) -> Bool {
-  (every pieces in choices {
-    every piece in pieces { piece.strokes.size == 1 and is_part(piece.strokes, style) }
-  })
-    and any pieces in choices {
-      any piece in pieces { joins_habits(piece.strokes, style) }
-    }
 }

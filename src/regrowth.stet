@@ -4,13 +4,14 @@ import random { Rng }
 import ./batches { Batch, keeps_order, sizes_in_order, suits_batch }
 import ./characters { Character, character_of }
 import ./clashes { find_clashes, is_clear_of }
-import ./growth { Motif, grow_replacement }
+import ./growth { grow_replacement }
 import ./likeness { Outline }
 import ./lines { traces }
 import ./pairs { are_apart, can_compare, outlines_of }
 import ./pen { joins_of }
 import ./rules { are_valid_motifs, is_well_drawn }
 import ./shapes { Shape, are_valid_shapes }
+import ./strokes { Motif }
 import ./style { Style, is_valid_style }
 
 // Returns a new character for the symbol at `at`, or none if the search finds no suitable one.

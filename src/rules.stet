@@ -1,11 +1,10 @@
 // What makes a motif or a character well drawn, for the claims.
-import ./draft { is_placement }
+import ./draft { Placements, is_placement }
 import ./drawing {
   all_differ, all_stay_on, are_slid, can_join, is_slid, meet, never_retrace, sliding_keeps_contacts,
 }
 import ./geometry { Grid }
-import ./growth { Motif }
-import ./strokes { Stroke }
+import ./strokes { Motif, Stroke }
 import ./style { Style, has_every_habit, is_habit, joins_habits }
 
 // All that's promised of a character that the package grows.
@@ -86,6 +85,16 @@ pub spec fn is_valid_motif(motif: [Stroke], style: Style) -> Bool {
 
 pub spec fn are_valid_motifs(motifs: [Motif], style: Style) -> Bool {
   not motifs.is_empty() and every motif in motifs { is_valid_motif(motif, style) }
+}
+
+// Each piece is one allowed stroke, and at least one of them can start a character.
+pub spec fn are_allowed_strokes(choices: [Placements], style: Style) -> Bool {
+  (every pieces in choices {
+    every piece in pieces { piece.strokes.size == 1 and is_part(piece.strokes, style) }
+  })
+    and any pieces in choices {
+      any piece in pieces { joins_habits(piece.strokes, style) }
+    }
 }
 
 // One more stroke, which meets both the motif so far and the draft that it's in.

@@ -5,11 +5,10 @@ import ./characters { Symbol }
 import ./draft { Draft, Piece, is_drawing, placements }
 import ./drawing { all_stay_on, can_join, meet }
 import ./geometry { Grid }
-import ./growth { Motif }
 import ./lines { is_anchor, spots_of, stroke_spots }
 import ./rules { are_valid_motifs, is_clean, is_valid_motif }
 import ./shapes { Shape, are_valid_shapes, check_shapes }
-import ./strokes { Stroke, points_of }
+import ./strokes { Motif, Stroke, points_of }
 import ./style {
   Style, check_style, habit_strokes, is_valid_style, joining_the_habits, joins_habits,
 }

@@ -1,10 +1,10 @@
 // Where a character may start. Growing a draft never takes a sign out of it, so it starts with as
 // few as it can, and the search then adds none.
 import ./avoided { Avoided }
-import ./draft { Draft, Piece }
+import ./draft { Draft, Piece, Placements }
 import ./drawing { can_join }
-import ./growth { Motif, Placements, are_allowed_strokes }
-import ./rules { has_motif, is_part, more_strokes_keep_motifs, motif_grows }
+import ./rules { are_allowed_strokes, has_motif, is_part, more_strokes_keep_motifs, motif_grows }
+import ./strokes { Motif }
 import ./style { Style }
 
 // The pieces that may be added to the bare habits, by motif, and how many signs each one makes with

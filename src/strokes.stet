@@ -31,6 +31,9 @@ pub table Move     | dx: Int | dy: Int | bend: Bend {
 // The pen goes to `start`, and then makes these moves without lifting.
 pub data Stroke { start: Point, moves: List<Move> }
 
+// Strokes that many characters share, in any position.
+pub type Motif = List<Stroke>
+
 fn after(point: Point, move: Move) -> Point { Point { x: point.x + move.dx, y: point.y + move.dy } }
 
 // Returns the anchors that the pen passes, in order, including the first and the last.
