@@ -15,9 +15,10 @@ import ./src/characters {
 }
 import ./src/clashes { are_the_clashes, find_clashes }
 import ./src/geometry
-import ./src/growth { grow_drawings, grow_motifs }
+import ./src/growth { grow_drawings }
 import ./src/likeness
 import ./src/lines { traces }
+import ./src/motifs { grow_motifs }
 import ./src/pairs {
   are_the_closest, are_the_shortfalls, can_compare, find_most_similar, find_shortfalls, outlines_of,
 }

@@ -3,28 +3,24 @@
 import random { Rng }
 import ./avoided { Avoided }
 import ./batches { Sizes }
-import ./draft { Draft, Piece, Placements, placements }
+import ./clearance { clearance }
+import ./draft { Draft, Piece, Placements }
 import ./drawing { box_decides_fit, can_join }
 import ./geometry { Offset }
-import ./legibility { awkwardness, clutter }
+import ./legibility { awkwardness }
 import ./likeness { Outline }
 import ./lines { is_anchor, spots_of }
 import ./pen { in_pen_order }
+import ./picking { add_one_of }
+import ./placing { are_positions_of, motif_placements, stroke_placements }
 import ./rules {
-  are_allowed_strokes, are_valid_motifs, clean_strokes_differ, has_motif, is_part, is_valid_motif,
-  is_well_drawn, joining_keeps_rules, keeps_style, motif_grows, placement_is_part,
-  reordering_keeps_rules, sliding_keeps_rules,
+  are_allowed_strokes, are_valid_motifs, clean_strokes_differ, has_motif, is_part, is_well_drawn,
+  joining_keeps_rules, keeps_style, reordering_keeps_rules, sliding_keeps_rules,
 }
 import ./shapes { Shape }
 import ./starts { Starts, all_join, carry_motifs }
 import ./strokes { Motif, Stroke, bounds_of, shifted }
-import ./style {
-  Style, are_the_habits, habit_strokes, habits_are_clean, is_valid_style, joining_the_habits,
-  joins_habits, positions_of,
-}
-
-const strokes_per_motif = 2
-const drafts_per_motif = 8
+import ./style { Style, are_the_habits, habit_strokes, habits_are_clean, is_valid_style }
 
 // A round grows drafts from one motif. If none is distinct, the next round takes the next motif.
 const drafts_per_round = 24
@@ -35,85 +31,6 @@ const max_replacement_rounds = 16
 
 // After its first motif, a draft grows by another one time in this many, and otherwise by a stroke.
 const motif_odds = 4
-
-fn stroke_placements(style: Style) -> List<Placements> {
-  claim if is_valid_style(style) { are_allowed_strokes(result, style) }
-
-  style.strokes.map(moves => positions_of(moves, style.grid))
-}
-
-fn motif_placements(motif: Motif, style: Style) -> Placements {
-  claim if is_valid_motif(motif, style) { are_positions_of(motif, result, style) }
-
-  pieces = placements(motif, style.grid)
-  prove every piece in pieces {
-    if is_part(motif, style) {
-      is_part(piece.strokes, style) and has_motif(piece.strokes, motif)
-    }
-  } by {
-    placement_is_part(piece.strokes, motif, style)
-  }
-
-  pieces
-}
-
-// The style has to have passed `check_style`.
-pub fn grow_motifs(style: Style, edit rng: Rng) -> List<Motif> {
-  claim if is_valid_style(style) { are_valid_motifs(result, style) }
-  claim result.size <= style.motif_count
-
-  strokes = stroke_placements(style)
-  var motifs = List<Motif>(), outlines = List<Outline>()
-  for count in 0..style.motif_count {
-    var fresh = List<(Draft, Int)>()
-    for tries in 0..drafts_per_motif {
-      invariant if is_valid_style(style) {
-        every one in fresh { is_valid_motif(one.0.strokes, style) }
-      }
-
-      invariant if count == 0 { fresh.size == tries }
-
-      (motif, draft) = draft_motif(strokes, style, edit rng)
-
-      // Size counts in a motif's favor, or short straight strokes would always win.
-      cost = clutter(draft) - motif.segments.size
-      if clearance(motif, style, outlines, 1, 1) > 0 { fresh.push((motif, cost)) }
-    }
-
-    (best, _) = fresh.min_by(((_, cost)) => cost) else break
-    outlines.push(Outline.of(best.segments, style.mirrors))
-    motifs.push(best.strokes)
-  }
-
-  motifs
-}
-
-// Returns a motif on its own, and drawn with the habits.
-fn draft_motif(strokes: [Placements], style: Style, edit rng: Rng) -> (Draft, Draft) {
-  claim if are_allowed_strokes(strokes, style) { is_valid_motif(result.0.strokes, style) }
-
-  habits = habit_strokes(style)
-  var draft = Draft.of(habits), motif = Draft.of([])
-  for count in 0..strokes_per_motif {
-    invariant (count > 0 or motif.strokes.is_empty()) and draft.strokes == habits + motif.strokes
-    invariant if count > 0 and are_allowed_strokes(strokes, style) {
-      is_part(motif.strokes, style) and can_join(habits, motif.strokes)
-    }
-
-    // Strokes that met only by way of a habit would come apart when the motif is moved.
-    chosen = pick(strokes, edit rng, one => draft.can_add(one) and motif.can_add(one), _ => true)
-      else break
-    proof if are_allowed_strokes(strokes, style) {
-      motif_grows(habits, motif.strokes, chosen.strokes, style)
-    }
-
-    draft.add(chosen)
-    motif.add(chosen)
-  }
-
-  proof joining_the_habits(habits, motif.strokes, style)
-  (motif, draft)
-}
 
 // Returns `count` drawings in pen order. Where they can, they first avoid the signs, then keep
 // their distance from `taken` and each other, and then avoid the letters.
@@ -364,99 +281,6 @@ fn Parts.adds_no_sign(self, draft: Draft, piece: Piece) -> Bool {
   @avoided.count_signs(draft, piece) <= @starts.signs
 }
 
-// Returns false if none of the choices fits anywhere that it's wanted.
-fn add_one_of(
-  edit draft: Draft,
-  choices: [Placements],
-  edit rng: Rng,
-  is_wanted: fn(Draft, Piece) -> Bool,
-) -> Bool {
-  claim result == any pieces in choices {
-    any piece in pieces {
-      can_join(old draft.strokes, piece.strokes) and is_wanted(old draft, piece)
-    }
-  }
-
-  claim if result {
-    added = draft.strokes[min(old draft.strokes.size, draft.strokes.size)..]
-    draft.strokes == old draft.strokes + added
-      and can_join(old draft.strokes, added)
-      and any pieces in choices {
-        any piece in pieces { piece.strokes == added }
-      }
-  } else {
-    draft.strokes == old draft.strokes
-  }
-
-  chosen = pick(choices, edit rng, one => draft.can_add(one), one => is_wanted(draft, one))
-    else return false
-  draft.add(chosen)
-  true
-}
-
-// Picks a random stroke or motif at a random position where it fits. It picks which one first,
-// since a short one has more positions and would crowd out the others. `is_wanted` may be slow, so
-// it's only asked of a piece that has been picked.
-fn pick(
-  choices: [Placements],
-  edit rng: Rng,
-  fits: fn(Piece) -> Bool,
-  is_wanted: fn(Piece) -> Bool,
-) -> read Piece? {
-  claim if result is some(piece) {
-    fits(piece) and is_wanted(piece) and any pieces in choices {
-      any one in pieces { identical(one, piece) }
-    }
-  } else {
-    every pieces in choices {
-      every piece in pieces { not (fits(piece) and is_wanted(piece)) }
-    }
-  }
-
-  var untried = List.filled_by(choices.size, index => index)
-  while not untried.is_empty() {
-    invariant every at, choice in choices {
-      untried.has(at) or every piece in choice { not (fits(piece) and is_wanted(piece)) }
-    }
-
-    pieces = choices[untried.swap_remove(rng.below(untried.size))]
-    var fitting = List<Int>()
-    for index, piece in pieces {
-      invariant every at in fitting { 0 <= at < index and fits(pieces[at]) }
-      invariant every at in 0..index { fitting.has(at) or not fits(pieces[at]) }
-
-      if fits(piece) { fitting.push(index) }
-    }
-
-    while not fitting.is_empty() {
-      invariant every at in fitting { 0 <= at < pieces.size and fits(pieces[at]) }
-      invariant every at, piece in pieces {
-        fitting.has(at) or not (fits(piece) and is_wanted(piece))
-      }
-
-      index = fitting.swap_remove(rng.below(fitting.size))
-      if is_wanted(pieces[index]) { return pieces[index] }
-    }
-  }
-
-  none
-}
-
-// Returns the distance to the nearest of `taken`, or `goal` if that's less. It stops at any that's
-// nearer than `needed`.
-fn clearance(draft: Draft, style: Style, taken: [Outline], needed: Int, goal: Size) -> Int {
-  claim 0 <= result <= goal and if taken.is_empty() { result == goal }
-
-  outline = Outline.of(draft.segments, style.mirrors)
-  var nearest: Int = goal
-  for other in taken {
-    if outline.likeness_below(other, nearest) is some(likeness) { nearest = likeness.distance }
-    if nearest < needed { break }
-  }
-
-  nearest
-}
-
 // With no habit to hold it in place, a character goes in the grid's top left corner.
 fn settled(draft: Draft, style: Style) -> Draft {
   claim every motifs: List<Motif> {
@@ -491,11 +315,4 @@ spec fn Parts.are_sound(self) -> Bool {
 // Sound parts allow only a draft that's well drawn.
 spec fn Parts.allow(self, draft: Draft) -> Bool {
   if @are_sound() { is_well_drawn(draft.strokes, @style, @motifs) }
-}
-
-// Each piece is the motif, and at least one of them can start a character.
-spec fn are_positions_of(motif: Motif, pieces: [Piece], style: Style) -> Bool {
-  (every piece in pieces {
-    is_part(piece.strokes, style) and has_motif(piece.strokes, motif)
-  }) and any piece in pieces { joins_habits(piece.strokes, style) }
 }

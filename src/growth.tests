@@ -1,5 +1,6 @@
 import ./geometry { Grid }
 import ./model
+import ./motifs { grow_motifs }
 import ./style { Habit }
 
 fn runes(take habits: List<Habit>) -> Style {
