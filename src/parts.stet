@@ -4,6 +4,7 @@ import ./avoided { Avoided }
 import ./draft { Draft, Piece, Placements }
 import ./drawing { box_decides_fit, can_join }
 import ./geometry { Offset }
+import ./legibility { awkwardness }
 import ./lines { is_anchor, spots_of }
 import ./pen { in_pen_order }
 import ./picking { add_one_of }
@@ -16,6 +17,8 @@ import ./shapes { Shape }
 import ./starts { Starts, all_join, carry_motifs }
 import ./strokes { Motif, Stroke, bounds_of, shifted }
 import ./style { Style, are_the_habits, habit_strokes, habits_are_clean, is_valid_style }
+
+const drafts_per_round = 24
 
 // After its first motif, a draft grows by another one time in this many, and otherwise by a stroke.
 const motif_odds = 4
@@ -44,8 +47,32 @@ pub fn Parts.of(style: Style, motifs: [Motif], shapes: [Shape]) -> Parts {
   Parts { style, motifs, habits, placed_motifs, placed_strokes, avoided, starts }
 }
 
+// What a search wants done with a draft that it has seen.
+pub type NextStep = keep_growing | start_again
+
+// Grows a round of drafts from one motif, each a piece at a time, for as long as it has at most
+// `max_size` segments. At each size, `consider` is given the settled draft and its awkwardness.
+pub fn Parts.grow_round(
+  self,
+  motif: Int,
+  max_size: Int,
+  edit rng: Rng,
+  consider: fn(take Draft, Int) -> NextStep,
+) {
+  for _ in 0..drafts_per_round {
+    var draft = @start(motif, edit rng)
+    while draft.segments.size <= max_size {
+      invariant @allow(draft)
+
+      finished = settled(draft, @style)
+      cost = awkwardness(finished, @style.grid)
+      if consider(finished, cost) == :start_again or not @grow(edit draft, edit rng) { break }
+    }
+  }
+}
+
 // Draws the habits and one motif.
-pub fn Parts.start(self, motif: Int, edit rng: Rng) -> Draft {
+fn Parts.start(self, motif: Int, edit rng: Rng) -> Draft {
   require 0 <= motif < @starts.by_motif.size
   claim @allow(result)
 
@@ -67,7 +94,7 @@ pub fn Parts.start(self, motif: Int, edit rng: Rng) -> Draft {
 }
 
 // Adds a motif or a stroke, and returns false if there's no room for either without another sign.
-pub fn Parts.grow(self, edit draft: Draft, edit rng: Rng) -> Bool {
+fn Parts.grow(self, edit draft: Draft, edit rng: Rng) -> Bool {
   claim if @allow(old draft) { @allow(draft) }
 
   spec before = draft.strokes
@@ -96,7 +123,7 @@ fn Parts.adds_no_sign(self, draft: Draft, piece: Piece) -> Bool {
 }
 
 // With no habit to hold it in place, a character goes in the grid's top left corner.
-pub fn settled(draft: Draft, style: Style) -> Draft {
+fn settled(draft: Draft, style: Style) -> Draft {
   claim every motifs: List<Motif> {
     if is_well_drawn(draft.strokes, style, motifs) { is_well_drawn(result.strokes, style, motifs) }
   }
