@@ -1,11 +1,4 @@
-fn runes() -> Style {
-  Style {
-    grid: Grid { columns: 3, rows: 4 },
-    strokes: [[:down, :down], [:down_right], [:down_left], [:right]],
-    min_distance: 3,
-    mirrors: [:left_right],
-  }
-}
+import ./tests/helpers { one_cell, runes }
 
 // The frequencies are out of order, and some of them tie.
 fn symbols(prefix: Str, count: Size) -> List<Symbol> {
@@ -35,13 +28,7 @@ test "a grid that's too small still gives each symbol a character, and reports t
 }
 
 test "when the shapes run out, it's the rare symbols that share one" {
-  style = Style {
-    grid: Grid { columns: 2, rows: 2 },
-    strokes: [[:down], [:right]],
-    min_distance: 1,
-  }
-
-  alphabet = grown(style, 12, each(1..=3))
+  alphabet = grown(one_cell(), 12, each(1..=3))
   common = alphabet.characters[..4].map(character => character.symbol.name)
   expect not alphabet.shortfalls().is_empty()
   expect not alphabet.shortfalls().any(pair => common.has(pair.first))

@@ -1,9 +1,10 @@
 import json
 import random
-import ./alphabets { Alphabet, Clash, Grid, Point, Stroke, Style, Symbol }
+import ./alphabets { Alphabet, Clash, Grid, Stroke, Style, Symbol }
 import ./src/model
 import ./src/saving { Saved, SavedCharacter }
 import ./src/strokes { bounds_of }
+import ./tests/helpers { path, temple }
 
 test "an alphabet of any size takes both lists" {
   var rng = random.new(1)
@@ -97,10 +98,6 @@ test "a form looks like its name" {
     """
 }
 
-fn path(x: Int, y: Int, take moves: List<Move>) -> Stroke {
-  Stroke { start: Point { x, y }, moves }
-}
-
 // Returns the clashes of a character that was drawn by hand in a saved file.
 fn clashes_of(strokes: [Stroke], shapes: [Shape], style: Style) -> List<Clash> {
   drawn = SavedCharacter { symbol: Symbol { name: "drawn", frequency: 1.0 }, strokes }
@@ -141,16 +138,6 @@ test "a cross with arms of 1 or 2 cells is a sign exactly when all four turn the
     cross = List.filled_by(4, way => arm(way, 1 + ((long_arms >> way) & 1), turns[way]))
     expect has_sign(cross) == is_swastika
     expect model.has_swastika(cross) == is_swastika
-  }
-}
-
-fn temple() -> Style {
-  Style {
-    grid: Grid { columns: 3, rows: 4 },
-    strokes: rounded,
-    habits: [:headline],
-    min_distance: 3,
-    mirrors: [:left_right],
   }
 }
 

@@ -1,9 +1,6 @@
 import random
-import ./alphabets { Grid, Habit, Move, Style, Symbol }
-
-fn path(x: Int, y: Int, take moves: List<Move>) -> Stroke {
-  Stroke { start: Point { x, y }, moves }
-}
+import ./alphabets { Grid, Habit, Style, Symbol }
+import ./tests/helpers { path }
 
 test "a path moves only when the pen lifts" {
   expect path_data([path(0, 0, [:down]), path(0, 1, [:up_right]), path(2, 2, [:left])])

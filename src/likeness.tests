@@ -1,12 +1,9 @@
-import ./geometry { Grid, Point }
+import ../tests/helpers { path }
+import ./geometry { Grid }
 import ./model
 import ./strokes { Move, Stroke, segments_of }
 
 const page = Grid { columns: 3, rows: 4 }
-
-fn path(x: Int, y: Int, take moves: List<Move>) -> Stroke {
-  Stroke { start: Point { x, y }, moves }
-}
 
 fn compare_below(a: Stroke, b: Stroke, mirrors: [Mirror], limit: Int) -> Likeness? {
   Outline.of(segments_of([a]), mirrors).likeness_below(Outline.of(segments_of([b]), mirrors), limit)

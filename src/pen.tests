@@ -1,10 +1,9 @@
+import ../tests/helpers { path }
 import ./geometry { Grid }
 import ./strokes { Move }
 import ./style { Direction, Habit }
 
 fn at(x: Int, y: Int) -> Point { Point { x, y } }
-
-fn path(x: Int, y: Int, take moves: List<Move>) -> Stroke { Stroke { start: at(x, y), moves } }
 
 fn style_of(direction: Direction, take habits: List<Habit> = []) -> Style {
   Style { grid: Grid { columns: 3, rows: 3 }, strokes: [], habits, direction }

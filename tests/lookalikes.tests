@@ -1,12 +1,9 @@
 // Pairs that were drawn by hand in a saved file, and how far apart they are.
 import json
 import random
-import ../alphabets { Alphabet, Grid, Mirror, Move, Pair, Point, Stroke, Style, Symbol }
+import ../alphabets { Alphabet, Grid, Mirror, Move, Pair, Stroke, Style, Symbol }
 import ../src/saving { Saved, SavedCharacter }
-
-fn path(x: Int, y: Int, take moves: List<Move>) -> Stroke {
-  Stroke { start: Point { x, y }, moves }
-}
+import ./helpers { path }
 
 fn saved(style: Style, a: [Stroke], b: [Stroke]) -> Text {
   json.encode(Saved {
@@ -19,16 +16,16 @@ fn saved(style: Style, a: [Stroke], b: [Stroke]) -> Text {
   })
 }
 
-fn plain(grid: Grid) -> Style {
+fn three_apart(grid: Grid) -> Style {
   Style { grid, strokes: [[:down], [:right], [:down_right]], min_distance: 3 }
 }
 
 fn on_square(side: Int, a: [Move], b: [Move]) -> Text {
-  saved(plain(Grid { columns: side, rows: side }), [path(0, 0, a)], [path(0, 0, b)])
+  saved(three_apart(Grid { columns: side, rows: side }), [path(0, 0, a)], [path(0, 0, b)])
 }
 
 fn under_headline(mirrors: [Mirror], a: Stroke, b: Stroke) -> Text {
-  style = Style { ..plain(Grid { columns: 3, rows: 4 }), habits: [:headline], mirrors }
+  style = Style { ..three_apart(Grid { columns: 3, rows: 4 }), habits: [:headline], mirrors }
   headline = path(0, 0, [:right, :right])
   saved(style, [a, headline], [b, headline])
 }

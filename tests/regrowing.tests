@@ -1,35 +1,11 @@
 // Regrows one character at a time, in alphabets that were grown or drawn by hand.
 import json
 import random
-import ../alphabets {
-  Alphabet, Grid, Move, Pair, Point, Shape, Stroke, Style, Symbol, UnknownSymbol,
-}
+import ../alphabets { Alphabet, Pair, Point, Shape, Stroke, Style, Symbol, UnknownSymbol }
 import ../src/model
 import ../src/saving { Saved, SavedCharacter }
-import ../stock
 import ../svg
-
-fn plain() -> Style {
-  Style { grid: Grid { columns: 3, rows: 3 }, strokes: stock.square }
-}
-
-fn tiny() -> Style {
-  Style { grid: Grid { columns: 2, rows: 2 }, strokes: [[:down], [:right]], min_distance: 1 }
-}
-
-fn temple() -> Style {
-  Style {
-    grid: Grid { columns: 3, rows: 4 },
-    strokes: stock.rounded,
-    habits: [:headline],
-    min_distance: 3,
-    mirrors: [:left_right],
-  }
-}
-
-fn path(x: Int, y: Int, take moves: List<Move>) -> Stroke {
-  Stroke { start: Point { x, y }, moves }
-}
+import ./helpers { one_cell, path, plain, temple }
 
 // The symbols are named by their places, and all have the same frequency.
 fn grown(style: Style, count: Size, edit rng: random.Rng) -> Alphabet {
@@ -79,7 +55,7 @@ test "charts and writing show the new character" {
 }
 
 test "the one drawing that's left is found, and the replaced one is forgotten" {
-  var rng = random.new(each(1..=2)), alphabet = grown(tiny(), 8, edit rng)
+  var rng = random.new(each(1..=2)), alphabet = grown(one_cell(), 8, edit rng)
   rng = random.new(each(1..=10))
   before = alphabet.characters
   expect alphabet.shortfalls().is_empty() and alphabet.regrow("0", edit rng)
@@ -89,7 +65,7 @@ test "the one drawing that's left is found, and the replaced one is forgotten" {
 }
 
 test "with every drawing taken, regrowing finds nothing and changes nothing" {
-  var rng = random.new(each(1..=2)), alphabet = grown(tiny(), 9, edit rng)
+  var rng = random.new(each(1..=2)), alphabet = grown(one_cell(), 9, edit rng)
   saved = alphabet.to_json()
   expect not alphabet.regrow("{each(0..9)}", edit rng)
   expect alphabet.to_json() == saved
@@ -125,7 +101,7 @@ test "with a least distance of 0, each new character still differs from the one 
 
 test "with a least distance of 0, it needn't differ from any other" {
   var rng = random.new(1)
-  nine = grown(tiny(), 9, edit rng).to_json()
+  nine = grown(one_cell(), 9, edit rng).to_json()
   var alphabet = Alphabet.from_json(nine.replace(`"min_distance":1`, `"min_distance":0`))
   expect alphabet.regrow("{each(0..9)}", edit rng)
   expect alphabet.most_similar(1)[0].distance == 0
@@ -134,10 +110,10 @@ test "with a least distance of 0, it needn't differ from any other" {
 // Nine characters take every drawing, and the last of them is the box, which is the largest.
 fn lacking_the_box() -> Saved {
   var rng = random.new(1)
-  nine = grown(tiny(), 9, edit rng)
+  nine = grown(one_cell(), 9, edit rng)
   eight =
     nine.characters[..8].map(one => SavedCharacter { symbol: one.symbol, strokes: one.strokes })
-  Saved { style: tiny(), motifs: nine.motifs, characters: eight }
+  Saved { style: one_cell(), motifs: nine.motifs, characters: eight }
 }
 
 test "a symbol keeps its character if the only other is larger than a rarer symbol's" {

@@ -8,6 +8,7 @@ import ../alphabets {
 import ../src/model { Line, lines_of }
 import ../src/saving { Saved, SavedCharacter }
 import ../stock
+import ./helpers { plain }
 
 type SmallSide = Int where 2 <= it <= 4
 type Few = Int where 0 <= it <= 4
@@ -117,8 +118,7 @@ test "no batch limits the sizes in another, however their frequencies compare" (
 
 // Grows three batches, saving and loading at random, and then regrows each character in turn.
 fn regrown_with_lifts(sizes: [Few], lifts: [Int], seed: Int) -> List<List<Stroke>> {
-  style = Style { grid: Grid { columns: 3, rows: 3 }, strokes: stock.square }
-  var rng = random.new(seed), alphabet = Alphabet.new(style, edit rng)
+  var rng = random.new(seed), alphabet = Alphabet.new(plain(), edit rng)
   for number, size in sizes {
     batch = List.filled_by(size, i => Symbol {
       name: "{number}.{i}",

@@ -6,10 +6,7 @@ import ../alphabets {
 }
 import ../src/model
 import ../src/saving { Saved, SavedCharacter }
-
-fn path(x: Int, y: Int, take moves: List<Move>) -> Stroke {
-  Stroke { start: Point { x, y }, moves }
-}
+import ./helpers { one_cell, path, sticks }
 
 fn ell(kind: ShapeKind) -> Shape {
   Shape { name: "ell", kind, strokes: [path(0, 0, [:down, :down, :right])] }
@@ -17,10 +14,6 @@ fn ell(kind: ShapeKind) -> Shape {
 
 fn box(kind: ShapeKind) -> Shape {
   Shape { name: "box", kind, strokes: [path(0, 0, [:right, :down, :left, :up])] }
-}
-
-fn plain() -> Style {
-  Style { grid: Grid { columns: 3, rows: 3 }, strokes: [[:down], [:right]] }
 }
 
 fn drawn(style: Style, characters: [(Text, List<Stroke>)]) -> Alphabet {
@@ -35,7 +28,7 @@ fn drawn(style: Style, characters: [(Text, List<Stroke>)]) -> Alphabet {
 }
 
 test "lists of shapes add up, and outlast extending, saving and loading" {
-  var alphabet = drawn(plain(), [("ell", [path(0, 0, [:down])])]), rng = random.new(1)
+  var alphabet = drawn(sticks(), [("ell", [path(0, 0, [:down])])]), rng = random.new(1)
   _ = alphabet.avoid([ell(:letter(2))])
   _ = alphabet.avoid([])
   _ = alphabet.avoid([box(:sign)])
@@ -56,14 +49,14 @@ test "a list with a badly drawn shape is refused, and changes nothing" {
     [path(0, 0, [:down_right]), path(1, 1, [:curve_up_left])],
   )
 
-  var alphabet = drawn(plain(), [])
+  var alphabet = drawn(sticks(), [])
   bad = Shape { name: "bad", kind: each(:sign, :letter(1)), strokes }
   expect alphabet.avoid([ell(:letter(1)), bad]) fails :bad_strokes("bad")
-  expect alphabet == drawn(plain(), [])
+  expect alphabet == drawn(sticks(), [])
 }
 
 test "a name is refused if this list or an earlier one already has it" {
-  var alphabet = drawn(plain(), [])
+  var alphabet = drawn(sticks(), [])
   namesake = Shape { ..box(:sign), name: "ell" }
   expect alphabet.avoid([ell(:letter(1)), namesake]) fails :repeated("ell")
   expect alphabet.shapes.is_empty()
@@ -89,7 +82,7 @@ fn giving(shape: Shape, before: Alphabet) -> List<Clash> {
 }
 
 fn hooks(mirrors: [Mirror]) -> Alphabet {
-  drawn(Style { ..plain(), mirrors }, [
+  drawn(Style { ..sticks(), mirrors }, [
     ("a", [path(1, 0, [:down, :down, :right])]),
     ("b", [path(1, 0, [:down, :down, :left])]),
     ("c", [path(0, 0, [:down, :down, :right, :right])]),
@@ -106,7 +99,7 @@ test "a letter clashes with what's inside its margin, in any of the style's mirr
 }
 
 test "giving shapes returns just their own clashes, and all are listed by character" {
-  var alphabet = drawn(plain(), [
+  var alphabet = drawn(sticks(), [
     ("p", [path(0, 2, [:up, :up, :right, :down, :left])]),
     ("o", [path(0, 0, [:right, :down, :down, :left, :up, :up])]),
   ])
@@ -121,7 +114,7 @@ test "giving shapes returns just their own clashes, and all are listed by charac
 
 test "a habit's segments count toward both kinds of clash" {
   tee = [path(0, 0, [:right, :right]), path(1, 0, [:down, :down])]
-  style = Style { ..plain(), grid: Grid { columns: 3, rows: 4 }, habits: [:headline] }
+  style = Style { ..sticks(), grid: Grid { columns: 3, rows: 4 }, habits: [:headline] }
   alphabet = drawn(style, [("t", tee)])
   expect giving(Shape { name: "T", kind: :letter(1), strokes: tee }, alphabet)
     == [clash("t", "T", 0)]
@@ -136,7 +129,7 @@ test "a sign names a mirror only if no slide finds it, and then the first listed
   mirrors: List<Mirror> =
     each([:half_turn, :left_right, :top_bottom], [:half_turn, :top_bottom, :left_right])
 
-  alphabet = drawn(Style { ..plain(), mirrors }, [
+  alphabet = drawn(Style { ..sticks(), mirrors }, [
     ("same", [path(0, 0, [:down, :down_right])]),
     ("flipped", [path(1, 0, [:down, :curve_down_left])]),
   ])
@@ -174,7 +167,7 @@ test "the clashes are the model's, whether the shape or the character came first
   seed: Int,
 ) {
   var rng = random.new(seed)
-  style = Style { ..plain(), grid, mirrors: mirrors.keys(), motif_count: 1, min_distance: 1 }
+  style = Style { ..sticks(), grid, mirrors: mirrors.keys(), motif_count: 1, min_distance: 1 }
   var alphabet = drawn(style, List.filled_by(3, i => ("{i}", scribble(grid, 6, edit rng))))
   shapes = List.filled_by(6, i => Shape {
     name: "{i}",
@@ -203,9 +196,8 @@ fn grown(style: Style, shapes: [Shape], count: Size, seed: Int) -> Alphabet {
 }
 
 test "when the drawings run out, a sign is worse than a shortfall, and a letter is better" {
-  style = Style { ..plain(), grid: Grid { columns: 2, rows: 2 }, min_distance: 1 }
   (kind, count) = each((ShapeKind.sign, 0), (ShapeKind.letter(1), 1))
-  alphabet = grown(style, [box(kind)], 12, each(1..=5))
+  alphabet = grown(one_cell(), [box(kind)], 12, each(1..=5))
   boxes = alphabet.characters.filter(character => character.segments.size == 4)
   expect boxes.size == count and not alphabet.shortfalls().is_empty()
   expect alphabet.clashes() == boxes.map(character => clash(character.symbol.name, "box", 0))
@@ -214,7 +206,7 @@ test "when the drawings run out, a sign is worse than a shortfall, and a letter 
 test "the one motif without a sign is found, however many have it" {
   var motifs: List<List<Stroke>> = List.filled(30, [path(0, 0, [:down]), path(0, 1, [:down])])
   motifs[each(0, 15, 29)] = [path(0, 0, [:right])]
-  saved = Saved { style: Style { ..plain(), min_distance: 1 }, motifs, characters: [] }
+  saved = Saved { style: Style { ..sticks(), min_distance: 1 }, motifs, characters: [] }
   var alphabet = Alphabet.from_json(json.encode(saved)), rng = random.new(1)
   _ = alphabet.avoid([Shape { name: "bar", kind: :sign, strokes: [path(0, 0, [:down, :down])] }])
   batch = List.filled_by(8, i => Symbol { name: "{i}", frequency: 1.0 })
@@ -238,7 +230,7 @@ test "a motif that makes a sign with a habit is hung from it by another stroke" 
 }
 
 test "a motif that's a letter is grown until it's outside the margin" {
-  style = Style { ..plain(), motif_count: 1, min_distance: each(0, 2) }
+  style = Style { ..sticks(), motif_count: 1, min_distance: each(0, 2) }
   letter = Shape {
     name: "motif",
     kind: :letter(each(1, 3)),
@@ -250,7 +242,7 @@ test "a motif that's a letter is grown until it's outside the margin" {
 }
 
 test "a shape that can't be avoided doesn't stop the others from being avoided" {
-  style = Style { ..plain(), motif_count: 1 }
+  style = Style { ..sticks(), motif_count: 1 }
   seed = each(1..=3)
   motif = grown(style, [], 0, seed).motifs[0]
   certain = Shape { name: "certain", kind: each(:sign, :letter(Int.max_value())), strokes: motif }
