@@ -1,18 +1,12 @@
-import ./tests/helpers { one_cell, runes }
+import ./tests/helpers { grown, one_cell, runes }
 
 // The frequencies are out of order, and some of them tie.
 fn symbols(prefix: Str, count: Size) -> List<Symbol> {
   List.filled_by(count, i => Symbol { name: "{prefix}{i}", frequency: F64(i * 7 % 11) })
 }
 
-fn grown(style: Style, count: Size, seed: Int) -> Alphabet {
-  var rng = random.new(seed), alphabet = Alphabet.new(style, edit rng)
-  _ = alphabet.extend(symbols("s", count), edit rng)
-  alphabet
-}
-
 test "a later batch keeps its distance from the first, and leaves it as it was" {
-  first = grown(runes(), 20, 1)
+  first = grown(runes(), symbols("s", 20), 1)
   var alphabet = copy first, rng = random.new(2)
   expect alphabet.extend(symbols("later", 10), edit rng).is_empty()
   expect alphabet.characters.size == 30 and alphabet.characters[..20] == first.characters
@@ -28,27 +22,29 @@ test "a grid that's too small still gives each symbol a character, and reports t
 }
 
 test "when the shapes run out, it's the rare symbols that share one" {
-  alphabet = grown(one_cell(), 12, each(1..=3))
+  alphabet = grown(one_cell(), symbols("s", 12), each(1..=3))
   common = alphabet.characters[..4].map(character => character.symbol.name)
   expect not alphabet.shortfalls().is_empty()
   expect not alphabet.shortfalls().any(pair => common.has(pair.first))
 }
 
 test "a distance that no grid could give is a shortfall of every pair" {
-  expect grown(Style { ..runes(), min_distance: 1 << 56 }, 4, 1).shortfalls().size == 6
+  expect grown(Style { ..runes(), min_distance: 1 << 56 }, symbols("s", 4), 1).shortfalls().size
+    == 6
 }
 
 test "a bad batch is refused, and changes nothing" {
-  var alphabet = grown(runes(), 2, 1), rng = random.new(2)
+  var alphabet = grown(runes(), symbols("s", 2), 1), rng = random.new(2)
   fine = Symbol { name: "x", frequency: 0.0 }
   expect alphabet.extend([fine, fine], edit rng) fails :repeated("x")
   expect alphabet.extend([fine, Symbol { ..fine, name: "s0" }], edit rng) fails :repeated("s0")
   odd = Symbol { name: "y", frequency: each(-1.0, 0.0 / 0.0, F64.infinity()) }
   expect alphabet.extend([fine, odd], edit rng) fails :bad_frequency("y")
-  expect alphabet == grown(runes(), 2, 1)
+  expect alphabet == grown(runes(), symbols("s", 2), 1)
 }
 
 test "the random numbers decide the alphabet" {
-  expect grown(runes(), 10, 1) == grown(runes(), 10, 1)
-  expect grown(runes(), 10, 1).characters != grown(runes(), 10, 2).characters
+  expect grown(runes(), symbols("s", 10), 1) == grown(runes(), symbols("s", 10), 1)
+  expect grown(runes(), symbols("s", 10), 1).characters
+    != grown(runes(), symbols("s", 10), 2).characters
 }

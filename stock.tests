@@ -1,10 +1,9 @@
-import json
 import random
-import ./alphabets { Alphabet, Clash, Grid, Stroke, Style, Symbol }
+import ./alphabets { Alphabet, Clash, Grid, Stroke, Style }
 import ./src/model
-import ./src/saving { Saved, SavedCharacter }
+import ./src/saving { Saved }
 import ./src/strokes { bounds_of }
-import ./tests/helpers { path, temple }
+import ./tests/helpers { drawn_file, load, path, temple }
 
 test "an alphabet of any size takes both lists" {
   var rng = random.new(1)
@@ -100,9 +99,7 @@ test "a form looks like its name" {
 
 // Returns the clashes of a character that was drawn by hand in a saved file.
 fn clashes_of(strokes: [Stroke], shapes: [Shape], style: Style) -> List<Clash> {
-  drawn = SavedCharacter { symbol: Symbol { name: "drawn", frequency: 1.0 }, strokes }
-  saved = Saved { style, motifs: [[path(0, 0, [:down])]], characters: [drawn], shapes }
-  Alphabet.from_json(json.encode(saved)).clashes()
+  load(Saved { ..drawn_file(style, [("drawn", strokes)]), shapes }).clashes()
 }
 
 fn has_sign(strokes: [Stroke]) -> Bool {

@@ -1,6 +1,5 @@
-import random
-import ./alphabets { Grid, Habit, Style, Symbol }
-import ./tests/helpers { path }
+import ./alphabets { Grid, Habit, Style }
+import ./tests/helpers { equally_frequent, grown, path }
 
 test "a path moves only when the pen lifts" {
   expect path_data([path(0, 0, [:down]), path(0, 1, [:up_right]), path(2, 2, [:left])])
@@ -17,9 +16,7 @@ test "four curves make a circle, either way around" {
 // The one stroke fits in only one position, so the random numbers don't matter.
 fn one_character(name: Str, direction: Direction, take habits: List<Habit>) -> Alphabet {
   style = Style { grid: Grid { columns: 2, rows: 2 }, strokes: [[:down_right]], habits, direction }
-  var rng = random.new(1), alphabet = Alphabet.new(style, edit rng)
-  _ = alphabet.extend([Symbol { name, frequency: 1.0 }], edit rng)
-  alphabet
+  grown(style, equally_frequent([name]), 1)
 }
 
 test "writing runs in the style's direction, with a wider gap between words" {

@@ -1,16 +1,12 @@
 // Charts symbols with names of any length, and reads their places back from the SVG.
-import random
-import ../alphabets { Alphabet, Grid, Style, Symbol }
+import ../alphabets { Alphabet, Grid, Style }
 import ../src/geometry { Offset }
 import ../src/strokes { shifted }
-import ../stock
 import ../svg
+import ./helpers { equally_frequent, grown, plain }
 
 fn named(names: [Text], grid: Grid, seed: Int) -> Alphabet {
-  var rng = random.new(seed)
-  var alphabet = Alphabet.new(Style { grid, strokes: stock.square }, edit rng)
-  _ = alphabet.extend(names.map(name => Symbol { name, frequency: 1.0 }), edit rng)
-  alphabet
+  grown(Style { ..plain(), grid }, equally_frequent(names), seed)
 }
 
 fn between(text: Str, before: Str, after: Str) -> Str {
@@ -146,9 +142,7 @@ test "a chart of ka, ri and zho keeps its size and places" {
 test "a narrow character stands right above the middle of a short name" {
   // No second stroke can meet the first, so the random numbers don't matter.
   style = Style { grid: Grid { columns: 3, rows: 3 }, strokes: [[:down, :down]] }
-  var rng = random.new(1), alphabet = Alphabet.new(style, edit rng)
-  _ = alphabet.extend([Symbol { name: "i", frequency: 1.0 }], edit rng)
-  chart = svg.chart(alphabet)
+  chart = svg.chart(grown(style, equally_frequent(["i"]), 1))
   expect between(chart, ` d="`, `"`) == "M1 0l0 1l0 1"
   expect labels_in(chart) == [Spot { x: 1.0, y: 3.3 }]
   expect chart.contains(`viewBox="-1 -1 4 5"`) and chart.contains(`width="56" height="70"`)

@@ -1,6 +1,9 @@
 // The strokes, styles and alphabets that more than one file of tests uses.
-import ../alphabets { Grid, Habit, Move, Point, Stroke, Style }
+import json
+import random
+import ../alphabets { Alphabet, Grid, Habit, Motif, Move, Point, Shape, Stroke, Style, Symbol }
 import ../demo/main { styles }
+import ../src/saving { Saved, SavedCharacter }
 import ../stock
 
 pub fn path(x: Int, y: Int, take moves: List<Move>) -> Stroke {
@@ -40,3 +43,54 @@ pub fn runes(take habits: List<Habit> = []) -> Style {
     mirrors: [:left_right],
   }
 }
+
+pub fn equally_frequent(names: [Text]) -> List<Symbol> {
+  names.map(name => Symbol { name, frequency: 1.0 })
+}
+
+// They're named "0", "1" and so on.
+pub fn equal_symbols(count: Size) -> List<Symbol> {
+  equally_frequent(List.filled_by(count, i => "{i}"))
+}
+
+// Gives a new alphabet the shapes, and then one batch.
+pub fn grown(style: Style, batch: [Symbol], seed: Int, shapes: [Shape] = []) -> Alphabet {
+  var rng = random.new(seed)
+  grown_with(style, batch, edit rng, shapes)
+}
+
+// This is for a test that goes on with the same stream of random numbers.
+pub fn grown_with(
+  style: Style,
+  batch: [Symbol],
+  edit rng: random.Rng,
+  shapes: [Shape] = [],
+) -> Alphabet {
+  var alphabet = Alphabet.new(style, edit rng)
+  _ = alphabet.avoid(shapes)
+  _ = alphabet.extend(batch, edit rng)
+  expect alphabet.characters.size == batch.size
+  alphabet
+}
+
+// Returns a file of characters that were drawn by hand. They're equally frequent, and have no batch
+// numbers. The motifs only matter to a test that goes on to grow something.
+pub fn drawn_file(
+  style: Style,
+  characters: [(Text, List<Stroke>)],
+  motifs: [Motif] = [[path(0, 0, [:down])]],
+) -> Saved {
+  Saved {
+    style,
+    motifs,
+    characters: characters.map(((name, strokes)) => SavedCharacter {
+      symbol: Symbol { name, frequency: 1.0 },
+      strokes,
+    }),
+  }
+}
+
+// Between these two, a test can edit a file by hand.
+pub fn file_of(alphabet: Alphabet) -> Saved { json.decode<Saved>(alphabet.to_json()) }
+
+pub fn load(file: Saved) -> Alphabet { Alphabet.from_json(json.encode(file)) }

@@ -1,37 +1,27 @@
 // Pairs that were drawn by hand in a saved file, and how far apart they are.
 import json
 import random
-import ../alphabets { Alphabet, Grid, Mirror, Move, Pair, Stroke, Style, Symbol }
-import ../src/saving { Saved, SavedCharacter }
-import ./helpers { path }
-
-fn saved(style: Style, a: [Stroke], b: [Stroke]) -> Text {
-  json.encode(Saved {
-    style,
-    motifs: [[path(0, 0, [:down])]],
-    characters: [
-      SavedCharacter { symbol: Symbol { name: "a", frequency: 2.0 }, strokes: a },
-      SavedCharacter { symbol: Symbol { name: "b", frequency: 1.0 }, strokes: b },
-    ],
-  })
-}
+import ../alphabets { Grid, Mirror, Move, Pair, Stroke, Style, Symbol }
+import ../src/saving { Saved }
+import ./helpers { drawn_file, load, path }
 
 fn three_apart(grid: Grid) -> Style {
   Style { grid, strokes: [[:down], [:right], [:down_right]], min_distance: 3 }
 }
 
-fn on_square(side: Int, a: [Move], b: [Move]) -> Text {
-  saved(three_apart(Grid { columns: side, rows: side }), [path(0, 0, a)], [path(0, 0, b)])
+fn on_square(side: Int, a: [Move], b: [Move]) -> Saved {
+  style = three_apart(Grid { columns: side, rows: side })
+  drawn_file(style, [("a", [path(0, 0, a)]), ("b", [path(0, 0, b)])])
 }
 
-fn under_headline(mirrors: [Mirror], a: Stroke, b: Stroke) -> Text {
+fn under_headline(mirrors: [Mirror], a: Stroke, b: Stroke) -> Saved {
   style = Style { ..three_apart(Grid { columns: 3, rows: 4 }), habits: [:headline], mirrors }
   headline = path(0, 0, [:right, :right])
-  saved(style, [a, headline], [b, headline])
+  drawn_file(style, [("a", [a, headline]), ("b", [b, headline])])
 }
 
-fn check(file: Str, distance: Int, mirror: Mirror?) {
-  alphabet = Alphabet.from_json(file)
+fn check(file: Saved, distance: Int, mirror: Mirror?) {
+  alphabet = load(file)
   pair = Pair { first: "a", second: "b", distance, mirror }
   expect alphabet.most_similar(5) == [pair]
   expect alphabet.shortfalls() == [pair].filter(one => one.distance < 3)
@@ -68,9 +58,9 @@ test "a slide may cross the whole of the largest grid" {
 
 test "extending a file with a shortfall keeps its characters, and doesn't return their pair" {
   file = under_headline([:left_right], path(0, 0, [:down, :down]), path(1, 0, [:down, :down]))
-  var alphabet = Alphabet.from_json(file), rng = random.new(1)
-  expect alphabet.to_json() == file
+  var alphabet = load(file), rng = random.new(1)
+  expect alphabet.to_json() == json.encode(file)
   expect alphabet.extend([Symbol { name: "c", frequency: 9.0 }], edit rng).is_empty()
-  expect alphabet.characters[..2] == Alphabet.from_json(file).characters
+  expect alphabet.characters[..2] == load(file).characters
   expect alphabet.shortfalls() == [Pair { first: "a", second: "b", distance: 2, mirror: none }]
 }

@@ -1,29 +1,25 @@
 // A style may come from a saved file, so a short one mustn't be able to fill the memory.
 import json
-import random
 import tasks
 import ../alphabets { Alphabet, Grid, Mirror, Move, Shape, Style, StyleError, Symbol }
-import ../src/saving { Saved }
+import ./helpers { equally_frequent, file_of, grown }
 
 const largest = Grid { columns: 16, rows: 16 }
 const modest = tasks.Limits { memory: 16 << 20 }
 
-fn grown(style: Style) -> Alphabet {
-  var rng = random.new(1), alphabet = Alphabet.new(style, edit rng)
-  _ = alphabet.extend(["a", "b", "c"].map(name => Symbol { name, frequency: 1.0 }), edit rng)
-  alphabet
-}
+fn abc() -> List<Symbol> { equally_frequent(["a", "b", "c"]) }
 
 test "a mirror that's listed many times costs no more than one" {
   once = Style { grid: largest, strokes: [[:down], [:right]], mirrors: [:left_right] }
   repeated = Style { ..once, mirrors: List.filled(500, Mirror.left_right) }
-  expect tasks.isolated(modest, f: () => grown(repeated).characters) == grown(once).characters
+  expect tasks.isolated(modest, f: () => grown(repeated, abc(), 1).characters)
+    == grown(once, abc(), 1).characters
 }
 
 test "a long stroke that goes over itself is refused without filling the memory" {
   zigzag = List.filled_by(20_000, i => if i % 2 == 0 { Move.down } else { Move.up })
   style = Style { grid: largest, strokes: [zigzag] }
-  expect tasks.isolated(modest, f: () => grown(style)) fails StyleError.stroke_retraces(0)
+  expect tasks.isolated(modest, f: () => grown(style, abc(), 1)) fails StyleError.stroke_retraces(0)
 }
 
 // The lists in a saved file.
@@ -47,7 +43,7 @@ fn many<T: Copy + Owned>(items: [T]) -> List<T> { List.filled_by(5000, i => item
 test "a file is loaded or refused in modest memory, whichever of its lists is long" {
   set_time_limit(120s)
   style = Style { grid: largest, strokes: [[:down]], habits: [:headline], mirrors: Mirror.all }
-  var saved = json.decode<Saved>(grown(style).to_json())
+  var saved = file_of(grown(style, abc(), 1))
   sign = Shape { name: "sign", kind: :sign, strokes: saved.motifs[0] }
   saved.shapes.push(sign)
   moves = many([Move.down, each(Move.up, Move.down)])

@@ -1,33 +1,17 @@
 // Regrows one character at a time, in alphabets that were grown or drawn by hand.
 import json
 import random
-import ../alphabets { Alphabet, Pair, Point, Shape, Stroke, Style, Symbol, UnknownSymbol }
+import ../alphabets { Alphabet, Pair, Point, Shape, Stroke, Style, UnknownSymbol }
 import ../src/model
-import ../src/saving { Saved, SavedCharacter }
+import ../src/saving { Saved }
 import ../svg
-import ./helpers { one_cell, path, plain, temple }
-
-// The symbols are named by their places, and all have the same frequency.
-fn grown(style: Style, count: Size, edit rng: random.Rng) -> Alphabet {
-  var alphabet = Alphabet.new(style, edit rng)
-  _ = alphabet.extend(List.filled_by(count, i => Symbol { name: "{i}", frequency: 1.0 }), edit rng)
-  alphabet
-}
-
-fn drawn(style: Style, characters: [(Text, Stroke)], edit rng: random.Rng) -> Alphabet {
-  Alphabet.from_json(json.encode(Saved {
-    style,
-    motifs: Alphabet.new(style, edit rng).motifs,
-    characters: characters.map(((name, stroke)) => SavedCharacter {
-      symbol: Symbol { name, frequency: 1.0 },
-      strokes: [stroke],
-    }),
-  }))
-}
+import ./helpers { drawn_file, equal_symbols, grown_with, load, one_cell, path, plain, temple }
 
 fn with_twins(edit rng: random.Rng) -> Alphabet {
   ell = path(0, 0, [:down, :down, :right])
-  drawn(plain(), [("a", ell), ("b", ell), ("c", path(0, 0, [:right, :down, :left, :up]))], edit rng)
+  box = path(0, 0, [:right, :down, :left, :up])
+  motifs = Alphabet.new(plain(), edit rng).motifs
+  load(drawn_file(plain(), [("a", [ell]), ("b", [ell]), ("c", [box])], motifs))
 }
 
 test "regrowing one of two twins mends their shortfall, and alters nothing else" {
@@ -55,7 +39,7 @@ test "charts and writing show the new character" {
 }
 
 test "the one drawing that's left is found, and the replaced one is forgotten" {
-  var rng = random.new(each(1..=2)), alphabet = grown(one_cell(), 8, edit rng)
+  var rng = random.new(each(1..=2)), alphabet = grown_with(one_cell(), equal_symbols(8), edit rng)
   rng = random.new(each(1..=10))
   before = alphabet.characters
   expect alphabet.shortfalls().is_empty() and alphabet.regrow("0", edit rng)
@@ -65,14 +49,14 @@ test "the one drawing that's left is found, and the replaced one is forgotten" {
 }
 
 test "with every drawing taken, regrowing finds nothing and changes nothing" {
-  var rng = random.new(each(1..=2)), alphabet = grown(one_cell(), 9, edit rng)
+  var rng = random.new(each(1..=2)), alphabet = grown_with(one_cell(), equal_symbols(9), edit rng)
   saved = alphabet.to_json()
   expect not alphabet.regrow("{each(0..9)}", edit rng)
   expect alphabet.to_json() == saved
 }
 
 test "regrowing finds nothing if the headline is a sign, and the clashes are still reported" {
-  var rng = random.new(1), alphabet = grown(temple(), 3, edit rng)
+  var rng = random.new(1), alphabet = grown_with(temple(), equal_symbols(3), edit rng)
   bar = Shape { name: "bar", kind: :sign, strokes: [path(0, 0, [:right, :right])] }
   clashes = alphabet.avoid([bar])
   before = alphabet
@@ -82,7 +66,8 @@ test "regrowing finds nothing if the headline is a sign, and the clashes are sti
 
 test "a character that was drawn without its headline is regrown with one" {
   var rng = random.new(each(1..=5))
-  var alphabet = drawn(temple(), [("t", path(1, 0, [:down, :down]))], edit rng)
+  motifs = Alphabet.new(temple(), edit rng).motifs
+  var alphabet = load(drawn_file(temple(), [("t", [path(1, 0, [:down, :down])])], motifs))
   expect alphabet.regrow("t", edit rng)
   t = alphabet.characters[0]
   expect t.strokes.last() == path(0, 0, [:right, :right])
@@ -91,7 +76,7 @@ test "a character that was drawn without its headline is regrown with one" {
 
 test "with a least distance of 0, each new character still differs from the one before" {
   var rng = random.new(each(1..=5))
-  var alphabet = grown(Style { ..plain(), min_distance: 0 }, 1, edit rng)
+  var alphabet = grown_with(Style { ..plain(), min_distance: 0 }, equal_symbols(1), edit rng)
   for _ in 0..20 {
     before = alphabet.characters[0].strokes
     expect alphabet.regrow("0", edit rng)
@@ -101,7 +86,7 @@ test "with a least distance of 0, each new character still differs from the one 
 
 test "with a least distance of 0, it needn't differ from any other" {
   var rng = random.new(1)
-  nine = grown(one_cell(), 9, edit rng).to_json()
+  nine = grown_with(one_cell(), equal_symbols(9), edit rng).to_json()
   var alphabet = Alphabet.from_json(nine.replace(`"min_distance":1`, `"min_distance":0`))
   expect alphabet.regrow("{each(0..9)}", edit rng)
   expect alphabet.most_similar(1)[0].distance == 0
@@ -110,16 +95,18 @@ test "with a least distance of 0, it needn't differ from any other" {
 // Nine characters take every drawing, and the last of them is the box, which is the largest.
 fn lacking_the_box() -> Saved {
   var rng = random.new(1)
-  nine = grown(one_cell(), 9, edit rng)
-  eight =
-    nine.characters[..8].map(one => SavedCharacter { symbol: one.symbol, strokes: one.strokes })
-  Saved { style: one_cell(), motifs: nine.motifs, characters: eight }
+  nine = grown_with(one_cell(), equal_symbols(9), edit rng)
+  drawn_file(
+    one_cell(),
+    nine.characters[..8].map(one => (one.symbol.name, one.strokes)),
+    nine.motifs,
+  )
 }
 
 test "a symbol keeps its character if the only other is larger than a rarer symbol's" {
   var saved = lacking_the_box(), rng = random.new(1)
   saved.characters[0].symbol.frequency = 2.0
-  var alphabet = Alphabet.from_json(json.encode(saved))
+  var alphabet = load(saved)
   expect not alphabet.regrow("0", edit rng) and alphabet.to_json() == json.encode(saved)
   expect alphabet.regrow("1", edit rng) and alphabet.characters[1].segments.size == 4
 }
@@ -128,7 +115,7 @@ test "a rarer symbol of an earlier batch sets no limit" {
   var saved = lacking_the_box(), rng = random.new(1)
   saved.characters.reverse()
   saved.characters[7].symbol.frequency = 2.0
-  var alphabet = Alphabet.from_json(json.encode(saved))
+  var alphabet = load(saved)
   expect alphabet.regrow("0", edit rng) and alphabet.characters[7].segments.size == 4
 }
 
@@ -138,14 +125,11 @@ test "a replacement may start from any motif" {
     [path(0, 0, [:right])],
     [path(0, 0, [:down, :down])],
   ]
-  hook = SavedCharacter {
-    symbol: Symbol { name: "a", frequency: 1.0 },
-    strokes: [path(0, 0, [:down, :right, :up, :right, :down, :down])],
-  }
 
-  saved = json.encode(Saved { style: plain(), motifs, characters: [hook] })
+  hook = path(0, 0, [:down, :right, :up, :right, :down, :down])
+  saved = drawn_file(plain(), [("a", [hook])], motifs)
   replacements = List.filled_by(20, seed => {
-    var alphabet = Alphabet.from_json(saved), rng = random.new(seed)
+    var alphabet = load(saved), rng = random.new(seed)
     expect alphabet.regrow("a", edit rng)
     alphabet.characters[0].strokes
   })
@@ -154,7 +138,7 @@ test "a replacement may start from any motif" {
 }
 
 test "an unknown name is refused, even if a shape has it, and uses no random numbers" {
-  var rng = random.new(1), alphabet = grown(plain(), each(0, 3), edit rng)
+  var rng = random.new(1), alphabet = grown_with(plain(), equal_symbols(each(0, 3)), edit rng)
   zho = Shape { name: "zho", kind: :sign, strokes: [path(0, 0, [:down_right])] }
   if each(false, true) { _ = alphabet.avoid([zho]) }
   before = alphabet

@@ -1,14 +1,13 @@
 // Grows alphabets in generated styles, and checks them against the rules in NOTES.md.
-import json
 import random
 import ../alphabets {
   Alphabet, Character, Direction, Grid, Habit, Mirror, Move, Pair, Point, Shape, Stroke, Style,
   Symbol,
 }
 import ../src/model { Line, lines_of }
-import ../src/saving { Saved, SavedCharacter }
+import ../src/saving { SavedCharacter }
 import ../stock
-import ./helpers { plain }
+import ./helpers { equal_symbols, file_of, load, plain }
 
 type SmallSide = Int where 2 <= it <= 4
 type Few = Int where 0 <= it <= 4
@@ -65,20 +64,20 @@ test "shapes to avoid cost no rule, and no character has more signs than it must
   unaware = with_four_more(alphabet, edit rng)
   shapes = shapes_cut_from(unaware.characters, edit rng)
   _ = alphabet.avoid(shapes)
-  grown = check_growth(alphabet, [2, 1], edit rng)
-  expect grown.shapes == shapes
-  expect grown.clashes() == model.clashes(grown.characters, shapes, style.mirrors)
+  aware = check_growth(alphabet, [2, 1], edit rng)
+  expect aware.shapes == shapes
+  expect aware.clashes() == model.clashes(aware.characters, shapes, style.mirrors)
 
   signs = shapes.filter(shape => shape.kind == :sign)
   possible = unaware.characters.map(one => model.clashes([one], signs, style.mirrors).size)
-  for character in grown.characters {
+  for character in aware.characters {
     found = model.clashes([character], signs, style.mirrors).size
     expect possible.all(count => found <= count)
   }
 }
 
 fn with_four_more(take alphabet: Alphabet, edit rng: random.Rng) -> Alphabet {
-  _ = alphabet.extend(List.filled_by(4, i => Symbol { name: "{i}", frequency: 1.0 }), edit rng)
+  _ = alphabet.extend(equal_symbols(4), edit rng)
   alphabet
 }
 
@@ -148,12 +147,12 @@ test "after any edits by hand, a regrown character is in order with its batch if
     _ = alphabet.extend(symbols, edit rng)
   }
 
-  var saved = json.decode<Saved>(alphabet.to_json())
+  var saved = file_of(alphabet)
   for number, change in edits {
     edit_by_hand(edit saved.characters, change, number, edit rng)
   }
 
-  before = Alphabet.from_json(json.encode(saved))
+  before = load(saved)
   for at, one in before.characters {
     alphabet = copy before
     if not alphabet.regrow(one.symbol.name, edit rng) { continue }

@@ -1,12 +1,10 @@
 // Gives shapes to alphabets whose characters were drawn by hand in a saved file.
-import json
 import random
 import ../alphabets {
   Alphabet, Clash, Grid, Mirror, Move, Point, Shape, ShapeKind, Stroke, Style, Symbol,
 }
 import ../src/model
-import ../src/saving { Saved, SavedCharacter }
-import ./helpers { one_cell, path, sticks }
+import ./helpers { drawn_file, equal_symbols, grown, load, one_cell, path, sticks }
 
 fn ell(kind: ShapeKind) -> Shape {
   Shape { name: "ell", kind, strokes: [path(0, 0, [:down, :down, :right])] }
@@ -16,19 +14,8 @@ fn box(kind: ShapeKind) -> Shape {
   Shape { name: "box", kind, strokes: [path(0, 0, [:right, :down, :left, :up])] }
 }
 
-fn drawn(style: Style, characters: [(Text, List<Stroke>)]) -> Alphabet {
-  Alphabet.from_json(json.encode(Saved {
-    style,
-    motifs: [[path(0, 0, [:down])]],
-    characters: characters.map(((name, strokes)) => SavedCharacter {
-      symbol: Symbol { name, frequency: 1.0 },
-      strokes,
-    }),
-  }))
-}
-
 test "lists of shapes add up, and outlast extending, saving and loading" {
-  var alphabet = drawn(sticks(), [("ell", [path(0, 0, [:down])])]), rng = random.new(1)
+  var alphabet = load(drawn_file(sticks(), [("ell", [path(0, 0, [:down])])])), rng = random.new(1)
   _ = alphabet.avoid([ell(:letter(2))])
   _ = alphabet.avoid([])
   _ = alphabet.avoid([box(:sign)])
@@ -49,14 +36,14 @@ test "a list with a badly drawn shape is refused, and changes nothing" {
     [path(0, 0, [:down_right]), path(1, 1, [:curve_up_left])],
   )
 
-  var alphabet = drawn(sticks(), [])
+  var alphabet = load(drawn_file(sticks(), []))
   bad = Shape { name: "bad", kind: each(:sign, :letter(1)), strokes }
   expect alphabet.avoid([ell(:letter(1)), bad]) fails :bad_strokes("bad")
-  expect alphabet == drawn(sticks(), [])
+  expect alphabet == load(drawn_file(sticks(), []))
 }
 
 test "a name is refused if this list or an earlier one already has it" {
-  var alphabet = drawn(sticks(), [])
+  var alphabet = load(drawn_file(sticks(), []))
   namesake = Shape { ..box(:sign), name: "ell" }
   expect alphabet.avoid([ell(:letter(1)), namesake]) fails :repeated("ell")
   expect alphabet.shapes.is_empty()
@@ -82,11 +69,11 @@ fn giving(shape: Shape, before: Alphabet) -> List<Clash> {
 }
 
 fn hooks(mirrors: [Mirror]) -> Alphabet {
-  drawn(Style { ..sticks(), mirrors }, [
+  load(drawn_file(Style { ..sticks(), mirrors }, [
     ("a", [path(1, 0, [:down, :down, :right])]),
     ("b", [path(1, 0, [:down, :down, :left])]),
     ("c", [path(0, 0, [:down, :down, :right, :right])]),
-  ])
+  ]))
 }
 
 test "a letter clashes with what's inside its margin, in any of the style's mirrors" {
@@ -99,10 +86,10 @@ test "a letter clashes with what's inside its margin, in any of the style's mirr
 }
 
 test "giving shapes returns just their own clashes, and all are listed by character" {
-  var alphabet = drawn(sticks(), [
+  var alphabet = load(drawn_file(sticks(), [
     ("p", [path(0, 2, [:up, :up, :right, :down, :left])]),
     ("o", [path(0, 0, [:right, :down, :down, :left, :up, :up])]),
-  ])
+  ]))
 
   far = Shape { name: "far", kind: :sign, strokes: [path(14, 14, [:right, :down, :left, :up])] }
   expect alphabet.avoid([box(:letter(1))]).is_empty()
@@ -115,7 +102,7 @@ test "giving shapes returns just their own clashes, and all are listed by charac
 test "a habit's segments count toward both kinds of clash" {
   tee = [path(0, 0, [:right, :right]), path(1, 0, [:down, :down])]
   style = Style { ..sticks(), grid: Grid { columns: 3, rows: 4 }, habits: [:headline] }
-  alphabet = drawn(style, [("t", tee)])
+  alphabet = load(drawn_file(style, [("t", tee)]))
   expect giving(Shape { name: "T", kind: :letter(1), strokes: tee }, alphabet)
     == [clash("t", "T", 0)]
 
@@ -129,10 +116,10 @@ test "a sign names a mirror only if no slide finds it, and then the first listed
   mirrors: List<Mirror> =
     each([:half_turn, :left_right, :top_bottom], [:half_turn, :top_bottom, :left_right])
 
-  alphabet = drawn(Style { ..sticks(), mirrors }, [
+  alphabet = load(drawn_file(Style { ..sticks(), mirrors }, [
     ("same", [path(0, 0, [:down, :down_right])]),
     ("flipped", [path(1, 0, [:down, :curve_down_left])]),
-  ])
+  ]))
 
   slant = Shape { name: "slant", kind: :sign, strokes: [path(0, 0, [:curve_right_down])] }
   expect giving(slant, alphabet)
@@ -168,7 +155,8 @@ test "the clashes are the model's, whether the shape or the character came first
 ) {
   var rng = random.new(seed)
   style = Style { ..sticks(), grid, mirrors: mirrors.keys(), motif_count: 1, min_distance: 1 }
-  var alphabet = drawn(style, List.filled_by(3, i => ("{i}", scribble(grid, 6, edit rng))))
+  var alphabet =
+    load(drawn_file(style, List.filled_by(3, i => ("{i}", scribble(grid, 6, edit rng)))))
   shapes = List.filled_by(6, i => Shape {
     name: "{i}",
     kind: if i % 2 == 0 { :sign } else { :letter(rng.between(1, 6)) },
@@ -184,20 +172,14 @@ test "the clashes are the model's, whether the shape or the character came first
   expect Alphabet.from_json(alphabet.to_json()).shapes == shapes
 }
 
-fn grown(style: Style, shapes: [Shape], count: Size, seed: Int) -> Alphabet {
-  var rng = random.new(seed), alphabet = Alphabet.new(style, edit rng)
-  _ = alphabet.avoid(shapes)
-  _ = alphabet.extend(
-    List.filled_by(count, i => Symbol { name: "{i}", frequency: F64(i) }),
-    edit rng,
-  )
-  expect alphabet.characters.size == count
-  alphabet
+// Each symbol is more frequent than the one before.
+fn ranked(count: Size) -> List<Symbol> {
+  List.filled_by(count, i => Symbol { name: "{i}", frequency: F64(i) })
 }
 
 test "when the drawings run out, a sign is worse than a shortfall, and a letter is better" {
   (kind, count) = each((ShapeKind.sign, 0), (ShapeKind.letter(1), 1))
-  alphabet = grown(one_cell(), [box(kind)], 12, each(1..=5))
+  alphabet = grown(one_cell(), ranked(12), each(1..=5), [box(kind)])
   boxes = alphabet.characters.filter(character => character.segments.size == 4)
   expect boxes.size == count and not alphabet.shortfalls().is_empty()
   expect alphabet.clashes() == boxes.map(character => clash(character.symbol.name, "box", 0))
@@ -206,11 +188,10 @@ test "when the drawings run out, a sign is worse than a shortfall, and a letter 
 test "the one motif without a sign is found, however many have it" {
   var motifs: List<List<Stroke>> = List.filled(30, [path(0, 0, [:down]), path(0, 1, [:down])])
   motifs[each(0, 15, 29)] = [path(0, 0, [:right])]
-  saved = Saved { style: Style { ..sticks(), min_distance: 1 }, motifs, characters: [] }
-  var alphabet = Alphabet.from_json(json.encode(saved)), rng = random.new(1)
+  style = Style { ..sticks(), min_distance: 1 }
+  var alphabet = load(drawn_file(style, [], motifs)), rng = random.new(1)
   _ = alphabet.avoid([Shape { name: "bar", kind: :sign, strokes: [path(0, 0, [:down, :down])] }])
-  batch = List.filled_by(8, i => Symbol { name: "{i}", frequency: 1.0 })
-  expect alphabet.extend(batch, edit rng).is_empty() and alphabet.clashes().is_empty()
+  expect alphabet.extend(equal_symbols(8), edit rng).is_empty() and alphabet.clashes().is_empty()
 }
 
 test "a motif that makes a sign with a habit is hung from it by another stroke" {
@@ -221,11 +202,9 @@ test "a motif that makes a sign with a habit is hung from it by another stroke" 
     habits: [:headline],
   }
 
-  saved = Saved { style, motifs: [[bowl]], characters: [] }
-  var alphabet = Alphabet.from_json(json.encode(saved)), rng = random.new(1)
+  var alphabet = load(drawn_file(style, [], [[bowl]])), rng = random.new(1)
   _ = alphabet.avoid([box(:sign)])
-  batch = List.filled_by(8, i => Symbol { name: "{i}", frequency: 1.0 })
-  expect alphabet.extend(batch, edit rng).is_empty() and alphabet.clashes().is_empty()
+  expect alphabet.extend(equal_symbols(8), edit rng).is_empty() and alphabet.clashes().is_empty()
   expect alphabet.characters.all(character => model.has_motif(character.strokes, [bowl]))
 }
 
@@ -234,19 +213,19 @@ test "a motif that's a letter is grown until it's outside the margin" {
   letter = Shape {
     name: "motif",
     kind: :letter(each(1, 3)),
-    strokes: grown(style, [], 0, 1).motifs[0],
+    strokes: grown(style, [], 1).motifs[0],
   }
 
-  alphabet = grown(style, [letter], 8, 1)
+  alphabet = grown(style, ranked(8), 1, [letter])
   expect alphabet.clashes().is_empty() and alphabet.shortfalls().is_empty()
 }
 
 test "a shape that can't be avoided doesn't stop the others from being avoided" {
   style = Style { ..sticks(), motif_count: 1 }
   seed = each(1..=3)
-  motif = grown(style, [], 0, seed).motifs[0]
+  motif = grown(style, [], seed).motifs[0]
   certain = Shape { name: "certain", kind: each(:sign, :letter(Int.max_value())), strokes: motif }
-  alphabet = grown(style, [certain, box(:sign), ell(:letter(2))], 12, seed)
+  alphabet = grown(style, ranked(12), seed, [certain, box(:sign), ell(:letter(2))])
   expect alphabet.clashes().map(one => one.shape) == List.filled(12, certain.name)
   expect alphabet.shortfalls().is_empty()
   expect alphabet.characters.all(character => model.has_motif(character.strokes, motif))

@@ -1,9 +1,8 @@
 // Writes words of characters that were redrawn at random, and reads the lines back from the SVG.
-import json
-import ../alphabets { Alphabet, Direction, Grid, Habit, Move, Point, Stroke, Style, Symbol }
+import ../alphabets { Direction, Grid, Habit, Move, Point, Stroke, Style }
 import ../src/model { Line, lines_of }
-import ../src/saving { Saved, SavedCharacter }
 import ../svg
+import ./helpers { drawn_file, load, path }
 
 const page = Grid { columns: 3, rows: 3 }
 
@@ -18,7 +17,9 @@ test "a word is its characters, linked just where one's exit faces the next one'
   habit_at: Place,
 ) {
   habit: Habit = if direction == :top_to_bottom { :stem(habit_at) } else { :rule(habit_at) }
-  alphabet = redrawn([first, second], habit, direction)
+  style = Style { grid: page, strokes: [[:down_right]], habits: [habit], direction }
+  characters: List<(Text, List<Stroke>)> = [("0", [stroke_of(first)]), ("1", [stroke_of(second)])]
+  alphabet = load(drawn_file(style, characters, [[path(0, 0, [:down_right])]]))
   [a, b] = alphabet.characters else panic("two were saved")
   lines = lines_in(svg.writing(alphabet, [["0", "1"]]))
 
@@ -30,18 +31,6 @@ test "a word is its characters, linked just where one's exit faces the next one'
   } else {
     expect links.is_empty()
   }
-}
-
-// Each character is named for its position.
-fn redrawn(scribbles: [Scribble], habit: Habit, direction: Direction) -> Alphabet {
-  Alphabet.from_json(json.encode(Saved {
-    style: Style { grid: page, strokes: [[:down_right]], habits: [habit], direction },
-    motifs: [[Stroke { start: Point { x: 0, y: 0 }, moves: [:down_right] }]],
-    characters: List.filled_by(scribbles.size, i => SavedCharacter {
-      symbol: Symbol { name: "{i}", frequency: 1.0 },
-      strokes: [stroke_of(scribbles[i])],
-    }),
-  }))
 }
 
 // Keeps the moves that stay on the page and draw something new. There's always at least one.
