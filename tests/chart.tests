@@ -4,18 +4,11 @@ import ../src/geometry { Offset }
 import ../src/strokes { shifted }
 import ../svg
 import ./helpers { equally_frequent, grown, plain }
+import ./pictures { Spot, between, lines_in, number, path_in }
 
 fn named(names: [Text], grid: Grid, seed: Int) -> Alphabet {
   grown(Style { ..plain(), grid }, equally_frequent(names), seed)
 }
-
-fn between(text: Str, before: Str, after: Str) -> Str {
-  (text.cut_text(before).1 else panic("no {before}")).cut_text(after).0
-}
-
-fn number(text: Str) -> F64 { text.to_float() else panic("not a number: {text}") }
-
-data Spot { x: F64, y: F64 }
 
 // Where the middle of each name's baseline is.
 fn labels_in(chart: Str) -> List<Spot> {
@@ -48,21 +41,9 @@ test "long names don't overlap, and lie inside the picture" {
   ])
 }
 
-// Where the middle of each character's strokes is, from left to right. Each command of the path
-// ends with an x and a y, which are relative unless it's an M.
+// Where the middle of each character's strokes is, from left to right.
 fn middles_in(chart: Str, alphabet: Alphabet) -> List<F64> {
-  path = between(chart, ` d="`, `"`).replace("M", ";M ").replace("l", ";l ").replace("a", ";a ")
-  var ends = List<F64>(), pen = 0.0
-  for command in path.trim_prefix(";").split(';') {
-    x = number(command.words().list().last_items(2)[0])
-    if command.starts_with("M") {
-      pen = x
-    } else {
-      ends.extend([pen, pen + x])
-      pen += x
-    }
-  }
-
+  ends = lines_in(chart).flat_map(((from, to)) => [from.x, to.x])
   var middles = List<F64>(), done = 0
   for character in alphabet.characters {
     own = ends[done..done + 2 * character.segments.size].sorted_by(x => x)
@@ -122,7 +103,7 @@ test "with names of up to three letters, columns fit the grid, and characters ar
   })
 
   strokes = [0, 1, 2].flat_map(i => shifted(alphabet.characters[i].strokes, corners[i]))
-  expect without_columns(between(chart, ` d="`, `"`)) == without_columns(svg.path_data(strokes))
+  expect without_columns(path_in(chart)) == without_columns(svg.path_data(strokes))
   expect middles_in(chart, alphabet) == labels_in(chart).map(label => label.x)
   expect labels_in(chart) == corners.map(corner => Spot {
     x: F64(corner.dx) + F64(grid.columns - 1) / 2.0,
@@ -143,7 +124,7 @@ test "a narrow character stands right above the middle of a short name" {
   // No second stroke can meet the first, so the random numbers don't matter.
   style = Style { grid: Grid { columns: 3, rows: 3 }, strokes: [[:down, :down]] }
   chart = svg.chart(grown(style, equally_frequent(["i"]), 1))
-  expect between(chart, ` d="`, `"`) == "M1 0l0 1l0 1"
+  expect path_in(chart) == "M1 0l0 1l0 1"
   expect labels_in(chart) == [Spot { x: 1.0, y: 3.3 }]
   expect chart.contains(`viewBox="-1 -1 4 5"`) and chart.contains(`width="56" height="70"`)
 }

@@ -3,6 +3,7 @@ import ../alphabets { Direction, Grid, Habit, Move, Point, Stroke, Style }
 import ../src/model { Line, lines_of }
 import ../svg
 import ./helpers { drawn_file, load, path }
+import ./pictures { Spot, lines_in }
 
 const page = Grid { columns: 3, rows: 3 }
 
@@ -21,7 +22,8 @@ test "a word is its characters, linked just where one's exit faces the next one'
   characters: List<(Text, List<Stroke>)> = [("0", [stroke_of(first)]), ("1", [stroke_of(second)])]
   alphabet = load(drawn_file(style, characters, [[path(0, 0, [:down_right])]]))
   [a, b] = alphabet.characters else panic("two were saved")
-  lines = lines_in(svg.writing(alphabet, [["0", "1"]]))
+  picture = svg.writing(alphabet, [["0", "1"]])
+  lines = lines_in(picture).map(((from, to)) => model.line(anchor_at(from), anchor_at(to)))
 
   exit = as_written(a.joins.exit, lines_of(a.strokes), lines.first_items(a.segments.size))
   entry = as_written(b.joins.entry, lines_of(b.strokes), lines.last_items(b.segments.size))
@@ -57,20 +59,8 @@ fn as_written(anchor: Point, drawn: [Line], written: [Line]) -> Point {
 
 fn slid(point: Point, dx: Int, dy: Int) -> Point { Point { x: point.x + dx, y: point.y + dy } }
 
-// Each command of the path ends with an x and a y, which are relative unless it's an M.
-fn lines_in(picture: Str) -> List<Line> {
-  path = (picture.cut_text(` d="`).1 else panic("no path")).cut('"').0
-  commands = path.replace("M", ";M ").replace("l", ";l ").replace("a", ";a ")
-  var lines = List<Line>(), pen = Point { x: 0, y: 0 }
-  for command in commands.trim_prefix(";").split(';') {
-    [x, y] = command.words().filter_map(word => word.to_int()).last_items(2) else panic("no point")
-    if command.starts_with("M") {
-      pen = Point { x, y }
-    } else {
-      lines.push(model.line(pen, slid(pen, x, y)))
-      pen = slid(pen, x, y)
-    }
-  }
-
-  lines
+// Unlike a chart, writing keeps to whole cells.
+fn anchor_at(spot: Spot) -> Point {
+  expect spot.x == spot.x.round() and spot.y == spot.y.round()
+  Point { x: spot.x.to_int() else panic("no x"), y: spot.y.to_int() else panic("no y") }
 }
