@@ -1,9 +1,10 @@
-import alphabets { Move, Point, Shape, Stroke }
+import alphabets { Move, Point, Stroke }
 import codec
 import json
 import sha256
 import ../src/model
 import ../src/saving { Saved }
+import ../tests/helpers { is_flawless, without_batches }
 
 test "each style gives 26 letters with no shortfall or clash" {
   (title, style) = styles()[each(0..4)]
@@ -11,81 +12,6 @@ test "each style gives 26 letters with no shortfall or clash" {
   section = specimen(title, style, edit rng)
   expect section.count("<text ") == 26 and section.contains("Shortfalls: 0.")
   expect section.contains("signs: 0.")
-}
-
-test "in each style, at least 38 of 40 seeds give no shortfall" {
-  set_time_limit(120s)
-  (_, style) = styles()[each(0..4)]
-  var distinct = 0
-  for seed in 1..=40 {
-    var rng = random.new(seed), alphabet = Alphabet.new(style, edit rng)
-    if alphabet.extend(letters(), edit rng).is_empty() { distinct += 1 }
-  }
-
-  expect distinct >= 38
-}
-
-fn sign(name: Str, take moves: List<Move>) -> Shape {
-  Shape { name, kind: :sign, strokes: [Stroke { start: Point { x: 0, y: 0 }, moves }] }
-}
-
-fn box() -> Shape { sign("box", [:right, :down, :left, :up]) }
-
-// Returns an alphabet for each seed from 1 to `count`.
-fn grown_avoiding(shapes: [Shape], style: Style, count: Size) -> List<Alphabet> {
-  List.filled_by(count, i => {
-    var rng = random.new(i + 1), alphabet = Alphabet.new(style, edit rng)
-    _ = alphabet.avoid(shapes)
-    _ = alphabet.extend(letters(), edit rng)
-    alphabet
-  })
-}
-
-fn is_flawless(alphabet: Alphabet) -> Bool {
-  alphabet.clashes().is_empty() and alphabet.shortfalls().is_empty()
-}
-
-test "with both lists, no character has a swastika, and at least 38 of 40 seeds are flawless" {
-  set_time_limit(120s)
-  small = Style { grid: Grid { columns: 3, rows: 3 }, strokes: stock.square }
-  style = each(styles().map(((_, one)) => one) + [small])
-  grown = grown_avoiding(stock.latin_letters + stock.signs, style, 40)
-  expect grown.count(is_flawless) >= 38
-  expect not grown.any(alphabet => alphabet.characters.any(one => model.has_swastika(one.strokes)))
-}
-
-test "in Seal, at least 36 of 40 seeds keep a box out with no shortfall" {
-  set_time_limit(120s)
-  (_, seal) = styles()[3]
-  expect grown_avoiding([box()], seal, 40).count(is_flawless) >= 36
-}
-
-test "Temple's headline is reported as a sign, and a box is still kept out" {
-  set_time_limit(120s)
-  (_, temple) = styles()[0]
-  grown = grown_avoiding([sign("bar", [:right, :right]), box()], temple, 10)
-  for alphabet in grown {
-    expect alphabet.clashes().count(clash => clash.shape == "bar") == 26
-  }
-
-  expect grown.count(alphabet => alphabet.clashes().size == 26 and alphabet.shortfalls().is_empty())
-    >= 9
-}
-
-// Returns what an earlier version saved for an alphabet of one batch.
-fn without_batches(alphabet: Alphabet) -> Text { alphabet.to_json().replace(`,"batch":1`, "") }
-
-// The digest is of what the version before shapes saved.
-test "with no shapes, a seed grows the alphabet that it did before there were any" {
-  var saved = "", rng = random.new(1)
-  for (_, style) in styles() {
-    var alphabet = Alphabet.new(style, edit rng)
-    _ = alphabet.extend(letters(), edit rng)
-    saved.add(without_batches(alphabet))
-  }
-
-  expect codec.hex(sha256.sha256(saved))
-    == "93804e80f55a424bc7db50245ab61608aebe73398704c5bd444eee0dac1ae61a"
 }
 
 test "with both lists, a seed grows and regrows the alphabets that it always has" {

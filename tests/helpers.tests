@@ -2,7 +2,7 @@
 import json
 import random
 import ../alphabets { Alphabet, Grid, Habit, Motif, Move, Point, Shape, Stroke, Style, Symbol }
-import ../demo/main { styles }
+import ../demo/main { letters, styles }
 import ../src/saving { Saved, SavedCharacter }
 import ../stock
 
@@ -44,6 +44,9 @@ pub fn runes(take habits: List<Habit> = []) -> Style {
   }
 }
 
+// The demo's 26 letters.
+pub fn english() -> List<Symbol> { letters() }
+
 pub fn equally_frequent(names: [Text]) -> List<Symbol> {
   names.map(name => Symbol { name, frequency: 1.0 })
 }
@@ -73,6 +76,10 @@ pub fn grown_with(
   alphabet
 }
 
+pub fn is_flawless(alphabet: Alphabet) -> Bool {
+  alphabet.clashes().is_empty() and alphabet.shortfalls().is_empty()
+}
+
 // Returns a file of characters that were drawn by hand. They're equally frequent, and have no batch
 // numbers. The motifs only matter to a test that goes on to grow something.
 pub fn drawn_file(
@@ -94,3 +101,6 @@ pub fn drawn_file(
 pub fn file_of(alphabet: Alphabet) -> Saved { json.decode<Saved>(alphabet.to_json()) }
 
 pub fn load(file: Saved) -> Alphabet { Alphabet.from_json(json.encode(file)) }
+
+// Returns what an earlier version saved for an alphabet of one batch.
+pub fn without_batches(alphabet: Alphabet) -> Text { alphabet.to_json().replace(`,"batch":1`, "") }

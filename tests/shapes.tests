@@ -1,10 +1,14 @@
-// Gives shapes to alphabets whose characters were drawn by hand in a saved file.
+// Giving shapes, the clashes that are reported, and how well the search avoids them.
 import random
 import ../alphabets {
   Alphabet, Clash, Grid, Mirror, Move, Point, Shape, ShapeKind, Stroke, Style, Symbol,
 }
 import ../src/model
-import ./helpers { drawn_file, equal_symbols, grown, load, one_cell, path, sticks }
+import ../stock
+import ./helpers {
+  demo_styles, drawn_file, english, equal_symbols, grown, is_flawless, load, one_cell, path, plain,
+  seal, sticks, temple,
+}
 
 fn ell(kind: ShapeKind) -> Shape {
   Shape { name: "ell", kind, strokes: [path(0, 0, [:down, :down, :right])] }
@@ -229,4 +233,33 @@ test "a shape that can't be avoided doesn't stop the others from being avoided" 
   expect alphabet.clashes().map(one => one.shape) == List.filled(12, certain.name)
   expect alphabet.shortfalls().is_empty()
   expect alphabet.characters.all(character => model.has_motif(character.strokes, motif))
+}
+
+// Grows English from each seed from 1 to `count`.
+fn grown_avoiding(shapes: [Shape], style: Style, count: Size) -> List<Alphabet> {
+  List.filled_by(count, i => grown(style, english(), i + 1, shapes))
+}
+
+test "with both lists, no character has a swastika, and at least 38 of 40 seeds are flawless" {
+  set_time_limit(120s)
+  all = grown_avoiding(stock.latin_letters + stock.signs, each(demo_styles() + [plain()]), 40)
+  expect all.count(is_flawless) >= 38
+  expect not all.any(alphabet => alphabet.characters.any(one => model.has_swastika(one.strokes)))
+}
+
+test "in Seal, at least 36 of 40 seeds keep a box out with no shortfall" {
+  set_time_limit(120s)
+  expect grown_avoiding([box(:sign)], seal(), 40).count(is_flawless) >= 36
+}
+
+test "Temple's headline is reported as a sign, and a box is still kept out" {
+  set_time_limit(120s)
+  bar = Shape { name: "bar", kind: :sign, strokes: [path(0, 0, [:right, :right])] }
+  all = grown_avoiding([bar, box(:sign)], temple(), 10)
+  for alphabet in all {
+    expect alphabet.clashes().count(clash => clash.shape == "bar") == 26
+  }
+
+  expect all.count(alphabet => alphabet.clashes().size == 26 and alphabet.shortfalls().is_empty())
+    >= 9
 }

@@ -1,4 +1,9 @@
-import ./tests/helpers { grown, one_cell, runes }
+// Grows alphabets a batch at a time, with no shapes to avoid.
+import codec
+import random
+import sha256
+import ../alphabets { Alphabet, Grid, Pair, Style, Symbol }
+import ./helpers { demo_styles, english, grown, one_cell, runes, without_batches }
 
 // The frequencies are out of order, and some of them tie.
 fn symbols(prefix: Str, count: Size) -> List<Symbol> {
@@ -47,4 +52,29 @@ test "the random numbers decide the alphabet" {
   expect grown(runes(), symbols("s", 10), 1) == grown(runes(), symbols("s", 10), 1)
   expect grown(runes(), symbols("s", 10), 1).characters
     != grown(runes(), symbols("s", 10), 2).characters
+}
+
+test "in each demo style, at least 38 of 40 seeds give no shortfall" {
+  set_time_limit(120s)
+  style = each(demo_styles())
+  var distinct = 0
+  for seed in 1..=40 {
+    var rng = random.new(seed), alphabet = Alphabet.new(style, edit rng)
+    if alphabet.extend(english(), edit rng).is_empty() { distinct += 1 }
+  }
+
+  expect distinct >= 38
+}
+
+// The digest is of what the version before shapes saved.
+test "with no shapes, a seed grows the alphabet that it did before there were any" {
+  var saved = "", rng = random.new(1)
+  for style in demo_styles() {
+    var alphabet = Alphabet.new(style, edit rng)
+    _ = alphabet.extend(english(), edit rng)
+    saved.add(without_batches(alphabet))
+  }
+
+  expect codec.hex(sha256.sha256(saved))
+    == "93804e80f55a424bc7db50245ab61608aebe73398704c5bd444eee0dac1ae61a"
 }
