@@ -6,6 +6,9 @@ import ../demo/main { letters, styles }
 import ../src/saving { Saved, SavedCharacter }
 import ../stock
 
+// A small count, for a test with generated inputs.
+pub type Few = Int where 0 <= it <= 4
+
 pub fn path(x: Int, y: Int, take moves: List<Move>) -> Stroke {
   Stroke { start: Point { x, y }, moves }
 }
@@ -104,3 +107,12 @@ pub fn load(file: Saved) -> Alphabet { Alphabet.from_json(json.encode(file)) }
 
 // Returns what an earlier version saved for an alphabet of one batch.
 pub fn without_batches(alphabet: Alphabet) -> Text { alphabet.to_json().replace(`,"batch":1`, "") }
+
+// These two were saved by the version that had 183 ready-made shapes, and no batch numbers. The
+// first is English in Seal from seed 138, with both lists given first.
+pub const earlier_seal: [u8] = embed "earlier/seal_138.json"
+
+// English in Temple from seed 1. The 13 commonest letters are one batch, and the rest are another.
+pub const earlier_two_batches: [u8] = embed "earlier/temple_two_batches.json"
+
+pub fn load_earlier(file: [u8]) -> Alphabet { Alphabet.from_json(file.utf8_lossy()) }

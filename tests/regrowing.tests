@@ -1,11 +1,17 @@
-// Regrows one character at a time, in alphabets that were grown or drawn by hand.
-import json
+// What regrowing finds, and how often, in alphabets that were grown, loaded or drawn by hand. Which
+// sizes it allows is in regrowing_sizes.tests, and rules.tests regrows in generated styles.
+import codec
 import random
-import ../alphabets { Alphabet, Pair, Point, Shape, Stroke, Style, UnknownSymbol }
+import sha256
+import ../alphabets { Alphabet, Pair, Point, Shape, Stroke, Style, Symbol, UnknownSymbol }
 import ../src/model
-import ../src/saving { Saved }
+import ../stock
 import ../svg
-import ./helpers { drawn_file, equal_symbols, grown_with, load, one_cell, path, plain, temple }
+import ./helpers {
+  demo_styles, drawn_file, earlier_seal, english, equal_symbols, grown_with, is_flawless, load,
+  load_earlier, one_cell, path, plain, temple,
+}
+import ./saving { small_file }
 
 fn with_twins(edit rng: random.Rng) -> Alphabet {
   ell = path(0, 0, [:down, :down, :right])
@@ -92,33 +98,6 @@ test "with a least distance of 0, it needn't differ from any other" {
   expect alphabet.most_similar(1)[0].distance == 0
 }
 
-// Nine characters take every drawing, and the last of them is the box, which is the largest.
-fn lacking_the_box() -> Saved {
-  var rng = random.new(1)
-  nine = grown_with(one_cell(), equal_symbols(9), edit rng)
-  drawn_file(
-    one_cell(),
-    nine.characters[..8].map(one => (one.symbol.name, one.strokes)),
-    nine.motifs,
-  )
-}
-
-test "a symbol keeps its character if the only other is larger than a rarer symbol's" {
-  var saved = lacking_the_box(), rng = random.new(1)
-  saved.characters[0].symbol.frequency = 2.0
-  var alphabet = load(saved)
-  expect not alphabet.regrow("0", edit rng) and alphabet.to_json() == json.encode(saved)
-  expect alphabet.regrow("1", edit rng) and alphabet.characters[1].segments.size == 4
-}
-
-test "a rarer symbol of an earlier batch sets no limit" {
-  var saved = lacking_the_box(), rng = random.new(1)
-  saved.characters.reverse()
-  saved.characters[7].symbol.frequency = 2.0
-  var alphabet = load(saved)
-  expect alphabet.regrow("0", edit rng) and alphabet.characters[7].segments.size == 4
-}
-
 test "a replacement may start from any motif" {
   motifs: List<List<Stroke>> = [
     [path(0, 0, [:down])],
@@ -145,4 +124,88 @@ test "an unknown name is refused, even if a shape has it, and uses no random num
   var unused = copy rng
   expect alphabet.regrow("zho", edit rng) fails UnknownSymbol { name: "zho" }
   expect alphabet == before and rng.below(1 << 60) == unused.below(1 << 60)
+}
+
+test "a saved character can be regrown, and the new one is saved" {
+  var alphabet = Alphabet.from_json(small_file()), rng = random.new(1)
+  expect alphabet.regrow("e", edit rng)
+  expect alphabet.to_json() != small_file() and Alphabet.from_json(alphabet.to_json()) == alphabet
+}
+
+test "with both lists, a seed grows and regrows the alphabets that it always has" {
+  var saved = "", counts = List<Int>()
+  for style in demo_styles() {
+    var rng = random.new(1), count = 0
+    var alphabet = grown_with(style, english(), edit rng, stock.latin_letters + stock.signs)
+    for one in copy alphabet.characters { count += Int(alphabet.regrow(one.symbol.name, edit rng)) }
+    counts.push(count)
+    saved.add(alphabet.to_json())
+  }
+
+  expect counts == [22, 22, 22, 23]
+  expect codec.hex(sha256.sha256(saved))
+    == "92a88c6255550a94523fbfb92aa4387f8cba9772a13fd08c640b7c715505c824"
+}
+
+fn equal_letters() -> List<Symbol> { english().map(symbol => Symbol { ..symbol, frequency: 1.0 }) }
+
+// Regrows each symbol in turn for the seeds 1 to 10, and returns how many got a new character.
+fn count_regrown(style: Style, batch: [Symbol]) -> Int {
+  var count = 0
+  for seed in 1..=10 {
+    var rng = random.new(seed)
+    var alphabet = grown_with(style, batch, edit rng, stock.latin_letters + stock.signs)
+    for at, before in copy alphabet.characters {
+      name = before.symbol.name
+      if not alphabet.regrow(name, edit rng) { continue }
+      count += 1
+      after = alphabet.characters[at]
+      expect model.distance(before.strokes, after.strokes, style.mirrors) >= style.min_distance
+      expect alphabet.shortfalls().all(pair => pair.first != name and pair.second != name)
+      expect alphabet.clashes().all(clash => clash.symbol != name)
+      expect model.frequent_are_simpler(alphabet.characters)
+    }
+  }
+
+  count
+}
+
+test "in each demo style, at least 255 of 260 characters can be regrown" {
+  set_time_limit(120s)
+  expect count_regrown(each(demo_styles()), equal_letters()) >= 255
+}
+
+// The commonest few have to stay small, and there are few small drawings.
+test "with English frequencies, at least 215 of 260 can be, and their sizes stay in order" {
+  set_time_limit(120s)
+  expect count_regrown(each(demo_styles()), english()) >= 215
+}
+
+test "regrowing mends the clashes with lists that came late, for at least 38 of 40 seeds" {
+  set_time_limit(120s)
+  var mended = 0
+  for seed in 1..=40 {
+    var rng = random.new(seed), alphabet = grown_with(plain(), equal_letters(), edit rng)
+    before = alphabet.characters
+    clashing = Set.of(alphabet.avoid(stock.latin_letters + stock.signs).map(clash => clash.symbol))
+    expect not clashing.is_empty()
+    for name in clashing { _ = alphabet.regrow(name, edit rng) }
+    if is_flawless(alphabet) { mended += 1 }
+    for at, one in before {
+      expect clashing.has(one.symbol.name) or alphabet.characters[at] == one
+    }
+  }
+
+  expect mended >= 38
+}
+
+test "the newer shapes find the swastika in an earlier file, and regrowing mends it" {
+  var alphabet = load_earlier(earlier_seal), rng = random.new(each(1..=5))
+  missing = (stock.latin_letters + stock.signs).filter(shape => not alphabet.shapes.has(shape))
+
+  // Seal has a mirror, so it's found turning each way.
+  expect alphabet.avoid(missing).map(clash => (clash.symbol, clash.shape))
+    == [("g", "right-facing swastika 1121"), ("g", "left-facing swastika 1121")]
+  expect alphabet.regrow("g", edit rng) and alphabet.clashes().is_empty()
+  expect not alphabet.characters.any(one => model.has_swastika(one.strokes))
 }

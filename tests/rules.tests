@@ -5,12 +5,10 @@ import ../alphabets {
   Symbol,
 }
 import ../src/model { Line, lines_of }
-import ../src/saving { SavedCharacter }
 import ../stock
-import ./helpers { equal_symbols, file_of, load, plain }
+import ./helpers { Few, equal_symbols }
 
 type SmallSide = Int where 2 <= it <= 4
-type Few = Int where 0 <= it <= 4
 
 data Recipe { min_distance: Few, mirrors: Set<Mirror>, direction: Direction }
 
@@ -103,98 +101,6 @@ test "regrowing keeps every rule, with shapes that came late" (
   shapes = shapes_cut_from(with_four_more(empty, edit rng).characters, edit rng)
   _ = alphabet.avoid(shapes[..rng.below(3)])
   check_regrowth(alphabet, sizes[0] + 1, 6, edit rng)
-}
-
-// Only the order of a batch's own frequencies decides what it grows. So if one batch limited the
-// sizes in another, lifting all of a batch's frequencies would change what's regrown.
-test "no batch limits the sizes in another, however their frequencies compare" (
-  sizes: [Few; 3],
-  lifts: [Few; 3],
-  seed: Int,
-) {
-  expect regrown_with_lifts(sizes, lifts, seed) == regrown_with_lifts(sizes, [0, 4, 8], seed)
-}
-
-// Grows three batches, saving and loading at random, and then regrows each character in turn.
-fn regrown_with_lifts(sizes: [Few], lifts: [Int], seed: Int) -> List<List<Stroke>> {
-  var rng = random.new(seed), alphabet = Alphabet.new(plain(), edit rng)
-  for number, size in sizes {
-    batch = List.filled_by(size, i => Symbol {
-      name: "{number}.{i}",
-      frequency: F64(lifts[number] + rng.below(3)),
-    })
-
-    _ = alphabet.extend(batch, edit rng)
-    if rng.below(2) == 0 { alphabet = Alphabet.from_json(alphabet.to_json()) }
-  }
-
-  for one in copy alphabet.characters { _ = alphabet.regrow(one.symbol.name, edit rng) }
-  alphabet.characters.map(one => one.strokes)
-}
-
-type HandEdit = redraw | add | remove | move
-
-test "after any edits by hand, a regrown character is in order with its batch if any size is" (
-  edits: [HandEdit; 4],
-  seed: Int,
-) {
-  style = Style { grid: Grid { columns: 4, rows: 4 }, strokes: stock.square }
-  var rng = random.new(seed), alphabet = Alphabet.new(style, edit rng)
-
-  // A symbol's name begins with its batch's.
-  for batch in ["a", "b"] {
-    symbols = List.filled_by(4, i => Symbol { name: "{batch}{i}", frequency: F64(rng.below(4)) })
-    _ = alphabet.extend(symbols, edit rng)
-  }
-
-  var saved = file_of(alphabet)
-  for number, change in edits {
-    edit_by_hand(edit saved.characters, change, number, edit rng)
-  }
-
-  before = load(saved)
-  for at, one in before.characters {
-    alphabet = copy before
-    if not alphabet.regrow(one.symbol.name, edit rng) { continue }
-    size = alphabet.characters[at].segments.size
-    batch = before.characters.filter(other => other.symbol.name[0] == one.symbol.name[0])
-    has_room = batch.any(like => batch.all(other => is_in_order(one, like.segments.size, other)))
-    for other in batch {
-      if has_room or is_in_order(one, one.segments.size, other) {
-        expect is_in_order(one, size, other)
-      }
-    }
-  }
-}
-
-fn edit_by_hand(
-  edit characters: List<SavedCharacter>,
-  change: HandEdit,
-  number: Int,
-  edit rng: random.Rng,
-) {
-  at = rng.below(characters.size)
-  to = rng.below(characters.size)
-  border = [Move.right, :down, :left, :up].flat_map(move => List.filled(3, move))
-  strokes: List<Stroke> = [
-    Stroke { start: Point { x: 0, y: 0 }, moves: border[..rng.between(1, 12)] },
-  ]
-  match change {
-    :redraw => characters[at].strokes = strokes
-    :add => {
-      name = "{characters[at].symbol.name}+{number}"
-      symbol = Symbol { name, frequency: F64(rng.below(4)) }
-      characters.insert(to, SavedCharacter { ..characters[at], symbol, strokes })
-    }
-    :remove => _ = characters.remove(at)
-    :move => characters.swap(at, to)
-  }
-}
-
-// Whether `one` would be in order with `other` at this size.
-fn is_in_order(one: Character, size: Int, other: Character) -> Bool {
-  (one.symbol.frequency <= other.symbol.frequency or size <= other.segments.size)
-    and (other.symbol.frequency <= one.symbol.frequency or other.segments.size <= size)
 }
 
 test "every size of grid keeps every rule" {

@@ -1,6 +1,9 @@
+// Saving and loading, and the files that are refused.
 import json
 import random
 import ../alphabets { Alphabet, Damage, Point, StyleError, Symbol, SymbolError }
+import ../stock
+import ./helpers { earlier_seal, load_earlier }
 
 const motif = `[{"start":{"x":0,"y":0},"moves":["down_right"]}]`
 
@@ -10,7 +13,7 @@ const drawing =
 const character = `{"symbol":{"name":"e","frequency":12.7},"strokes":` + drawing + "}"
 
 // Files like this one have to load in every later version.
-fn saved() -> Text {
+pub fn small_file() -> Text {
   `{"style":{"grid":{"columns":2,"rows":3},"strokes":[["down_right"],["down","down"]],`
     + `"habits":[{"stem":0}],"min_distance":1,"mirrors":["left_right"],"motif_count":1,`
     + `"direction":"left_to_right"},"motifs":[`
@@ -21,29 +24,23 @@ fn saved() -> Text {
 }
 
 fn load_with(before: Str, after: Str) -> Alphabet {
-  Alphabet.from_json(saved().replace(before, after))
+  Alphabet.from_json(small_file().replace(before, after))
 }
 
 test "a saved alphabet loads as it was, and can be extended" {
-  var alphabet = Alphabet.from_json(saved()), rng = random.new(1)
-  expect alphabet.to_json() == saved() and alphabet.shapes.is_empty()
+  var alphabet = Alphabet.from_json(small_file()), rng = random.new(1)
+  expect alphabet.to_json() == small_file() and alphabet.shapes.is_empty()
   expect alphabet.extend([Symbol { name: "t", frequency: 9.1 }], edit rng).is_empty()
   expect alphabet.characters.size == 2 and alphabet.to_json().contains(character)
 }
 
 // This one has to load in every later version too.
 test "a character's batch is loaded and saved, and a later batch gets another number" {
-  numbered = saved().replace(drawing, drawing + `,"batch":1`)
+  numbered = small_file().replace(drawing, drawing + `,"batch":1`)
   var alphabet = Alphabet.from_json(numbered), rng = random.new(1)
   expect alphabet.to_json() == numbered
   _ = alphabet.extend([Symbol { name: "t", frequency: 9.1 }], edit rng)
   expect alphabet.to_json().ends_with(`,"batch":2}]}`)
-}
-
-test "a saved character can be regrown, and the new one is saved" {
-  var alphabet = Alphabet.from_json(saved()), rng = random.new(1)
-  expect alphabet.regrow("e", edit rng)
-  expect alphabet.to_json() != saved() and Alphabet.from_json(alphabet.to_json()) == alphabet
 }
 
 test "a drawing that's empty, off the grid or drawn twice is refused" {
@@ -94,14 +91,14 @@ test "a character that was redrawn outside the style is kept as it is" {
 test "odd names and frequencies load bit for bit" {
   name = each("", "\"\\\n\0", "\u{feff}", "e\u{301}", "\u{10ffff}")
   frequency = each(-0.0, 5e-324, 0.1 + 0.2, F64.max_value())
-  var alphabet = Alphabet.from_json(saved()), rng = random.new(1)
+  var alphabet = Alphabet.from_json(small_file()), rng = random.new(1)
   _ = alphabet.extend([Symbol { name, frequency }], edit rng)
   loaded = Alphabet.from_json(alphabet.to_json())
   expect loaded == alphabet and loaded.characters[1].symbol.frequency.bits() == frequency.bits()
 }
 
 test "a character that was redrawn without its headline joins at its own ends" {
-  text = saved().replace(`{"stem":0}`, `"headline"`)
+  text = small_file().replace(`{"stem":0}`, `"headline"`)
   redrawn = `[{"start":{"x":0,"y":1},"moves":["down"]}]`
   joins = Alphabet.from_json(text.replace(drawing, redrawn)).characters[0].joins
   expect (joins.entry, joins.exit) == (Point { x: 0, y: 1 }, Point { x: 0, y: 2 })
@@ -113,7 +110,7 @@ const bar = `[{"start":{"x":9,"y":9},"moves":["right"]}]`
 fn saved_with_shapes() -> Text {
   letter = `{"name":"dash","kind":{"letter":2},"strokes":` + bar + "}"
   sign = `{"name":"e","kind":"sign","strokes":` + drawing + "}"
-  saved().trim_suffix("}") + `,"shapes":[` + letter + "," + sign + "]}"
+  small_file().trim_suffix("}") + `,"shapes":[` + letter + "," + sign + "]}"
 }
 
 test "shapes are loaded and saved as they were" {
@@ -154,4 +151,12 @@ test "a saved shape is refused for a repeated name, or a margin under 1" {
   margin = each("0", "-1")
   expect refusal(saved_with_shapes().replace(`"letter":2`, `"letter":` + margin))
     == `"shapes[0].kind.letter": must be at least 1`
+}
+
+test "an earlier file keeps just the shapes that it has, and each is still a ready-made one" {
+  alphabet = load_earlier(earlier_seal)
+  expect alphabet.to_json().bytes == earlier_seal.trim()
+  expect alphabet.shapes.size == 183 and alphabet.clashes().is_empty()
+  ready_made = stock.latin_letters + stock.signs
+  expect alphabet.shapes.all(shape => ready_made.has(shape))
 }
