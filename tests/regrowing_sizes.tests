@@ -11,6 +11,36 @@ import ./helpers {
   grown_with, load, load_earlier, one_cell, path, plain, temple, without_batches,
 }
 
+// Nine characters take every drawing, and the last of them is the box, which is the largest.
+fn lacking_the_box() -> Saved {
+  nine = grown(one_cell(), equal_symbols(9), 1)
+  drawn_file(
+    one_cell(),
+    nine.characters[..8].map(one => (one.symbol.name, one.strokes)),
+    nine.motifs,
+  )
+}
+
+// The symbol "0" comes last, is the most frequent, and has the given number. The rest are batch 1.
+fn with_commonest_in(batch: Int) -> Alphabet {
+  var saved = lacking_the_box()
+  saved.characters.reverse()
+  for edit one in saved.characters { one.batch = 1 }
+  saved.characters[7].symbol.frequency = 2.0
+  saved.characters[7].batch = batch
+  load(saved)
+}
+
+test "a rarer symbol of the same batch sets a limit" {
+  var alphabet = with_commonest_in(1), rng = random.new(1)
+  expect not alphabet.regrow("0", edit rng)
+}
+
+test "a rarer symbol of an earlier batch sets no limit" {
+  var alphabet = with_commonest_in(2), rng = random.new(1)
+  expect alphabet.regrow("0", edit rng) and alphabet.characters[7].segments.size == 4
+}
+
 // Adds b to z, all rarer than a, and returns for how many of 100 seeds a can then be regrown.
 fn count_with_later_batch(take alphabet: Alphabet, edit rng: random.Rng) -> Int {
   _ = alphabet.extend(english()[1..].map(symbol => Symbol { ..symbol, frequency: 0.5 }), edit rng)
@@ -178,18 +208,7 @@ fn is_in_order(one: Character, size: Int, other: Character) -> Bool {
     and (other.symbol.frequency <= one.symbol.frequency or other.segments.size <= size)
 }
 
-// Nine characters take every drawing, and the last of them is the box, which is the largest.
-fn lacking_the_box() -> Saved {
-  var rng = random.new(1)
-  nine = grown_with(one_cell(), equal_symbols(9), edit rng)
-  drawn_file(
-    one_cell(),
-    nine.characters[..8].map(one => (one.symbol.name, one.strokes)),
-    nine.motifs,
-  )
-}
-
-test "a symbol keeps its character if the only other is larger than a rarer symbol's" {
+test "with no numbers, a symbol keeps its character if the only other is larger than a rarer one's" {
   var saved = lacking_the_box(), rng = random.new(1)
   saved.characters[0].symbol.frequency = 2.0
   var alphabet = load(saved)
@@ -197,7 +216,7 @@ test "a symbol keeps its character if the only other is larger than a rarer symb
   expect alphabet.regrow("1", edit rng) and alphabet.characters[1].segments.size == 4
 }
 
-test "a rarer symbol of an earlier batch sets no limit" {
+test "with no numbers, a rarer symbol from before a rise in frequency sets no limit" {
   var saved = lacking_the_box(), rng = random.new(1)
   saved.characters.reverse()
   saved.characters[7].symbol.frequency = 2.0
