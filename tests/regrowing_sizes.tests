@@ -41,10 +41,13 @@ test "a rarer symbol of an earlier batch sets no limit" {
   expect alphabet.regrow("0", edit rng) and alphabet.characters[7].segments.size == 4
 }
 
-// Adds b to z, all rarer than a, and returns for how many of 100 seeds a can then be regrown.
-fn count_with_later_batch(take alphabet: Alphabet, edit rng: random.Rng) -> Int {
-  _ = alphabet.extend(english()[1..].map(symbol => Symbol { ..symbol, frequency: 0.5 }), edit rng)
-  if each(false, true) { alphabet = Alphabet.from_json(alphabet.to_json()) }
+// All of b to z, and all rarer than a.
+fn rarer_letters() -> List<Symbol> {
+  english()[1..].map(symbol => Symbol { ..symbol, frequency: 0.5 })
+}
+
+// Returns for how many of the seeds 1 to 100 a can be regrown.
+fn count_regrowing_a(alphabet: Alphabet) -> Int {
   List.filled_by(100, i => i + 1).count(seed => {
     var attempt = copy alphabet, fresh = random.new(seed)
     attempt.regrow("a", edit fresh)
@@ -54,8 +57,9 @@ fn count_with_later_batch(take alphabet: Alphabet, edit rng: random.Rng) -> Int 
 test "a later batch of rarer symbols doesn't stop a character from being regrown" {
   var rng = random.new(1), alphabet = grown_with(temple(), equally_frequent(["a"]), edit rng)
   if each(false, true) { alphabet = Alphabet.from_json(without_batches(alphabet)) }
-
-  expect count_with_later_batch(alphabet, edit rng) >= 95
+  _ = alphabet.extend(rarer_letters(), edit rng)
+  if each(false, true) { alphabet = Alphabet.from_json(alphabet.to_json()) }
+  expect count_regrowing_a(alphabet) >= 95
 }
 
 // Only the order of a batch's own frequencies decides what it grows. So if one batch limited the
@@ -143,6 +147,13 @@ test "where a redrawn letter leaves no size, another is still regrown in order w
   expect count >= 38
 }
 
+test "a size that the style can't draw still counts as a size that's left" {
+  var alphabet = with_redrawn(with_small_z(1), "e", temple_border()), rng = random.new(1)
+  expect not alphabet.regrow("e", edit rng)
+  expect alphabet.regrow("z", edit rng) and alphabet.get("z")?.segments.size == 10
+  expect alphabet.regrow("e", edit rng) and alphabet.get("e")?.segments.size == 5
+}
+
 type HandEdit = redraw | add | remove | move
 
 test "after any edits by hand, a regrown character is in order with its batch if any size is" (
@@ -224,6 +235,20 @@ test "with no numbers, a rarer symbol from before a rise in frequency sets no li
   expect alphabet.regrow("0", edit rng) and alphabet.characters[7].segments.size == 4
 }
 
+test "with no numbers, a later batch can stop regrowing, until the two are numbered by hand" {
+  set_time_limit(120s)
+  var rng = random.new(1), alphabet = grown_with(temple(), equally_frequent(["a"]), edit rng)
+  _ = alphabet.extend(rarer_letters(), edit rng)
+  var file = file_of(alphabet)
+  for edit one in file.characters { one.batch = none }
+  expect count_regrowing_a(load(file)) == 0
+  for edit one in file.characters {
+    one.batch = if one.symbol.name == "a" { 7 } else { -3 }
+  }
+
+  expect count_regrowing_a(load(file)) == 100
+}
+
 test "regrowing every character of an earlier file leaves each of its batches in order" {
   var alphabet = load_earlier(earlier_two_batches), rng = random.new(each(1..=5)), count = 0
   expect alphabet.to_json().bytes == earlier_two_batches.trim()
@@ -234,4 +259,13 @@ test "regrowing every character of an earlier file leaves each of its batches in
   expect count >= 20
   expect model.frequent_are_simpler(alphabet.characters[..13])
   expect model.frequent_are_simpler(alphabet.characters[13..])
+}
+
+test "an earlier file's characters stay without numbers, and an empty batch uses up none" {
+  var alphabet = load_earlier(earlier_two_batches), rng = random.new(1)
+  _ = alphabet.extend([], edit rng)
+  _ = alphabet.extend(equally_frequent(["ng"]), edit rng)
+  expect alphabet.regrow("z", edit rng)
+  expect alphabet.to_json().count(`"batch"`) == 1
+  expect file_of(alphabet).characters.first_where(one => one.symbol.name == "ng")?.batch == 1
 }
