@@ -3,7 +3,7 @@ import ../alphabets { Alphabet, Grid, Style }
 import ../src/geometry { Offset }
 import ../src/strokes { shifted }
 import ../svg
-import ./helpers { equally_frequent, grown, plain }
+import ./helpers { equally_frequent, grown, one_character, plain }
 import ./pictures { Spot, between, lines_in, number, path_in }
 
 fn named(names: [Text], grid: Grid, seed: Int) -> Alphabet {
@@ -127,4 +127,10 @@ test "a narrow character stands right above the middle of a short name" {
   expect path_in(chart) == "M1 0l0 1l0 1"
   expect labels_in(chart) == [Spot { x: 1.0, y: 3.3 }]
   expect chart.contains(`viewBox="-1 -1 4 5"`) and chart.contains(`width="56" height="70"`)
+}
+
+test "a chart escapes the names of symbols" {
+  drawn = svg.chart(one_character("<&\0", :left_to_right, []))
+  expect drawn.contains(`"gray"><text `) and drawn.contains("</text></g>")
+  expect drawn.contains(">&lt;&amp;\u{fffd}</text>") and drawn.contains(`viewBox="-1 -1 3 4"`)
 }

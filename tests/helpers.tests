@@ -1,7 +1,9 @@
 // The strokes, styles and alphabets that more than one file of tests uses.
 import json
 import random
-import ../alphabets { Alphabet, Grid, Habit, Motif, Move, Point, Shape, Stroke, Style, Symbol }
+import ../alphabets {
+  Alphabet, Direction, Grid, Habit, Motif, Move, Point, Shape, Stroke, Style, Symbol,
+}
 import ../demo/main { letters, styles }
 import ../src/saving { Saved, SavedCharacter }
 import ../stock
@@ -116,3 +118,9 @@ pub const earlier_seal: [u8] = embed "earlier/seal_138.json"
 pub const earlier_two_batches: [u8] = embed "earlier/temple_two_batches.json"
 
 pub fn load_earlier(file: [u8]) -> Alphabet { Alphabet.from_json(file.utf8_lossy()) }
+
+// The one stroke fits in only one position, so the random numbers don't matter.
+pub fn one_character(name: Str, direction: Direction, take habits: List<Habit>) -> Alphabet {
+  style = Style { grid: Grid { columns: 2, rows: 2 }, strokes: [[:down_right]], habits, direction }
+  grown(style, equally_frequent([name]), 1)
+}

@@ -1,9 +1,43 @@
-// Writes words of characters that were redrawn at random, and reads the lines back from the SVG.
-import ../alphabets { Direction, Grid, Habit, Move, Point, Stroke, Style }
+// Writes lines of words, and reads them back from the SVG.
+import ../alphabets { Alphabet, Direction, Grid, Habit, Move, Point, Stroke, Style }
 import ../src/model { Line, lines_of }
 import ../svg
-import ./helpers { drawn_file, load, path }
+import ./helpers { drawn_file, load, one_character, path }
 import ./pictures { Spot, lines_in }
+
+test "writing runs in the style's direction, with a wider gap between words" {
+  (direction, expected) = each(
+    (Direction.left_to_right, `"M0 0l1 1M2 0l1 1M6 0l1 1"`),
+    (Direction.right_to_left, `"M-1 0l1 1M-3 0l1 1M-7 0l1 1"`),
+    (Direction.top_to_bottom, `"M0 0l1 1M0 2l1 1M0 6l1 1"`),
+  )
+
+  expect svg.writing(one_character("a", direction, []), [["a", "a"], ["a"]]).contains(expected)
+}
+
+test "a headline joins the characters of a word, and stops at its end" {
+  line = svg.writing(one_character("a", :left_to_right, [:headline]), [["a", "a"]])
+  expect line.contains(`"M0 0l1 1M0 0l1 0l1 0l1 1M2 0l1 0"`)
+}
+
+test "a word is joined in the other directions too" {
+  leftward = svg.writing(one_character("a", :right_to_left, [:headline]), [["a", "a"]])
+  expect leftward.contains(`"M-1 0l1 1M0 0l-1 0l-1 0M-3 0l1 1M-2 0l-1 0"`)
+  downward = svg.writing(one_character("a", :top_to_bottom, [:stem(0)]), [["a", "a"]])
+  expect downward.contains(`"M0 0l0 1M0 0l1 1M0 1l0 1l0 1M0 2l1 1"`)
+}
+
+test "no link dangles beside a character that was redrawn without its headline" {
+  saved = one_character("a", :left_to_right, [:headline]).to_json()
+  alphabet = Alphabet.from_json(saved.replace(`,{"start":{"x":0,"y":0},"moves":["right"]}`, ""))
+  expect svg.writing(alphabet, [["a", "a"]]).contains(`"M0 0l1 1M2 0l1 1"`)
+}
+
+test "writing refuses a symbol that has no character, and may be empty" {
+  alphabet = one_character("a", :left_to_right, [])
+  expect svg.writing(alphabet, [["a", "b"]]) fails svg.UnknownSymbol { name: "b" }
+  expect svg.writing(alphabet, []).contains(`d=""`)
+}
 
 const page = Grid { columns: 3, rows: 3 }
 
