@@ -134,3 +134,11 @@ test "a chart escapes the names of symbols" {
   expect drawn.contains(`"gray"><text `) and drawn.contains("</text></g>")
   expect drawn.contains(">&lt;&amp;\u{fffd}</text>") and drawn.contains(`viewBox="-1 -1 3 4"`)
 }
+
+test "an alphabet with no characters has no similar pairs, and an empty chart" {
+  alphabet = grown(plain(), [], 1)
+  expect alphabet.most_similar(5).is_empty()
+  chart = svg.chart(alphabet)
+  expect path_in(chart) == "" and labels_in(chart).is_empty()
+  expect chart.contains(`viewBox="-1 -1 4 5"`)
+}

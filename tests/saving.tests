@@ -2,8 +2,9 @@
 import json
 import random
 import ../alphabets { Alphabet, Damage, Point, StyleError, Symbol, SymbolError }
+import ../src/model
 import ../stock
-import ./helpers { earlier_seal, load_earlier }
+import ./helpers { drawn_file, earlier_seal, equal_symbols, load, load_earlier, path, plain }
 
 const motif = `[{"start":{"x":0,"y":0},"moves":["down_right"]}]`
 
@@ -79,6 +80,14 @@ test "a saved style and its symbols are checked as new ones are" {
 test "a motif whose strokes don't meet is refused" {
   apart = `[{"start":{"x":0,"y":0},"moves":["down_right"]},{"start":{"x":0,"y":1},"moves":["down_right"]}]`
   expect load_with(motif, apart) fails Damage.bad_motif(0)
+}
+
+test "a motif of three strokes loads, and characters are grown from it" {
+  step = [path(0, 0, [:right]), path(1, 0, [:down]), path(1, 1, [:right])]
+  var alphabet = load(drawn_file(plain(), [], [step])), rng = random.new(1)
+  expect alphabet.extend(equal_symbols(5), edit rng).is_empty()
+  expect alphabet.characters.map(one => one.segments.size) == [3, 5, 5, 5, 5]
+  expect alphabet.characters.all(one => model.has_motif(one.strokes, step))
 }
 
 test "a character that was redrawn outside the style is kept as it is" {

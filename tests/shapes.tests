@@ -58,6 +58,13 @@ test "a name is refused if this list or an earlier one already has it" {
   expect alphabet.avoid([box(:sign)]) succeeds
 }
 
+test "of several bad shapes, the first is named" {
+  var rng = random.new(1), alphabet = Alphabet.new(plain(), edit rng)
+  bad = Shape { name: "bad", kind: :sign, strokes: [path(0, 0, [:up])] }
+  expect alphabet.avoid([box(:sign), bad, box(:sign)]) fails :bad_strokes("bad")
+  expect alphabet.avoid([box(:sign), box(:sign), bad]) fails :repeated("box")
+}
+
 fn clash(symbol: Str, shape: Str, distance: Int?, mirror: Mirror? = none) -> Clash {
   Clash { symbol, shape, distance, mirror }
 }
@@ -87,6 +94,13 @@ test "a letter clashes with what's inside its margin, in any of the style's mirr
   expect giving(ell(:letter(2)), hooks([])) == [a, c]
   expect giving(ell(:letter(2)), hooks([:left_right])) == [a, clash("b", "ell", 0, :left_right), c]
   expect giving(ell(:letter(Int.max_value())), hooks([])) == [a, clash("b", "ell", 2), c]
+}
+
+test "two shapes may have the same strokes, and a character then clashes with each" {
+  twin = ell(:letter(1))
+  var alphabet = load(drawn_file(plain(), [("a", twin.strokes)]))
+  expect alphabet.avoid([Shape { ..twin, name: "x" }, Shape { ..twin, name: "y" }])
+    == [clash("a", "x", 0), clash("a", "y", 0)]
 }
 
 test "giving shapes returns just their own clashes, and all are listed by character" {
