@@ -3,7 +3,7 @@ import alphabets { Alphabet, Grid, Point, Shape, Stroke, Style }
 import random
 import alphabets/stock
 
-fn plain() -> Alphabet {
+fn empty_alphabet() -> Alphabet {
   var rng = random.new(1)
   Alphabet.new(Style { grid: Grid { columns: 3, rows: 3 }, strokes: stock.square }, edit rng)
 }
@@ -21,7 +21,7 @@ fn is_refused(edit alphabet: Alphabet, shape: Shape) -> Bool {
 // 20,000 take under 10 seconds, and make the alphabet that one list does.
 fn check_one_at_a_time() {
   shapes = List.filled_by(20_000, i => ell("{i}"))
-  var at_once = plain(), singly = plain()
+  var at_once = empty_alphabet(), singly = empty_alphabet()
   _ = at_once.avoid(shapes)
   started = Clock.monotonic()
   for shape in shapes {
@@ -57,9 +57,9 @@ fn time_calls(take alphabet: Alphabet, limit: Duration) -> Duration {
 // No call does work for each shape that's already there. Even a quick look at each would be too
 // slow.
 fn check_earlier_shapes_cost_nothing() {
-  var crowded = plain()
+  var crowded = empty_alphabet()
   _ = crowded.avoid(List.filled_by(200_000, i => ell("{i}")))
-  limit = time_calls(plain(), 10s) * 5 + 250ms
+  limit = time_calls(empty_alphabet(), 10s) * 5 + 250ms
   if time_calls(crowded, limit) >= limit { panic("giving a shape is slow after 200,000 others") }
 }
 
