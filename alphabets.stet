@@ -9,7 +9,7 @@ pub module
 
 import json
 import random { Rng }
-import ./src/batches { Batch, is_one_batch, keeps_order, suits_batch, unused_number }
+import ./src/batches { BatchNumber, is_one_batch, keeps_order, suits_batch, unused_number }
 import ./src/characters {
   assign, character_of, frequent_are_simpler, have_own_names, is_most_frequent_first,
 }
@@ -88,8 +88,8 @@ pub type Alphabet {
   pub readonly motifs: List<Motif>,
   // One batch after another, each with its most frequent symbol first.
   pub readonly characters: List<Character>,
-  // Each character's batch. It isn't in Character, since users' programs build and compare those.
-  internal readonly batches: List<Batch>,
+  // One for each character. It isn't in Character, since users' programs build and compare those.
+  internal readonly batch_numbers: List<BatchNumber?>,
   // The letters and signs to avoid, in the order that they were given.
   pub readonly shapes: List<Shape>,
   // So that giving one more shape doesn't have to look at them all.
@@ -114,7 +114,7 @@ pub type Alphabet {
   claim every one in @characters {
     one.symbol.frequency.is_finite() and one.symbol.frequency >= 0.0
   }
-  claim @batches.size == @characters.size
+  claim @batch_numbers.size == @characters.size
   claim are_valid_shapes(@shapes) and @shape_names.keys() == @shapes.map(shape => shape.name)
   // No method alters the style, the motifs, a shape that's already there, or a character's batch.
   claim every pub method {
@@ -122,8 +122,8 @@ pub type Alphabet {
       and identical(@motifs, old @motifs)
       and @shapes.size >= old @shapes.size
       and @shapes[..old @shapes.size] == old @shapes
-      and @batches.size >= old @batches.size
-      and @batches[..old @batches.size] == old @batches
+      and @batch_numbers.size >= old @batch_numbers.size
+      and @batch_numbers[..old @batch_numbers.size] == old @batch_numbers
   }
   // Only regrowing alters a character that's already there.
   claim every pub method except [regrow] {
@@ -149,7 +149,7 @@ pub fn Alphabet.new(take style: Style, edit rng: Rng) -> Alphabet fails StyleErr
     motifs: grow_motifs(style, edit rng),
     style,
     characters: [],
-    batches: [],
+    batch_numbers: [],
     shapes: [],
     shape_names: Set(),
   }
@@ -190,8 +190,8 @@ pub fn Alphabet.extend(edit self, batch: [Symbol], edit rng: Rng) -> List<Pair> 
   claim if succeeds { frequent_are_simpler(@characters[kept..]) }
   claim if succeeds { is_most_frequent_first(@characters[kept..]) }
   claim if succeeds {
-    is_one_batch(@batches[kept..])
-      and every added in @batches[kept..] { not (old @batches).has(added) }
+    is_one_batch(@batch_numbers[kept..])
+      and every added in @batch_numbers[kept..] { not (old @batch_numbers).has(added) }
   }
 
   claim if succeeds { are_the_shortfalls(@characters, @style, kept, result) }
@@ -201,7 +201,7 @@ pub fn Alphabet.extend(edit self, batch: [Symbol], edit rng: Rng) -> List<Pair> 
   drawings = grow_drawings(@style, @motifs, @shapes, taken, batch.size, edit rng)
   first_new = @characters.size
   @characters.append(assign(batch, drawings, @style))
-  @batches.grow_by(batch.size, unused_number(@batches))
+  @batch_numbers.grow_by(batch.size, unused_number(@batch_numbers))
   prove can_compare(@characters)
   find_shortfalls(@characters, @style, first_new)
 }
@@ -234,17 +234,17 @@ pub fn Alphabet.regrow(edit self, name: Str, edit rng: Rng) -> Bool fails Unknow
       if succeeds
           and result
           and one.symbol.name == name
-          and suits_batch(size, before, @batches, i) {
-        suits_batch(one.segments.size, before, @batches, i)
+          and suits_batch(size, before, @batch_numbers, i) {
+        suits_batch(one.segments.size, before, @batch_numbers, i)
       }
     }
   }
 
-  claim keeps_order(before, @characters, @batches)
+  claim keeps_order(before, @characters, @batch_numbers)
 
   at = @characters.find_where(one => one.symbol.name == name) else fail UnknownSymbol { name }
   @characters[at] =
-    regrown(@characters, @batches, at, @style, @motifs, @shapes, edit rng) else return false
+    regrown(@characters, @batch_numbers, at, @style, @motifs, @shapes, edit rng) else return false
   true
 }
 
@@ -293,7 +293,7 @@ fn Alphabet.to_saved(self) -> Saved {
   drawn = List.filled_by(@characters.size, i => SavedCharacter {
     symbol: @characters[i].symbol,
     strokes: @characters[i].strokes,
-    batch: @batches[i],
+    batch: @batch_numbers[i],
   })
 
   Saved { style: @style, motifs: @motifs, characters: drawn, shapes: @shapes }
@@ -311,7 +311,7 @@ fn Alphabet.from_saved(saved: Saved) -> Alphabet fails SymbolError {
   add_names(edit shape_names, shapes)
   Alphabet {
     characters: drawn.map(one => character_of(one.symbol, one.strokes, style)),
-    batches: drawn.map(one => one.batch),
+    batch_numbers: drawn.map(one => one.batch),
     style,
     motifs,
     shapes,
@@ -327,7 +327,7 @@ spec fn Alphabet.is_saved_as(self, saved: Saved) -> Bool {
     and every i, one in @characters {
       identical(saved.characters[i].symbol, one.symbol)
         and saved.characters[i].strokes == one.strokes
-        and saved.characters[i].batch == @batches[i]
+        and saved.characters[i].batch == @batch_numbers[i]
     }
 }
 
@@ -336,7 +336,7 @@ spec fn Alphabet.has_contents_of(self, other: Alphabet) -> Bool {
   identical(@style, other.style)
     and identical(@motifs, other.motifs)
     and identical(@characters, other.characters)
-    and identical(@batches, other.batches)
+    and identical(@batch_numbers, other.batch_numbers)
     and identical(@shapes, other.shapes)
     and @shape_names.keys() == other.shape_names.keys()
 }

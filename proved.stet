@@ -60,11 +60,11 @@ pub fn extend_and_regrow(
   for name in names {
     // The batch keeps its number, and that is what regrowing goes by.
     invariant to <= alphabet.characters.size
-      and is_one_batch(alphabet.batches[from..to])
+      and is_one_batch(alphabet.batch_numbers[from..to])
       and frequent_are_simpler(alphabet.characters[from..to])
 
     spec before = alphabet.characters
     _ = alphabet.regrow(name, edit rng)
-    proof batch_stays_in_order(before, alphabet.characters, alphabet.batches, from, to)
+    proof batch_stays_in_order(before, alphabet.characters, alphabet.batch_numbers, from, to)
   }
 }

@@ -6,24 +6,24 @@ import ./style { Style }
 const unlimited = Int.max_value()
 
 // Each character is given as its frequency and its size.
-fn limits_in(characters: [(F64, Size)], batches: [Batch], at: Size) -> (Int, Int) {
+fn limits_in(characters: [(F64, Size)], numbers: [BatchNumber?], at: Size) -> (Int, Int) {
   style = Style { grid: Grid { columns: 2, rows: 16 }, strokes: [[:down]] }
   bars = characters.map(((frequency, size)) => {
     bar = Stroke { start: Point { x: 0, y: 0 }, moves: List.filled(size, Move.down) }
     character_of(Symbol { name: "", frequency }, [bar], style)
   })
 
-  Sizes { least, most } = sizes_in_order(bars, batches, at)
+  Sizes { least, most } = sizes_in_order(bars, numbers, at)
   (least, most)
 }
 
-fn limits(characters: [(F64, Size)], at: Size, batch: Batch) -> (Int, Int) {
-  limits_in(characters, List.filled(characters.size, batch), at)
+fn limits(characters: [(F64, Size)], at: Size, number: BatchNumber?) -> (Int, Int) {
+  limits_in(characters, List.filled(characters.size, number), at)
 }
 
 test "a character's size stays between those of the more frequent and the rarer symbols" {
   batch: List<(F64, Size)> = [(9.0, 2), (7.0, 3), (5.0, 5), (3.0, 8), (0.0, 9)]
-  number: Batch = each(1, none)
+  number: BatchNumber? = each(1, none)
   expect limits(batch, 0, number) == (0, 3)
   expect limits(batch, 2, number) == (3, 8)
   expect limits(batch, 4, number) == (8, unlimited)
@@ -32,15 +32,15 @@ test "a character's size stays between those of the more frequent and the rarer 
 
 test "symbols of equal frequency set each other no limit, and may be in any order of size" {
   batch: List<(F64, Size)> = [(9.0, 4), (9.0, 2), (5.0, 6), (5.0, 5), (1.0, 9), (1.0, 7)]
-  number: Batch = each(1, none)
+  number: BatchNumber? = each(1, none)
   expect limits(batch, each(2, 3), number) == (4, 7)
   expect limits([(0.0, 3), (-0.0, 4), (0.0, 5)], 1, number) == (0, unlimited)
 }
 
 test "where there are no numbers, a rise in frequency ends a batch" {
-  batches: List<(F64, Size)> = [(9.0, 2), (4.0, 3), (5.0, 4), (1.0, 5)]
-  expect limits(batches, 1, none) == (2, unlimited)
-  expect limits(batches, 2, none) == (0, 5)
+  two: List<(F64, Size)> = [(9.0, 2), (4.0, 3), (5.0, 4), (1.0, 5)]
+  expect limits(two, 1, none) == (2, unlimited)
+  expect limits(two, 2, none) == (0, 5)
 }
 
 test "where there are no numbers, a pair that's out of order sets no limit, and the others do" {

@@ -1,7 +1,7 @@
 // Finds a character to replace one that an alphabet has. The search only proposes it, and the
 // proved measures here decide.
 import random { Rng }
-import ./batches { Batch, Sizes, keeps_order, sizes_in_order, suits_batch }
+import ./batches { BatchNumber, Sizes, keeps_order, sizes_in_order, suits_batch }
 import ./characters { Character, character_of }
 import ./clashes { find_clashes, is_clear_of }
 import ./clearance { clearance }
@@ -22,14 +22,14 @@ const max_rounds = 16
 // Returns a new character for the symbol at `at`, or none if the search finds no suitable one.
 pub fn regrown(
   characters: [Character],
-  batches: [Batch],
+  batch_numbers: [BatchNumber?],
   at: Size,
   style: Style,
   motifs: [Motif],
   shapes: [Shape],
   edit rng: Rng,
 ) -> Character? {
-  require at < characters.size, batches.size == characters.size
+  require at < characters.size, batch_numbers.size == characters.size
   spec is_ready = is_valid_style(style)
     and are_valid_motifs(motifs, style)
     and are_valid_shapes(shapes)
@@ -45,12 +45,12 @@ pub fn regrown(
   claim if is_ready and result is some(new) { is_well_drawn(new.strokes, style, motifs) }
   claim if is_ready and result is some(new) { may_replace(new, characters, at, style, shapes) }
   claim if result is some(new) {
-    keeps_order(characters, characters[..at] + [new] + characters[at + 1..], batches)
+    keeps_order(characters, characters[..at] + [new] + characters[at + 1..], batch_numbers)
   }
 
   claim every size: Size {
-    if result is some(new) and suits_batch(size, characters, batches, at) {
-      suits_batch(new.segments.size, characters, batches, at)
+    if result is some(new) and suits_batch(size, characters, batch_numbers, at) {
+      suits_batch(new.segments.size, characters, batch_numbers, at)
     }
   }
 
@@ -58,7 +58,7 @@ pub fn regrown(
   rivals = if style.min_distance == 0 { characters[at..=at] } else { characters }
   goal = max(style.min_distance, 1)
   taken = outlines_of(rivals, style)
-  sizes = sizes_in_order(characters, batches, at)
+  sizes = sizes_in_order(characters, batch_numbers, at)
   strokes = try grow_replacement(style, motifs, shapes, taken, goal, sizes, edit rng)
 
   new = character_of(characters[at].symbol, strokes, style)

@@ -1,6 +1,6 @@
 // An alphabet as JSON, so that it can be extended in a later run.
 import json { Json }
-import ./batches { Batch }
+import ./batches { BatchNumber }
 import ./characters { Symbol }
 import ./draft { Draft, Piece, is_drawing, placements }
 import ./drawing { all_stay_on, can_join, meet }
@@ -15,7 +15,7 @@ import ./style {
 
 // Segments and joins follow from the strokes, so they aren't saved. Each character has its own
 // batch number, so the batches are still right after any are added, removed or moved by hand.
-pub data SavedCharacter { symbol: Symbol, strokes: List<Stroke>, batch: Batch = none }
+pub data SavedCharacter { symbol: Symbol, strokes: List<Stroke>, batch: BatchNumber? = none }
 
 pub data Saved {
   style: Style,
