@@ -18,9 +18,8 @@ pub fn unused_number(numbers: [BatchNumber?]) -> BatchNumber {
 // Both are counts of segments.
 pub data Sizes { least: Int, most: Int }
 
-// Returns the sizes that may replace the character at `at`, which are those in order with all the
-// rest of its batch. If redrawn characters leave none, or it has no number, so that the others may
-// be from another batch, then only the pairs that are already in order set limits.
+// Returns the sizes that may replace the character at `at`. They're those in order with all the
+// rest of its batch, apart from the two exceptions below.
 pub fn sizes_in_order(characters: [Character], numbers: [BatchNumber?], at: Size) -> Sizes {
   require at < characters.size, numbers.size == characters.size
   claim every i, other in characters {
@@ -40,72 +39,122 @@ pub fn sizes_in_order(characters: [Character], numbers: [BatchNumber?], at: Size
   claim result.least == 0 or is_size_in_batch(result.least, characters, numbers, at)
   claim result.most == Int.max_value() or is_size_in_batch(result.most, characters, numbers, at)
 
-  groups = groups_of(characters, numbers)
+  if numbers[at] is none { return sizes_in_earlier_file(characters, numbers, at) }
+  batch = numbered_batch(numbers, at)
+  sizes = sizes_among(characters, batch, at)
+  if sizes.least <= sizes.most { sizes } else { sizes_keeping_pairs(characters, batch, at) }
+}
+
+// Returns the positions that have the same number as `at`.
+fn numbered_batch(numbers: [BatchNumber?], at: Size) -> List<Size> {
+  require at < numbers.size
+  claim every i: Size {
+    result.has(i) == (i < numbers.size and numbers[i] == numbers[at])
+  }
+
+  var batch = List<Size>()
+  for i, number in numbers {
+    if number == numbers[at] { batch.push(i) }
+  }
+
+  batch
+}
+
+// The ordinary rule: a character is no smaller than any of the `others` that's more frequent, and
+// no larger than any that's rarer.
+fn sizes_among(characters: [Character], others: [Size], at: Size) -> Sizes {
+  require at < characters.size
+  claim are_the_limits(result, characters, others, at)
+
   frequency = characters[at].symbol.frequency
-  size = characters[at].segments.size
-  var with_all = Sizes { least: 0, most: Int.max_value() }, as_before = with_all
-  for i, other in characters {
-    invariant every one: Size {
-      if suits_batch(one, characters, numbers, at) { with_all.least <= one <= with_all.most }
-    }
+  var sizes = Sizes { least: 0, most: Int.max_value() }
+  for done, i in others {
+    invariant are_the_limits(sizes, characters, others[..done], at)
 
-    if groups[i] != groups[at] { continue }
-    limit = other.segments.size
-    if other.symbol.frequency > frequency {
-      with_all.least = max(with_all.least, limit)
-      if limit <= size { as_before.least = max(as_before.least, limit) }
-    } else if other.symbol.frequency < frequency {
-      with_all.most = min(with_all.most, limit)
-      if limit >= size { as_before.most = min(as_before.most, limit) }
-    }
+    other = characters[i]
+    if other.symbol.frequency > frequency { sizes.least = max(sizes.least, other.segments.size) }
+    if other.symbol.frequency < frequency { sizes.most = min(sizes.most, other.segments.size) }
   }
 
-  if numbers[at] is not none and with_all.least <= with_all.most { with_all } else { as_before }
+  sizes
 }
 
-// The characters that may be of one batch. Each batch has its most frequent symbol first, so those
-// with no number are split into stretches wherever their frequency rises.
-type Group = batch(Int) | stretch(Int)
+// The first exception: characters that were redrawn by hand can leave no size under that rule. Then
+// only those that are already in order with the one at `at` set limits.
+fn sizes_keeping_pairs(characters: [Character], batch: [Size], at: Size) -> Sizes {
+  one = characters[at]
+  in_order = batch.filter(i => {
+    not is_out_of_order(characters[i], one) and not is_out_of_order(one, characters[i])
+  })
 
-fn groups_of(characters: [Character], numbers: [BatchNumber?]) -> List<Group> {
-  require numbers.size == characters.size
-  claim result.size == characters.size and are_grouped(result, characters, numbers)
-
-  var groups = List<Group>(), rises = 0, previous = F64.infinity()
-  spec var last = -1
-  for i, one in characters {
-    // `last` is the latest character with no number.
-    invariant -1 <= last < i and every k in last + 1..i { numbers[k] is not none }
-    invariant if last >= 0 {
-      numbers[last] is none
-        and groups[last] == :stretch(rises)
-        and identical(previous, characters[last].symbol.frequency)
-    }
-
-    if numbers[i] is some(number) {
-      groups.push(:batch(number))
-    } else {
-      if one.symbol.frequency > previous { rises += 1 }
-      previous = one.symbol.frequency
-      groups.push(:stretch(rises))
-      spec last = i
-    }
-  }
-
-  groups
+  sizes_among(characters, in_order, at)
 }
 
-// Those that may be of one batch are in one group, and no others are with a numbered character.
-spec fn are_grouped(groups: [Group], characters: [Character], numbers: [BatchNumber?]) -> Bool {
-  groups.size <= numbers.size and every j, group in groups {
-    (match group {
-      :batch(number) => numbers[j] == number
-      :stretch(_) => numbers[j] is none
-    })
-      and every i in 0..j {
-        if may_share_batch(characters, numbers, i, j) { groups[i] == group }
+fn is_out_of_order(first: Character, second: Character) -> Bool {
+  first.symbol.frequency > second.symbol.frequency and first.segments.size > second.segments.size
+}
+
+// The second exception: an earlier file has no numbers, so its batches can only be guessed. A guess
+// may take in another batch, so here too a pair that's out of order sets no limit.
+fn sizes_in_earlier_file(characters: [Character], numbers: [BatchNumber?], at: Size) -> Sizes {
+  sizes_keeping_pairs(characters, guessed_batch(characters, numbers, at), at)
+}
+
+// Each batch was saved with its most frequent symbol first. So this splits the characters that have
+// no number wherever their frequency rises, and returns the positions in the stretch around `at`.
+fn guessed_batch(characters: [Character], numbers: [BatchNumber?], at: Size) -> List<Size> {
+  require at < characters.size, numbers.size == characters.size
+  claim every i in result { i < numbers.size and numbers[i] is none }
+  claim if numbers[at] is none {
+    every i in 0..characters.size {
+      if may_share_batch(characters, numbers, i, at)
+          or may_share_batch(characters, numbers, at, i) {
+        result.has(i)
       }
+    }
   }
+
+  var stretch = List<Size>()
+  for i, one in characters {
+    invariant every k in stretch { k < i and numbers[k] is none }
+    invariant every k in 0..i {
+      if numbers[k] is none {
+        stretch.last() is some(last)
+          and k <= last
+          and if k >= at or never_rises(characters, numbers, k, at) { stretch.has(k) }
+      }
+    }
+
+    if numbers[i] is not none { continue }
+    if stretch.last() is some(last) and one.symbol.frequency > characters[last].symbol.frequency {
+      if i > at { break }
+      stretch.clear()
+    }
+
+    stretch.push(i)
+  }
+
+  stretch
+}
+
+// The sizes meet each limit that one of the `others` sets, and are no narrower than that.
+spec fn are_the_limits(sizes: Sizes, characters: [Character], others: [Size], at: Int) -> Bool {
+  (every i in others {
+    (if is_commoner(characters, i, at) { characters[i].segments.size <= sizes.least })
+      and if is_commoner(characters, at, i) { sizes.most <= characters[i].segments.size }
+  })
+    and (sizes.least == 0 or any i in others {
+      is_commoner(characters, i, at) and characters[i].segments.size == sizes.least
+    })
+    and (sizes.most == Int.max_value() or any i in others {
+      is_commoner(characters, at, i) and characters[i].segments.size == sizes.most
+    })
+}
+
+spec fn is_commoner(characters: [Character], i: Int, j: Int) -> Bool {
+  0 <= i < characters.size
+    and 0 <= j < characters.size
+    and characters[i].symbol.frequency > characters[j].symbol.frequency
 }
 
 // They have the same number. Or neither has one, and of those with none from `i` to `j`, no
