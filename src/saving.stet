@@ -3,15 +3,13 @@ import json { Json }
 import ./batches { BatchNumber }
 import ./characters { Symbol }
 import ./draft { Draft, Piece, is_drawing, placements }
-import ./drawing { all_stay_on, can_join, meet }
+import ./drawing { all_stay_on, meet }
 import ./geometry { Grid }
 import ./lines { is_anchor, spots_of, stroke_spots }
 import ./rules { are_valid_motifs, is_clean, is_valid_motif }
 import ./shapes { Shape, are_valid_shapes, check_shapes }
 import ./strokes { Motif, Stroke, points_of }
-import ./style {
-  Style, check_style, habit_strokes, is_valid_style, joining_the_habits, joins_habits,
-}
+import ./style { Style, any_can_start, check_style, habit_strokes, is_valid_style }
 
 // Segments and joins follow from the strokes, so they aren't saved. Each character has its own
 // batch number, so the batches are still right after any are added, removed or moved by hand.
@@ -95,14 +93,7 @@ fn is_motif(motif: Motif, style: Style) -> Bool {
   }
 
   habits = Draft.of(habit_strokes(style))
-  pieces = placements(motif, style.grid)
-  prove every piece in pieces {
-    can_join(habits.strokes, piece.strokes) == joins_habits(piece.strokes, style)
-  } by {
-    joining_the_habits(habits.strokes, piece.strokes, style)
-  }
-
-  pieces.any(piece => habits.can_add(piece))
+  any_can_start(placements(motif, style.grid), habits, proof_only(style))
 }
 
 pub spec fn is_sound(saved: Saved) -> Bool {

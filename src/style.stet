@@ -65,17 +65,27 @@ pub fn check_style(style: Style) fails StyleError {
 
     if moves.is_empty() { fail :empty_stroke(index) }
     if fits_but_retraces(moves, style.grid) { fail :stroke_retraces(index) }
-    pieces = positions_of(moves, style.grid)
-    prove every piece in pieces {
-      can_join(habits.strokes, piece.strokes) == joins_habits(piece.strokes, style)
-    } by {
-      joining_the_habits(habits.strokes, piece.strokes, style)
-    }
-
-    if pieces.any(piece => habits.can_add(piece)) { any_fits = true }
+    if any_can_start(positions_of(moves, style.grid), habits, proof_only(style)) { any_fits = true }
   }
 
   if not any_fits { fail :no_stroke_fits }
+}
+
+// Whether any of the pieces can be added to the bare habits.
+pub fn any_can_start(pieces: [Piece], habits: Draft, style: ProofOnly<Style>) -> Bool {
+  claim if are_the_habits(habits.strokes, style) {
+    result == any piece in pieces { joins_habits(piece.strokes, style) }
+  }
+
+  prove every piece in pieces {
+    if are_the_habits(habits.strokes, style) {
+      can_join(habits.strokes, piece.strokes) == joins_habits(piece.strokes, style)
+    }
+  } by {
+    joining_the_habits(habits.strokes, piece.strokes, style)
+  }
+
+  pieces.any(piece => habits.can_add(piece))
 }
 
 // Such a stroke can be of any length, so it's drawn in just one position, at the top left.
