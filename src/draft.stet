@@ -6,8 +6,7 @@ import ./drawing {
 }
 import ./geometry { Coordinate, Grid, Point, Segment, max_side }
 import ./ink { Ink }
-import ./lines { Spot, as_line, is_anchor, lines_of, spots_of, stroke_spots, traces }
-import ./rules { is_clean }
+import ./lines { Spot, as_line, is_anchor, lines_of, spots_of, traces }
 import ./strokes { Stroke, bounds_of, points_of, segments_of, shifted }
 
 pub const largest_grid = Grid { columns: max_side, rows: max_side }
@@ -81,21 +80,6 @@ pub fn Piece.retraces(self) -> Bool {
 
   proof retracing_repeats_a_line(@strokes)
   Set.of(@segments).size < @segments.size
-}
-
-// The starts are tested first, since a move from a huge one would overflow.
-pub fn is_drawing(strokes: [Stroke], grid: Grid) -> Bool {
-  claim result == (not strokes.is_empty() and is_clean(strokes, grid))
-
-  prove every stroke in strokes {
-    is_anchor(stroke_spots(stroke)[0], grid) == grid.has(stroke.start)
-  }
-
-  prove all_stay_on(strokes, grid) == every spot in spots_of(strokes) { is_anchor(spot, grid) }
-  not strokes.is_empty()
-    and strokes.all(stroke => grid.has(stroke.start) and not stroke.moves.is_empty())
-    and points_of(strokes).all(point => grid.has(point))
-    and not Piece.of(strokes).retraces()
 }
 
 pub type Draft {

@@ -2,9 +2,10 @@
 import json { Json }
 import ./batches { BatchNumber }
 import ./characters { Symbol }
-import ./draft { Draft, Piece, is_drawing, placements }
+import ./draft { Draft, Piece, placements }
 import ./drawing { all_stay_on, meet }
 import ./geometry { Grid }
+import ./hand_drawn { is_drawing }
 import ./lines { is_anchor, spots_of, stroke_spots }
 import ./rules { are_valid_motifs, is_clean, is_valid_motif }
 import ./shapes { Shape, are_valid_shapes, check_shapes }

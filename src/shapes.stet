@@ -1,7 +1,8 @@
 // The real letters and unwanted signs that an alphabet is to avoid.
-import ./draft { is_drawing, largest_grid }
+import ./draft { largest_grid }
 import ./drawing { never_retrace, retracing_repeats_a_line }
 import ./geometry { Grid }
+import ./hand_drawn { is_drawing }
 import ./likeness { Mirror, Outline }
 import ./lines { lines_of }
 import ./rules { is_clean }
