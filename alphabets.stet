@@ -86,7 +86,8 @@ pub type Alphabet {
   pub readonly style: Style,
   // Every character is grown around at least one of these.
   pub readonly motifs: List<Motif>,
-  // One batch after another, each with its most frequent symbol first.
+  // Extending adds a batch at the end, with its most frequent symbol first. Loading keeps the
+  // file's order, which may be any if it was edited by hand.
   pub readonly characters: List<Character>,
   // One for each character. It isn't in Character, since users' programs build and compare those.
   internal readonly batch_numbers: List<BatchNumber?>,

@@ -1,6 +1,6 @@
 // Which sizes keep a character in order with its batch.
 import ./characters { Character, frequent_are_simpler }
-import ./lines { lines_of, traces }
+import ./lines { traces }
 
 // The characters of one batch share a number. One from an earlier file has none.
 pub type BatchNumber = Int

@@ -1,7 +1,7 @@
 // The Latin capitals, the digits, and small b, d, h and q, as they might be drawn on a grid.
 import ./geometry { Point }
 import ./shapes { Shape }
-import ./strokes { Move, Stroke, bounds_of, segments_of }
+import ./strokes { Move, Stroke, bounds_of }
 
 // The lines of a block letter, as on a clock's display. Its waist divides upper from lower.
 type Bar =

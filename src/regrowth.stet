@@ -1,5 +1,5 @@
-// Finds a character to replace one that an alphabet has. The search only proposes it, and the
-// proved measures here decide.
+// Finds a character to replace one that an alphabet has. The search only proposes it, and `regrown`
+// decides, by measures that are proved.
 import random { Rng }
 import ./batches { BatchNumber, Sizes, keeps_order, sizes_in_order, suits_batch }
 import ./characters { Character, character_of }

@@ -3,13 +3,11 @@ import json { Json }
 import ./batches { BatchNumber }
 import ./characters { Symbol }
 import ./draft { Draft, Piece, placements }
-import ./drawing { all_stay_on, meet }
-import ./geometry { Grid }
+import ./drawing { meet }
 import ./hand_drawn { is_drawing }
-import ./lines { is_anchor, spots_of, stroke_spots }
 import ./rules { are_valid_motifs, is_clean, is_valid_motif }
 import ./shapes { Shape, are_valid_shapes, check_shapes }
-import ./strokes { Motif, Stroke, points_of }
+import ./strokes { Motif, Stroke }
 import ./style { Style, any_can_start, check_style, habit_strokes, is_valid_style }
 
 // Segments and joins follow from the strokes, so they aren't saved. Each character has its own
