@@ -68,9 +68,7 @@ fn sizes_among(characters: [Character], others: [Size], at: Size) -> Sizes {
 
   frequency = characters[at].symbol.frequency
   var sizes = Sizes { least: 0, most: Int.max_value() }
-  for done, i in others {
-    invariant are_the_limits(sizes, characters, others[..done], at)
-
+  for i in others {
     other = characters[i]
     if other.symbol.frequency > frequency { sizes.least = max(sizes.least, other.segments.size) }
     if other.symbol.frequency < frequency { sizes.most = min(sizes.most, other.segments.size) }

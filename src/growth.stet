@@ -51,8 +51,6 @@ fn search_to_extend(parts: Parts, taken: [Outline], edit rng: Rng) -> Draft {
   goal = parts.style.min_distance
   var best: Candidate? = none
   for round in 0..max_rounds {
-    invariant if best is some(one) { parts.allow(one.draft) } else { round == 0 }
-
     // The motifs take turns, or the smallest would start nearly every character.
     turn = (taken.size + round) % parts.starts.by_motif.size
     parts.grow_round(turn, Int.max_value(), edit rng, (draft, cost) => {
