@@ -27,7 +27,7 @@ There are no open questions.
 
 ## Other rules
 - A leaf of two curves in one cell is refused for drawing a segment twice.
-- A habit's segments count toward a character's size. Two habits that name one line draw it once.
+- Two habits that name one line draw it once.
 - An allowed stroke is drawn only in the direction given, and is never turned or mirrored. One that
   is too large for the grid is never used, and the style is refused only if none can be.
 - The pen draws the habits first, except for a headline, which it draws last. It draws the rest with
@@ -43,9 +43,9 @@ There are no open questions.
 - With no habits, a character sits against the grid's top and left edges.
 - Symbols of equal frequency keep the order in which they were given.
 - Pairs of equal distance are in order of their later character, and then of their earlier one.
-- A new symbol still gets a character when the search falls short, even if it's a copy of another.
-  The search still avoids letters, and then favors large drawings, so that copies stay with the rare
-  symbols. They aren't spread out, though the shortfalls then grow with the square of the copies.
+- A character that falls short may be a copy of another. The search still avoids letters, and then
+  favors large drawings, so that copies stay with the rare symbols. They aren't spread out, though
+  the shortfalls then grow with the square of the copies.
 - Extending goes by how many signs or letters a character clashes with, and not by how near it is to
   a letter.
 - Loading accepts more motifs than `motif_count`, and motifs of more than two strokes.

@@ -1,15 +1,31 @@
 # Alphabets that never existed
 
-A Stet package that invents a script, for a game, a fictional map or a recognition experiment. You
-give it symbols with frequencies, a grid, the strokes it may use and some habits. It grows a
-character for each symbol from a few shared motifs, rejects lookalikes, and gives the simplest
-ones to the commonest symbols. It can keep real letters and unwanted signs out, and regrow a
-character that you don't like. It uses no files, clock or random numbers of its own.
+This Stet package invents a script, for a game, a fictional map or a recognition experiment. You
+give it your symbols, how common each one is, and a style. It draws a character for each symbol, so
+that they look like one family but not like each other, and the commonest get the simplest. It can
+keep real letters and unwanted signs out, and regrow a character that you don't like. It uses no
+files, clock or random numbers of its own.
+
+## How it works
+- Characters are drawn on a small grid of points, which are called *anchors*. A *segment* links two
+  neighboring anchors, and a *stroke* is one or more segments that the pen draws without lifting. A
+  character's *size* is how many segments it has.
+- A *habit* is a line that every character has, such as a headline across the top.
+- A *motif* is one or two joined strokes that many characters share. The package invents a few, and
+  grows each character from your habits and one of those motifs.
+- A *batch* is a list of symbols that you add in one call. Within a batch, a more frequent symbol
+  never gets a larger character than a rarer one. One batch never limits the sizes in another.
+- The *distance* between two characters is how many segments only one of them has. You choose the
+  least that you want, and a *shortfall* is a pair that came out closer than that.
+- A *shape* is a real letter or an unwanted sign that you want to avoid. A character that's too like
+  one has a *clash* with it.
 
 ## Start here
-Add it to your project with `stet add PATH/TO/THIS/FOLDER local/alphabets`. Then:
+Make a project with `stet new runes tool empty`. In its folder, run
+`stet add PATH/TO/THIS/FOLDER local/alphabets`, and put this program in src/main.stet.
 
 ```stet
+import io
 import random
 import local/alphabets { Alphabet, Grid, Style, Symbol }
 import local/alphabets/stock
@@ -30,19 +46,36 @@ fn main() {
     Symbol { name: "zho", frequency: 0.4 },
   ]
 
-  var rng = random.new(7), alphabet = Alphabet.new(style, edit rng)
-  for pair in alphabet.extend(batch, edit rng) {
-    Console.print("too alike: {pair.first} and {pair.second} differ by only {pair.distance}")
-  }
+  // The ready-made letters and signs come first, so that every character is grown clear of them.
+  var rng = random.new(1), alphabet = Alphabet.new(style, edit rng)
+  _ = alphabet.avoid(stock.latin_letters + stock.signs)
+  shortfalls = alphabet.extend(batch, edit rng)
 
   for character in alphabet.characters {
-    Console.print("{character.symbol.name}: {svg.path_data(character.strokes)}")
+    Console.print("{character.symbol.name} has {character.segments.size} segments")
   }
+
+  Console.print("{shortfalls.size} shortfalls, {alphabet.clashes().size} clashes")
+  io.save("alphabet.svg", svg.chart(alphabet))
 }
 ```
 
-To see four whole scripts, build the demo in this folder, and open the page that it prints. Another
-seed gives other scripts.
+Run `stet needs src/main.stet --fix` to let it write a file, and then `stet run src/main.stet`. It
+prints this, and saves a picture of the characters as alphabet.svg, which you can open in a browser.
+
+```text
+ka has 5 segments
+ri has 6 segments
+zho has 8 segments
+0 shortfalls, 0 clashes
+```
+
+**Every symbol gets a character, even if it falls short or clashes, so check both.** The search is
+random and doesn't try everything, so a shortfall doesn't show that no better alphabet exists. Try a
+larger grid, more strokes or motifs, or another seed.
+
+To see four whole scripts, run these in this package's folder, and open tmp/demo.html. The 2 is a
+seed, and another gives other scripts.
 
     stet build demo/main.stet -o tmp/demo
     tmp/demo 2 > tmp/demo.html
@@ -50,46 +83,47 @@ seed gives other scripts.
 ## A style
 | Field | Default | Meaning |
 |-|-|-|
-| `grid` | | 2 to 16 anchors each way. (0, 0) is the top left, and y runs down. |
-| `strokes` | | The allowed strokes. Each is a list of moves between neighboring anchors, such as `[:down, :down_right]` or `[:down, :curve_down_left]`. `stock` has `carved`, `square` and `rounded`. |
-| `habits` | none | Lines that every character has: `:headline`, `:baseline`, `:rule(row)` or `:stem(column)`. |
-| `min_distance` | 2 | The fewest segments by which any two characters should differ. |
-| `mirrors` | none | Which of `:left_right`, `:top_bottom` and `:half_turn` make a lookalike too. |
-| `motif_count` | 5 | The most motifs to share. A motif is one or two joined strokes. |
-| `direction` | `:left_to_right` | Or `:right_to_left` or `:top_to_bottom`. It sets the pen order and the joins. |
+| `grid` | | It has 2 to 16 anchors each way. (0, 0) is the top left, and y runs down. |
+| `strokes` | | These are the allowed strokes. Each is a list of moves between neighboring anchors, such as `[:down, :down_right]` or `[:down, :curve_down_left]`. `stock` has the sets `carved`, `square` and `rounded`. |
+| `habits` | none | Each is `:headline`, `:baseline`, `:rule(row)` or `:stem(column)`. Their segments count toward a character's size. |
+| `min_distance` | 2 | Any two characters should differ by at least this many segments. |
+| `mirrors` | none | A mirror image counts as a lookalike if you list it here, as `:left_right`, `:top_bottom` or `:half_turn`. |
+| `motif_count` | 5 | The characters share at most this many motifs. |
+| `direction` | `:left_to_right` | It may also be `:right_to_left` or `:top_to_bottom`. It sets the pen order, and where characters join. |
 
-A *segment* links two neighboring anchors, and a curve counts as the diagonal with the same ends.
-The *distance* between two characters is how many segments only one of them has. It's the least
-such count when one is laid over the other at any offset of whole cells, as it is or in any of the
-style's mirrors. The grid's edges play no part. Segments that overhang still count, and so do the
-habits'. A pair names a mirror only if that brings it closer than any plain slide does.
+To find a distance, one character is laid over the other at every offset of whole cells, as it is
+and in each of the style's mirrors, and the least count is taken. Segments that overhang the grid
+still count, and so do the habits'. A curve counts as the diagonal with the same ends. A pair names
+a mirror only if that brings it closer than any plain slide does.
+
+## Calls
+| Call | What it does |
+|-|-|
+| `Alphabet.new(style, edit rng)` | Grows the motifs. It fails if the style can't be drawn. |
+| `avoid(shapes)` | Adds to the alphabet's `shapes`, and returns just the new ones' clashes. It refuses the whole list with a `ShapeError` if a shape has no strokes or an empty one, leaves the 16 by 16 grid, draws a segment twice or repeats a shape's name. |
+| `extend(batch, edit rng)` | Adds a character for each symbol, leaves the earlier ones alone, and returns the shortfalls that have a new character. It fails on a repeated name, or a frequency that's negative or not finite. |
+| `regrow(name, edit rng)` | Gives one symbol a new character, and returns false if it finds no suitable one. It fails with an `UnknownSymbol` if no symbol has the name. |
+| `characters`, `get(name)` | Each character has its `strokes` in pen order, its `segments`, and its `joins`: an `entry` and an `exit` to link it to its neighbors, and the `junctions` where its strokes meet. |
+| `shortfalls()` | Returns every pair that falls short. |
+| `clashes()` | Returns every clash, by character and then by shape. Each has the names of its `symbol` and `shape`, their `distance` if it's a letter, and a `mirror` if no plain slide does as well. |
+| `most_similar(count)` | Returns the closest pairs, each with its distance and any mirror. |
+| `to_json()`, `Alphabet.from_json(text)` | These save an alphabet and load it. |
+| `svg.chart(alphabet)`, `svg.writing(alphabet, words)`, `svg.path_data(strokes)` | These draw all the characters, a line of words, or one path. |
+
+`Alphabet` has private fields, so a pattern that takes one apart has to end with `..`.
+
+A chart centers each character over its name, in equal columns that are wide enough for the longest
+name. It allows one cell, or 1.11 times the font's size, for each space or letter with its accents.
+That covers ordinary Latin, Greek, Cyrillic and CJK letters, but a name made of wider ones, such as
+emoji or some ligatures, can still overlap or be cut off.
 
 ## Shapes to avoid
-At any time, you can give an alphabet shapes to avoid. Do it before you grow any characters, since
-those that it already has stay as they are until you regrow them.
+Nothing is compared with real scripts unless you give shapes. You can do that at any time, but
+**give them first if you can.** Characters that you already have stay as they are, and regrowing
+often can't mend the commonest. There are two ready-made lists, and you can draw your own shapes.
 
-```stet
-import random
-import local/alphabets { Alphabet, Grid, Point, Shape, Stroke, Style, Symbol }
-import local/alphabets/stock
-
-fn main() {
-  style = Style { grid: Grid { columns: 3, rows: 3 }, strokes: stock.square }
-  box = Shape {
-    name: "box",
-    kind: :sign,
-    strokes: [Stroke { start: Point { x: 0, y: 0 }, moves: [:right, :down, :left, :up] }],
-  }
-
-  var rng = random.new(7), alphabet = Alphabet.new(style, edit rng)
-  _ = alphabet.avoid(stock.latin_letters + stock.signs + [box])
-  _ = alphabet.extend(["ka", "ri", "zho"].map(name => Symbol { name, frequency: 1.0 }), edit rng)
-
-  clashes = alphabet.clashes()
-  for clash in clashes { Console.print("{clash.symbol} clashes with {clash.shape}") }
-  Console.print("{clashes.size} clashes")
-}
-```
+    outline = Stroke { start: Point { x: 0, y: 0 }, moves: [:right, :down, :left, :up] }
+    box = Shape { name: "box", kind: :sign, strokes: [outline] }
 
 | Kind | A character clashes with it if |
 |-|-|
@@ -97,12 +131,13 @@ fn main() {
 | `:sign` | At some offset, it has all of the sign's segments. |
 
 The style's mirrors and the habits' segments count for both. A shape can be anywhere on a 16 by 16
-grid, and needn't fit your grid, use your strokes or hold together.
+grid, and needn't fit your grid, use your strokes or hold together. One bad shape gets its whole
+list refused, so to skip the bad ones, give them one at a time.
 
-The search first avoids signs, then keeps characters apart, and then avoids letters. **Every symbol
-gets a character even if it clashes, and `extend` returns only shortfalls, so check `clashes()`.** A
-sign can't be avoided if it's in your habits, or in every one of the motifs. If it's in the motifs,
-regrowing won't help, so start again with another seed or more motifs (a larger `motif_count`).
+The search first avoids signs, then keeps characters apart, and then avoids letters. **`extend`
+returns only shortfalls, so check `clashes()`.** A sign can't be avoided if it's in your habits, or
+in every one of the motifs. If it's in the motifs, regrowing won't help, so start again with another
+seed or a larger `motif_count`.
 
 `stock.latin_letters` has 187 forms of the 26 capitals, the ten digits, and small b, d, h and q, at
 margin 1. **Only the listed forms are avoided,** so a character may still look like another, such as
@@ -118,8 +153,61 @@ a round O or a pointed A. They're drawn in src/latin.stet, and have names such a
 each run 1 or 2 cells before they turn. **One with a longer arm, or a tilted one, isn't caught.** A
 name such as `left-facing swastika 1121` gives the arms' lengths, clockwise from the top.
 
-A saved file keeps just the shapes that it has, so one from an earlier version lacks the newer
-ready-made ones. Give it those whose names it doesn't have, and regrow whatever then clashes:
+## Regrowing a character
+`regrow` gives one symbol a new character, and leaves all the others alone. Use it on one that you
+don't like, or to mend a shortfall or a clash, as the program under "Earlier files" does.
+
+The symbol keeps its name, its frequency and its place. Its new character is grown in your style,
+from your motifs, and it meets these conditions. If the search finds none that does, `regrow`
+returns false and the alphabet is as it was.
+- It's `min_distance` or more from every other character, and clashes with no shape.
+- It differs from the old one by `min_distance`, and by at least 1. The old one is then forgotten,
+  so it may come up again later.
+- It's no smaller than a more frequent symbol's in its batch, and no larger than a rarer one's,
+  whatever size the old one was. Edited and earlier files each have an exception (see "Saving").
+
+**The commonest few symbols of a batch often can't be regrown,** since they have to stay small and
+there are few small drawings. In the demo's styles with both lists, about one in ten English letters
+can't be, all among the six commonest. **The order of sizes stands, even if that leaves a clash.**
+
+## Saving
+`to_json` returns all of an alphabet as text, including its shapes, and `Alphabet.from_json` loads
+it, ready to extend. **Keep that text, and not just a seed,** since a later version may grow other
+characters from the same seed.
+
+Loading refuses a style or a symbol that the other calls would refuse, a motif that can't be drawn
+in the style, and a character that's empty, leaves the grid or draws a segment twice. It refuses a
+bad shape with a `json.Error`. Nothing limits the lists in a file. Loading takes memory in
+proportion to the file, but **a stranger's file can be made slow to load** (see "Speed").
+
+### Editing by hand
+You can redraw, add, remove or move characters in the file, and what you draw needn't keep to the
+style. Each character has a `batch` number, so to add one to a batch, give it that number. One that
+you add with no number is treated like an earlier file's.
+
+**Characters that you redraw can leave no size that's in order with the whole batch,** as when a
+rare one is now smaller than a common one, and you regrow one in between. Regrowing then promises
+only that pairs whose sizes were in order stay so.
+
+**A size that the style can't draw still counts as a size that's left.** Say that the headline has 2
+segments, and you redraw a rare z with just 2. Then e may have at most 2, which the headline uses
+up, so regrowing e finds nothing until z is regrown or redrawn.
+
+### Earlier files
+A file from an earlier version of this package loads with the very same characters, motifs and
+shapes. Earlier versions can't load a file that has batch numbers.
+
+**An earlier file may show new shortfalls,** since the first versions only counted offsets that
+stayed on the grid. `shortfalls` lists them, though a later `extend` doesn't return them.
+
+**An earlier file can't tell where its batches end,** since its characters have no numbers. So
+regrowing splits them into *stretches* wherever the frequency rises from one to the next, and
+promises only that pairs of one stretch whose sizes were in order stay so. One of the file's batches
+can then limit the sizes in another, and reordering its characters by hand can lose the order of
+sizes. Batches that you add with `extend` do get numbers, and you can number the others yourself.
+
+**An earlier file has only the shapes that it was saved with,** if any, so it may lack some of the
+ready-made ones. Give it those whose names it doesn't have, and regrow whatever then clashes.
 
 ```stet
 import io
@@ -140,125 +228,31 @@ fn main() {
 }
 ```
 
-With both lists, 26 letters in a demo style take 5 to 10 ms, which is 4 to 7 times as long as with
-none. 3,000 characters on a 5 by 5 grid take about a quarter longer. Time grows in step with the
-number of shapes, and with 10,000 of them, 26 letters take 0.2 s. A margin that's out of reach is
-slow in the way that such a distance is: 0.1 s for 26 letters, and on the largest grid about half a
-second for each.
+## Speed
+These times are for an optimized build (`stet build`) on one core. "The lists" are both of the
+ready-made ones, and the 3,000 characters are in `stock.square` on a 5 by 5 grid.
 
-One bad shape gets its whole list refused, so to skip the bad ones, give them one at a time. 20,000
-such calls take 20 ms with no characters, 0.1 s with 26, and 8 s with 3,000.
-
-## Regrowing a character
-`regrow` gives one symbol a new character, and leaves all the others alone. Use it on one that you
-don't like, or to mend a shortfall or a clash.
-
-```stet
-import random
-import local/alphabets { Alphabet, Grid, Style, Symbol }
-import local/alphabets/stock
-
-fn main() {
-  style = Style { grid: Grid { columns: 3, rows: 3 }, strokes: stock.square }
-  var rng = random.new(7), alphabet = Alphabet.new(style, edit rng)
-  _ = alphabet.extend(["ka", "ri", "zho"].map(name => Symbol { name, frequency: 1.0 }), edit rng)
-
-  if not alphabet.regrow("ri", edit rng) { Console.print("ri keeps its old character") }
-
-  // These shapes came late, so some characters may clash with them.
-  clashes = alphabet.avoid(stock.latin_letters + stock.signs)
-  for name in Set.of(clashes.map(clash => clash.symbol)) {
-    Console.print(if alphabet.regrow(name, edit rng) { "mended {name}" } else { "kept {name}" })
-  }
-
-  Console.print("{alphabet.clashes().size} clashes")
-}
-```
-
-The symbol keeps its name, its frequency and its place. Its new character is grown in your style,
-from your motifs, and:
-- is `min_distance` or more from every other character, and clashes with no shape;
-- differs from the old one by `min_distance`, and by at least 1. The old one is then forgotten, so
-  it may come up again later;
-- is no smaller than a more frequent symbol's in its batch, and no larger than a rarer one's,
-  whatever size the old one was. There are two limits to that, for files (see below).
-
-If the search finds no such character, `regrow` returns false and the alphabet is as it was. A name
-that no symbol has fails with an `UnknownSymbol`, and uses no random numbers.
-
-**The commonest few symbols of a batch often can't be regrown,** since they have to stay small and
-there are few small drawings. With 26 letters in a demo style and both lists, each of 1,040 tries
-found a character when the frequencies were equal. With English ones, 85 to 92% did, and the misses
-were all among the six commonest.
-
-**The order of sizes stands, even if that leaves a clash.** With English frequencies and both lists
-given late, 56 of 160 demo alphabets had a clash, and regrowing cleared only 5 of them. (It was 55
-and 4 with the earlier lists of 183 shapes.) So give shapes first if you can.
-
-One batch never limits the sizes in another. A saved file gives each character a `batch` number, so
-you can redraw, add, remove or move characters by hand. To add one to a batch, give it that number.
-
-**Characters that you redraw can leave no size that's in order with the whole batch,** as when a
-rare one is now smaller than a common one, and you regrow one in between. Then pairs whose sizes
-were in order stay so, and that's all.
-
-**A size that the style can't draw still counts as a size that's left.** If you redraw z with 2
-segments in Temple, e may have at most 2, which the headline uses up. So regrowing e finds nothing
-until z is regrown or redrawn.
-
-**A file from an earlier version can't tell where its batches end,** since its characters have no
-numbers. Among those, a batch is taken to end only where the frequency rises from one to the next.
-Any two in such a stretch whose sizes are in order stay in order, and that's all. So one of its
-batches can limit the sizes in another, and reordering them by hand can lose the order of sizes. The
-same goes for characters that you add by hand with no number. Batches that you add with `extend` do
-get numbers, and you can number the earlier ones yourself.
-
-In a demo style with both lists, regrowing takes 3 ms or less among 26 characters. Among 3,000 it
-takes 5 ms, or up to 60 ms to find nothing. On the largest grid, a distance that's out of reach
-takes 6 to 10 s to give up on.
-
-## Calls
-| Call | What it does |
+| Job | Time |
 |-|-|
-| `Alphabet.new(style, edit rng)` | Grows the motifs. It fails if the style can't be drawn. |
-| `extend(batch, edit rng)` | Adds a character for each symbol, and returns the new pairs that fall short of `min_distance`. It fails on a repeated name, or a frequency that's negative or not finite. |
-| `regrow(name, edit rng)` | Gives one symbol a new character, and returns false if it finds no suitable one. It fails on an unknown name. |
-| `characters`, `get(name)` | Each character has its `strokes` in pen order, its `segments`, and its `joins`: an `entry` and an `exit` to link it to its neighbors, and the `junctions` where its strokes meet. |
-| `shortfalls()` | Returns every pair that falls short. |
-| `avoid(shapes)` | Adds to the alphabet's `shapes`, and returns just the new ones' clashes. It refuses the whole list with a `ShapeError` if a shape has no strokes or an empty one, leaves the 16 by 16 grid, draws a segment twice or repeats a shape's name. |
-| `clashes()` | Returns every clash, by character and then by shape. Each has the names of its `symbol` and `shape`, their `distance` if it's a letter, and a `mirror` if no plain slide does as well. |
-| `most_similar(count)` | Returns the table of closest pairs, each with its distance and any mirror. |
-| `to_json()`, `Alphabet.from_json(text)` | Save an alphabet and load it, to extend it later. Keep this and not just a seed, since a later version may grow other characters from the same seed. |
-| `svg.chart(alphabet)`, `svg.writing(alphabet, words)`, `svg.path_data(strokes)` | Draw all the characters, a line of words, or one path. |
+| Growing 26 letters in a demo style | 1 to 2 ms, or 4 to 8 ms with the lists |
+| The same with 10,000 shapes | 0.2 to 0.4 s |
+| Growing 3,000 characters at the default distance, with or without the lists | 1 s |
+| The same at distance 3 with one mirror, or at distance 5 with all three | 2 to 3 s, or 7 s |
+| Regrowing one of the 26 or of the 3,000, with the lists | 1 to 3 ms |
+| Giving 20,000 shapes one at a time, with 0, 26 or 3,000 characters | 10 ms, 20 ms or 2 s |
+| Loading 1 MB of repeated habits and characters, which is made to be slow | 3 s |
 
-A chart's columns are all equally wide, and wide enough for the longest name. A name is taken to be
-one cell wide for each letter or space, which is 1.11 times the font's size. A letter with its
-accents counts once. That covers ordinary Latin, Greek, Cyrillic and CJK letters, but a name made of
-wider ones, such as emoji or some ligatures, can still overlap or be cut off. Each character's
-strokes are centered over its name.
+Growing takes time in step with the number of shapes, and with the square of the number of
+characters. Loading a file that's made to be slow takes time with the square of its size.
 
-The search is random and not exhaustive, so a shortfall doesn't show that no better alphabet exists.
-Try a larger grid, more strokes or motifs, or another seed. Nothing is compared with real scripts
-unless you give shapes to avoid.
+**A distance or a margin that's out of reach is the slow case.** With such a distance, the 3,000
+take over 2 minutes. With such a margin, 26 letters take up to 0.2 s. On the largest grid, either
+one costs up to 4 s for each character, and regrowing takes up to 7 s to give up.
 
-26 letters in a demo style take 2 to 5 ms. 3,000 characters in `stock.square` on a 5 by 5 grid take
-2 s at the default distance, 5 s at distance 3 with one mirror, and 15 s at distance 5 with all
-three. Time grows with the square of the count. A distance that's out of reach is the slow case:
-those 3,000 then take over 4 minutes with one mirror, and on the largest grid each character takes 1
-to 6 s.
-
-A file from an earlier version loads with the very same characters and motifs. But it may show new
-shortfalls, since those versions only counted slides that stayed on the grid. `shortfalls` lists
-them, and a later `extend` returns only pairs that have a new character.
-
-A file keeps the shapes, and one from before there were any loads with none. A bad shape is refused
-with a `json.Error`. Earlier versions can't load a file that has batch numbers.
-
-`Alphabet` has private fields, so a pattern that takes one apart has to end with `..`.
-
-Nothing limits the lists in a saved file. Loading takes memory in proportion to the file, but a file
-that's made to be slow can be slow to load: 1 MB of repeated habits and characters takes 2 s, and
-that grows with the square of its size.
+The scripts in test/ enforce looser limits. The 3,000 at distance 3 must take under half a minute,
+26 letters with the lists under half a second, and regrowing one of either under a tenth of a
+second. Giving 20,000 shapes one at a time must take under 10 s, and earlier shapes mustn't slow
+such a call down.
 
 ## What's proved
 These hold on every grid, and for batches of any size. Sizes and distances are measured on each
@@ -294,16 +288,15 @@ character's `strokes`, which are what gets drawn.
   otherwise uses only allowed strokes. Every stroke is linked by shared anchors to a habit, or with
   no habits, to all of the others.
 - Every character, grown or loaded, stays on the grid and draws no segment twice. Its `segments`
-  are just those that its strokes draw, in the same order.
-- Every character, grown or loaded, has its `entry` and `exit` at anchors that its strokes pass.
+  are just those that its strokes draw, in the same order, and its `entry` and `exit` are on them.
 - A batch is refused exactly when it has a repeated name or a bad frequency, and nothing changes
   then. Otherwise each of its symbols gets exactly one character, which `get` finds.
 - A new alphabet has at least one motif, and at most `motif_count`.
 - A style is refused exactly when a habit is off the grid, a stroke is empty, a stroke that fits the
   grid goes over itself, or no stroke can be drawn so that it meets the habits without retracing.
 
-The claims are in alphabets.stet and proved.stet. They say what a segment, a mirror and a slide are
-by the ends of each line (src/lines.stet and src/distance.stet), and not by the code that they judge.
+The claims are in alphabets.stet and proved.stet. They define a segment, a mirror and a slide by the
+ends of each line (src/lines.stet and src/distance.stet), and not by the code that they judge.
 
 ### Where the proofs stop
 - They cover the calls that return. That no call panics or runs forever is only tested.
@@ -314,34 +307,25 @@ by the ends of each line (src/lines.stet and src/distance.stet), and not by the 
   tested on a few samples.
 - A character that was redrawn by hand in a saved file needn't have the habits, a motif or allowed
   strokes, or hold together. Loading checks at run time that it's on the grid and not retraced.
-- Under the two limits in "Regrowing a character", a regrown character may be out of order of size
-  with its batch. That isn't reported.
+- A regrown character may be out of order of size with its batch if redrawn characters leave it no
+  size, or if it has no batch number (see "Saving"). That isn't reported.
 
 ## What's only tested
 The tests grow alphabets in generated styles on small grids, in one style on each of the 225 grids
 up to 16 by 16, and in batches of up to 70. They check them against a slow model, which covers the
-rules above a second time. Only tests cover these:
-- That the search finds distinct characters when there's room. The proofs would allow one that
-  always fell short, as long as it said so.
-- That the search steers clear of shapes, and in what order. Again, the proofs only say that it
-  can't hide a clash.
-- That regrowing finds a character when there's room, and rules out only the sizes that "Regrowing a
-  character" describes, so that no batch limits another. The proofs would allow it to find nothing
-  every time.
-- What's in the ready-made lists, and that with no shapes a seed grows what it did before.
-- That the same random numbers give the same alphabet, though the compiler does check that growing
-  one reads nothing but its arguments.
-- The order of a character's strokes, which anchors are its entry, exit and junctions, and that with
-  no habits it sits at the top left.
-- The order of equally frequent symbols, of the shortfalls, of the clashes, and of equally similar
-  pairs.
-- Which mirror is named if two are equally close or both find a sign, and which reason a refusal
-  gives.
-- SVG, including a chart's layout.
-- That in each demo style, 200 seeds with both lists give no clash and no shortfall.
-- That 3,000 characters on a 5 by 5 grid take under half a minute, in one style, and that 26
-  letters in Seal take under half a second with both lists. Regrowing any of those letters takes
-  under a tenth of a second, and so does regrowing one of the 3,000.
-- That 20,000 shapes can be given one at a time in under 10 s, and that earlier shapes don't slow
-  such a call down.
-- That loading or refusing a saved file takes little memory, even if one of its lists is long.
+rules above a second time. Only tests cover the following.
+- The search finds distinct characters when there's room, and steers clear of shapes in the order
+  given above. The proofs would allow one that always fell short or clashed, as long as it said so.
+- Regrowing finds a character when there's room, and rules out only the sizes that this page
+  describes, so that no batch limits another. The proofs would allow it to find nothing every time.
+- The ready-made lists have what this page says. In each demo style, 200 seeds with both lists give
+  no clash and no shortfall.
+- The same random numbers give the same alphabet, though the compiler does check that growing one
+  reads nothing but its arguments. A few seeds still grow and regrow just what they did before.
+- A character's strokes are in pen order, the right anchors are its entry, exit and junctions, and
+  with no habits it sits at the top left.
+- Equally frequent symbols, shortfalls, clashes and equally similar pairs come in the order that
+  NOTES.md or this page gives. The first mirror is named when two would do, and a refusal says why.
+- The SVG is right, including a chart's layout.
+- The time limits at the end of "Speed" are met, and loading or refusing a saved file takes little
+  memory, even if one of its lists is long.
